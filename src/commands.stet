@@ -1,0 +1,16 @@
+// The requests that write, and which role may send each. A command edits a draft of the State,
+// which is discarded if it's rejected.
+import ./parties { Party }
+import ./protocol { Command }
+import ./rejection { Rejection }
+import ./shelters
+import ./state { State }
+
+// Returns the reply.
+pub fn run(edit state: State, party: Party, command: Command) -> Text {
+  match (party.role, command) {
+    (:shelter, :order(reference, need)) =>
+      "OK order={shelters.place_order(edit state, party.name, reference, need)}"
+    else => fail Rejection.forbidden
+  }
+}

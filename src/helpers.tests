@@ -1,0 +1,42 @@
+// Runs requests on a State as talk.stet does, but with no network and no disk.
+import server/saved_state
+import ./commands
+import ./parties { Party }
+import ./protocol
+import ./queries
+import ./state { State }
+
+pub const lunch = "2027-01-07/lunch"
+pub const dinner = "2027-01-07/dinner"
+
+pub type Queue { pub state: State = State {} }
+
+pub fn Queue.new() -> Queue { Queue {} }
+
+// Returns the reply to a line from a party such as "shelter/north".
+pub fn Queue.send(edit self, sender: Str, line: Str) -> Text {
+  party = Party.parse(sender) else panic("no such party")
+  var draft = copy @state
+  reply = respond(edit draft, party, line) catch e { return "ERR {e.name}" }
+  expect are_rules_kept(@state, draft)
+  @state = draft
+  reply
+}
+
+// Sends a line that has to be accepted.
+pub fn Queue.accept(edit self, sender: Str, line: Str) {
+  expect @send(sender, line).starts_with("OK")
+}
+
+fn respond(edit state: State, party: Party, line: Str) -> Text {
+  match protocol.parse(line) {
+    :query(query) => queries.run(state, party, query)
+    :command(command) => commands.run(edit state, party, command)
+  }
+}
+
+pub fn are_rules_kept(before: State, after: State) -> Bool {
+  var tx = saved_state.fake_tx("", Moment.epoch())
+  saved_state.run_rules(before, after, edit tx)
+  tx.broken_rule is none
+}

@@ -1,0 +1,52 @@
+// TOKENS=shelter/NAME:TOKEN,… meals --listen HOST:PORT
+//
+// A queue of relief meal orders, with a line-based protocol. README.md lists the commands.
+import cli
+import net
+import system
+import tasks
+import server/config
+import server/listener
+import server/saved_state
+import ./parties { Party }
+import ./state { database }
+import ./talk
+
+data Options is cli.Cli {
+  listen: net.Address,  // where clients connect
+}
+
+fn read_tokens() -> config.Tokens {
+  tokens = config.tokens_from_env("TOKENS")
+  if not tokens.names().all(owner => Party.parse(owner) is not none) {
+    fail config.exit_error(
+      2,
+      "each owner in TOKENS has to be shelter/NAME, kitchen/NAME or driver/NAME",
+    )
+  }
+
+  tokens
+}
+
+fn run_listener(address: net.Address, tokens: config.Tokens) {
+  has_listened = listener.serve(
+    address.host,
+    address.port,
+    talk.options,
+    port => Console.line("listening on {address.line_with_port(port)}"),
+    connection => talk.handle_connection(edit connection, tokens),
+    talk.send_goodbye,
+  )
+  if not has_listened { tasks.quit(1) }
+}
+
+// The exit code is 2 for a bad setting, 3 if the data is in use, 4 if it's damaged, and 1 for any
+// other failure.
+fn main() {
+  system.private_file_modes()  // so that this machine's other users can't read what it saves
+  options = cli.read<Options>("meals")
+  tokens = read_tokens()
+  with saved_state.Store = database.open() {
+    database.upkeep().run(() => run_listener(options.listen, tokens))
+  }
+}

@@ -1,0 +1,28 @@
+// One order, and the ways that its portions move. Other modules can't write its counts.
+must not panic
+
+import server/store
+import ./diets { Diet }
+import ./terms { Count, Mealtime, Name, Portions, Reference }
+
+// What a shelter asked for.
+pub data Need { mealtime: Mealtime, diet: Diet, portions: Portions }
+
+pub type Order {
+  pub readonly shelter: Name,
+  pub readonly reference: Reference,
+  pub readonly need: Need,
+  pub readonly waiting: Count,
+  pub readonly traveling: Count = 0,
+  pub readonly delivered: Count = 0,
+  pub readonly canceled: Count = 0,
+}
+  claim @waiting + @traveling + @delivered + @canceled == @need.portions
+
+pub Order is store.Row
+
+pub fn Order.new(shelter: Name, reference: Reference, need: Need) -> Order {
+  claim result.need == need and result.waiting == need.portions
+
+  Order { shelter, reference, need, waiting: need.portions }
+}

@@ -1,0 +1,45 @@
+// Parses a line into a request. README.md lists the commands.
+import ./diets { Diet }
+import ./orders { Need }
+import ./rejection { Rejection }
+import ./terms { Mealtime, Portions, Reference }
+
+pub type Request = command(Command) | query(Query)
+
+pub type Command = | order(reference: Reference, need: Need)
+
+pub type Query = | orders(mealtime: Mealtime)
+
+// Returns the token in a connection's first line.
+pub fn parse_hello(line: [u8]) -> Text? {
+  ["HELLO", token] = (try line.utf8()).words().list() else return none
+  token
+}
+
+pub fn parse(line: [u8]) -> Request {
+  text = line.utf8() else fail Rejection.unknown
+  match text.words().list() {
+    ["ORDER", reference, mealtime, diet, portions] => :command(
+      :order(parse_reference(reference), Need {
+        mealtime: parse_mealtime(mealtime),
+        diet: parse_diet(diet),
+        portions: parse_portions(portions),
+      })
+    )
+    ["ORDERS", mealtime] => :query(:orders(parse_mealtime(mealtime)))
+    [word, ..] if is_command(word) => fail Rejection.args
+    else => fail Rejection.unknown
+  }
+}
+
+fn is_command(word: Str) -> Bool { word is "ORDER" | "ORDERS" }
+
+fn parse_reference(word: Str) -> Reference { Reference.of(word) else fail Rejection.name }
+fn parse_mealtime(word: Str) -> Mealtime { Mealtime.parse(word) else fail Rejection.mealtime }
+fn parse_diet(word: Str) -> Diet { Diet.parse(word) else fail Rejection.diet }
+
+fn parse_number(word: Str) -> Int { word.parse_digits(10) else fail Rejection.number }
+
+fn parse_portions(word: Str) -> Portions {
+  Portions.of(parse_number(word)) else fail Rejection.number
+}

@@ -1,0 +1,33 @@
+import ./helpers { Queue, lunch }
+
+test "a malformed request is told why" {
+  for (line, reason) in [
+    ("", "unknown"),
+    ("order a {lunch} regular 1", "unknown"),
+    ("ORDER a {lunch} regular", "args"),
+    ("ORDER A {lunch} regular 1", "name"),
+    ("ORDER {"a".repeat(41)} {lunch} regular 1", "name"),
+    ("ORDER a lunch regular 1", "mealtime"),
+    ("ORDER a {lunch} peanut-free 1", "diet"),
+    ("ORDER a {lunch} regular 0", "number"),
+    ("ORDER a {lunch} regular -1", "number"),
+    ("ORDER a {lunch} regular 100001", "number"),
+    ("ORDER a {lunch} regular 99999999999999999999", "number"),
+  ] {
+    var queue = Queue()
+    expect queue.send("shelter/north", line) == "ERR {reason}"
+  }
+}
+
+test "each request is refused to the other roles" {
+  var queue = Queue()
+  role = each("shelter", "kitchen", "driver")
+  for (line, allowed) in [("ORDER a {lunch} regular 1", "shelter"), ("ORDERS {lunch}", "shelter")] {
+    expect (queue.send("{role}/same-name", line) == "ERR forbidden") == (role != allowed)
+  }
+}
+
+test "any line is parsed or rejected" (line: List<u8>) {
+  _ = parse_hello(line)
+  _ = parse(line) catch _ { return }
+}

@@ -1,0 +1,11 @@
+// Why a request was rejected. The client gets "ERR" and the case's name, and nothing has changed.
+pub type Rejection =
+  | unknown    // There's no such command.
+  | args       // It has the wrong number of arguments.
+  | name       // A name or a reference is malformed.
+  | number     // A number is malformed or out of range.
+  | mealtime   // The mealtime is malformed.
+  | diet       // The diet has a label that isn't known.
+  | forbidden  // The command is for another role.
+  | conflict   // It contradicts an earlier request.
+  | quota      // The caller has reached one of its quotas.

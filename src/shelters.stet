@@ -1,0 +1,23 @@
+// What a shelter can do.
+import ./orders { Need, Order }
+import ./quotas
+import ./rejection { Rejection }
+import ./state { State }
+import ./terms { Name, OrderId, Reference }
+
+// Adds an order to the queue. A repeat gets the id of the first.
+pub fn place_order(edit state: State, shelter: Name, reference: Reference, need: Need) -> OrderId {
+  if state.orders.find(it => it.reference, (shelter, reference)) is some((id, earlier)) {
+    if earlier.need != need { fail Rejection.conflict }
+    return id
+  }
+
+  quotas.check_total(state.orders.count_by(it => it.shelter, shelter))
+  quotas.check_mealtime(
+    state.orders.count_by(it => it.shelter_and_mealtime, (shelter, need.mealtime.word()))
+  )
+
+  id = OrderId(state.orders.size() + 1)
+  state.orders.insert(id, Order(shelter, reference, need))
+  id
+}

@@ -1,0 +1,83 @@
+// Handles one connection. A write gets its reply only once it's safely on disk, and a read sees
+// only what's on disk.
+import error
+import net
+import server/auth_throttle
+import server/config
+import server/listener
+import server/rules
+import ./commands
+import ./parties { Party }
+import ./protocol
+import ./queries
+import ./rejection { Rejection }
+import ./state { database }
+
+const max_line_size = 1_024
+
+pub const options: listener.Options = listener.Options {
+  idle_timeout: 10m,
+  request_read_timeout: 1m,
+  shutdown_timeout: 4s,
+  files_per_connection: 0,
+}
+
+pub fn handle_connection(edit connection: listener.Connection, tokens: config.Tokens) {
+  party = sign_in(edit connection, tokens) else return
+  loop {
+    line = next_line(edit connection)
+    reply = respond(party, line) catch e {
+      match e {
+        // The client may be speaking another protocol, so its later lines mustn't run as commands.
+        Rejection(:unknown) => return connection.send("ERR unknown\n")
+        Rejection(reason) => "ERR {reason.name}"
+        error.Error(failure) => {
+          Log.line("can't save a change: {failure}")
+          "ERR down"
+        }
+      }
+    }
+
+    connection.send("{reply}\n")
+  }
+}
+
+fn next_line(edit connection: listener.Connection) -> List<u8> {
+  connection.mark_idle()  // A shutdown doesn't wait for a connection that is between requests.
+  connection.read_line(max_line_size)
+}
+
+// Answers the connection's first line, and returns none if that doesn't sign anyone in.
+fn sign_in(edit connection: listener.Connection, tokens: config.Tokens) -> Party? {
+  outcome: auth_throttle.Outcome<Text> = match protocol.parse_hello(next_line(edit connection)) {
+    some(token) => auth_throttle.verify_token_text(connection.socket, token, tokens)
+    none => :invalid
+  }
+
+  match outcome {
+    :valid(owner) => {
+      connection.send("OK {owner}\n")
+      return Party.parse(owner) else panic("main has checked each token's owner")
+    }
+    :invalid => connection.send("ERR token\n")
+    :try_later => connection.send("ERR busy\n")
+  }
+
+  none
+}
+
+fn respond(party: Party, line: [u8]) -> Text {
+  match protocol.parse(line) {
+    :query(query) => queries.run(database.state(), party, query)
+    :command(command) =>
+      database.change(rules.no_caller(), (state, _) => commands.run(edit state, party, command))
+  }
+}
+
+pub fn send_goodbye(socket: net.Conn, reason: listener.EndReason) {
+  match reason {
+    :full => _ = Net.write(socket, "ERR busy\n")
+    :too_long => _ = Net.write(socket, "ERR long\n")
+    :draining | :idle | :stopped(_) | :closed | :aborted => {}
+  }
+}
