@@ -3,6 +3,7 @@
 import ./parties { Party }
 import ./protocol { Command }
 import ./rejection { Rejection }
+import ./replies
 import ./shelters
 import ./state { State }
 
@@ -11,6 +12,8 @@ pub fn run(edit state: State, party: Party, command: Command) -> Text {
   match (party.role, command) {
     (:shelter, :order(reference, need)) =>
       "OK order={shelters.place_order(edit state, party.name, reference, need)}"
+    (:shelter, :cancel(id, total)) =>
+      "OK {replies.order_line(id, shelters.cancel(edit state, party.name, id, total))}"
     else => fail Rejection.forbidden
   }
 }

@@ -3,6 +3,7 @@ must not panic
 
 import server/store
 import ./diets { Diet }
+import ./rejection { Rejection }
 import ./terms { Count, Mealtime, Name, Portions, Reference }
 
 // What a shelter asked for.
@@ -25,4 +26,19 @@ pub fn Order.new(shelter: Name, reference: Reference, need: Need) -> Order {
   claim result.need == need and result.waiting == need.portions
 
   Order { shelter, reference, need, waiting: need.portions }
+}
+
+// Cancels waiting portions until `total` have been canceled. Since it takes a total, a repeat
+// changes nothing.
+pub fn Order.cancel_up_to(edit self, total: Count) {
+  claim succeeds == (old @canceled <= total <= old @canceled + old @waiting)
+  claim if succeeds { @canceled == total } else { identical(self, old self) }
+
+  // Food that has left a kitchen can't be canceled.
+  claim @traveling == old @traveling and @delivered == old @delivered and @need == old @need
+
+  if total < @canceled { fail Rejection.conflict }
+  if total - @canceled > @waiting { fail Rejection.over }
+  @waiting -= total - @canceled
+  @canceled = total
 }

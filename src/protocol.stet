@@ -2,11 +2,11 @@
 import ./diets { Diet }
 import ./orders { Need }
 import ./rejection { Rejection }
-import ./terms { Mealtime, Portions, Reference }
+import ./terms { Count, Mealtime, OrderId, Portions, Reference }
 
 pub type Request = command(Command) | query(Query)
 
-pub type Command = | order(reference: Reference, need: Need)
+pub type Command = order(reference: Reference, need: Need) | cancel(order: OrderId, total: Count)
 
 pub type Query = | orders(mealtime: Mealtime)
 
@@ -26,13 +26,14 @@ pub fn parse(line: [u8]) -> Request {
         portions: parse_portions(portions),
       })
     )
+    ["CANCEL", order, total] => :command(:cancel(OrderId(parse_number(order)), parse_count(total)))
     ["ORDERS", mealtime] => :query(:orders(parse_mealtime(mealtime)))
     [word, ..] if is_command(word) => fail Rejection.args
     else => fail Rejection.unknown
   }
 }
 
-fn is_command(word: Str) -> Bool { word is "ORDER" | "ORDERS" }
+fn is_command(word: Str) -> Bool { word is "ORDER" | "CANCEL" | "ORDERS" }
 
 fn parse_reference(word: Str) -> Reference { Reference.of(word) else fail Rejection.name }
 fn parse_mealtime(word: Str) -> Mealtime { Mealtime.parse(word) else fail Rejection.mealtime }
@@ -43,3 +44,5 @@ fn parse_number(word: Str) -> Int { word.parse_digits(10) else fail Rejection.nu
 fn parse_portions(word: Str) -> Portions {
   Portions.of(parse_number(word)) else fail Rejection.number
 }
+
+fn parse_count(word: Str) -> Count { Count.of(parse_number(word)) else fail Rejection.number }

@@ -22,7 +22,11 @@ test "a malformed request is told why" {
 test "each request is refused to the other roles" {
   var queue = Queue()
   role = each("shelter", "kitchen", "driver")
-  for (line, allowed) in [("ORDER a {lunch} regular 1", "shelter"), ("ORDERS {lunch}", "shelter")] {
+  for (line, allowed) in [
+    ("ORDER a {lunch} regular 1", "shelter"),
+    ("CANCEL 1 1", "shelter"),
+    ("ORDERS {lunch}", "shelter"),
+  ] {
     expect (queue.send("{role}/same-name", line) == "ERR forbidden") == (role != allowed)
   }
 }

@@ -7,5 +7,7 @@ pub type Rejection =
   | mealtime   // The mealtime is malformed.
   | diet       // The diet has a label that isn't known.
   | forbidden  // The command is for another role.
+  | missing    // There's no such thing, or it belongs to someone else.
+  | over       // It's for more portions than there are.
   | conflict   // It contradicts an earlier request.
   | quota      // The caller has reached one of its quotas.

@@ -31,3 +31,24 @@ test "a shelter's quota for a mealtime holds up nobody else" {
   queue.accept(north, "ORDER more {dinner} regular 1")
   queue.accept(south, "ORDER more {lunch} regular 1")
 }
+
+test "a cancellation gives a total, so a repeat cancels no more" {
+  var queue = Queue()
+  queue.accept(north, "ORDER a {lunch} regular 100")
+  for _ in 0..2 {
+    expect queue.send(north, "CANCEL 1 30")
+      .ends_with("waiting=70 traveling=0 delivered=0 canceled=30")
+  }
+
+  expect queue.send(north, "CANCEL 1 29") == "ERR conflict"
+  expect queue.send(north, "CANCEL 1 101") == "ERR over"
+  expect queue.send(north, "CANCEL 1 100")
+    .ends_with("waiting=0 traveling=0 delivered=0 canceled=100")
+}
+
+test "only its shelter can cancel an order" {
+  var queue = Queue()
+  queue.accept(north, "ORDER a {lunch} regular 100")
+  expect queue.send(south, "CANCEL 1 30") == "ERR missing"
+  expect queue.send(north, "CANCEL 2 30") == "ERR missing"
+}
