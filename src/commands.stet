@@ -1,5 +1,6 @@
 // The requests that write, and which role may send each. A command edits a draft of the State,
 // which is discarded if it's rejected.
+import ./kitchens
 import ./parties { Party }
 import ./protocol { Command }
 import ./rejection { Rejection }
@@ -14,6 +15,10 @@ pub fn run(edit state: State, party: Party, command: Command) -> Text {
       "OK order={shelters.place_order(edit state, party.name, reference, need)}"
     (:shelter, :cancel(id, total)) =>
       "OK {replies.order_line(id, shelters.cancel(edit state, party.name, id, total))}"
+    (:kitchen, :ready(reference, offer)) =>
+      "OK batch={kitchens.call_in(edit state, party.name, reference, offer)}"
+    (:kitchen, :discard(id, total)) =>
+      "OK {replies.batch_line(id, kitchens.discard(edit state, party.name, id, total))}"
     else => fail Rejection.forbidden
   }
 }

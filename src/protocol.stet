@@ -1,14 +1,19 @@
 // Parses a line into a request. README.md lists the commands.
+import ./batches { Offer }
 import ./diets { Diet }
 import ./orders { Need }
 import ./rejection { Rejection }
-import ./terms { Count, Mealtime, OrderId, Portions, Reference }
+import ./terms { BatchId, Count, Mealtime, OrderId, Portions, Reference }
 
 pub type Request = command(Command) | query(Query)
 
-pub type Command = order(reference: Reference, need: Need) | cancel(order: OrderId, total: Count)
+pub type Command =
+  | order(reference: Reference, need: Need)
+  | cancel(order: OrderId, total: Count)
+  | ready(reference: Reference, offer: Offer)
+  | discard(batch: BatchId, total: Count)
 
-pub type Query = | orders(mealtime: Mealtime)
+pub type Query = orders(Mealtime) | batches(Mealtime)
 
 // Returns the token in a connection's first line.
 pub fn parse_hello(line: [u8]) -> Text? {
@@ -27,13 +32,25 @@ pub fn parse(line: [u8]) -> Request {
       })
     )
     ["CANCEL", order, total] => :command(:cancel(OrderId(parse_number(order)), parse_count(total)))
+    ["READY", reference, mealtime, diet, portions] => :command(
+      :ready(parse_reference(reference), Offer {
+        mealtime: parse_mealtime(mealtime),
+        diet: parse_diet(diet),
+        portions: parse_portions(portions),
+      })
+    )
+    ["DISCARD", batch, total] =>
+      :command(:discard(BatchId(parse_number(batch)), parse_count(total)))
     ["ORDERS", mealtime] => :query(:orders(parse_mealtime(mealtime)))
+    ["BATCHES", mealtime] => :query(:batches(parse_mealtime(mealtime)))
     [word, ..] if is_command(word) => fail Rejection.args
     else => fail Rejection.unknown
   }
 }
 
-fn is_command(word: Str) -> Bool { word is "ORDER" | "CANCEL" | "ORDERS" }
+fn is_command(word: Str) -> Bool {
+  word is "ORDER" | "CANCEL" | "READY" | "DISCARD" | "ORDERS" | "BATCHES"
+}
 
 fn parse_reference(word: Str) -> Reference { Reference.of(word) else fail Rejection.name }
 fn parse_mealtime(word: Str) -> Mealtime { Mealtime.parse(word) else fail Rejection.mealtime }

@@ -26,6 +26,9 @@ test "each request is refused to the other roles" {
     ("ORDER a {lunch} regular 1", "shelter"),
     ("CANCEL 1 1", "shelter"),
     ("ORDERS {lunch}", "shelter"),
+    ("READY a {lunch} regular 1", "kitchen"),
+    ("DISCARD 1 1", "kitchen"),
+    ("BATCHES {lunch}", "kitchen"),
   ] {
     expect (queue.send("{role}/same-name", line) == "ERR forbidden") == (role != allowed)
   }

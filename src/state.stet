@@ -2,8 +2,9 @@
 // that a request can be recognized however late it's repeated.
 import server/saved_state
 import server/store
+import ./batches { Batch }
 import ./orders { Order }
-import ./terms { Name, OrderId, Reference }
+import ./terms { BatchId, Name, OrderId, Reference }
 
 // In an index, a mealtime is its word.
 pub data OrderIndexes {
@@ -20,8 +21,23 @@ pub OrderIndexes is store.Indexes<OrderId, Order> {
   }
 }
 
+pub data BatchIndexes {
+  reference: store.Index<(Name, Reference)>,
+  kitchen: store.Index<Name>,
+  kitchen_and_mealtime: store.Index<(Name, Text)>,
+}
+
+pub BatchIndexes is store.Indexes<BatchId, Batch> {
+  fn add_keys(edit self, _id: BatchId, batch: Batch) {
+    @reference.add_unique((batch.kitchen, batch.reference))
+    @kitchen.add(batch.kitchen)
+    @kitchen_and_mealtime.add((batch.kitchen, batch.offer.mealtime.word()))
+  }
+}
+
 pub type State {
   pub orders: store.Table<OrderId, Order, store.InMemory, OrderIndexes> = store.Table(),
+  pub batches: store.Table<BatchId, Batch, store.InMemory, BatchIndexes> = store.Table(),
 }
 
 pub State is store.Tables
@@ -36,5 +52,11 @@ pub State is saved_state.Stored {
     })
 
     tx.guard_rule("what an order asks for never changes", needs_are_fixed)
+
+    offers_are_fixed = after.batches.all_changes(before.batches, (_, earlier, later) => {
+      earlier is not some(was) or (later is some(now) and now.offer == was.offer)
+    })
+
+    tx.guard_rule("what a kitchen called in never changes", offers_are_fixed)
   }
 }

@@ -12,6 +12,7 @@ pub type Count = Int where 0 <= it <= max_portions
 
 // The server numbers each kind from 1.
 pub type OrderId = distinct Int
+pub type BatchId = distinct Int
 
 // The name of a shelter, a kitchen or a driver.
 pub type Name = Text where is_word(it)

@@ -1,0 +1,38 @@
+// What a kitchen can do.
+import ./batches { Batch, Offer }
+import ./quotas
+import ./rejection { Rejection }
+import ./state { State }
+import ./terms { BatchId, Count, Name, Reference }
+
+// Records a batch that's ready to be picked up. A repeat gets the id of the first.
+pub fn call_in(edit state: State, kitchen: Name, reference: Reference, offer: Offer) -> BatchId {
+  if state.batches.find(it => it.reference, (kitchen, reference)) is some((id, earlier)) {
+    if earlier.offer != offer { fail Rejection.conflict }
+    return id
+  }
+
+  quotas.check_total(state.batches.count_by(it => it.kitchen, kitchen))
+  quotas.check_mealtime(
+    state.batches.count_by(it => it.kitchen_and_mealtime, (kitchen, offer.mealtime.word()))
+  )
+
+  id = BatchId(state.batches.size() + 1)
+  state.batches.insert(id, Batch(kitchen, reference, offer))
+  id
+}
+
+// Returns the batch as it now stands.
+pub fn discard(edit state: State, kitchen: Name, id: BatchId, total: Count) -> Batch {
+  claim if succeeds {
+    (old state).batches.row(id) is some(was) and was.kitchen == kitchen
+  }
+
+  claim state.batches.differs_only_at(old state.batches, id)
+
+  var batch = state.batches.get(id) else fail Rejection.missing
+  if batch.kitchen != kitchen { fail Rejection.missing }
+  batch.discard_up_to(total)
+  state.batches.put(id, batch)
+  batch
+}
