@@ -1,0 +1,92 @@
+// The arithmetic of sharing a batch among orders. Each list has an item for each order, oldest
+// first.
+import decimal
+import ./terms { Count }
+
+// One order that a batch suits. `promised` is what's left of its share from the batch's last load.
+pub data Demand { waiting: Count, promised: Count, has_dietary_need: Bool }
+
+// Whether `share` is fair to one need, when `supply` is shared among needs that add up to `whole`.
+// It's all of the need if there's enough, and otherwise less than a portion from the exact ratio.
+spec fn is_fair(share: Int, supply: Int, need: Int, whole: Int) -> Bool {
+  if supply >= whole { return share == need }
+  (share - 1) * whole < supply * need < (share + 1) * whole
+}
+
+// Gives each need all that it asks for if there's enough, and otherwise a share in proportion.
+// Portions that rounding leaves over go to the shares that lost most by it, and then to the oldest.
+fn in_proportion(supply: Count, needs: [Int]) -> List<Int> {
+  proved require every need in needs { need >= 0 }
+  claim result.size == needs.size
+  claim result.sum() == min(supply, needs.sum())
+  claim every i in 0..needs.size { 0 <= result[i] <= needs[i] }
+  claim every i in 0..needs.size { is_fair(result[i], supply, needs[i], needs.sum()) }
+
+  if supply >= needs.sum() { return copy needs }
+  decimal.split_by_weights(supply, needs) else panic("some need is positive")
+}
+
+// Raises the shares toward their limits with what's left of the supply, in proportion to how far
+// short each one is.
+fn top_up(supply: Count, shares: [Int], limits: [Int]) -> List<Int> {
+  proved require shares.size == limits.size and shares.sum() <= supply
+  proved require every i in 0..shares.size { 0 <= shares[i] <= limits[i] }
+  claim result.size == shares.size
+  claim result.sum() == min(supply, limits.sum())
+  claim every i in 0..shares.size { shares[i] <= result[i] <= limits[i] }
+  claim every i in 0..shares.size {
+    is_fair(
+      result[i] - shares[i],
+      supply - shares.sum(),
+      limits[i] - shares[i],
+      limits.sum() - shares.sum(),
+    )
+  }
+
+  shortfalls = List.filled_by(shares.size, i => limits[i] - shares[i])
+  extras = in_proportion(supply - shares.sum(), shortfalls)
+  List.filled_by(shares.size, i => shares[i] + extras[i])
+}
+
+// Returns each order's share of the portions that a batch has ready. Promises come first, so that
+// the orders that one vehicle had no room for don't lose their shares to those that it served.
+// Dietary needs come next, since they can't be met from just any batch.
+pub fn share_batch(ready: Count, demands: [Demand]) -> List<Int> {
+  claim result.size == demands.size
+
+  // Nobody gets more than they wait for, and no food is held back while somebody waits for it.
+  claim every i in 0..demands.size { 0 <= result[i] <= demands[i].waiting }
+  claim result.sum() == min(ready, demands.sum(demand => demand.waiting))
+
+  // A promise is kept as long as it's needed and the batch has the food.
+  claim if demands.sum(demand => min(demand.promised, demand.waiting)) <= ready {
+    every i in 0..demands.size { result[i] >= min(demands[i].promised, demands[i].waiting) }
+  }
+
+  // A new batch is shared in proportion among the dietary needs, and then among the rest.
+  spec dietary = demands.sum(demand => if demand.has_dietary_need { demand.waiting } else { 0 })
+  spec regular = demands.sum(demand => if demand.has_dietary_need { 0 } else { demand.waiting })
+  spec is_new = demands.all(demand => demand.promised == 0)
+  claim if is_new {
+    every i in 0..demands.size {
+      if demands[i].has_dietary_need {
+        is_fair(result[i], ready, demands[i].waiting, dietary)
+      } else {
+        is_fair(result[i], max(ready - dietary, 0), demands[i].waiting, regular)
+      }
+    }
+  }
+
+  kept = in_proportion(ready, demands.map(demand => Int(min(demand.promised, demand.waiting))))
+  dietary_limits = List.filled_by(demands.size, i => {
+    if demands[i].has_dietary_need { Int(demands[i].waiting) } else { kept[i] }
+  })
+
+  with_dietary = top_up(ready, kept, dietary_limits)
+  limits = demands.map(demand => Int(demand.waiting))
+
+  prove if is_new { kept.sum() == 0 and kept.all(share => share == 0) }
+  prove if is_new { dietary_limits.sum() == dietary }
+  prove limits.sum() == dietary + regular
+  top_up(ready, with_dietary, limits)
+}
