@@ -33,3 +33,28 @@ pub fn Diet.is_regular(self) -> Bool { @labels.is_empty() }
 pub fn Diet.word(self) -> Text {
   if @is_regular() { "regular" } else { @labels.map(label => label.word).join("+") }
 }
+
+// Whether someone who needs the diet `needed` may eat this food. A label counts only if the kitchen
+// gave it, except that vegan food is vegetarian. Vegan doesn't count as dairy-free or egg-free,
+// since those are promises about traces too.
+pub fn Diet.suits(self, needed: Diet) -> Bool {
+  claim result == every label in needed.labels {
+    @labels.has(label) or (label is :vegetarian and @labels.has(:vegan))
+  }
+
+  // Nobody with an allergy gets food that isn't declared safe, and no vegan gets cheese.
+  claim if result {
+    every label in needed.labels {
+      if label is :gluten_free | :dairy_free | :egg_free | :nut_free | :soy_free | :fish_free
+          | :vegan {
+        @labels.has(label)
+      }
+    }
+  }
+
+  needed.labels.all(label => @meets(label))
+}
+
+fn Diet.meets(self, label: Label) -> Bool {
+  @labels.has(label) or (label is :vegetarian and @labels.has(:vegan))
+}
