@@ -1,6 +1,4 @@
 // One batch of cooked meals. Other modules can't write its counts.
-must not panic
-
 import server/store
 import ./diets { Diet }
 import ./rejection { Rejection }
@@ -38,4 +36,11 @@ pub fn Batch.discard_up_to(edit self, total: Count) {
   if total - @discarded > @ready { fail Rejection.over }
   @ready -= total - @discarded
   @discarded = total
+}
+
+pub fn Batch.hand_over(edit self, portions: Portions) {
+  require portions <= @ready
+
+  @ready -= portions
+  @loaded += portions
 }

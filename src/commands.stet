@@ -1,5 +1,6 @@
 // The requests that write, and which role may send each. A command edits a draft of the State,
 // which is discarded if it's rejected.
+import ./drivers
 import ./kitchens
 import ./parties { Party }
 import ./protocol { Command }
@@ -19,6 +20,10 @@ pub fn run(edit state: State, party: Party, command: Command) -> Text {
       "OK batch={kitchens.call_in(edit state, party.name, reference, offer)}"
     (:kitchen, :discard(id, total)) =>
       "OK {replies.batch_line(id, kitchens.discard(edit state, party.name, id, total))}"
+    (:driver, :load(reference, trip)) => {
+      id = drivers.issue_load(edit state, party.name, reference, trip)
+      replies.manifest(state, id)
+    }
     else => fail Rejection.forbidden
   }
 }

@@ -55,6 +55,9 @@ pub fn Diet.suits(self, needed: Diet) -> Bool {
   needed.labels.all(label => @meets(label))
 }
 
+// The more labels that food meets, the more diets it suits.
+pub fn Diet.labels_met(self) -> Size { Label.all.count(label => @meets(label)) }
+
 fn Diet.meets(self, label: Label) -> Bool {
   @labels.has(label) or (label is :vegetarian and @labels.has(:vegan))
 }

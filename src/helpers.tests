@@ -40,3 +40,12 @@ pub fn are_rules_kept(before: State, after: State) -> Bool {
   saved_state.run_rules(before, after, edit tx)
   tx.broken_rule is none
 }
+
+// Returns the value of `key=value` in a line of a reply.
+pub fn field(line: Str, key: Str) -> Text {
+  for word in line.words() {
+    if word.strip_prefix("{key}=") is some(value) { return value }
+  }
+
+  panic("the line has no such field")
+}

@@ -1,6 +1,4 @@
 // One order, and the ways that its portions move. Other modules can't write its counts.
-must not panic
-
 import server/store
 import ./diets { Diet }
 import ./rejection { Rejection }
@@ -41,4 +39,11 @@ pub fn Order.cancel_up_to(edit self, total: Count) {
   if total - @canceled > @waiting { fail Rejection.over }
   @waiting -= total - @canceled
   @canceled = total
+}
+
+pub fn Order.dispatch(edit self, portions: Portions) {
+  require portions <= @waiting
+
+  @waiting -= portions
+  @traveling += portions
 }

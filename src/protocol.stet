@@ -1,9 +1,10 @@
 // Parses a line into a request. README.md lists the commands.
 import ./batches { Offer }
 import ./diets { Diet }
+import ./loads { Trip }
 import ./orders { Need }
 import ./rejection { Rejection }
-import ./terms { BatchId, Count, Mealtime, OrderId, Portions, Reference }
+import ./terms { BatchId, Capacity, Count, Mealtime, Name, OrderId, Portions, Reference }
 
 pub type Request = command(Command) | query(Query)
 
@@ -12,6 +13,7 @@ pub type Command =
   | cancel(order: OrderId, total: Count)
   | ready(reference: Reference, offer: Offer)
   | discard(batch: BatchId, total: Count)
+  | load(reference: Reference, trip: Trip)
 
 pub type Query = orders(Mealtime) | batches(Mealtime)
 
@@ -41,6 +43,13 @@ pub fn parse(line: [u8]) -> Request {
     )
     ["DISCARD", batch, total] =>
       :command(:discard(BatchId(parse_number(batch)), parse_count(total)))
+    ["LOAD", reference, kitchen, mealtime, capacity] => :command(
+      :load(parse_reference(reference), Trip {
+        kitchen: parse_name(kitchen),
+        mealtime: parse_mealtime(mealtime),
+        capacity: parse_capacity(capacity),
+      })
+    )
     ["ORDERS", mealtime] => :query(:orders(parse_mealtime(mealtime)))
     ["BATCHES", mealtime] => :query(:batches(parse_mealtime(mealtime)))
     [word, ..] if is_command(word) => fail Rejection.args
@@ -49,9 +58,10 @@ pub fn parse(line: [u8]) -> Request {
 }
 
 fn is_command(word: Str) -> Bool {
-  word is "ORDER" | "CANCEL" | "READY" | "DISCARD" | "ORDERS" | "BATCHES"
+  word is "ORDER" | "CANCEL" | "READY" | "DISCARD" | "LOAD" | "ORDERS" | "BATCHES"
 }
 
+fn parse_name(word: Str) -> Name { Name.of(word) else fail Rejection.name }
 fn parse_reference(word: Str) -> Reference { Reference.of(word) else fail Rejection.name }
 fn parse_mealtime(word: Str) -> Mealtime { Mealtime.parse(word) else fail Rejection.mealtime }
 fn parse_diet(word: Str) -> Diet { Diet.parse(word) else fail Rejection.diet }
@@ -63,3 +73,7 @@ fn parse_portions(word: Str) -> Portions {
 }
 
 fn parse_count(word: Str) -> Count { Count.of(parse_number(word)) else fail Rejection.number }
+
+fn parse_capacity(word: Str) -> Capacity {
+  Capacity.of(parse_number(word)) else fail Rejection.number
+}

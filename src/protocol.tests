@@ -9,6 +9,8 @@ test "a malformed request is told why" {
     ("ORDER {"a".repeat(41)} {lunch} regular 1", "name"),
     ("ORDER a lunch regular 1", "mealtime"),
     ("ORDER a {lunch} peanut-free 1", "diet"),
+    ("LOAD a depot {lunch} 0", "number"),
+    ("LOAD a depot {lunch} 10001", "number"),
     ("ORDER a {lunch} regular 0", "number"),
     ("ORDER a {lunch} regular -1", "number"),
     ("ORDER a {lunch} regular 100001", "number"),
@@ -29,6 +31,7 @@ test "each request is refused to the other roles" {
     ("READY a {lunch} regular 1", "kitchen"),
     ("DISCARD 1 1", "kitchen"),
     ("BATCHES {lunch}", "kitchen"),
+    ("LOAD a depot {lunch} 1", "driver"),
   ] {
     expect (queue.send("{role}/same-name", line) == "ERR forbidden") == (role != allowed)
   }

@@ -1,7 +1,9 @@
 // The text of replies, without the last newline.
 import ./batches { Batch }
+import ./loads { Drop }
 import ./orders { Order }
-import ./terms { BatchId, OrderId }
+import ./state { State }
+import ./terms { BatchId, DropId, LoadId, OrderId }
 
 pub fn listing(lines: [Text]) -> Text {
   var text = "OK {lines.size}"
@@ -19,4 +21,19 @@ pub fn order_line(id: OrderId, order: Order) -> Text {
 pub fn batch_line(id: BatchId, batch: Batch) -> Text {
   "batch={id} ref={batch.reference} diet={batch.offer.diet.word()} cooked={batch.offer.portions} "
     + "ready={batch.ready} loaded={batch.loaded} discarded={batch.discarded}"
+}
+
+pub fn drop_line(state: State, id: DropId, drop: Drop) -> Text {
+  load = state.load(drop.load)
+  diet =
+    state.batches.read(drop.batch, batch => batch.offer.diet.word()) else panic("no such batch")
+  "drop={id} order={drop.order} batch={drop.batch} shelter={state.order(drop.order).shelter} "
+    + "kitchen={load.trip.kitchen} driver={load.driver} mealtime={load.trip.mealtime.word()} "
+    + "diet={diet} portions={drop.portions}"
+}
+
+// Lists a load's drops.
+pub fn manifest(state: State, id: LoadId) -> Text {
+  rows = state.drops.all_with_key(it => it.load, id)
+  listing(rows.map(row => drop_line(state, row.key(), row.value())))
 }

@@ -3,14 +3,16 @@
 import server/saved_state
 import server/store
 import ./batches { Batch }
+import ./loads { Drop, Load }
 import ./orders { Order }
-import ./terms { BatchId, Name, OrderId, Reference }
+import ./terms { BatchId, Count, DropId, LoadId, Name, OrderId, Reference }
 
 // In an index, a mealtime is its word.
 pub data OrderIndexes {
   reference: store.Index<(Name, Reference)>,
   shelter: store.Index<Name>,
   shelter_and_mealtime: store.Index<(Name, Text)>,
+  waiting_for: store.Index<Text>,  // The queue for each mealtime.
 }
 
 pub OrderIndexes is store.Indexes<OrderId, Order> {
@@ -18,6 +20,7 @@ pub OrderIndexes is store.Indexes<OrderId, Order> {
     @reference.add_unique((order.shelter, order.reference))
     @shelter.add(order.shelter)
     @shelter_and_mealtime.add((order.shelter, order.need.mealtime.word()))
+    if order.waiting > 0 { @waiting_for.add(order.need.mealtime.word()) }
   }
 }
 
@@ -35,14 +38,41 @@ pub BatchIndexes is store.Indexes<BatchId, Batch> {
   }
 }
 
+pub data LoadIndexes { reference: store.Index<(Name, Reference)>, driver: store.Index<Name> }
+
+pub LoadIndexes is store.Indexes<LoadId, Load> {
+  fn add_keys(edit self, _id: LoadId, load: Load) {
+    @reference.add_unique((load.driver, load.reference))
+    @driver.add(load.driver)
+  }
+}
+
+pub data DropIndexes { load: store.Index<LoadId> }
+
+pub DropIndexes is store.Indexes<DropId, Drop> {
+  fn add_keys(edit self, _id: DropId, drop: Drop) { @load.add(drop.load) }
+}
+
+// The shares of a batch that the last vehicle had no room for. They don't reserve an order's
+// portions, so another kitchen may fill the order first.
+pub type Promises = Map<OrderId, Count>
+
 pub type State {
   pub orders: store.Table<OrderId, Order, store.InMemory, OrderIndexes> = store.Table(),
   pub batches: store.Table<BatchId, Batch, store.InMemory, BatchIndexes> = store.Table(),
+  pub promises: store.Table<BatchId, Promises> = store.Table(),
+  pub loads: store.Table<LoadId, Load, store.InMemory, LoadIndexes> = store.Table(),
+  pub drops: store.Table<DropId, Drop, store.InMemory, DropIndexes> = store.Table(),
 }
 
 pub State is store.Tables
 
 pub const database = saved_state.Database<State>.new()
+
+// These are for ids that came from the store, and not from a client.
+pub fn State.order(self, id: OrderId) -> Order { @orders.get(id) else panic("no such order") }
+pub fn State.batch(self, id: BatchId) -> Batch { @batches.get(id) else panic("no such batch") }
+pub fn State.load(self, id: LoadId) -> Load { @loads.get(id) else panic("no such load") }
 
 pub State is saved_state.Stored {
   // This runs after every change, and nothing is saved if a rule is broken.

@@ -10,9 +10,14 @@ pub type Portions = Int where 1 <= it <= max_portions
 // A part of one, which may be nothing.
 pub type Count = Int where 0 <= it <= max_portions
 
+// How many portions a vehicle holds. The limit also bounds the rows that one load writes.
+pub type Capacity = Int where 1 <= it <= 10_000
+
 // The server numbers each kind from 1.
 pub type OrderId = distinct Int
 pub type BatchId = distinct Int
+pub type LoadId = distinct Int
+pub type DropId = distinct Int
 
 // The name of a shelter, a kitchen or a driver.
 pub type Name = Text where is_word(it)

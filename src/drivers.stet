@@ -1,0 +1,91 @@
+// What a driver can do, which is to have a vehicle loaded.
+import ./loads { Drop, Load, Trip }
+import ./quotas
+import ./rejection { Rejection }
+import ./sharing { Demand }
+import ./state { State }
+import ./terms { BatchId, Count, DropId, LoadId, Name, OrderId, Reference }
+
+// Fills a vehicle from a kitchen's batches. A repeat gets the id of the first load.
+pub fn issue_load(edit state: State, driver: Name, reference: Reference, trip: Trip) -> LoadId {
+  if state.loads.find(it => it.reference, (driver, reference)) is some((id, earlier)) {
+    if earlier.trip != trip { fail Rejection.conflict }
+    return id
+  }
+
+  quotas.check_total(state.loads.count_by(it => it.driver, driver))
+
+  id = LoadId(state.loads.size() + 1)
+  state.loads.insert(id, Load(driver, reference, trip))
+  for batch_id in batches_in_loading_order(state, trip) {
+    if state.load(id).room() == 0 { break }
+    load_from_batch(edit state, id, batch_id)
+  }
+
+  if state.load(id).portions == 0 { fail Rejection.nothing }
+  id
+}
+
+// Dietary batches go first, so that they aren't stuck behind the regular ones when vehicles are
+// few. Among them the plainest go first, which saves the others for those who can eat nothing else.
+fn batches_in_loading_order(state: State, trip: Trip) -> List<BatchId> {
+  key = (trip.kitchen, trip.mealtime.word())
+  var batches = state.batches.all_with_key(it => it.kitchen_and_mealtime, key).to_list()
+  batches.retain(((_, batch)) => batch.ready > 0)
+  batches.sort_by(((_, batch)) => (batch.offer.diet.is_regular(), batch.offer.diet.labels_met()))
+  batches.map(((id, _)) => id)
+}
+
+// Shares out a batch, and loads the shares, oldest order first, until the vehicle is full. The rest
+// are kept as promises for the next vehicle.
+fn load_from_batch(edit state: State, load_id: LoadId, batch_id: BatchId) {
+  var room = state.load(load_id).room(), promises = Map<OrderId, Count>()
+  for (order_id, share) in shares_of(state, batch_id) {
+    portions = min(share, room)
+    if portions > 0 {
+      dispatch(edit state, Drop { load: load_id, batch: batch_id, order: order_id, portions })
+    }
+
+    if portions < share { promises[order_id] = share - portions }
+    room -= portions
+  }
+
+  if promises.is_empty() {
+    state.promises.remove(batch_id)
+  } else {
+    state.promises.put(batch_id, promises)
+  }
+}
+
+// Returns the waiting orders that a batch suits, oldest first, each with its share.
+fn shares_of(state: State, batch_id: BatchId) -> List<(OrderId, Count)> {
+  batch = state.batch(batch_id)
+  promises = state.promises.get(batch_id) else Map()
+  var ids = List<OrderId>(), demands = List<Demand>()
+  for row in state.orders.all_with_key(it => it.waiting_for, batch.offer.mealtime.word()) {
+    order = row.value()
+    if not batch.offer.diet.suits(order.need.diet) { continue }
+    ids.push(row.key())
+    demands.push(Demand {
+      waiting: order.waiting,
+      promised: promises.get(row.key()) else 0,
+      has_dietary_need: not order.need.diet.is_regular(),
+    })
+  }
+
+  shares = sharing.share_batch(batch.ready, demands)
+  List.filled_by(ids.size, i => (ids[i], Count(shares[i])))
+}
+
+// Moves a drop's portions from its batch onto its vehicle.
+fn dispatch(edit state: State, drop: Drop) {
+  var order = state.order(drop.order), batch = state.batch(drop.batch), load = state.load(drop.load)
+  order.dispatch(drop.portions)
+  batch.hand_over(drop.portions)
+  load.add(drop.portions)
+
+  state.orders.put(drop.order, order)
+  state.batches.put(drop.batch, batch)
+  state.loads.put(drop.load, load)
+  state.drops.insert(DropId(state.drops.size() + 1), drop)
+}

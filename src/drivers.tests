@@ -1,0 +1,97 @@
+import ./helpers { Queue, dinner, lunch }
+
+const depot = "kitchen/depot"
+const ann = "driver/ann"
+
+// Each order is a shelter, a diet and a number, and each batch is a diet and a number.
+fn queue_with(orders: [Str], batches: [Str]) -> Queue {
+  var queue = Queue()
+  for i, order in orders {
+    (shelter, meals) = order.cut(' ')
+    queue.accept("shelter/{shelter}", "ORDER r{i} {lunch} {meals else ""}")
+  }
+
+  for i, batch in batches { queue.accept(depot, "READY r{i} {lunch} {batch}") }
+
+  queue
+}
+
+// Asks for a new load, and returns each drop's shelter, diet and portions, or else the rejection.
+fn Queue.load(edit self, capacity: Int, kitchen: Str = "depot") -> Text {
+  reply = @send(ann, "LOAD r{@state.loads.size()} {kitchen} {lunch} {capacity}")
+  if reply.starts_with("ERR") { return reply }
+  reply.lines()[1..]
+    .map(line => ["shelter", "diet", "portions"].map(key => helpers.field(line, key)).join(" "))
+    .join(", ")
+}
+
+test "a load lists its drops, and moves their portions from waiting to traveling" {
+  var queue = queue_with(["north regular 300", "south regular 100"], ["halal 100"])
+  route = "kitchen=depot driver=ann mealtime={lunch}"
+  expect queue.send(ann, "LOAD a depot {lunch} 500").lines() == [
+    "OK 2",
+    "drop=1 order=1 batch=1 shelter=north {route} diet=halal portions=75",
+    "drop=2 order=2 batch=1 shelter=south {route} diet=halal portions=25",
+  ]
+  expect queue.send("shelter/north", "ORDERS {lunch}").contains("waiting=225 traveling=75")
+  expect queue.send(depot, "BATCHES {lunch}").contains("ready=0 loaded=100")
+}
+
+test "small vehicles deliver the same shares as a large one" {
+  var queue = queue_with(["north regular 300", "south regular 100"], ["regular 100"])
+  expect queue.load(40) == "north regular 40"
+  expect queue.load(40) == "north regular 35, south regular 5"
+  expect queue.load(40) == "south regular 20"
+  expect queue.load(40) == "ERR nothing"
+}
+
+test "a repeated request gets the same load, and its reference can't be used for another" {
+  var queue = queue_with(["north regular 300"], ["regular 100"])
+  first = queue.send(ann, "LOAD a depot {lunch} 40")
+  expect queue.send(ann, "LOAD a depot {lunch} 40") == first
+  other = each("depot {lunch} 41", "school {lunch} 40", "depot {dinner} 40")
+  expect queue.send(ann, "LOAD a {other}") == "ERR conflict"
+  expect queue.send("driver/bo", "LOAD a depot {lunch} 40").contains("drop=2")
+  expect queue.send(depot, "BATCHES {lunch}").contains("ready=20 loaded=80")
+}
+
+test "food of the wrong diet, mealtime or kitchen isn't loaded" {
+  var queue = queue_with(["north halal+nut-free 10"], ["regular 50", "halal 50", "nut-free 50"])
+  queue.accept(depot, "READY late {dinner} halal+nut-free 50")
+  queue.accept("kitchen/school", "READY a {lunch} halal+nut-free+soft 50")
+  expect queue.load(100) == "ERR nothing"
+  expect queue.send(ann, "LOAD a depot {dinner} 100") == "ERR nothing"
+  expect queue.load(100, "school") == "north halal+nut-free+soft 10"
+}
+
+test "special meals go first, and to those who can eat nothing else" {
+  var queue = queue_with(
+    ["east regular 500", "north vegetarian 50", "south vegan 20"],
+    ["regular 500", "vegan 20", "vegetarian 50"],
+  )
+  expect queue.load(100) == "north vegetarian 50, south vegan 20, east regular 30"
+}
+
+test "a share that's canceled goes to someone else" {
+  var queue = queue_with(["north regular 300", "south regular 100"], ["regular 100"])
+  expect queue.load(75) == "north regular 75"
+  expect queue.send("shelter/north", "CANCEL 1 226") == "ERR over"
+  queue.accept("shelter/south", "CANCEL 2 90")
+  expect queue.load(75) == "north regular 15, south regular 10"
+}
+
+test "a discard shrinks the shares that are left, in proportion" {
+  var queue = queue_with(["north regular 300", "south regular 100"], ["regular 100"])
+  expect queue.load(50) == "north regular 50"
+  expect queue.send(depot, "DISCARD 1 51") == "ERR over"
+  queue.accept(depot, "DISCARD 1 30")
+  expect queue.load(50) == "north regular 10, south regular 10"
+}
+
+test "a share at a kitchen that nobody can reach doesn't stop another from filling the order" {
+  var queue = queue_with(["north regular 100"], ["regular 100"])
+  expect queue.load(10) == "north regular 10"
+  queue.accept("kitchen/school", "READY a {lunch} regular 100")
+  expect queue.load(100, "school") == "north regular 90"
+  expect queue.load(100) == "ERR nothing"
+}

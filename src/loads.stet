@@ -1,0 +1,30 @@
+// A load is one trip of a vehicle, and a drop is its portions from one batch for one order.
+import server/store
+import ./terms { BatchId, Capacity, Count, LoadId, Mealtime, Name, OrderId, Portions, Reference }
+
+// What a driver asked for.
+pub data Trip { kitchen: Name, mealtime: Mealtime, capacity: Capacity }
+
+pub type Load {
+  pub readonly driver: Name,
+  pub readonly reference: Reference,
+  pub readonly trip: Trip,
+  pub readonly portions: Count = 0,
+}
+  claim @portions <= @trip.capacity
+
+pub Load is store.Row
+
+pub fn Load.new(driver: Name, reference: Reference, trip: Trip) -> Load {
+  Load { driver, reference, trip }
+}
+
+pub fn Load.room(self) -> Count { @trip.capacity - @portions }
+
+pub fn Load.add(edit self, portions: Portions) {
+  require @portions + portions <= @trip.capacity
+
+  @portions += portions
+}
+
+pub data Drop { load: LoadId, batch: BatchId, order: OrderId, portions: Portions }
