@@ -16,6 +16,10 @@ pub fn run(edit state: State, party: Party, command: Command) -> Text {
       "OK order={shelters.place_order(edit state, party.name, reference, need)}"
     (:shelter, :cancel(id, total)) =>
       "OK {replies.order_line(id, shelters.cancel(edit state, party.name, id, total))}"
+    (:shelter, :receive(id, arrived)) => {
+      drop = shelters.receive(edit state, party.name, id, arrived)
+      "OK drop={id} arrived={arrived} returned={drop.portions - arrived}"
+    }
     (:kitchen, :ready(reference, offer)) =>
       "OK batch={kitchens.call_in(edit state, party.name, reference, offer)}"
     (:kitchen, :discard(id, total)) =>

@@ -27,4 +27,10 @@ pub fn Load.add(edit self, portions: Portions) {
   @portions += portions
 }
 
-pub data Drop { load: LoadId, batch: BatchId, order: OrderId, portions: Portions }
+pub data Drop {
+  load: LoadId,
+  batch: BatchId,
+  order: OrderId,
+  portions: Portions,
+  arrived: Count? = none,  // The shelter's receipt. Until there is one, the drop is traveling.
+} where (arrived else 0) <= portions

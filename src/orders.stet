@@ -47,3 +47,12 @@ pub fn Order.dispatch(edit self, portions: Portions) {
   @waiting -= portions
   @traveling += portions
 }
+
+// Ends the journey of `sent` portions. Those that didn't arrive wait for another delivery.
+pub fn Order.settle(edit self, sent: Portions, arrived: Count) {
+  require arrived <= sent <= @traveling
+
+  @traveling -= sent
+  @delivered += arrived
+  @waiting += sent - arrived
+}

@@ -4,13 +4,14 @@ import ./diets { Diet }
 import ./loads { Trip }
 import ./orders { Need }
 import ./rejection { Rejection }
-import ./terms { BatchId, Capacity, Count, Mealtime, Name, OrderId, Portions, Reference }
+import ./terms { BatchId, Capacity, Count, DropId, Mealtime, Name, OrderId, Portions, Reference }
 
 pub type Request = command(Command) | query(Query)
 
 pub type Command =
   | order(reference: Reference, need: Need)
   | cancel(order: OrderId, total: Count)
+  | receive(drop: DropId, arrived: Count)
   | ready(reference: Reference, offer: Offer)
   | discard(batch: BatchId, total: Count)
   | load(reference: Reference, trip: Trip)
@@ -34,6 +35,8 @@ pub fn parse(line: [u8]) -> Request {
       })
     )
     ["CANCEL", order, total] => :command(:cancel(OrderId(parse_number(order)), parse_count(total)))
+    ["RECEIVE", drop, arrived] =>
+      :command(:receive(DropId(parse_number(drop)), parse_count(arrived)))
     ["READY", reference, mealtime, diet, portions] => :command(
       :ready(parse_reference(reference), Offer {
         mealtime: parse_mealtime(mealtime),
@@ -58,7 +61,7 @@ pub fn parse(line: [u8]) -> Request {
 }
 
 fn is_command(word: Str) -> Bool {
-  word is "ORDER" | "CANCEL" | "READY" | "DISCARD" | "LOAD" | "ORDERS" | "BATCHES"
+  word is "ORDER" | "CANCEL" | "RECEIVE" | "READY" | "DISCARD" | "LOAD" | "ORDERS" | "BATCHES"
 }
 
 fn parse_name(word: Str) -> Name { Name.of(word) else fail Rejection.name }

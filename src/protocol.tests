@@ -27,6 +27,7 @@ test "each request is refused to the other roles" {
   for (line, allowed) in [
     ("ORDER a {lunch} regular 1", "shelter"),
     ("CANCEL 1 1", "shelter"),
+    ("RECEIVE 1 1", "shelter"),
     ("ORDERS {lunch}", "shelter"),
     ("READY a {lunch} regular 1", "kitchen"),
     ("DISCARD 1 1", "kitchen"),

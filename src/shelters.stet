@@ -1,9 +1,10 @@
 // What a shelter can do.
+import ./loads { Drop }
 import ./orders { Need, Order }
 import ./quotas
 import ./rejection { Rejection }
 import ./state { State }
-import ./terms { Count, Name, OrderId, Reference }
+import ./terms { Count, DropId, Name, OrderId, Reference }
 
 // Adds an order to the queue. A repeat gets the id of the first.
 pub fn place_order(edit state: State, shelter: Name, reference: Reference, need: Need) -> OrderId {
@@ -35,4 +36,49 @@ pub fn cancel(edit state: State, shelter: Name, id: OrderId, total: Count) -> Or
   order.cancel_up_to(total)
   state.orders.put(id, order)
   order
+}
+
+// Records how many of a drop's portions arrived, and returns the drop with its receipt.
+pub fn receive(edit state: State, shelter: Name, id: DropId, arrived: Count) -> Drop {
+  claim if succeeds {
+    state.drops.row(id) == some(result) and result.arrived == some(arrived)
+  }
+
+  claim if succeeds {
+    state.orders.row(result.order) is some(order) and order.shelter == shelter
+  }
+
+  // A second receipt for a drop changes nothing, whatever it says.
+  claim if (old state).drops.row(id) is some(drop) and drop.arrived is not none {
+    identical(state, old state)
+  }
+
+  // The first one is accepted from the right shelter, and returns exactly the shortfall.
+  claim if (old state).drops.row(id) is some(drop) and drop.arrived is none {
+    if (old state).orders.row(drop.order) is some(was) {
+      succeeds == (was.shelter == shelter and arrived <= drop.portions)
+        and state.orders.differs_only_at(old state.orders, drop.order)
+        and if succeeds {
+          state.orders.row(drop.order) is some(now)
+            and now.delivered == was.delivered + arrived
+            and now.waiting == was.waiting + drop.portions - arrived
+            and now.traveling == was.traveling - drop.portions
+        }
+    }
+  }
+
+  drop = state.drops.get(id) else fail Rejection.missing
+  var order = state.order(drop.order)
+  if order.shelter != shelter { fail Rejection.missing }
+  if drop.arrived is some(earlier) {
+    if earlier != arrived { fail Rejection.conflict }
+    return drop
+  }
+
+  if arrived > drop.portions { fail Rejection.over }
+  order.settle(drop.portions, arrived)
+  confirmed = Drop { ..drop, arrived }
+  state.orders.put(drop.order, order)
+  state.drops.put(id, confirmed)
+  confirmed
 }

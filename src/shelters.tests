@@ -52,3 +52,51 @@ test "only its shelter can cancel an order" {
   expect queue.send(south, "CANCEL 1 30") == "ERR missing"
   expect queue.send(north, "CANCEL 2 30") == "ERR missing"
 }
+
+// North has ordered 100 portions, and drop 1 is bringing it 60.
+fn queue_with_drop() -> Queue {
+  var queue = Queue()
+  queue.accept(north, "ORDER a {lunch} regular 100")
+  queue.accept("kitchen/depot", "READY a {lunch} regular 500")
+  queue.accept("driver/ann", "LOAD a depot {lunch} 60")
+  queue
+}
+
+fn Queue.has_counts(edit self, counts: Str) -> Bool {
+  @send(north, "ORDERS {lunch}").contains(counts)
+}
+
+test "only the shortfall returns to the queue, and the next load carries it" {
+  var queue = queue_with_drop()
+  expect queue.send(north, "RECEIVE 1 45") == "OK drop=1 arrived=45 returned=15"
+  expect queue.has_counts("waiting=55 traveling=0 delivered=45 canceled=0")
+  expect queue.send("driver/ann", "LOAD b depot {lunch} 60").ends_with("portions=55")
+  expect queue.send(north, "RECEIVE 2 55") == "OK drop=2 arrived=55 returned=0"
+  expect queue.has_counts("waiting=0 traveling=0 delivered=100 canceled=0")
+}
+
+test "a lost load returns a fully dispatched order to the queue, but not its food to the kitchen" {
+  var queue = queue_with_drop()
+  queue.accept(north, "CANCEL 1 40")
+  expect queue.send("driver/ann", "LOAD b depot {lunch} 99") == "ERR nothing"
+  expect queue.send(north, "RECEIVE 1 0") == "OK drop=1 arrived=0 returned=60"
+  expect queue.send("driver/ann", "LOAD b depot {lunch} 99").ends_with("portions=60")
+  expect queue.send("kitchen/depot", "BATCHES {lunch}").contains("ready=380 loaded=120")
+}
+
+test "a repeated receipt counts nothing twice, even while more portions are traveling" {
+  var queue = queue_with_drop()
+  first = queue.send(north, "RECEIVE 1 30")
+  queue.accept("driver/ann", "LOAD b depot {lunch} 60")
+  expect queue.send(north, "RECEIVE 1 30") == first
+  expect queue.send(north, "RECEIVE 1 31") == "ERR conflict"
+  expect queue.has_counts("waiting=10 traveling=60 delivered=30 canceled=0")
+}
+
+test "a receipt has to be for the shelter's own drop, and for no more than was sent" {
+  var queue = queue_with_drop()
+  expect queue.send(south, "RECEIVE 1 60") == "ERR missing"
+  expect queue.send(north, "RECEIVE 2 60") == "ERR missing"
+  expect queue.send(north, "RECEIVE 1 61") == "ERR over"
+  expect queue.has_counts("waiting=40 traveling=60 delivered=0 canceled=0")
+}
