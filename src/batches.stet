@@ -1,11 +1,16 @@
 // One batch of cooked meals. Other modules can't write its counts.
 import server/store
 import ./diets { Diet }
+import ./orders { Need }
 import ./rejection { Rejection }
 import ./terms { Count, Mealtime, Name, Portions, Reference }
 
 // What a kitchen called in. Every portion meets all of the diet's labels.
 pub data Offer { mealtime: Mealtime, diet: Diet, portions: Portions }
+
+pub fn Offer.can_fill(self, need: Need) -> Bool {
+  @mealtime == need.mealtime and @diet.suits(need.diet)
+}
 
 pub type Batch {
   pub readonly kitchen: Name,

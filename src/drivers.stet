@@ -40,7 +40,10 @@ fn batches_in_loading_order(state: State, trip: Trip) -> List<BatchId> {
 // are kept as promises for the next vehicle.
 fn load_from_batch(edit state: State, load_id: LoadId, batch_id: BatchId) {
   var room = state.load(load_id).room(), promises = Map<OrderId, Count>()
-  for (order_id, share) in shares_of(state, batch_id) {
+  shares = shares_of(state, batch_id)
+  for (order_id, share) in shares {
+    invariant every other in shares { suits(state, batch_id, other.0) }
+
     portions = min(share, room)
     if portions > 0 {
       dispatch(edit state, Drop { load: load_id, batch: batch_id, order: order_id, portions })
@@ -59,12 +62,14 @@ fn load_from_batch(edit state: State, load_id: LoadId, batch_id: BatchId) {
 
 // Returns the waiting orders that a batch suits, oldest first, each with its share.
 fn shares_of(state: State, batch_id: BatchId) -> List<(OrderId, Count)> {
+  claim every share in result { suits(state, batch_id, share.0) }
+
   batch = state.batch(batch_id)
   promises = state.promises.get(batch_id) else Map()
   var ids = List<OrderId>(), demands = List<Demand>()
   for row in state.orders.all_with_key(it => it.waiting_for, batch.offer.mealtime.word()) {
     order = row.value()
-    if not batch.offer.diet.suits(order.need.diet) { continue }
+    if not batch.offer.can_fill(order.need) { continue }
     ids.push(row.key())
     demands.push(Demand {
       waiting: order.waiting,
@@ -77,8 +82,16 @@ fn shares_of(state: State, batch_id: BatchId) -> List<(OrderId, Count)> {
   List.filled_by(ids.size, i => (ids[i], Count(shares[i])))
 }
 
+spec fn suits(state: State, batch_id: BatchId, order_id: OrderId) -> Bool {
+  state.orders.row(order_id) is some(order)
+    and state.batches.row(batch_id) is some(batch)
+    and batch.offer.can_fill(order.need)
+}
+
 // Moves a drop's portions from its batch onto its vehicle.
 fn dispatch(edit state: State, drop: Drop) {
+  proved require suits(state, drop.batch, drop.order)
+
   var order = state.order(drop.order), batch = state.batch(drop.batch), load = state.load(drop.load)
   order.dispatch(drop.portions)
   batch.hand_over(drop.portions)

@@ -81,12 +81,88 @@ pub State is saved_state.Stored {
       earlier is not some(was) or (later is some(now) and now.need == was.need)
     })
 
-    tx.guard_rule("what an order asks for never changes", needs_are_fixed)
+    kept_needs_are_fixed = tx.keeps_rule("what an order asks for never changes", needs_are_fixed)
+    proved require kept_needs_are_fixed
 
     offers_are_fixed = after.batches.all_changes(before.batches, (_, earlier, later) => {
       earlier is not some(was) or (later is some(now) and now.offer == was.offer)
     })
 
-    tx.guard_rule("what a kitchen called in never changes", offers_are_fixed)
+    kept_offers_are_fixed =
+      tx.keeps_rule("what a kitchen called in never changes", offers_are_fixed)
+    proved require kept_offers_are_fixed
+
+    drops_are_suitable = after.drops.all_changes(before.drops, (_, earlier, later) => {
+      earlier is not none or later is not some(drop) or after.is_suitable(drop)
+    })
+
+    kept_drops_are_suitable =
+      tx.keeps_rule("a new drop suits its order's diet and mealtime", drops_are_suitable)
+    proved require kept_drops_are_suitable
+
+    receipts_are_final = after.drops.all_changes(before.drops, (_, earlier, later) => {
+      earlier is not some(was)
+        or (later is some(now)
+          and was.arrived is none
+          and now == Drop { ..was, arrived: now.arrived })
+    })
+
+    kept_receipts_are_final =
+      tx.keeps_rule("a drop only changes by getting its one receipt", receipts_are_final)
+    proved require kept_receipts_are_final
+
+    traveling_adds_up = after.drops.totals_match(
+      before.drops,
+      drop => drop.order,
+      drop => if drop.arrived is none { drop.portions } else { 0 },
+      after.orders,
+      before.orders,
+      order => order.traveling,
+    )
+    kept_traveling_adds_up =
+      tx.keeps_rule("what's traveling is the drops that have no receipt", traveling_adds_up)
+    proved require kept_traveling_adds_up
+
+    delivered_adds_up = after.drops.totals_match(
+      before.drops,
+      drop => drop.order,
+      drop => drop.arrived else 0,
+      after.orders,
+      before.orders,
+      order => order.delivered,
+    )
+    kept_delivered_adds_up =
+      tx.keeps_rule("what's delivered is the sum of the receipts", delivered_adds_up)
+    proved require kept_delivered_adds_up
+
+    batches_add_up = after.drops.totals_match(
+      before.drops,
+      drop => drop.batch,
+      drop => drop.portions,
+      after.batches,
+      before.batches,
+      batch => batch.loaded,
+    )
+    kept_batches_add_up =
+      tx.keeps_rule("every portion in a drop was taken from its batch", batches_add_up)
+    proved require kept_batches_add_up
+
+    loads_add_up = after.drops.totals_match(
+      before.drops,
+      drop => drop.load,
+      drop => drop.portions,
+      after.loads,
+      before.loads,
+      load => load.portions,
+    )
+    kept_loads_add_up =
+      tx.keeps_rule("every portion in a drop counts against its vehicle", loads_add_up)
+    proved require kept_loads_add_up
   }
+}
+
+fn State.is_suitable(self, drop: Drop) -> Bool {
+  order = @orders.get(drop.order) else return false
+  batch = @batches.get(drop.batch) else return false
+  batch.offer.mealtime == order.need.mealtime and batch.offer.diet.suits(order.need.diet)
 }

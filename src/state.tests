@@ -1,0 +1,87 @@
+// These tests break each rule in `State.rules` on purpose, which the commands never do.
+import ./diets { Diet }
+import ./helpers { Queue, dinner, lunch }
+import ./orders { Need }
+import ./batches { Offer }
+
+// Returns whether the rules allow an edit. Before it, order 1 is for halal lunches, and has been
+// sent drop 1, which arrived, and drop 2, which is traveling. Only batch 1 suits it.
+fn is_allowed(make_edit: fn(edit State)) -> Bool {
+  var queue = Queue()
+  queue.accept("shelter/north", "ORDER a {lunch} halal 100")
+  queue.accept("shelter/north", "ORDER b {dinner} halal 100")
+  queue.accept("kitchen/depot", "READY a {lunch} halal 100")
+  queue.accept("kitchen/depot", "READY b {lunch} regular 100")
+  queue.accept("kitchen/depot", "READY c {dinner} halal 100")
+  queue.accept("driver/ann", "LOAD a depot {lunch} 10")
+  queue.accept("driver/ann", "LOAD b depot {lunch} 10")
+  queue.accept("shelter/north", "RECEIVE 1 8")
+
+  var after = copy queue.state
+  make_edit(edit after)
+  helpers.are_rules_kept(queue.state, after)
+}
+
+// Adds a drop of 5 portions for order 1, and takes the given amounts from everything that it uses.
+fn add_drop(
+  edit state: State,
+  batch: Int = 1,
+  from_order: terms.Portions = 5,
+  from_batch: terms.Portions = 5,
+  from_vehicle: terms.Portions = 5,
+) {
+  var load = Load("ann", "c", state.load(LoadId(1)).trip)
+  load.add(from_vehicle)
+  state.loads.insert(LoadId(3), load)
+  _ = state.orders.update(OrderId(1), order => order.dispatch(from_order))
+  _ = state.batches.update(BatchId(batch), row => row.hand_over(from_batch))
+  state.drops.insert(DropId(3), Drop {
+    load: LoadId(3),
+    batch: BatchId(batch),
+    order: OrderId(1),
+    portions: 5,
+  })
+}
+
+test "a drop can't have the wrong diet or mealtime" {
+  expect is_allowed(state => add_drop(edit state))
+  expect not is_allowed(state => add_drop(edit state, batch: each(2, 3)))
+}
+
+test "a drop has to be counted by its order, its batch and its vehicle" {
+  expect not is_allowed(state => add_drop(edit state, from_order: 4))
+  expect not is_allowed(state => add_drop(edit state, from_batch: 4))
+  expect not is_allowed(state => add_drop(edit state, from_vehicle: 4))
+}
+
+fn add_receipt(edit state: State, drop: Int, arrived: Count, counted: Count) {
+  _ = state.drops.update(DropId(drop), row => { row.arrived = arrived })
+  _ = state.orders.update(OrderId(1), order => order.settle(10, counted))
+}
+
+test "a receipt is counted exactly, and only once" {
+  expect is_allowed(state => add_receipt(edit state, 2, arrived: 7, counted: 7))
+  expect not is_allowed(state => add_receipt(edit state, 2, arrived: 7, counted: 8))
+  expect not is_allowed(state => add_receipt(edit state, 1, arrived: 8, counted: 8))
+}
+
+test "a receipt can't be changed, even if the totals still add up" {
+  expect not is_allowed(state => {
+    _ = state.drops.update(DropId(1), drop => { drop.arrived = none })
+    _ = state.drops.update(DropId(2), drop => { drop.arrived = 8 })
+  })
+}
+
+test "an order's or a batch's diet can't be changed" {
+  diet = Diet { labels: [:kosher] }
+  expect not is_allowed(state => {
+    state.orders.put(OrderId(2), Order("north", "b", Need { ..state.order(OrderId(2)).need, diet }))
+  })
+
+  expect not is_allowed(state => {
+    state.batches.put(
+      BatchId(2),
+      Batch("depot", "b", Offer { ..state.batch(BatchId(2)).offer, diet }),
+    )
+  })
+}
