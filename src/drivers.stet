@@ -1,10 +1,10 @@
 // What a driver can do, which is to have a vehicle loaded.
-import ./loads { Drop, Load, Trip }
+import ./loads { Drop, Load, Route, Trip }
 import ./quotas
 import ./rejection { Rejection }
 import ./sharing { Demand }
 import ./state { State }
-import ./terms { BatchId, Count, DropId, LoadId, Name, OrderId, Reference }
+import ./terms { BatchId, Count, DropId, LoadId, Name, OrderId, Portions, Reference }
 
 // Fills a vehicle from a kitchen's batches. A repeat gets the id of the first load.
 pub fn issue_load(edit state: State, driver: Name, reference: Reference, trip: Trip) -> LoadId {
@@ -45,9 +45,7 @@ fn load_from_batch(edit state: State, load_id: LoadId, batch_id: BatchId) {
     invariant every other in shares { suits(state, batch_id, other.0) }
 
     portions = min(share, room)
-    if portions > 0 {
-      dispatch(edit state, Drop { load: load_id, batch: batch_id, order: order_id, portions })
-    }
+    if portions > 0 { dispatch(edit state, load_id, batch_id, order_id, portions) }
 
     if portions < share { promises[order_id] = share - portions }
     room -= portions
@@ -88,17 +86,25 @@ spec fn suits(state: State, batch_id: BatchId, order_id: OrderId) -> Bool {
     and batch.offer.can_fill(order.need)
 }
 
-// Moves a drop's portions from its batch onto its vehicle.
-fn dispatch(edit state: State, drop: Drop) {
-  proved require suits(state, drop.batch, drop.order)
+// Moves portions from a batch onto a vehicle, as a new drop.
+fn dispatch(
+  edit state: State,
+  load_id: LoadId,
+  batch_id: BatchId,
+  order_id: OrderId,
+  portions: Portions,
+) {
+  proved require suits(state, batch_id, order_id)
 
-  var order = state.order(drop.order), batch = state.batch(drop.batch), load = state.load(drop.load)
-  order.dispatch(drop.portions)
-  batch.hand_over(drop.portions)
-  load.add(drop.portions)
+  var order = state.order(order_id), batch = state.batch(batch_id), load = state.load(load_id)
+  order.dispatch(portions)
+  batch.hand_over(portions)
+  load.add(portions)
 
-  state.orders.put(drop.order, order)
-  state.batches.put(drop.batch, batch)
-  state.loads.put(drop.load, load)
+  route = Route { kitchen: batch.kitchen, driver: load.driver, shelter: order.shelter }
+  drop = Drop { load: load_id, batch: batch_id, order: order_id, route, portions }
   state.drops.insert(DropId(state.drops.size() + 1), drop)
+  state.orders.put(order_id, order)
+  state.batches.put(batch_id, batch)
+  state.loads.put(load_id, load)
 }

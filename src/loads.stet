@@ -27,10 +27,14 @@ pub fn Load.add(edit self, portions: Portions) {
   @portions += portions
 }
 
+// The three parties to a drop.
+pub data Route { kitchen: Name, driver: Name, shelter: Name }
+
 pub data Drop {
   load: LoadId,
   batch: BatchId,
   order: OrderId,
+  route: Route,
   portions: Portions,
   arrived: Count? = none,  // The shelter's receipt. Until there is one, the drop is traveling.
 } where (arrived else 0) <= portions

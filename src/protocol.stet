@@ -16,7 +16,12 @@ pub type Command =
   | discard(batch: BatchId, total: Count)
   | load(reference: Reference, trip: Trip)
 
-pub type Query = orders(Mealtime) | batches(Mealtime)
+pub type Query =
+  | orders(Mealtime)
+  | batches(Mealtime)
+  | needs(Mealtime)
+  | pickups(Mealtime)
+  | drops(after: DropId?)
 
 // Returns the token in a connection's first line.
 pub fn parse_hello(line: [u8]) -> Text? {
@@ -55,6 +60,10 @@ pub fn parse(line: [u8]) -> Request {
     )
     ["ORDERS", mealtime] => :query(:orders(parse_mealtime(mealtime)))
     ["BATCHES", mealtime] => :query(:batches(parse_mealtime(mealtime)))
+    ["NEEDS", mealtime] => :query(:needs(parse_mealtime(mealtime)))
+    ["PICKUPS", mealtime] => :query(:pickups(parse_mealtime(mealtime)))
+    ["DROPS"] => :query(:drops(none))
+    ["DROPS", after] => :query(:drops(DropId(parse_number(after))))
     [word, ..] if is_command(word) => fail Rejection.args
     else => fail Rejection.unknown
   }
@@ -62,6 +71,7 @@ pub fn parse(line: [u8]) -> Request {
 
 fn is_command(word: Str) -> Bool {
   word is "ORDER" | "CANCEL" | "RECEIVE" | "READY" | "DISCARD" | "LOAD" | "ORDERS" | "BATCHES"
+    | "NEEDS" | "PICKUPS" | "DROPS"
 }
 
 fn parse_name(word: Str) -> Name { Name.of(word) else fail Rejection.name }

@@ -24,12 +24,10 @@ pub fn batch_line(id: BatchId, batch: Batch) -> Text {
 }
 
 pub fn drop_line(state: State, id: DropId, drop: Drop) -> Text {
-  load = state.load(drop.load)
-  diet =
-    state.batches.read(drop.batch, batch => batch.offer.diet.word()) else panic("no such batch")
-  "drop={id} order={drop.order} batch={drop.batch} shelter={state.order(drop.order).shelter} "
-    + "kitchen={load.trip.kitchen} driver={load.driver} mealtime={load.trip.mealtime.word()} "
-    + "diet={diet} portions={drop.portions}"
+  offer = state.batch(drop.batch).offer
+  "drop={id} order={drop.order} batch={drop.batch} shelter={drop.route.shelter} "
+    + "kitchen={drop.route.kitchen} driver={drop.route.driver} mealtime={offer.mealtime.word()} "
+    + "diet={offer.diet.word()} portions={drop.portions}"
 }
 
 // Lists a load's drops.

@@ -5,6 +5,7 @@ import server/store
 import ./batches { Batch }
 import ./loads { Drop, Load }
 import ./orders { Order }
+import ./parties { Role }
 import ./terms { BatchId, Count, DropId, LoadId, Name, OrderId, Reference }
 
 // In an index, a mealtime is its word.
@@ -28,6 +29,7 @@ pub data BatchIndexes {
   reference: store.Index<(Name, Reference)>,
   kitchen: store.Index<Name>,
   kitchen_and_mealtime: store.Index<(Name, Text)>,
+  ready_for: store.Index<Text>,  // The batches that have food left, for each mealtime.
 }
 
 pub BatchIndexes is store.Indexes<BatchId, Batch> {
@@ -35,6 +37,7 @@ pub BatchIndexes is store.Indexes<BatchId, Batch> {
     @reference.add_unique((batch.kitchen, batch.reference))
     @kitchen.add(batch.kitchen)
     @kitchen_and_mealtime.add((batch.kitchen, batch.offer.mealtime.word()))
+    if batch.ready > 0 { @ready_for.add(batch.offer.mealtime.word()) }
   }
 }
 
@@ -47,10 +50,20 @@ pub LoadIndexes is store.Indexes<LoadId, Load> {
   }
 }
 
-pub data DropIndexes { load: store.Index<LoadId> }
+pub data DropIndexes {
+  load: store.Index<LoadId>,
+  traveling: store.Index<(Text, Name)>,  // By the role and the name of each party.
+}
 
 pub DropIndexes is store.Indexes<DropId, Drop> {
-  fn add_keys(edit self, _id: DropId, drop: Drop) { @load.add(drop.load) }
+  fn add_keys(edit self, _id: DropId, drop: Drop) {
+    @load.add(drop.load)
+    if drop.arrived is none {
+      @traveling.add((Role.kitchen.name, drop.route.kitchen))
+      @traveling.add((Role.driver.name, drop.route.driver))
+      @traveling.add((Role.shelter.name, drop.route.shelter))
+    }
+  }
 }
 
 // The shares of a batch that the last vehicle had no room for. They don't reserve an order's

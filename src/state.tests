@@ -39,6 +39,7 @@ fn add_drop(
     load: LoadId(3),
     batch: BatchId(batch),
     order: OrderId(1),
+    route: loads.Route { kitchen: "depot", driver: "ann", shelter: "north" },
     portions: 5,
   })
 }

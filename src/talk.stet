@@ -6,6 +6,7 @@ import server/auth_throttle
 import server/config
 import server/listener
 import server/rules
+import server/store
 import ./commands
 import ./parties { Party }
 import ./protocol
@@ -32,7 +33,7 @@ pub fn handle_connection(edit connection: listener.Connection, tokens: config.To
         Rejection(:unknown) => return connection.send("ERR unknown\n")
         Rejection(reason) => "ERR {reason.name}"
         error.Error(failure) => {
-          Log.line("can't save a change: {failure}")
+          Log.line("the store failed: {failure}")
           "ERR down"
         }
       }
@@ -68,7 +69,7 @@ fn sign_in(edit connection: listener.Connection, tokens: config.Tokens) -> Party
 
 fn respond(party: Party, line: [u8]) -> Text {
   match protocol.parse(line) {
-    :query(query) => queries.run(database.state(), party, query)
+    :query(query) => store.read_state(database.state(), state => queries.run(state, party, query))
     :command(command) =>
       database.change(rules.no_caller(), (state, _) => commands.run(edit state, party, command))
   }
