@@ -1,5 +1,6 @@
 // These tests run the real main on a simulated network, disk and clock.
-import server/scenarios { checkpoint, power_loss, send_sigterm, start, write_bytes }
+import tasks
+import server/scenarios { checkpoint, power_loss, send_sigterm, set_disk_fault, start, write_bytes }
 import ./helpers { lunch }
 
 with scenarios
@@ -64,5 +65,118 @@ test "a shutdown doesn't wait for an idle client" {
     send_sigterm()
     expect since.exit_codes() == [0]
     expect checkpoint().at - since.at < 1000
+  })
+}
+
+// North wants 100 portions, and the depot has 60.
+fn order_and_cook() {
+  expect send("shelter/north", "ORDER a {lunch} regular 100") == "OK order=1"
+  expect send("kitchen/depot", "READY a {lunch} regular 60") == "OK batch=1"
+}
+
+fn has_counts(counts: Str) -> Bool { send("shelter/north", "ORDERS {lunch}").ends_with(counts) }
+
+// Sends each request on its own connection, all at the same time.
+fn send_together(requests: [(Str, Str)]) -> List<Text> {
+  simulate(only: [], () => {
+    tasks.map_index(requests.size, i => send(requests[i].0, requests[i].1, "client-{i}"))
+  })
+}
+
+test "two drivers who arrive together don't get the same food" {
+  with_server(() => {
+    order_and_cook()
+    request = "LOAD a depot {lunch} 40"
+    replies = send_together([("driver/ann", request), ("driver/bo", request)])
+    expect replies.map(reply => helpers.field(reply, "portions")).sorted() == ["20", "40"]
+    expect has_counts("waiting=40 traveling=60 delivered=0 canceled=0")
+  })
+}
+
+test "of receipts that race for one drop, only one is counted" {
+  with_server(() => {
+    order_and_cook()
+    expect send("driver/ann", "LOAD a depot {lunch} 60").starts_with("OK 1")
+    north = "shelter/north"
+    replies =
+      send_together([(north, "RECEIVE 1 20"), (north, "RECEIVE 1 20"), (north, "RECEIVE 1 5")])
+    expect replies[0] == replies[1]
+    if replies[0] == "ERR conflict" {
+      expect replies[2] == "OK drop=1 arrived=5 returned=55"
+      expect has_counts("waiting=95 traveling=0 delivered=5 canceled=0")
+    } else {
+      expect replies[0] == "OK drop=1 arrived=20 returned=40" and replies[2] == "ERR conflict"
+      expect has_counts("waiting=80 traveling=0 delivered=20 canceled=0")
+    }
+  })
+}
+
+test "when a cancellation races a load, the portions go to just one of them" {
+  with_server(() => {
+    order_and_cook()
+    replies =
+      send_together([("shelter/north", "CANCEL 1 100"), ("driver/ann", "LOAD a depot {lunch} 60")])
+    if replies[0] == "ERR over" {
+      expect has_counts("waiting=40 traveling=60 delivered=0 canceled=0")
+    } else {
+      expect replies[1] == "ERR nothing"
+      expect has_counts("waiting=0 traveling=0 delivered=0 canceled=100")
+    }
+  })
+}
+
+test "a write that can't be saved isn't confirmed, or seen by a read" {
+  with_server(() => {
+    order_and_cook()
+    set_disk_fault(:full)
+    expect send("driver/ann", "LOAD a depot {lunch} 40") == "ERR down"
+    expect has_counts("waiting=100 traveling=0 delivered=0 canceled=0")
+
+    set_disk_fault(:ok)
+    expect send("driver/ann", "LOAD a depot {lunch} 40").ends_with("portions=40")
+  })
+}
+
+// These two run many times, each with a different fault inside `simulate`: a crash, a power loss,
+// a full disk or a failed sync, at each write and sync in turn.
+test "whatever fails, a confirmed load is kept, and a retry loads the vehicle once" {
+  with_server(() => {
+    order_and_cook()
+    request = "LOAD a depot {lunch} 40"
+    reply = simulate(() => send("driver/ann", request))
+    if reply.starts_with("OK 1") { expect send("driver/ann", "DROPS") == reply }
+
+    expect send("driver/ann", request).starts_with("OK 1\ndrop=1 ")
+    power_loss()
+    start([])
+    expect has_counts("waiting=60 traveling=40 delivered=0 canceled=0")
+    expect send("kitchen/depot", "BATCHES {lunch}").contains("ready=20 loaded=40")
+  })
+}
+
+test "whatever fails, a confirmed receipt is kept, and a retry counts it once" {
+  with_server(() => {
+    order_and_cook()
+    expect send("driver/ann", "LOAD a depot {lunch} 60").starts_with("OK 1")
+    confirmation = "OK drop=1 arrived=45 returned=15"
+    counts = "waiting=55 traveling=0 delivered=45 canceled=0"
+    reply = simulate(() => send("shelter/north", "RECEIVE 1 45"))
+    if reply == confirmation { expect has_counts(counts) }
+
+    expect send("shelter/north", "RECEIVE 1 45") == confirmation
+    power_loss()
+    start([])
+    expect has_counts(counts)
+  })
+}
+
+test "the shares that a vehicle left behind survive a restart" {
+  with_server(() => {
+    order_and_cook()
+    expect send("shelter/south", "ORDER a {lunch} regular 50") == "OK order=2"
+    expect send("driver/ann", "LOAD a depot {lunch} 40").starts_with("OK 1\ndrop=1 order=1")
+    power_loss()
+    start([])
+    expect send("driver/ann", "LOAD b depot {lunch} 40").starts_with("OK 1\ndrop=2 order=2")
   })
 }
