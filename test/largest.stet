@@ -1,0 +1,110 @@
+// Runs the largest requests through the built server, with many shelters connected at once. The
+// test runner sets PROGRAM and PORT.
+import exec
+import net
+import settings
+import tasks
+import server/listener
+
+const shelter_count = 200
+const lunch = "2027-01-07/lunch"
+
+fn token_of(owner: Str) -> Text { "secret-token-of-{owner.replace("/", "-")}" }
+
+fn shelter(index: Int) -> Text { "shelter/s{index}" }
+
+// Sends all of the requests on one connection, and returns the lines of their replies.
+fn send(port: net.Port, owner: Str, requests: [Text]) -> List<Text> {
+  socket = net.connect("127.0.0.1", port)
+  var connection = listener.wrap_outgoing(socket.id(), 2m), lines = List<Text>()
+  connection.send("HELLO {token_of(owner)}\n")
+  if connection.read_line(1_024) != "OK {owner}" { panic("the token was refused") }
+  for request in requests {
+    connection.send("{request}\n")
+    first = connection.read_line(1_024).utf8_lossy()
+    rest = first.strip_prefix("OK ") else panic("a request was refused")
+    match rest.to_int() {
+      some(count) => for _ in 0..count { lines.push(connection.read_line(1_024).utf8_lossy()) }
+      none => lines.push(rest)
+    }
+  }
+
+  lines
+}
+
+fn number(line: Str, key: Str) -> Int {
+  values = line.words().filter_map(word => word.strip_prefix("{key}=")?.to_int())
+  values.first() else panic("the line has no such field")
+}
+
+fn total(lines: [Text], key: Str) -> Int { lines.sum(line => number(line, key)) }
+
+// Each shelter and the kitchen use all of their quota for the mealtime.
+fn order_and_cook(port: net.Port) {
+  orders = List.filled_by(100, i => "ORDER r{i} {lunch} halal+nut-free 100000")
+  _ = tasks.map_index(shelter_count, i => send(port, shelter(i), orders))
+
+  // The first load has to share out 99 small batches, and then the largest.
+  batches = List.filled_by(
+    100,
+    i => "READY r{i} {lunch} halal+nut-free {if i < 99 { 100 } else { 100_000 }}",
+  )
+  _ = send(port, "kitchen/depot", batches)
+}
+
+// Returns the number of portions that were loaded.
+fn load_everything(port: net.Port) -> Int {
+  var loaded = 0
+  for i in 0..11 {
+    started = Clock.monotonic()
+    drops = send(port, "driver/ann", ["LOAD r{i} depot {lunch} 10000"])
+    Log.line("a load of {drops.size} drops took {Clock.monotonic() - started}")
+    if total(drops, "portions") > 10_000 { panic("a load doesn't fit its vehicle") }
+    loaded += total(drops, "portions")
+  }
+
+  loaded
+}
+
+// Confirms each of a shelter's drops twice, with one portion missing, and returns what arrived.
+fn receive_drops(port: net.Port, owner: Str) -> Int {
+  drops = send(port, owner, ["DROPS"])
+  receipts = drops.map(drop => "RECEIVE {number(drop, "drop")} {number(drop, "portions") - 1}")
+  _ = send(port, owner, receipts + receipts)
+  total(drops, "portions") - drops.size
+}
+
+fn main() {
+  program = Env.get("PROGRAM") else panic("PROGRAM isn't set")
+  port = settings.port("PORT") else panic("PORT isn't set")
+  owners = List.filled_by(shelter_count, i => shelter(i)) + ["kitchen/depot", "driver/ann"]
+  tokens = owners.map(owner => "{owner}:{token_of(owner)}").join(",")
+  :started(server) = exec.start(
+    exec.any_program(program, ["--listen", "127.0.0.1:{port}"]),
+    exec.Start {
+      output: :pipe,
+      error: :inherit,
+      env: [exec.Variable { name: "TOKENS", value: tokens }],
+    },
+  ) else panic("the server didn't start")
+  if Exec.stream(server, :output)?.next() is none { panic("the server didn't start") }
+
+  order_and_cook(port)
+  if load_everything(port) != 109_900 { panic("some food wasn't loaded") }
+  arrived = tasks.map_index(shelter_count, i => receive_drops(port, shelter(i))).sum()
+
+  orders = tasks
+    .map_index(shelter_count, i => send(port, shelter(i), ["ORDERS {lunch}"]))
+    .flat_map(lines => lines)
+  waiting = shelter_count * 100 * 100_000 - arrived
+  if total(orders, "delivered") != arrived { panic("a receipt wasn't counted exactly once") }
+  if total(orders, "traveling") != 0 or total(orders, "waiting") != waiting {
+    panic("a shortfall was lost")
+  }
+
+  if total(send(port, "driver/ann", ["NEEDS {lunch}"]), "waiting") != waiting {
+    panic("the needs are wrong")
+  }
+
+  if exec.stop(server, :term, 10s) is not :exited(0) { panic("the server didn't stop cleanly") }
+}
