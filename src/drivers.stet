@@ -43,6 +43,7 @@ fn load_from_batch(edit state: State, load_id: LoadId, batch_id: BatchId) {
   shares = shares_of(state, batch_id)
   for (order_id, share) in shares {
     invariant every other in shares { suits(state, batch_id, other.0) }
+    invariant has_room(state, load_id, room)
 
     portions = min(share, room)
     if portions > 0 { dispatch(edit state, load_id, batch_id, order_id, portions) }
@@ -86,6 +87,10 @@ spec fn suits(state: State, batch_id: BatchId, order_id: OrderId) -> Bool {
     and batch.offer.can_fill(order.need)
 }
 
+spec fn has_room(state: State, load_id: LoadId, portions: Int) -> Bool {
+  state.loads.row(load_id) is some(load) and load.portions + portions <= load.trip.capacity
+}
+
 // Moves portions from a batch onto a vehicle, as a new drop.
 fn dispatch(
   edit state: State,
@@ -95,6 +100,7 @@ fn dispatch(
   portions: Portions,
 ) {
   proved require suits(state, batch_id, order_id)
+  proved require has_room(state, load_id, portions)
 
   var order = state.order(order_id), batch = state.batch(batch_id), load = state.load(load_id)
   order.dispatch(portions)

@@ -22,7 +22,7 @@ pub fn Load.new(driver: Name, reference: Reference, trip: Trip) -> Load {
 pub fn Load.room(self) -> Count { @trip.capacity - @portions }
 
 pub fn Load.add(edit self, portions: Portions) {
-  require @portions + portions <= @trip.capacity
+  proved require @portions + portions <= @trip.capacity
 
   @portions += portions
 }
