@@ -23,3 +23,28 @@
 5. My load fits my vehicle, and the kitchen called in every portion of it.
 6. What the server has confirmed survives a crash, and sending a request again does nothing twice.
 7. Nobody else can cancel my order, confirm my delivery or discard my food.
+
+## Other rules
+- A batch is shared out when a vehicle loads from it, and not when it's called in. An order's unmet
+  need is its waiting count at that time.
+- Portions that rounding leaves over go to the shares that lost most by it, and then to the oldest
+  order. So a share of under one portion may be nothing.
+- A vehicle takes the shares of the oldest orders first, and may have drops for several shelters.
+- Shares that didn't fit are promised for the batch's next load, ahead of any newer need. They still
+  count as waiting, so another kitchen may share with that order too, or fill it.
+- A promise that's no longer needed is shared out again. If a discard leaves too little for the
+  promises, they shrink in proportion.
+- A kitchen's dietary batches are loaded before its regular ones, the plainest first, and then the
+  oldest.
+- Only waiting portions can be canceled, and only ready ones discarded. Neither can be undone, and a
+  total that's lower than an earlier one gets `ERR conflict`.
+- Missing portions return to their order, for the same mealtime. Their food doesn't return to the
+  kitchen.
+- Any driver may load at any kitchen. A `LOAD` that gets `ERR nothing` doesn't use up its ref, and
+  an unknown kitchen gets that reply too.
+- A ref belongs to its sender for good. Using it with other details, or giving a drop a different
+  receipt, gets `ERR conflict`.
+- A shelter or a kitchen may have 100 orders or batches for each mealtime. Each party may have
+  100,000 orders, batches or loads in all, and nothing is ever removed.
+- The server closes a connection after a failed sign-in, a line that's too long or isn't a command
+  (including a blank one), or ten minutes of silence.
