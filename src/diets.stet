@@ -22,6 +22,15 @@ pub data Diet { labels: List<Label> }
 // Reads "regular", or labels joined by "+". An unknown label is refused, since ignoring it would
 // drop somebody's need. The labels are put in one order, so that equal diets compare as equal.
 pub fn Diet.parse(word: Str) -> Diet? {
+  // The diet has just the labels that were written, and no part of the word is ignored.
+  claim if word != "regular" and result is some(diet) {
+    every label: Label { diet.labels.has(label) == word.parts('+').has(label.word) }
+  }
+
+  claim if word != "regular" and result is some(diet) {
+    every part in word.parts('+') { diet.labels.any(label => label.word == part) }
+  }
+
   if word == "regular" { return Diet { labels: [] } }
   parts = word.split('+').list()
   if not parts.all(part => Label.all.any(label => label.word == part)) { return none }

@@ -28,3 +28,47 @@ test "food suits a diet only if it meets every label" {
 }
 
 fn diet(word: Str) -> Diet { Diet.parse(word) else panic("no such diet") }
+
+// The words as README.md gives them, in the order that replies list them.
+const spellings: List<(Text, Label)> = [
+  ("vegetarian", :vegetarian),
+  ("vegan", :vegan),
+  ("halal", :halal),
+  ("kosher", :kosher),
+  ("gluten-free", :gluten_free),
+  ("dairy-free", :dairy_free),
+  ("egg-free", :egg_free),
+  ("nut-free", :nut_free),
+  ("soy-free", :soy_free),
+  ("fish-free", :fish_free),
+  ("low-salt", :low_salt),
+  ("diabetic", :diabetic),
+  ("soft", :soft),
+]
+
+test "each label is read from its own word, and written as it" {
+  expect spellings.map(((_, label)) => label) == Label.all
+  for (word, label) in spellings {
+    expect Diet.parse(word) == Diet { labels: [label] }
+    expect Diet { labels: [label] }.word() == word
+  }
+}
+
+test "a diet keeps every label that it names, in whatever order" {
+  for chosen in 1..(1 << spellings.size) {
+    kept = List.filled_by(spellings.size, i => i).filter(i => ((chosen >> i) & 1) == 1)
+    words = kept.map(i => spellings[i].0)
+    parsed = diet(words.reversed().join("+"))
+    expect parsed.labels == kept.map(i => spellings[i].1)
+    expect parsed.word() == words.join("+")
+  }
+}
+
+test "no word stands in for another, except vegan for vegetarian" {
+  for (cooked, _) in spellings {
+    for (needed, _) in spellings {
+      is_suitable = cooked == needed or (cooked == "vegan" and needed == "vegetarian")
+      expect diet(cooked).suits(diet(needed)) == is_suitable
+    }
+  }
+}
