@@ -48,3 +48,5 @@
   100,000 orders, batches or loads in all, and nothing is ever removed.
 - The server closes a connection after a failed sign-in, a line that's too long or isn't a command
   (including a blank one), or ten minutes of silence.
+- A line that isn't finished within a minute closes the connection too. An unfinished line never
+  runs.

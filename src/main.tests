@@ -58,6 +58,42 @@ test "a mistake keeps the connection, but a line that isn't a command closes it"
   })
 }
 
+// Listens on an open connection for a moment.
+fn is_closed(connection: Str) -> Bool { write_bytes(connection, "", 1s).is_closed() }
+
+test "a connection is closed after ten minutes of silence, counted from its last request" {
+  with_server(() => {
+    _ = write_bytes("quiet", "HELLO {token_of("driver/ann")}\n", 1s)
+    scenarios.wait(9m + 55s)
+    expect write_bytes("quiet", "DROPS\n", 1s).bytes() == "OK 0\n"
+    scenarios.wait(9m + 55s)
+    expect not is_closed("quiet")
+    scenarios.wait(5s)
+    expect is_closed("quiet")
+  })
+}
+
+test "a line that's left unfinished closes the connection after a minute, and doesn't run" {
+  with_server(() => {
+    // The rest of this one would have made it an order for 300.
+    _ = write_bytes("slow", "HELLO {token_of("shelter/north")}\nORDER a {lunch} vegan 3", 1s)
+    scenarios.wait(55s)
+    expect not is_closed("slow")
+    scenarios.wait(5s)
+    expect is_closed("slow")
+    expect send("shelter/north", "ORDERS {lunch}") == "OK 0"
+  })
+}
+
+test "a line that's cut off by a lost connection doesn't run" {
+  with_server(() => {
+    _ = write_bytes("lost", "HELLO {token_of("shelter/north")}\nORDER a {lunch} vegan 3", 1s)
+    scenarios.close("lost")
+    scenarios.wait(1s)
+    expect send("shelter/north", "ORDERS {lunch}") == "OK 0"
+  })
+}
+
 test "a shutdown doesn't wait for an idle client" {
   with_server(() => {
     _ = write_bytes("idle", "HELLO {token_of("driver/ann")}\n", 1s)
