@@ -27,6 +27,7 @@ test "only its kitchen can discard from a batch, and a repeat discards no more" 
   var queue = Queue()
   queue.accept(depot, "READY a {lunch} vegan 80")
   expect queue.send(school, "DISCARD 1 30") == "ERR missing"
+  expect queue.send(depot, "DISCARD 2 30") == "ERR missing"
   for _ in 0..2 {
     expect queue.send(depot, "DISCARD 1 30").ends_with("ready=50 loaded=0 discarded=30")
   }

@@ -9,6 +9,8 @@ test "a malformed request is told why" {
     ("ORDER {"a".repeat(41)} {lunch} regular 1", "name"),
     ("ORDER a lunch regular 1", "mealtime"),
     ("ORDER a {lunch} peanut-free 1", "diet"),
+    ("LOAD a Depot {lunch} 1", "name"),
+    ("CANCEL 1 100001", "number"),
     ("LOAD a depot {lunch} 0", "number"),
     ("LOAD a depot {lunch} 10001", "number"),
     ("ORDER a {lunch} regular 0", "number"),

@@ -1,0 +1,236 @@
+// A slow, plain model of the queue, which calls none of its code. It gives the whole text of each
+// reply. It keeps no running totals, and works each one out from the drops. Ids count from 0 here,
+// and from 1 in a reply.
+
+pub const labels: List<Text> = [
+  "vegetarian", "vegan", "halal", "kosher", "gluten-free", "dairy-free", "egg-free", "nut-free",
+  "soy-free", "fish-free", "low-salt", "diabetic", "soft",
+]
+
+// The details of an order or a batch. Its diet may list labels in any order, and more than once.
+pub data Meals { owner: Text, reference: Text, mealtime: Text, diet: List<Text>, portions: Int }
+
+pub data Trip { driver: Text, reference: Text, kitchen: Text, mealtime: Text, capacity: Int }
+pub data Drop { trip: Int, order: Int, batch: Int, portions: Int, arrived: Int? = none }
+
+pub data Model {
+  orders: List<Meals> = [],
+  canceled: List<Int> = [],
+  batches: List<Meals> = [],
+  discarded: List<Int> = [],
+  trips: List<Trip> = [],
+  drops: List<Drop> = [],
+  promises: Map<(Int, Int), Int> = Map(),  // By batch and order.
+}
+
+fn ids(count: Int) -> List<Int> { List.filled_by(count, id => id) }
+
+fn listing(lines: [Text]) -> Text { (["OK {lines.size}"] + lines).join("\n") }
+
+fn Meals.word(self) -> Text {
+  if @diet.is_empty() { "regular" } else { labels.filter(label => @diet.has(label)).join("+") }
+}
+
+// The labels that someone who eats this batch can rely on.
+fn Meals.met(self) -> List<Text> {
+  labels.filter(label => @diet.has(label) or (label == "vegetarian" and @diet.has("vegan")))
+}
+
+fn Model.traveling(self, order: Int) -> Int {
+  @drops.sum(drop => if drop.order == order and drop.arrived is none { drop.portions } else { 0 })
+}
+
+fn Model.delivered(self, order: Int) -> Int {
+  @drops.filter(drop => drop.order == order).sum(drop => drop.arrived else 0)
+}
+
+pub fn Model.waiting(self, order: Int) -> Int {
+  @orders[order].portions - @canceled[order] - @traveling(order) - @delivered(order)
+}
+
+fn Model.loaded(self, batch: Int) -> Int {
+  @drops.filter(drop => drop.batch == batch).sum(drop => drop.portions)
+}
+
+pub fn Model.ready(self, batch: Int) -> Int {
+  @batches[batch].portions - @discarded[batch] - @loaded(batch)
+}
+
+fn Model.order_line(self, id: Int) -> Text {
+  order = @orders[id]
+  "order={id + 1} ref={order.reference} diet={order.word()} requested={order.portions} "
+    + "waiting={@waiting(id)} traveling={@traveling(id)} delivered={@delivered(id)} "
+    + "canceled={@canceled[id]}"
+}
+
+fn Model.batch_line(self, id: Int) -> Text {
+  batch = @batches[id]
+  "batch={id + 1} ref={batch.reference} diet={batch.word()} cooked={batch.portions} "
+    + "ready={@ready(id)} loaded={@loaded(id)} discarded={@discarded[id]}"
+}
+
+fn Model.drop_line(self, id: Int) -> Text {
+  Drop { trip, order, batch, portions, .. } = @drops[id]
+  "drop={id + 1} order={order + 1} batch={batch + 1} shelter={@orders[order].owner} "
+    + "kitchen={@trips[trip].kitchen} driver={@trips[trip].driver} "
+    + "mealtime={@orders[order].mealtime} diet={@batches[batch].word()} portions={portions}"
+}
+
+// Adds an order or a batch, unless its owner has used the ref before.
+fn add_once(edit rows: List<Meals>, kind: Str, new: Meals) -> Text {
+  id = rows.find_where(row => row.owner == new.owner and row.reference == new.reference) else {
+    rows.push(new)
+    return "OK {kind}={rows.size}"
+  }
+
+  is_same = rows[id].mealtime == new.mealtime
+    and rows[id].word() == new.word()
+    and rows[id].portions == new.portions
+  if is_same { "OK {kind}={id + 1}" } else { "ERR conflict" }
+}
+
+pub fn Model.order(edit self, order: Meals) -> Text {
+  reply = add_once(edit @orders, "order", order)
+  @canceled.grow_to(@orders.size, 0)
+  reply
+}
+
+pub fn Model.call_in(edit self, batch: Meals) -> Text {
+  reply = add_once(edit @batches, "batch", batch)
+  @discarded.grow_to(@batches.size, 0)
+  reply
+}
+
+pub fn Model.cancel(edit self, shelter: Str, id: Int, total: Int) -> Text {
+  if @orders[id].owner != shelter { return "ERR missing" }
+  if total < @canceled[id] { return "ERR conflict" }
+  if total > @canceled[id] + @waiting(id) { return "ERR over" }
+  @canceled[id] = total
+  "OK {@order_line(id)}"
+}
+
+pub fn Model.discard(edit self, kitchen: Str, id: Int, total: Int) -> Text {
+  if @batches[id].owner != kitchen { return "ERR missing" }
+  if total < @discarded[id] { return "ERR conflict" }
+  if total > @discarded[id] + @ready(id) { return "ERR over" }
+  @discarded[id] = total
+  "OK {@batch_line(id)}"
+}
+
+pub fn Model.receive(edit self, shelter: Str, id: Int, arrived: Int) -> Text {
+  drop = @drops[id]
+  if @orders[drop.order].owner != shelter { return "ERR missing" }
+  if arrived != (drop.arrived else arrived) { return "ERR conflict" }
+  if arrived > drop.portions { return "ERR over" }
+  @drops[id].arrived = arrived
+  "OK drop={id + 1} arrived={arrived} returned={drop.portions - arrived}"
+}
+
+// Gives everyone the whole portions of their exact share. Then it hands out the rest one at a time,
+// each to whoever is furthest below theirs.
+fn deal(edit shares: List<Int>, supply: Int, wants: [Int]) {
+  whole = wants.sum()
+  amount = min(supply - shares.sum(), whole)
+  if amount == 0 { return }
+  var dealt = wants.map(want => amount * want / whole)
+  while dealt.sum() < amount {
+    gaps = List.filled_by(wants.size, i => amount * wants[i] - dealt[i] * whole)
+    next = gaps.find(gaps.max() else 0) else panic("somebody wants a portion")
+    dealt[next] += 1
+  }
+
+  for i, portions in dealt { shares[i] += portions }
+}
+
+fn Model.shares(self, batch: Int) -> List<Int> {
+  met = @batches[batch].met()
+  count = @orders.size
+  wants = List.filled_by(count, i => {
+    can_eat = @orders[i].diet.all(label => met.has(label))
+    if can_eat and @orders[i].mealtime == @batches[batch].mealtime { @waiting(i) } else { 0 }
+  })
+
+  var shares = List.filled(count, 0)
+  promised = List.filled_by(count, i => min(wants[i], @promises.get((batch, i)) else 0))
+  deal(edit shares, @ready(batch), promised)
+  dietary =
+    List.filled_by(count, i => if @orders[i].diet.is_empty() { 0 } else { wants[i] - shares[i] })
+  deal(edit shares, @ready(batch), dietary)
+  rest = List.filled_by(count, i => wants[i] - shares[i])
+  deal(edit shares, @ready(batch), rest)
+  shares
+}
+
+fn Model.manifest(self, trip: Int) -> Text {
+  listing(ids(@drops.size).filter(id => @drops[id].trip == trip).map(id => @drop_line(id)))
+}
+
+pub fn Model.load(edit self, trip: Trip) -> Text {
+  earlier = @trips.find_where(row => row.driver == trip.driver and row.reference == trip.reference)
+  if earlier is some(id) {
+    return if @trips[id] == trip { @manifest(id) } else { "ERR conflict" }
+  }
+
+  var room = trip.capacity, batches = ids(@batches.size)
+  promises_before = copy @promises
+  batches.retain(
+    id => @batches[id].owner == trip.kitchen and @batches[id].mealtime == trip.mealtime
+  )
+  batches.sort_by(id => if @batches[id].diet.is_empty() { 99 } else { @batches[id].met().size })
+  for batch in batches {
+    if room == 0 { continue }
+    for order, share in @shares(batch) {
+      portions = min(share, room)
+      @promises[(batch, order)] = share - portions
+      room -= portions
+      if portions > 0 {
+        @drops.push(Drop { trip: @trips.size, order, batch, portions })
+      }
+    }
+  }
+
+  if room == trip.capacity {
+    @promises = promises_before
+    return "ERR nothing"
+  }
+
+  @trips.push(trip)
+  @manifest(@trips.size - 1)
+}
+
+fn ids_of(rows: [Meals], owner: Str, mealtime: Str) -> List<Int> {
+  ids(rows.size).filter(id => rows[id].owner == owner and rows[id].mealtime == mealtime)
+}
+
+pub fn Model.list_orders(self, shelter: Str, mealtime: Str) -> Text {
+  listing(ids_of(@orders, shelter, mealtime).map(id => @order_line(id)))
+}
+
+pub fn Model.list_batches(self, kitchen: Str, mealtime: Str) -> Text {
+  listing(ids_of(@batches, kitchen, mealtime).map(id => @batch_line(id)))
+}
+
+pub fn Model.list_drops(self, role: Str, name: Str) -> Text {
+  lines = ids(@drops.size).filter(id => @drops[id].arrived is none).map(id => @drop_line(id))
+  listing(lines.filter(line => line.contains(" {role}={name} ")))
+}
+
+pub fn Model.list_needs(self, mealtime: Str) -> Text {
+  var totals = Map<Text, Int>()
+  for id, order in @orders {
+    if order.mealtime == mealtime { totals.get_or_insert(order.word(), 0) += @waiting(id) }
+  }
+
+  totals.retain((_, total) => total > 0)
+  listing(totals.map((diet, total) => "diet={diet} waiting={total}").sorted())
+}
+
+pub fn Model.list_pickups(self, mealtime: Str) -> Text {
+  var totals = Map<Text, Int>()
+  for id, batch in @batches {
+    if batch.mealtime == mealtime { totals.get_or_insert(batch.owner, 0) += @ready(id) }
+  }
+
+  totals.retain((_, total) => total > 0)
+  listing(totals.map((kitchen, total) => "kitchen={kitchen} ready={total}").sorted())
+}
