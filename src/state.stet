@@ -90,20 +90,47 @@ pub fn State.load(self, id: LoadId) -> Load { @loads.get(id) else panic("no such
 pub State is saved_state.Stored {
   // This runs after every change, and nothing is saved if a rule is broken.
   fn rules(before: State, after: State, edit tx: saved_state.Tx) {
-    needs_are_fixed = after.orders.all_changes(before.orders, (_, earlier, later) => {
-      earlier is not some(was) or (later is some(now) and now.need == was.need)
+    orders_are_fixed = after.orders.all_changes(before.orders, (_, earlier, later) => {
+      earlier is not some(was)
+        or (later is some(now)
+          and now.shelter == was.shelter
+          and now.reference == was.reference
+          and now.need == was.need)
     })
 
-    kept_needs_are_fixed = tx.keeps_rule("what an order asks for never changes", needs_are_fixed)
-    proved require kept_needs_are_fixed
+    kept_orders_are_fixed =
+      tx.keeps_rule("an order keeps its shelter, its ref and its need", orders_are_fixed)
+    proved require kept_orders_are_fixed
 
-    offers_are_fixed = after.batches.all_changes(before.batches, (_, earlier, later) => {
-      earlier is not some(was) or (later is some(now) and now.offer == was.offer)
+    cancels_are_final = after.orders.all_changes(before.orders, (_, earlier, later) => {
+      earlier is not some(was) or (later is some(now) and now.canceled >= was.canceled)
     })
 
-    kept_offers_are_fixed =
-      tx.keeps_rule("what a kitchen called in never changes", offers_are_fixed)
-    proved require kept_offers_are_fixed
+    kept_cancels_are_final = tx.keeps_rule("a canceled total never falls", cancels_are_final)
+    proved require kept_cancels_are_final
+
+    batches_are_fixed = after.batches.all_changes(before.batches, (_, earlier, later) => {
+      earlier is not some(was)
+        or (later is some(now)
+          and now.kitchen == was.kitchen
+          and now.reference == was.reference
+          and now.offer == was.offer)
+    })
+
+    kept_batches_are_fixed =
+      tx.keeps_rule("a batch keeps its kitchen, its ref and its offer", batches_are_fixed)
+    proved require kept_batches_are_fixed
+
+    discards_are_final = after.batches.all_changes(before.batches, (_, earlier, later) => {
+      earlier is not some(was) or (later is some(now) and now.discarded >= was.discarded)
+    })
+
+    kept_discards_are_final = tx.keeps_rule("a discarded total never falls", discards_are_final)
+    proved require kept_discards_are_final
+
+    loads_are_fixed = after.loads.all_old_rows(before.loads, _ => false)
+    kept_loads_are_fixed = tx.keeps_rule("a load never changes once it's issued", loads_are_fixed)
+    proved require kept_loads_are_fixed
 
     drops_are_suitable = after.drops.all_changes(before.drops, (_, earlier, later) => {
       earlier is not none or later is not some(drop) or after.is_suitable(drop)

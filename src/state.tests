@@ -5,7 +5,8 @@ import ./orders { Need }
 import ./batches { Offer }
 
 // Returns whether the rules allow an edit. Before it, order 1 is for halal lunches, and has been
-// sent drop 1, which arrived, and drop 2, which is traveling. Only batch 1 suits it.
+// sent drop 1, which arrived, and drop 2, which is traveling. Only batch 1 suits it. Order 3 has
+// had 10 portions canceled, and batch 4 has had 10 discarded.
 fn is_allowed(make_edit: fn(edit State)) -> Bool {
   var queue = Queue()
   queue.accept("shelter/north", "ORDER a {lunch} halal 100")
@@ -16,6 +17,10 @@ fn is_allowed(make_edit: fn(edit State)) -> Bool {
   queue.accept("driver/ann", "LOAD a depot {lunch} 10")
   queue.accept("driver/ann", "LOAD b depot {lunch} 10")
   queue.accept("shelter/north", "RECEIVE 1 8")
+  queue.accept("shelter/north", "ORDER c {dinner} regular 100")
+  queue.accept("shelter/north", "CANCEL 3 10")
+  queue.accept("kitchen/depot", "READY d {dinner} regular 100")
+  queue.accept("kitchen/depot", "DISCARD 4 10")
 
   var after = copy queue.state
   make_edit(edit after)
@@ -84,5 +89,49 @@ test "an order's or a batch's diet can't be changed" {
       BatchId(2),
       Batch("depot", "b", Offer { ..state.batch(BatchId(2)).offer, diet }),
     )
+  })
+}
+
+test "an order or a batch can't be given to someone else, or get another ref" {
+  (owner, reference) = each(("other", "b"), ("same", "other"))
+  expect not is_allowed(state => {
+    shelter = if owner == "same" { "north" } else { owner }
+    state.orders.put(OrderId(2), Order(shelter, reference, state.order(OrderId(2)).need))
+  })
+
+  expect not is_allowed(state => {
+    kitchen = if owner == "same" { "depot" } else { owner }
+    state.batches.put(BatchId(2), Batch(kitchen, reference, state.batch(BatchId(2)).offer))
+  })
+}
+
+test "an order or a batch can't be removed" {
+  expect not is_allowed(state => state.orders.remove(OrderId(2)))
+  expect not is_allowed(state => state.batches.remove(BatchId(2)))
+}
+
+test "a canceled or a discarded total can rise, but not fall" {
+  total = each(9, 10, 11)
+  is_cancel_allowed = is_allowed(state => {
+    var order = Order("north", "c", state.order(OrderId(3)).need)
+    order.cancel_up_to(total) catch _ { panic("a new order has that many waiting") }
+    state.orders.put(OrderId(3), order)
+  })
+
+  is_discard_allowed = is_allowed(state => {
+    var batch = Batch("depot", "d", state.batch(BatchId(4)).offer)
+    batch.discard_up_to(total) catch _ { panic("a new batch has that many ready") }
+    state.batches.put(BatchId(4), batch)
+  })
+
+  expect is_cancel_allowed == (total >= 10) and is_discard_allowed == (total >= 10)
+}
+
+test "a load can't get another driver, ref or capacity" {
+  (driver, reference, capacity) = each(("bo", "a", 10), ("ann", "c", 10), ("ann", "a", 11))
+  expect not is_allowed(state => {
+    var load = Load(driver, reference, loads.Trip { ..state.load(LoadId(1)).trip, capacity })
+    load.add(10)
+    state.loads.put(LoadId(1), load)
   })
 }
