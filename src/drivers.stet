@@ -17,7 +17,11 @@ pub fn issue_load(edit state: State, driver: Name, reference: Reference, trip: T
 
   id = LoadId(state.loads.size() + 1)
   state.loads.insert(id, Load(driver, reference, trip))
-  for batch_id in batches_in_loading_order(state, trip) {
+  batch_ids = batches_in_loading_order(state, trip)
+  for batch_id in batch_ids {
+    invariant state.loads.row(id) is some(load) and load.trip == trip
+    invariant every other in batch_ids { is_for_trip(state, other, trip) }
+
     if state.load(id).room() == 0 { break }
     load_from_batch(edit state, id, batch_id)
   }
@@ -29,9 +33,13 @@ pub fn issue_load(edit state: State, driver: Name, reference: Reference, trip: T
 // Dietary batches go first, so that they aren't stuck behind the regular ones when vehicles are
 // few. Among them the plainest go first, which saves the others for those who can eat nothing else.
 fn batches_in_loading_order(state: State, trip: Trip) -> List<BatchId> {
+  claim every id in result { is_for_trip(state, id, trip) }
+
   key = (trip.kitchen, trip.mealtime.word())
   var batches = state.batches.all_with_key(it => it.kitchen_and_mealtime, key).to_list()
-  batches.retain(((_, batch)) => batch.ready > 0)
+
+  // The index goes by a mealtime's word, and a proof doesn't know that no two have the same one.
+  batches.retain(((_, batch)) => batch.ready > 0 and batch.offer.mealtime == trip.mealtime)
   batches.sort_by(((_, batch)) => (batch.offer.diet.is_regular(), batch.offer.diet.labels_met()))
   batches.map(((id, _)) => id)
 }
@@ -39,11 +47,13 @@ fn batches_in_loading_order(state: State, trip: Trip) -> List<BatchId> {
 // Shares out a batch, and loads the shares, oldest order first, until the vehicle is full. The rest
 // are kept as promises for the next vehicle.
 fn load_from_batch(edit state: State, load_id: LoadId, batch_id: BatchId) {
+  proved require may_carry(state, load_id, batch_id)
+
   var room = state.load(load_id).room(), promises = Map<OrderId, Count>()
   shares = shares_of(state, batch_id)
   for (order_id, share) in shares {
     invariant every other in shares { suits(state, batch_id, other.0) }
-    invariant has_room(state, load_id, room)
+    invariant has_room(state, load_id, room) and may_carry(state, load_id, batch_id)
 
     portions = min(share, room)
     if portions > 0 { dispatch(edit state, load_id, batch_id, order_id, portions) }
@@ -87,6 +97,16 @@ spec fn suits(state: State, batch_id: BatchId, order_id: OrderId) -> Bool {
     and batch.offer.can_fill(order.need)
 }
 
+spec fn is_for_trip(state: State, batch_id: BatchId, trip: Trip) -> Bool {
+  state.batches.row(batch_id) is some(batch)
+    and batch.kitchen == trip.kitchen
+    and batch.offer.mealtime == trip.mealtime
+}
+
+spec fn may_carry(state: State, load_id: LoadId, batch_id: BatchId) -> Bool {
+  state.loads.row(load_id) is some(load) and is_for_trip(state, batch_id, load.trip)
+}
+
 spec fn has_room(state: State, load_id: LoadId, portions: Int) -> Bool {
   state.loads.row(load_id) is some(load) and load.portions + portions <= load.trip.capacity
 }
@@ -100,7 +120,7 @@ fn dispatch(
   portions: Portions,
 ) {
   proved require suits(state, batch_id, order_id)
-  proved require has_room(state, load_id, portions)
+  proved require has_room(state, load_id, portions) and may_carry(state, load_id, batch_id)
 
   var order = state.order(order_id), batch = state.batch(batch_id), load = state.load(load_id)
   order.dispatch(portions)

@@ -140,6 +140,22 @@ pub State is saved_state.Stored {
       tx.keeps_rule("a new drop suits its order's diet and mealtime", drops_are_suitable)
     proved require kept_drops_are_suitable
 
+    routes_are_right = after.drops.all_changes(before.drops, (_, earlier, later) => {
+      earlier is not none or later is not some(drop) or after.has_right_route(drop)
+    })
+
+    kept_routes_are_right =
+      tx.keeps_rule("a new drop names the owners of its order, batch and load", routes_are_right)
+    proved require kept_routes_are_right
+
+    trips_are_followed = after.drops.all_changes(before.drops, (_, earlier, later) => {
+      earlier is not none or later is not some(drop) or after.is_on_its_trip(drop)
+    })
+
+    kept_trips_are_followed =
+      tx.keeps_rule("a new drop is from its load's kitchen and mealtime", trips_are_followed)
+    proved require kept_trips_are_followed
+
     receipts_are_final = after.drops.all_changes(before.drops, (_, earlier, later) => {
       earlier is not some(was)
         or (later is some(now)
@@ -205,4 +221,19 @@ fn State.is_suitable(self, drop: Drop) -> Bool {
   order = @orders.get(drop.order) else return false
   batch = @batches.get(drop.batch) else return false
   batch.offer.mealtime == order.need.mealtime and batch.offer.diet.suits(order.need.diet)
+}
+
+fn State.has_right_route(self, drop: Drop) -> Bool {
+  order = @orders.get(drop.order) else return false
+  batch = @batches.get(drop.batch) else return false
+  load = @loads.get(drop.load) else return false
+  drop.route.shelter == order.shelter
+    and drop.route.kitchen == batch.kitchen
+    and drop.route.driver == load.driver
+}
+
+fn State.is_on_its_trip(self, drop: Drop) -> Bool {
+  batch = @batches.get(drop.batch) else return false
+  load = @loads.get(drop.load) else return false
+  batch.kitchen == load.trip.kitchen and batch.offer.mealtime == load.trip.mealtime
 }

@@ -1,8 +1,10 @@
 // These tests break each rule in `State.rules` on purpose, which the commands never do.
 import ./diets { Diet }
 import ./helpers { Queue, dinner, lunch }
+import ./loads { Route, Trip }
 import ./orders { Need }
 import ./batches { Offer }
+import ./terms { Mealtime }
 
 // Returns whether the rules allow an edit. Before it, order 1 is for halal lunches, and has been
 // sent drop 1, which arrived, and drop 2, which is traveling. Only batch 1 suits it. Order 3 has
@@ -34,8 +36,10 @@ fn add_drop(
   from_order: terms.Portions = 5,
   from_batch: terms.Portions = 5,
   from_vehicle: terms.Portions = 5,
+  route: Route = Route { kitchen: "depot", driver: "ann", shelter: "north" },
+  trip: Trip? = none,
 ) {
-  var load = Load("ann", "c", state.load(LoadId(1)).trip)
+  var load = Load("ann", "c", trip else state.load(LoadId(1)).trip)
   load.add(from_vehicle)
   state.loads.insert(LoadId(3), load)
   _ = state.orders.update(OrderId(1), order => order.dispatch(from_order))
@@ -44,7 +48,7 @@ fn add_drop(
     load: LoadId(3),
     batch: BatchId(batch),
     order: OrderId(1),
-    route: loads.Route { kitchen: "depot", driver: "ann", shelter: "north" },
+    route,
     portions: 5,
   })
 }
@@ -58,6 +62,22 @@ test "a drop has to be counted by its order, its batch and its vehicle" {
   expect not is_allowed(state => add_drop(edit state, from_order: 4))
   expect not is_allowed(state => add_drop(edit state, from_batch: 4))
   expect not is_allowed(state => add_drop(edit state, from_vehicle: 4))
+}
+
+test "a drop can't name the wrong kitchen, driver or shelter" {
+  route = each(
+    Route { kitchen: "other", driver: "ann", shelter: "north" },
+    Route { kitchen: "depot", driver: "other", shelter: "north" },
+    Route { kitchen: "depot", driver: "ann", shelter: "other" },
+  )
+  expect not is_allowed(state => add_drop(edit state, route: route))
+}
+
+test "a drop can't go on a load for another kitchen or mealtime" {
+  (kitchen, word) = each(("school", lunch), ("depot", dinner))
+  mealtime = Mealtime.parse(word) else panic("no such mealtime")
+  trip = Trip { kitchen, mealtime, capacity: 10 }
+  expect not is_allowed(state => add_drop(edit state, trip: trip))
 }
 
 fn add_receipt(edit state: State, drop: Int, arrived: Count, counted: Count) {
@@ -130,7 +150,7 @@ test "a canceled or a discarded total can rise, but not fall" {
 test "a load can't get another driver, ref or capacity" {
   (driver, reference, capacity) = each(("bo", "a", 10), ("ann", "c", 10), ("ann", "a", 11))
   expect not is_allowed(state => {
-    var load = Load(driver, reference, loads.Trip { ..state.load(LoadId(1)).trip, capacity })
+    var load = Load(driver, reference, Trip { ..state.load(LoadId(1)).trip, capacity })
     load.add(10)
     state.loads.put(LoadId(1), load)
   })
