@@ -71,12 +71,49 @@ fn load_from_batch(edit state: State, load_id: LoadId, batch_id: BatchId) {
 
 // Returns the waiting orders that a batch suits, oldest first, each with its share.
 fn shares_of(state: State, batch_id: BatchId) -> List<(OrderId, Count)> {
-  claim every share in result { suits(state, batch_id, share.0) }
+  // Every one of them is listed once, and no other order is.
+  claim every share in result { wants(state, batch_id, share.0) }
+  claim every id: OrderId {
+    if wants(state, batch_id, id) { result.any(share => share.0 == id) }
+  }
+
+  claim every j in 0..result.size {
+    every i in 0..j { result[i].0 != result[j].0 }
+  }
+
+  // The shares are the fair ones for what's stored of the batch and of those orders.
+  claim result.map(share => Int(share.1)) == sharing.share_batch(
+    ready_in(state, batch_id),
+    result.map(share => demand_of(state, batch_id, share.0)),
+  )
+
+  (ids, demands) = demands_on(state, batch_id)
+  shares = sharing.share_batch(state.batch(batch_id).ready, demands)
+  List.filled_by(ids.size, i => (ids[i], Count(shares[i])))
+}
+
+fn demands_on(state: State, batch_id: BatchId) -> (List<OrderId>, List<Demand>) {
+  claim every id: OrderId { result.0.has(id) == wants(state, batch_id, id) }
+  claim every j in 0..result.0.size {
+    every i in 0..j { result.0[i] != result.0[j] }
+  }
+
+  claim result.1 == result.0.map(id => demand_of(state, batch_id, id))
 
   batch = state.batch(batch_id)
   promises = state.promises.get(batch_id) else Map()
   var ids = List<OrderId>(), demands = List<Demand>()
   for row in state.orders.all_with_key(it => it.waiting_for, batch.offer.mealtime.word()) {
+    invariant every id: OrderId {
+      ids.has(id) == (wants(state, batch_id, id) and not _rest.rows_left().has(id))
+    }
+
+    invariant every j in 0..ids.size {
+      every i in 0..j { ids[i] != ids[j] }
+    }
+
+    invariant demands == ids.map(id => demand_of(state, batch_id, id))
+
     order = row.value()
     if not batch.offer.can_fill(order.need) { continue }
     ids.push(row.key())
@@ -87,8 +124,26 @@ fn shares_of(state: State, batch_id: BatchId) -> List<(OrderId, Count)> {
     })
   }
 
-  shares = sharing.share_batch(batch.ready, demands)
-  List.filled_by(ids.size, i => (ids[i], Count(shares[i])))
+  (ids, demands)
+}
+
+spec fn wants(state: State, batch_id: BatchId, order_id: OrderId) -> Bool {
+  suits(state, batch_id, order_id) and waiting_in(state, order_id) > 0
+}
+
+spec fn demand_of(state: State, batch_id: BatchId, order_id: OrderId) -> Demand {
+  Demand {
+    waiting: waiting_in(state, order_id),
+    promised: promised_in(state, batch_id, order_id),
+    has_dietary_need: state.orders.row(order_id) is some(order) and order.need.diet.labels.size > 0,
+  }
+}
+
+spec fn waiting_in(state: State, id: OrderId) -> Count { state.orders.row(id)?.waiting else 0 }
+spec fn ready_in(state: State, id: BatchId) -> Count { state.batches.row(id)?.ready else 0 }
+
+spec fn promised_in(state: State, batch_id: BatchId, order_id: OrderId) -> Count {
+  state.promises.row(batch_id)?.get(order_id) else 0
 }
 
 spec fn suits(state: State, batch_id: BatchId, order_id: OrderId) -> Bool {
