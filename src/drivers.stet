@@ -3,7 +3,7 @@ import ./loads { Drop, Load, Route, Trip }
 import ./quotas
 import ./rejection { Rejection }
 import ./sharing { Demand }
-import ./state { State }
+import ./state { Promises, State }
 import ./terms { BatchId, Count, DropId, LoadId, Name, OrderId, Portions, Reference }
 
 // Fills a vehicle from a kitchen's batches. A repeat gets the id of the first load.
@@ -49,11 +49,74 @@ fn batches_in_loading_order(state: State, trip: Trip) -> List<BatchId> {
 fn load_from_batch(edit state: State, load_id: LoadId, batch_id: BatchId) {
   proved require may_carry(state, load_id, batch_id)
 
-  var room = state.load(load_id).room(), promises = Map<OrderId, Count>()
-  shares = shares_of(state, batch_id)
-  for (order_id, share) in shares {
+  // All of each share is sent or promised, and an order that has no share gets neither.
+  claim every (id, share) in shares_of(old state, batch_id) {
+    sent_since(old state, state, id) + promised_in(state, batch_id, id) == share
+  }
+
+  claim every id: OrderId {
+    wants(old state, batch_id, id)
+      or (sent_since(old state, state, id) == 0 and promised_in(state, batch_id, id) == 0)
+  }
+
+  // What's sent is from this batch and on this vehicle, and other batches keep their promises.
+  claim adds_drops_of(old state, state, load_id, batch_id)
+  claim only_sends_food(old state, state, load_id)
+  claim state.promises.differs_only_at(old state.promises, batch_id)
+
+  // Nothing is left as a promise while there's room for it.
+  claim room_in(state, load_id) == 0 or state.promises.row(batch_id) is none
+
+  promises = load_shares(edit state, load_id, batch_id, shares_of(state, batch_id))
+  if promises.is_empty() {
+    state.promises.remove(batch_id)
+  } else {
+    state.promises.put(batch_id, promises)
+  }
+}
+
+// Returns what there was no room for.
+fn load_shares(
+  edit state: State,
+  load_id: LoadId,
+  batch_id: BatchId,
+  shares: [(OrderId, Count)],
+) -> Promises {
+  proved require may_carry(state, load_id, batch_id)
+  proved require every share in shares { suits(state, batch_id, share.0) }
+  proved require every j in 0..shares.size {
+    every i in 0..j { shares[i].0 != shares[j].0 }
+  }
+
+  claim every (id, share) in shares {
+    sent_since(old state, state, id) + (result.get(id) else 0) == share
+  }
+
+  claim every id: OrderId {
+    shares.any(share => share.0 == id)
+      or (sent_since(old state, state, id) == 0 and not result.has(id))
+  }
+
+  claim adds_drops_of(old state, state, load_id, batch_id)
+  claim only_sends_food(old state, state, load_id)
+  claim room_in(state, load_id) == 0 or result.is_empty()
+
+  var room = state.load(load_id).room(), promises = Promises()
+  for at, (order_id, share) in shares {
     invariant every other in shares { suits(state, batch_id, other.0) }
-    invariant has_room(state, load_id, room) and may_carry(state, load_id, batch_id)
+    invariant may_carry(state, load_id, batch_id) and room == room_in(state, load_id)
+    invariant every i in 0..at {
+      sent_since(old state, state, shares[i].0) + (promises.get(shares[i].0) else 0) == shares[i].1
+    }
+
+    invariant every id: OrderId {
+      shares[..at].any(done => done.0 == id)
+        or (sent_since(old state, state, id) == 0 and not promises.has(id))
+    }
+
+    invariant adds_drops_of(old state, state, load_id, batch_id)
+    invariant only_sends_food(old state, state, load_id)
+    invariant room == 0 or promises.is_empty()
 
     portions = min(share, room)
     if portions > 0 { dispatch(edit state, load_id, batch_id, order_id, portions) }
@@ -62,11 +125,7 @@ fn load_from_batch(edit state: State, load_id: LoadId, batch_id: BatchId) {
     room -= portions
   }
 
-  if promises.is_empty() {
-    state.promises.remove(batch_id)
-  } else {
-    state.promises.put(batch_id, promises)
-  }
+  promises
 }
 
 // Returns the waiting orders that a batch suits, oldest first, each with its share.
@@ -162,8 +221,55 @@ spec fn may_carry(state: State, load_id: LoadId, batch_id: BatchId) -> Bool {
   state.loads.row(load_id) is some(load) and is_for_trip(state, batch_id, load.trip)
 }
 
-spec fn has_room(state: State, load_id: LoadId, portions: Int) -> Bool {
-  state.loads.row(load_id) is some(load) and load.portions + portions <= load.trip.capacity
+spec fn room_in(state: State, id: LoadId) -> Int {
+  load = state.loads.row(id) else return 0
+  load.trip.capacity - load.portions
+}
+
+spec fn sent_since(before: State, after: State, id: OrderId) -> Int {
+  (after.orders.row(id)?.traveling else 0) - (before.orders.row(id)?.traveling else 0)
+}
+
+// Whether the only change to the drops is that this load has new ones from this batch.
+spec fn adds_drops_of(before: State, after: State, load_id: LoadId, batch_id: BatchId) -> Bool {
+  every id: DropId {
+    after.drops.row(id) == before.drops.row(id)
+      or (before.drops.row(id) is none
+        and after.drops.row(id) is some(drop)
+        and drop.load == load_id
+        and drop.batch == batch_id)
+  }
+}
+
+// Whether orders, batches and loads are as they were, but for portions that have left the queue and
+// the kitchen for this load.
+spec fn only_sends_food(before: State, after: State, load_id: LoadId) -> Bool {
+  orders_are_kept = every id: OrderId {
+    match (before.orders.row(id), after.orders.row(id)) {
+      (some(was), some(now)) => (now.shelter, now.reference, now.need)
+          == (was.shelter, was.reference, was.need)
+        and (now.delivered, now.canceled) == (was.delivered, was.canceled)
+        and now.waiting <= was.waiting
+      (was, now) => was is none and now is none
+    }
+  }
+
+  batches_are_kept = every id: BatchId {
+    match (before.batches.row(id), after.batches.row(id)) {
+      (some(was), some(now)) => (now.kitchen, now.reference, now.offer)
+          == (was.kitchen, was.reference, was.offer)
+        and now.discarded == was.discarded
+        and now.ready <= was.ready
+      (was, now) => was is none and now is none
+    }
+  }
+
+  orders_are_kept
+    and batches_are_kept
+    and after.loads.differs_only_at(before.loads, load_id)
+    and before.loads.row(load_id) is some(was)
+    and after.loads.row(load_id) is some(now)
+    and (now.driver, now.reference, now.trip) == (was.driver, was.reference, was.trip)
 }
 
 // Moves portions from a batch onto a vehicle, as a new drop.
@@ -175,7 +281,7 @@ fn dispatch(
   portions: Portions,
 ) {
   proved require suits(state, batch_id, order_id)
-  proved require has_room(state, load_id, portions) and may_carry(state, load_id, batch_id)
+  proved require portions <= room_in(state, load_id) and may_carry(state, load_id, batch_id)
 
   var order = state.order(order_id), batch = state.batch(batch_id), load = state.load(load_id)
   order.dispatch(portions)
