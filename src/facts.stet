@@ -1,0 +1,82 @@
+// The words that claims use to describe the stored data. None of this runs.
+import ./loads { Trip }
+import ./state { State }
+import ./terms { BatchId, Count, DropId, LoadId, OrderId }
+
+pub spec fn waiting_in(state: State, id: OrderId) -> Count { state.orders.row(id)?.waiting else 0 }
+pub spec fn ready_in(state: State, id: BatchId) -> Count { state.batches.row(id)?.ready else 0 }
+
+pub spec fn promised_in(state: State, batch_id: BatchId, order_id: OrderId) -> Count {
+  state.promises.row(batch_id)?.get(order_id) else 0
+}
+
+pub spec fn room_in(state: State, id: LoadId) -> Int {
+  load = state.loads.row(id) else return 0
+  load.trip.capacity - load.portions
+}
+
+pub spec fn sent_since(before: State, after: State, id: OrderId) -> Int {
+  (after.orders.row(id)?.traveling else 0) - (before.orders.row(id)?.traveling else 0)
+}
+
+pub spec fn suits(state: State, batch_id: BatchId, order_id: OrderId) -> Bool {
+  state.orders.row(order_id) is some(order)
+    and state.batches.row(batch_id) is some(batch)
+    and batch.offer.can_fill(order.need)
+}
+
+pub spec fn wants(state: State, batch_id: BatchId, order_id: OrderId) -> Bool {
+  suits(state, batch_id, order_id) and waiting_in(state, order_id) > 0
+}
+
+pub spec fn is_for_trip(state: State, batch_id: BatchId, trip: Trip) -> Bool {
+  state.batches.row(batch_id) is some(batch)
+    and batch.kitchen == trip.kitchen
+    and batch.offer.mealtime == trip.mealtime
+}
+
+pub spec fn may_carry(state: State, load_id: LoadId, batch_id: BatchId) -> Bool {
+  state.loads.row(load_id) is some(load) and is_for_trip(state, batch_id, load.trip)
+}
+
+// Whether the only change to the drops is that this load has new ones from this batch.
+pub spec fn adds_drops_of(before: State, after: State, load_id: LoadId, batch_id: BatchId) -> Bool {
+  every id: DropId {
+    after.drops.row(id) == before.drops.row(id)
+      or (before.drops.row(id) is none
+        and after.drops.row(id) is some(drop)
+        and drop.load == load_id
+        and drop.batch == batch_id)
+  }
+}
+
+// Whether orders, batches and loads are as they were, but for portions that have left the queue and
+// the kitchen for this load.
+pub spec fn only_sends_food(before: State, after: State, load_id: LoadId) -> Bool {
+  orders_are_kept = every id: OrderId {
+    match (before.orders.row(id), after.orders.row(id)) {
+      (some(was), some(now)) => (now.shelter, now.reference, now.need)
+          == (was.shelter, was.reference, was.need)
+        and (now.delivered, now.canceled) == (was.delivered, was.canceled)
+        and now.waiting <= was.waiting
+      (was, now) => was is none and now is none
+    }
+  }
+
+  batches_are_kept = every id: BatchId {
+    match (before.batches.row(id), after.batches.row(id)) {
+      (some(was), some(now)) => (now.kitchen, now.reference, now.offer)
+          == (was.kitchen, was.reference, was.offer)
+        and now.discarded == was.discarded
+        and now.ready <= was.ready
+      (was, now) => was is none and now is none
+    }
+  }
+
+  orders_are_kept
+    and batches_are_kept
+    and after.loads.differs_only_at(before.loads, load_id)
+    and before.loads.row(load_id) is some(was)
+    and after.loads.row(load_id) is some(now)
+    and (now.driver, now.reference, now.trip) == (was.driver, was.reference, was.trip)
+}

@@ -1,0 +1,183 @@
+// Sharing out one batch, and putting the shares on a vehicle.
+import ./facts {
+  adds_drops_of, may_carry, only_sends_food, promised_in, ready_in, room_in, sent_since, suits,
+  waiting_in, wants,
+}
+import ./loads { Drop, Route }
+import ./sharing { Demand }
+import ./state { Promises, State }
+import ./terms { BatchId, Count, DropId, LoadId, OrderId, Portions }
+
+// Shares out a batch, and loads the shares, oldest order first, until the vehicle is full. The rest
+// are kept as promises for the next vehicle.
+pub fn load_from_batch(edit state: State, load_id: LoadId, batch_id: BatchId) {
+  proved require may_carry(state, load_id, batch_id)
+
+  // All of each share is sent or promised, and an order that has no share gets neither.
+  claim every (id, share) in shares_of(old state, batch_id) {
+    sent_since(old state, state, id) + promised_in(state, batch_id, id) == share
+  }
+
+  claim every id: OrderId {
+    wants(old state, batch_id, id)
+      or (sent_since(old state, state, id) == 0 and promised_in(state, batch_id, id) == 0)
+  }
+
+  // What's sent is from this batch and on this vehicle, and other batches keep their promises.
+  claim adds_drops_of(old state, state, load_id, batch_id)
+  claim only_sends_food(old state, state, load_id)
+  claim state.promises.differs_only_at(old state.promises, batch_id)
+
+  // Nothing is left as a promise while there's room for it.
+  claim room_in(state, load_id) == 0 or state.promises.row(batch_id) is none
+
+  promises = load_shares(edit state, load_id, batch_id, shares_of(state, batch_id))
+  if promises.is_empty() {
+    state.promises.remove(batch_id)
+  } else {
+    state.promises.put(batch_id, promises)
+  }
+}
+
+// Returns what there was no room for.
+fn load_shares(
+  edit state: State,
+  load_id: LoadId,
+  batch_id: BatchId,
+  shares: [(OrderId, Count)],
+) -> Promises {
+  proved require may_carry(state, load_id, batch_id)
+  proved require every share in shares { suits(state, batch_id, share.0) }
+  proved require every j in 0..shares.size {
+    every i in 0..j { shares[i].0 != shares[j].0 }
+  }
+
+  claim every (id, share) in shares {
+    sent_since(old state, state, id) + (result.get(id) else 0) == share
+  }
+
+  claim every id: OrderId {
+    shares.any(share => share.0 == id)
+      or (sent_since(old state, state, id) == 0 and not result.has(id))
+  }
+
+  claim adds_drops_of(old state, state, load_id, batch_id)
+  claim only_sends_food(old state, state, load_id)
+  claim room_in(state, load_id) == 0 or result.is_empty()
+
+  var room = state.load(load_id).room(), promises = Promises()
+  for at, (order_id, share) in shares {
+    invariant every other in shares { suits(state, batch_id, other.0) }
+    invariant may_carry(state, load_id, batch_id) and room == room_in(state, load_id)
+    invariant every i in 0..at {
+      sent_since(old state, state, shares[i].0) + (promises.get(shares[i].0) else 0) == shares[i].1
+    }
+
+    invariant every id: OrderId {
+      shares[..at].any(done => done.0 == id)
+        or (sent_since(old state, state, id) == 0 and not promises.has(id))
+    }
+
+    invariant adds_drops_of(old state, state, load_id, batch_id)
+    invariant only_sends_food(old state, state, load_id)
+    invariant room == 0 or promises.is_empty()
+
+    portions = min(share, room)
+    if portions > 0 { dispatch(edit state, load_id, batch_id, order_id, portions) }
+
+    if portions < share { promises[order_id] = share - portions }
+    room -= portions
+  }
+
+  promises
+}
+
+// Returns the waiting orders that a batch suits, oldest first, each with its share.
+fn shares_of(state: State, batch_id: BatchId) -> List<(OrderId, Count)> {
+  // Every one of them is listed once, and no other order is.
+  claim every share in result { wants(state, batch_id, share.0) }
+  claim every id: OrderId {
+    if wants(state, batch_id, id) { result.any(share => share.0 == id) }
+  }
+
+  claim every j in 0..result.size {
+    every i in 0..j { result[i].0 != result[j].0 }
+  }
+
+  // The shares are the fair ones for what's stored of the batch and of those orders.
+  claim result.map(share => Int(share.1)) == sharing.share_batch(
+    ready_in(state, batch_id),
+    result.map(share => demand_of(state, batch_id, share.0)),
+  )
+
+  (ids, demands) = demands_on(state, batch_id)
+  shares = sharing.share_batch(state.batch(batch_id).ready, demands)
+  List.filled_by(ids.size, i => (ids[i], Count(shares[i])))
+}
+
+fn demands_on(state: State, batch_id: BatchId) -> (List<OrderId>, List<Demand>) {
+  claim every id: OrderId { result.0.has(id) == wants(state, batch_id, id) }
+  claim every j in 0..result.0.size {
+    every i in 0..j { result.0[i] != result.0[j] }
+  }
+
+  claim result.1 == result.0.map(id => demand_of(state, batch_id, id))
+
+  batch = state.batch(batch_id)
+  promises = state.promises.get(batch_id) else Map()
+  var ids = List<OrderId>(), demands = List<Demand>()
+  for row in state.orders.all_with_key(it => it.waiting_for, batch.offer.mealtime.word()) {
+    invariant every id: OrderId {
+      ids.has(id) == (wants(state, batch_id, id) and not _rest.rows_left().has(id))
+    }
+
+    invariant every j in 0..ids.size {
+      every i in 0..j { ids[i] != ids[j] }
+    }
+
+    invariant demands == ids.map(id => demand_of(state, batch_id, id))
+
+    order = row.value()
+    if not batch.offer.can_fill(order.need) { continue }
+    ids.push(row.key())
+    demands.push(Demand {
+      waiting: order.waiting,
+      promised: promises.get(row.key()) else 0,
+      has_dietary_need: not order.need.diet.is_regular(),
+    })
+  }
+
+  (ids, demands)
+}
+
+spec fn demand_of(state: State, batch_id: BatchId, order_id: OrderId) -> Demand {
+  Demand {
+    waiting: waiting_in(state, order_id),
+    promised: promised_in(state, batch_id, order_id),
+    has_dietary_need: state.orders.row(order_id) is some(order) and order.need.diet.labels.size > 0,
+  }
+}
+
+// Moves portions from a batch onto a vehicle, as a new drop.
+fn dispatch(
+  edit state: State,
+  load_id: LoadId,
+  batch_id: BatchId,
+  order_id: OrderId,
+  portions: Portions,
+) {
+  proved require suits(state, batch_id, order_id)
+  proved require portions <= room_in(state, load_id) and may_carry(state, load_id, batch_id)
+
+  var order = state.order(order_id), batch = state.batch(batch_id), load = state.load(load_id)
+  order.dispatch(portions)
+  batch.hand_over(portions)
+  load.add(portions)
+
+  route = Route { kitchen: batch.kitchen, driver: load.driver, shelter: order.shelter }
+  drop = Drop { load: load_id, batch: batch_id, order: order_id, route, portions }
+  state.drops.insert(DropId(state.drops.size() + 1), drop)
+  state.orders.put(order_id, order)
+  state.batches.put(batch_id, batch)
+  state.loads.put(load_id, load)
+}
