@@ -1,5 +1,5 @@
 // What a driver can do, which is to have a vehicle loaded.
-import ./facts { is_for_trip }
+import ./facts { are_counts_kept, has_nothing_for, is_for_trip, is_spent, ready_in, room_in }
 import ./loading
 import ./loads { Load, Trip }
 import ./quotas
@@ -9,6 +9,14 @@ import ./terms { BatchId, LoadId, Name, Reference }
 
 // Fills a vehicle from a kitchen's batches. A repeat gets the id of the first load.
 pub fn issue_load(edit state: State, driver: Name, reference: Reference, trip: Trip) -> LoadId {
+  // A vehicle leaves with room, or is turned away, only if the kitchen has nothing more that anyone
+  // can use.
+  claim if succeeds and (old state).loads.row(result) is none {
+    room_in(state, result) == 0 or has_nothing_for(state, trip)
+  }
+
+  claim if fails Rejection.nothing { has_nothing_for(old state, trip) }
+
   if state.loads.find(it => it.reference, (driver, reference)) is some((id, earlier)) {
     if earlier.trip != trip { fail Rejection.conflict }
     return id
@@ -19,9 +27,15 @@ pub fn issue_load(edit state: State, driver: Name, reference: Reference, trip: T
   id = LoadId(state.loads.size() + 1)
   state.loads.insert(id, Load(driver, reference, trip))
   batch_ids = batches_in_loading_order(state, trip)
-  for batch_id in batch_ids {
+  for at, batch_id in batch_ids {
     invariant state.loads.row(id) is some(load) and load.trip == trip
     invariant every other in batch_ids { is_for_trip(state, other, trip) }
+    invariant every other: BatchId {
+      if is_for_trip(state, other, trip) and ready_in(state, other) > 0 { batch_ids.has(other) }
+    }
+
+    invariant room_in(state, id) == 0 or every i in 0..at { is_spent(state, batch_ids[i]) }
+    invariant room_in(state, id) < trip.capacity or are_counts_kept(old state, state)
 
     if state.load(id).room() == 0 { break }
     loading.load_from_batch(edit state, id, batch_id)
@@ -35,12 +49,32 @@ pub fn issue_load(edit state: State, driver: Name, reference: Reference, trip: T
 // few. Among them the plainest go first, which saves the others for those who can eat nothing else.
 fn batches_in_loading_order(state: State, trip: Trip) -> List<BatchId> {
   claim every id in result { is_for_trip(state, id, trip) }
+  claim every id: BatchId {
+    if is_for_trip(state, id, trip) and ready_in(state, id) > 0 { result.has(id) }
+  }
 
   key = (trip.kitchen, trip.mealtime.word())
   var batches = state.batches.all_with_key(it => it.kitchen_and_mealtime, key).to_list()
+  prove every id: BatchId {
+    if is_for_trip(state, id, trip) {
+      state.batches.rows_with(it => it.kitchen_and_mealtime, key).has(id)
+    }
+  }
+
+  prove every id: BatchId {
+    if is_for_trip(state, id, trip) { batches.any(row => row.0 == id) }
+  }
 
   // The index goes by a mealtime's word, and a proof doesn't know that no two have the same one.
   batches.retain(((_, batch)) => batch.ready > 0 and batch.offer.mealtime == trip.mealtime)
+  prove every id: BatchId {
+    if is_for_trip(state, id, trip) and ready_in(state, id) > 0 { batches.any(row => row.0 == id) }
+  }
+
   batches.sort_by(((_, batch)) => (batch.offer.diet.is_regular(), batch.offer.diet.labels_met()))
+  prove every id: BatchId {
+    if is_for_trip(state, id, trip) and ready_in(state, id) > 0 { batches.any(row => row.0 == id) }
+  }
+
   batches.map(((id, _)) => id)
 }

@@ -35,8 +35,24 @@ pub spec fn is_for_trip(state: State, batch_id: BatchId, trip: Trip) -> Bool {
     and batch.offer.mealtime == trip.mealtime
 }
 
+// Whether a batch has nothing left that a waiting order could use.
+pub spec fn is_spent(state: State, batch_id: BatchId) -> Bool {
+  ready_in(state, batch_id) == 0 or every id: OrderId { not wants(state, batch_id, id) }
+}
+
+// The same, for all that a trip's kitchen has for its mealtime.
+pub spec fn has_nothing_for(state: State, trip: Trip) -> Bool {
+  every id: BatchId {
+    if is_for_trip(state, id, trip) { is_spent(state, id) }
+  }
+}
+
 pub spec fn may_carry(state: State, load_id: LoadId, batch_id: BatchId) -> Bool {
   state.loads.row(load_id) is some(load) and is_for_trip(state, batch_id, load.trip)
+}
+
+pub spec fn are_counts_kept(before: State, after: State) -> Bool {
+  identical(after.orders, before.orders) and identical(after.batches, before.batches)
 }
 
 // Whether the only change to the drops is that this load has new ones from this batch.
@@ -76,6 +92,7 @@ pub spec fn only_sends_food(before: State, after: State, load_id: LoadId) -> Boo
   orders_are_kept
     and batches_are_kept
     and after.loads.differs_only_at(before.loads, load_id)
+    and room_in(after, load_id) <= room_in(before, load_id)
     and before.loads.row(load_id) is some(was)
     and after.loads.row(load_id) is some(now)
     and (now.driver, now.reference, now.trip) == (was.driver, was.reference, was.trip)

@@ -1,7 +1,7 @@
 // Sharing out one batch, and putting the shares on a vehicle.
 import ./facts {
-  adds_drops_of, may_carry, only_sends_food, promised_in, ready_in, room_in, sent_since, suits,
-  waiting_in, wants,
+  adds_drops_of, are_counts_kept, is_spent, may_carry, only_sends_food, promised_in, ready_in,
+  room_in, sent_since, suits, waiting_in, wants,
 }
 import ./loads { Drop, Route }
 import ./sharing { Demand }
@@ -28,8 +28,10 @@ pub fn load_from_batch(edit state: State, load_id: LoadId, batch_id: BatchId) {
   claim only_sends_food(old state, state, load_id)
   claim state.promises.differs_only_at(old state.promises, batch_id)
 
-  // Nothing is left as a promise while there's room for it.
+  // While there's room, nothing is left as a promise, and nothing is left that anyone could use.
   claim room_in(state, load_id) == 0 or state.promises.row(batch_id) is none
+  claim room_in(state, load_id) == 0 or is_spent(state, batch_id)
+  claim room_in(state, load_id) < room_in(old state, load_id) or are_counts_kept(old state, state)
 
   promises = load_shares(edit state, load_id, batch_id, shares_of(state, batch_id))
   if promises.is_empty() {
@@ -63,7 +65,12 @@ fn load_shares(
 
   claim adds_drops_of(old state, state, load_id, batch_id)
   claim only_sends_food(old state, state, load_id)
-  claim room_in(state, load_id) == 0 or result.is_empty()
+  claim room_in(state, load_id) < room_in(old state, load_id) or are_counts_kept(old state, state)
+  claim if room_in(state, load_id) > 0 {
+    result.is_empty()
+      and ready_in(state, batch_id) == ready_in(old state, batch_id) - shares.sum(share => share.1)
+      and every (id, share) in shares { waiting_in(state, id) == waiting_in(old state, id) - share }
+  }
 
   var room = state.load(load_id).room(), promises = Promises()
   for at, (order_id, share) in shares {
@@ -80,7 +87,11 @@ fn load_shares(
 
     invariant adds_drops_of(old state, state, load_id, batch_id)
     invariant only_sends_food(old state, state, load_id)
+    invariant room < room_in(old state, load_id) or are_counts_kept(old state, state)
     invariant room == 0 or promises.is_empty()
+    invariant room == 0
+      or ready_in(state, batch_id)
+        == ready_in(old state, batch_id) - shares[..at].sum(done => done.1)
 
     portions = min(share, room)
     if portions > 0 { dispatch(edit state, load_id, batch_id, order_id, portions) }
@@ -109,6 +120,10 @@ fn shares_of(state: State, batch_id: BatchId) -> List<(OrderId, Count)> {
     ready_in(state, batch_id),
     result.map(share => demand_of(state, batch_id, share.0)),
   )
+
+  // So they use up the batch, or else fill every order.
+  claim result.sum(share => share.1) == ready_in(state, batch_id)
+    or every (id, share) in result { share == waiting_in(state, id) }
 
   (ids, demands) = demands_on(state, batch_id)
   shares = sharing.share_batch(state.batch(batch_id).ready, demands)

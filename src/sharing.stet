@@ -57,6 +57,7 @@ pub fn share_batch(ready: Count, demands: [Demand]) -> List<Int> {
   // Nobody gets more than they wait for, and no food is held back while somebody waits for it.
   claim every i in 0..demands.size { 0 <= result[i] <= demands[i].waiting }
   claim result.sum() == min(ready, demands.sum(demand => demand.waiting))
+  claim result.sum() == ready or every i in 0..demands.size { result[i] == demands[i].waiting }
 
   // A promise is kept as long as it's needed and the batch has the food.
   claim if demands.sum(demand => min(demand.promised, demand.waiting)) <= ready {
