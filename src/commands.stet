@@ -1,6 +1,7 @@
 // The requests that write, and which role may send each. A command edits a draft of the State,
 // which is discarded if it's rejected.
 import ./drivers
+import ./facts { has_same_rows }
 import ./kitchens
 import ./parties { Party }
 import ./protocol { Command }
@@ -8,9 +9,23 @@ import ./rejection { Rejection }
 import ./replies
 import ./shelters
 import ./state { State }
+import ./terms { BatchId, LoadId, OrderId }
 
 // Returns the reply.
 pub fn run(edit state: State, party: Party, command: Command) -> Text {
+  // An accepted request is on record as it was sent, and no later one takes it off. Sending one
+  // that's on record changes nothing. So a repeat changes nothing, however late it comes.
+  claim if succeeds { is_on_record(state, party, command) }
+  claim every sender: Party {
+    every earlier: Command {
+      if succeeds and is_on_record(old state, sender, earlier) {
+        is_on_record(state, sender, earlier)
+      }
+    }
+  }
+
+  claim if is_on_record(old state, party, command) { has_same_rows(old state, state) }
+
   match (party.role, command) {
     (:shelter, :order(reference, need)) =>
       "OK order={shelters.place_order(edit state, party.name, reference, need)}"
@@ -29,5 +44,25 @@ pub fn run(edit state: State, party: Party, command: Command) -> Text {
       replies.manifest(state, id)
     }
     else => fail Rejection.forbidden
+  }
+}
+
+spec fn is_on_record(state: State, party: Party, command: Command) -> Bool {
+  match command {
+    :order(reference, need) => party.role is :shelter and any id: OrderId {
+      state.orders.row(id) is some(order)
+        and (order.shelter, order.reference, order.need) == (party.name, reference, need)
+    }
+    :ready(reference, offer) => party.role is :kitchen and any id: BatchId {
+      state.batches.row(id) is some(batch)
+        and (batch.kitchen, batch.reference, batch.offer) == (party.name, reference, offer)
+    }
+    :load(reference, trip) => party.role is :driver and any id: LoadId {
+      state.loads.row(id) is some(load)
+        and (load.driver, load.reference, load.trip) == (party.name, reference, trip)
+    }
+    :cancel(id, total) => state.orders.row(id) is some(order) and order.canceled >= total
+    :discard(id, total) => state.batches.row(id) is some(batch) and batch.discarded >= total
+    :receive(id, arrived) => state.drops.row(id) is some(drop) and drop.arrived == some(arrived)
   }
 }

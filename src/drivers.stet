@@ -1,5 +1,7 @@
 // What a driver can do, which is to have a vehicle loaded.
-import ./facts { are_counts_kept, has_nothing_for, is_for_trip, is_spent, ready_in, room_in }
+import ./facts {
+  are_counts_kept, has_nothing_for, is_for_trip, is_spent, only_sends_food, ready_in, room_in,
+}
 import ./loading
 import ./loads { Load, Trip }
 import ./quotas
@@ -9,6 +11,27 @@ import ./terms { BatchId, LoadId, Name, Reference }
 
 // Fills a vehicle from a kitchen's batches. A repeat gets the id of the first load.
 pub fn issue_load(edit state: State, driver: Name, reference: Reference, trip: Trip) -> LoadId {
+  // The load has the kitchen, the mealtime and the capacity that the driver gave.
+  claim if succeeds {
+    state.loads.row(result) is some(load)
+      and (load.driver, load.reference, load.trip) == (driver, reference, trip)
+  }
+
+  claim if succeeds {
+    identical(state, old state)
+      or ((old state).loads.row(result) is none and only_sends_food(old state, state, result))
+  }
+
+  // A ref that the driver has used changes nothing, and is accepted just if the details match.
+  claim every id: LoadId {
+    if (old state).loads.row(id) is some(was)
+        and was.driver == driver
+        and was.reference == reference {
+      identical(state, old state)
+        and if was.trip == trip { succeeds and result == id } else { fails Rejection.conflict }
+    }
+  }
+
   // A vehicle leaves with room, or is turned away, only if the kitchen has nothing more that anyone
   // can use.
   claim if succeeds and (old state).loads.row(result) is none {
@@ -28,7 +51,9 @@ pub fn issue_load(edit state: State, driver: Name, reference: Reference, trip: T
   state.loads.insert(id, Load(driver, reference, trip))
   batch_ids = batches_in_loading_order(state, trip)
   for at, batch_id in batch_ids {
-    invariant state.loads.row(id) is some(load) and load.trip == trip
+    invariant state.loads.row(id) is some(load)
+      and (load.driver, load.reference, load.trip) == (driver, reference, trip)
+    invariant only_sends_food(old state, state, id)
     invariant every other in batch_ids { is_for_trip(state, other, trip) }
     invariant every other: BatchId {
       if is_for_trip(state, other, trip) and ready_in(state, other) > 0 { batch_ids.has(other) }

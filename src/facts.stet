@@ -55,6 +55,14 @@ pub spec fn are_counts_kept(before: State, after: State) -> Bool {
   identical(after.orders, before.orders) and identical(after.batches, before.batches)
 }
 
+pub spec fn has_same_rows(before: State, after: State) -> Bool {
+  (every id: OrderId { after.orders.row(id) == before.orders.row(id) })
+    and (every id: BatchId { after.batches.row(id) == before.batches.row(id) })
+    and identical(after.promises, before.promises)
+    and identical(after.loads, before.loads)
+    and identical(after.drops, before.drops)
+}
+
 // Whether the only change to the drops is that this load has new ones from this batch.
 pub spec fn adds_drops_of(before: State, after: State, load_id: LoadId, batch_id: BatchId) -> Bool {
   every id: DropId {
@@ -66,8 +74,8 @@ pub spec fn adds_drops_of(before: State, after: State, load_id: LoadId, batch_id
   }
 }
 
-// Whether orders, batches and loads are as they were, but for portions that have left the queue and
-// the kitchen for this load.
+// Whether the rows are as they were, but for this load and the portions that it has taken from the
+// queue and the kitchen. Its new drops have no receipts.
 pub spec fn only_sends_food(before: State, after: State, load_id: LoadId) -> Bool {
   orders_are_kept = every id: OrderId {
     match (before.orders.row(id), after.orders.row(id)) {
@@ -89,11 +97,21 @@ pub spec fn only_sends_food(before: State, after: State, load_id: LoadId) -> Boo
     }
   }
 
+  drops_are_kept = every id: DropId {
+    match before.drops.row(id) {
+      some(was) => after.drops.row(id) == some(was)
+      none => after.drops.row(id)?.arrived is none
+    }
+  }
+
+  load_is_kept = before.loads.row(load_id) is not some(was)
+    or (after.loads.row(load_id) is some(now)
+      and (now.driver, now.reference, now.trip) == (was.driver, was.reference, was.trip)
+      and now.portions >= was.portions)
+
   orders_are_kept
     and batches_are_kept
+    and drops_are_kept
+    and load_is_kept
     and after.loads.differs_only_at(before.loads, load_id)
-    and room_in(after, load_id) <= room_in(before, load_id)
-    and before.loads.row(load_id) is some(was)
-    and after.loads.row(load_id) is some(now)
-    and (now.driver, now.reference, now.trip) == (was.driver, was.reference, was.trip)
 }

@@ -7,6 +7,21 @@ import ./terms { BatchId, Count, Name, Reference }
 
 // Records a batch that's ready to be picked up. A repeat gets the id of the first.
 pub fn call_in(edit state: State, kitchen: Name, reference: Reference, offer: Offer) -> BatchId {
+  claim if succeeds {
+    state.batches.row(result) is some(batch)
+      and (batch.kitchen, batch.reference, batch.offer) == (kitchen, reference, offer)
+  }
+
+  // A ref that the kitchen has used changes nothing, and is accepted just if the details match.
+  claim every id: BatchId {
+    if (old state).batches.row(id) is some(was)
+        and was.kitchen == kitchen
+        and was.reference == reference {
+      identical(state, old state)
+        and if was.offer == offer { succeeds and result == id } else { fails Rejection.conflict }
+    }
+  }
+
   if state.batches.find(it => it.reference, (kitchen, reference)) is some((id, earlier)) {
     if earlier.offer != offer { fail Rejection.conflict }
     return id

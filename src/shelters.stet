@@ -8,6 +8,21 @@ import ./terms { Count, DropId, Name, OrderId, Reference }
 
 // Adds an order to the queue. A repeat gets the id of the first.
 pub fn place_order(edit state: State, shelter: Name, reference: Reference, need: Need) -> OrderId {
+  claim if succeeds {
+    state.orders.row(result) is some(order)
+      and (order.shelter, order.reference, order.need) == (shelter, reference, need)
+  }
+
+  // A ref that the shelter has used changes nothing, and is accepted just if the details match.
+  claim every id: OrderId {
+    if (old state).orders.row(id) is some(was)
+        and was.shelter == shelter
+        and was.reference == reference {
+      identical(state, old state)
+        and if was.need == need { succeeds and result == id } else { fails Rejection.conflict }
+    }
+  }
+
   if state.orders.find(it => it.reference, (shelter, reference)) is some((id, earlier)) {
     if earlier.need != need { fail Rejection.conflict }
     return id
