@@ -9,7 +9,7 @@ import ./rejection { Rejection }
 import ./replies
 import ./shelters
 import ./state { State }
-import ./terms { BatchId, LoadId, OrderId }
+import ./terms { BatchId, DropId, LoadId, OrderId }
 
 // Returns the reply.
 pub fn run(edit state: State, party: Party, command: Command) -> Text {
@@ -25,6 +25,42 @@ pub fn run(edit state: State, party: Party, command: Command) -> Text {
   }
 
   claim if is_on_record(old state, party, command) { has_same_rows(old state, state) }
+
+  // Whatever the command, only a shelter places or cancels its orders, and confirms its drops.
+  claim if succeeds {
+    every id: OrderId {
+      if state.orders.row(id) is some(now)
+          and (old state).orders.row(id)?.canceled != now.canceled {
+        party.role is :shelter and party.name == now.shelter
+      }
+    }
+  }
+
+  claim if succeeds {
+    every id: DropId {
+      if state.drops.row(id) is some(now) and (old state).drops.row(id)?.arrived != now.arrived {
+        party.role is :shelter and state.orders.row(now.order)?.shelter == party.name
+      }
+    }
+  }
+
+  // Only a kitchen calls in or discards its batches, and only a driver takes on its loads.
+  claim if succeeds {
+    every id: BatchId {
+      if state.batches.row(id) is some(now)
+          and (old state).batches.row(id)?.discarded != now.discarded {
+        party.role is :kitchen and party.name == now.kitchen
+      }
+    }
+  }
+
+  claim if succeeds {
+    every id: LoadId {
+      if state.loads.row(id) is some(now) and (old state).loads.row(id) is none {
+        party.role is :driver and party.name == now.driver
+      }
+    }
+  }
 
   match (party.role, command) {
     (:shelter, :order(reference, need)) =>

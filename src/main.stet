@@ -12,6 +12,10 @@ import ./parties { Party }
 import ./state { database }
 import ./talk
 
+// The data is only changed by a command from a connection that has signed in.
+claim never uses saved_state.Database.change except [talk.respond]
+claim never uses talk.respond except [talk.handle_connection]
+
 data Options is cli.Cli {
   listen: net.Address,  // where clients connect
 }

@@ -48,6 +48,17 @@ test "nothing runs without a valid token" {
   })
 }
 
+test "a connection acts only for the party that signed in, and can't sign in again" {
+  with_server(() => {
+    expect send("shelter/north", "ORDER a {lunch} vegan 9") == "OK order=1"
+    hello_south = "HELLO {token_of("shelter/south")}"
+    hello_north = "HELLO {token_of("shelter/north")}"
+    reply = write_bytes("a", "{hello_south}\nCANCEL 1 9\n{hello_north}\nCANCEL 1 9\n", 1s)
+    expect reply.bytes() == "OK shelter/south\nERR missing\nERR unknown\n" and reply.is_closed()
+    expect send("shelter/north", "ORDERS {lunch}").ends_with("canceled=0")
+  })
+}
+
 test "a mistake keeps the connection, but a line that isn't a command closes it" {
   with_server(() => {
     (line, reason) = each(("EAT", "unknown"), ("x".repeat(2_000), "long"))

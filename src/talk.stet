@@ -24,6 +24,9 @@ pub const options: listener.Options = listener.Options {
 }
 
 pub fn handle_connection(edit connection: listener.Connection, tokens: config.Tokens) {
+  // Each request is made as the party that signed in on this connection.
+  claim before respond(sender, _) { last sign_in returned signed_in and signed_in == sender }
+
   party = sign_in(edit connection, tokens) else return
   loop {
     line = next_line(edit connection)
@@ -50,6 +53,12 @@ fn next_line(edit connection: listener.Connection) -> List<u8> {
 
 // Answers the connection's first line, and returns none if that doesn't sign anyone in.
 fn sign_in(edit connection: listener.Connection, tokens: config.Tokens) -> Party? {
+  claim if succeeds and result is some(party) {
+    any auth_throttle.verify_token_text(_, _, _) returned outcome {
+      outcome is :valid(owner) and Party.parse(owner) == party
+    }
+  }
+
   outcome: auth_throttle.Outcome<Text> = match protocol.parse_hello(next_line(edit connection)) {
     some(token) => auth_throttle.verify_token_text(connection.socket, token, tokens)
     none => :invalid
@@ -68,6 +77,9 @@ fn sign_in(edit connection: listener.Connection, tokens: config.Tokens) -> Party
 }
 
 fn respond(party: Party, line: [u8]) -> Text {
+  claim before commands.run(_, sender, _) { sender == party }
+  claim before queries.run(_, sender, _) { sender == party }
+
   match protocol.parse(line) {
     :query(query) => store.read_state(database.state(), state => queries.run(state, party, query))
     :command(command) =>
