@@ -40,6 +40,16 @@ pub fn issue_load(edit state: State, driver: Name, reference: Reference, trip: T
 
   claim if fails Rejection.nothing { has_nothing_for(old state, trip) }
 
+  // A new ref gets a load if it's within the quota, and the kitchen has food that someone can use.
+  spec issued = old state.loads
+  claim if issued.rows_with(it => it.reference, (driver, reference)).is_empty() {
+    if issued.rows_with(it => it.driver, driver).size() >= 100_000 {
+      fails Rejection.quota
+    } else {
+      succeeds or fails Rejection.nothing
+    }
+  }
+
   if state.loads.find(it => it.reference, (driver, reference)) is some((id, earlier)) {
     if earlier.trip != trip { fail Rejection.conflict }
     return id

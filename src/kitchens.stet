@@ -22,6 +22,18 @@ pub fn call_in(edit state: State, kitchen: Name, reference: Reference, offer: Of
     }
   }
 
+  // A new ref is accepted within the quotas, and all of its portions are ready.
+  spec called_in = old state.batches
+  claim if called_in.rows_with(it => it.reference, (kitchen, reference)).is_empty() {
+    succeeds
+        == (called_in.rows_with(it => it.kitchen, kitchen).size() < 100_000
+          and called_in
+              .rows_with(it => it.kitchen_and_mealtime, (kitchen, offer.mealtime.word()))
+              .size()
+            < 100)
+      and if succeeds { state.batches.row(result)?.ready == offer.portions }
+  }
+
   if state.batches.find(it => it.reference, (kitchen, reference)) is some((id, earlier)) {
     if earlier.offer != offer { fail Rejection.conflict }
     return id
@@ -44,6 +56,15 @@ pub fn discard(edit state: State, kitchen: Name, id: BatchId, total: Count) -> B
   }
 
   claim state.batches.differs_only_at(old state.batches, id)
+
+  // Its kitchen can discard any of what's ready, and exactly that much is discarded.
+  claim if (old state).batches.row(id) is some(was) and was.kitchen == kitchen {
+    succeeds == (was.discarded <= total <= was.discarded + was.ready)
+  }
+
+  claim if succeeds {
+    state.batches.row(id) == some(result) and result.discarded == total
+  }
 
   var batch = state.batches.get(id) else fail Rejection.missing
   if batch.kitchen != kitchen { fail Rejection.missing }

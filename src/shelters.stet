@@ -23,6 +23,18 @@ pub fn place_order(edit state: State, shelter: Name, reference: Reference, need:
     }
   }
 
+  // A new ref is accepted within the quotas, and all of its portions wait.
+  spec placed = old state.orders
+  claim if placed.rows_with(it => it.reference, (shelter, reference)).is_empty() {
+    succeeds
+        == (placed.rows_with(it => it.shelter, shelter).size() < 100_000
+          and placed
+              .rows_with(it => it.shelter_and_mealtime, (shelter, need.mealtime.word()))
+              .size()
+            < 100)
+      and if succeeds { state.orders.row(result)?.waiting == need.portions }
+  }
+
   if state.orders.find(it => it.reference, (shelter, reference)) is some((id, earlier)) {
     if earlier.need != need { fail Rejection.conflict }
     return id
@@ -45,6 +57,15 @@ pub fn cancel(edit state: State, shelter: Name, id: OrderId, total: Count) -> Or
   }
 
   claim state.orders.differs_only_at(old state.orders, id)
+
+  // Its shelter can cancel any of what's waiting, and exactly that much is canceled.
+  claim if (old state).orders.row(id) is some(was) and was.shelter == shelter {
+    succeeds == (was.canceled <= total <= was.canceled + was.waiting)
+  }
+
+  claim if succeeds {
+    state.orders.row(id) == some(result) and result.canceled == total
+  }
 
   var order = state.orders.get(id) else fail Rejection.missing
   if order.shelter != shelter { fail Rejection.missing }
