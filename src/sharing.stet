@@ -13,6 +13,10 @@ spec fn is_fair(share: Int, supply: Int, need: Int, whole: Int) -> Bool {
   (share - 1) * whole < supply * need < (share + 1) * whole
 }
 
+// The part of an order's need that it was promised, and the rest.
+spec fn owed(demand: Demand) -> Int { min(demand.promised, demand.waiting) }
+spec fn beyond(demand: Demand) -> Int { demand.waiting - owed(demand) }
+
 // Gives each need all that it asks for if there's enough, and otherwise a share in proportion.
 // Portions that rounding leaves over go to the shares that lost most by it, and then to the oldest.
 fn in_proportion(supply: Count, needs: [Int]) -> List<Int> {
@@ -78,16 +82,59 @@ pub fn share_batch(ready: Count, demands: [Demand]) -> List<Int> {
     }
   }
 
-  kept = in_proportion(ready, demands.map(demand => Int(min(demand.promised, demand.waiting))))
+  // If there's too little for the promises, they shrink in proportion. Otherwise what's left is
+  // shared like a new batch, by what each order needs beyond its promise.
+  spec promised = demands.sum(demand => owed(demand))
+  spec more_dietary =
+    demands.sum(demand => if demand.has_dietary_need { beyond(demand) } else { 0 })
+  spec more_regular =
+    demands.sum(demand => if demand.has_dietary_need { 0 } else { beyond(demand) })
+  claim if promised > ready {
+    every i in 0..demands.size { is_fair(result[i], ready, owed(demands[i]), promised) }
+  }
+
+  claim if promised <= ready {
+    every i, demand in demands {
+      extra = result[i] - owed(demand)
+      if demand.has_dietary_need {
+        is_fair(extra, ready - promised, beyond(demand), more_dietary)
+      } else {
+        is_fair(extra, max(ready - promised - more_dietary, 0), beyond(demand), more_regular)
+      }
+    }
+  }
+
+  promises = demands.map(demand => Int(min(demand.promised, demand.waiting)))
+  kept = in_proportion(ready, promises)
+  prove promises.sum() == promised
+  prove every i in 0..demands.size { is_fair(kept[i], ready, owed(demands[i]), promised) }
   dietary_limits = List.filled_by(demands.size, i => {
     if demands[i].has_dietary_need { Int(demands[i].waiting) } else { kept[i] }
   })
 
   with_dietary = top_up(ready, kept, dietary_limits)
   limits = demands.map(demand => Int(demand.waiting))
+  shares = top_up(ready, with_dietary, limits)
 
   prove if is_new { kept.sum() == 0 and kept.all(share => share == 0) }
   prove if is_new { dietary_limits.sum() == dietary }
   prove limits.sum() == dietary + regular
-  top_up(ready, with_dietary, limits)
+  prove if promised > ready { with_dietary == kept }
+  prove if promised > ready { shares == kept }
+  prove if promised <= ready { kept == promises }
+  prove if promised <= ready { dietary_limits.sum() == promised + more_dietary }
+  prove limits.sum() == promised + more_dietary + more_regular
+  prove if promised <= ready {
+    every i, demand in demands {
+      if demand.has_dietary_need {
+        is_fair(with_dietary[i] - owed(demand), ready - promised, beyond(demand), more_dietary)
+      } else {
+        with_dietary[i] == owed(demand)
+      }
+    }
+  }
+
+  prove if promised <= ready and promised + more_dietary > ready { shares == with_dietary }
+  prove if promised + more_dietary <= ready { with_dietary == dietary_limits }
+  shares
 }
