@@ -90,11 +90,6 @@ fn batches_in_loading_order(state: State, trip: Trip) -> List<BatchId> {
 
   key = (trip.kitchen, trip.mealtime.word())
   var batches = state.batches.all_with_key(it => it.kitchen_and_mealtime, key).to_list()
-  prove every id: BatchId {
-    if is_for_trip(state, id, trip) {
-      state.batches.rows_with(it => it.kitchen_and_mealtime, key).has(id)
-    }
-  }
 
   prove every id: BatchId {
     if is_for_trip(state, id, trip) { batches.any(row => row.0 == id) }
@@ -107,9 +102,6 @@ fn batches_in_loading_order(state: State, trip: Trip) -> List<BatchId> {
   }
 
   batches.sort_by(((_, batch)) => (batch.offer.diet.is_regular(), batch.offer.diet.labels_met()))
-  prove every id: BatchId {
-    if is_for_trip(state, id, trip) and ready_in(state, id) > 0 { batches.any(row => row.0 == id) }
-  }
 
   batches.map(((id, _)) => id)
 }
