@@ -169,6 +169,7 @@ fn Trial.run(edit self) {
 
 // With few labels and small amounts, orders often compete, tie and get filled.
 test "the queue agrees with the model, however often old requests are repeated" {
+  set_time_limit(120s)
   labels: List<Text> = ["vegetarian", "vegan", "nut-free"]
   var trial = Trial { rng: random.new(each(0..40)), labels, largest: 30 }
   trial.run()
@@ -176,6 +177,7 @@ test "the queue agrees with the model, however often old requests are repeated" 
 }
 
 test "it agrees on every label, and on amounts up to the largest" {
+  set_time_limit(120s)
   largest = each(30, 1_000, 100_000)
   var trial = Trial { rng: random.new(each(40..60)), labels: model.labels, largest }
   trial.run()

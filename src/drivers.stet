@@ -17,6 +17,7 @@ pub fn issue_load(edit state: State, driver: Name, reference: Reference, trip: T
       and (load.driver, load.reference, load.trip) == (driver, reference, trip)
   }
 
+  // It cancels, discards and confirms nothing, and leaves other loads alone.
   claim if succeeds {
     identical(state, old state)
       or ((old state).loads.row(result) is none and only_sends_food(old state, state, result))
@@ -102,6 +103,5 @@ fn batches_in_loading_order(state: State, trip: Trip) -> List<BatchId> {
   }
 
   batches.sort_by(((_, batch)) => (batch.offer.diet.is_regular(), batch.offer.diet.labels_met()))
-
   batches.map(((id, _)) => id)
 }

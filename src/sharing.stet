@@ -106,8 +106,6 @@ pub fn share_batch(ready: Count, demands: [Demand]) -> List<Int> {
 
   promises = demands.map(demand => Int(min(demand.promised, demand.waiting)))
   kept = in_proportion(ready, promises)
-  prove promises.sum() == promised
-  prove every i in 0..demands.size { is_fair(kept[i], ready, owed(demands[i]), promised) }
   dietary_limits = List.filled_by(demands.size, i => {
     if demands[i].has_dietary_need { Int(demands[i].waiting) } else { kept[i] }
   })
@@ -116,6 +114,9 @@ pub fn share_batch(ready: Count, demands: [Demand]) -> List<Int> {
   limits = demands.map(demand => Int(demand.waiting))
   shares = top_up(ready, with_dietary, limits)
 
+  // What each of the three rounds comes to, in the terms that the claims use.
+  prove promises.sum() == promised
+  prove every i in 0..demands.size { is_fair(kept[i], ready, owed(demands[i]), promised) }
   prove if is_new { kept.sum() == 0 and kept.all(share => share == 0) }
   prove if is_new { dietary_limits.sum() == dietary }
   prove limits.sum() == dietary + regular
