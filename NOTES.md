@@ -20,7 +20,8 @@
 3. Repeating a receipt never counts the same portions twice, and exactly the missing portions go
    back in the queue.
 4. Scarce meals are shared in proportion to unmet need, and nobody is sent more than they wait for.
-5. My load fits my vehicle, and the kitchen called in every portion of it.
+5. My load fits my vehicle, and the kitchen that I named called in every portion of it, for the
+   mealtime that I named. I leave with room only if it has nothing more that anyone can use.
 6. What the server has confirmed survives a crash, and sending a request again does nothing twice.
 7. Nobody else can cancel my order, confirm my delivery or discard my food.
 
