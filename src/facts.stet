@@ -19,10 +19,12 @@ pub spec fn sent_since(before: State, after: State, id: OrderId) -> Int {
   (after.orders.row(id)?.traveling else 0) - (before.orders.row(id)?.traveling else 0)
 }
 
+// This doesn't call `Offer.can_fill`, so that a slip there can't hide an order from the claims too.
 pub spec fn suits(state: State, batch_id: BatchId, order_id: OrderId) -> Bool {
   state.orders.row(order_id) is some(order)
     and state.batches.row(batch_id) is some(batch)
-    and batch.offer.can_fill(order.need)
+    and batch.offer.mealtime == order.need.mealtime
+    and batch.offer.diet.suits(order.need.diet)
 }
 
 pub spec fn wants(state: State, batch_id: BatchId, order_id: OrderId) -> Bool {
