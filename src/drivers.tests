@@ -95,3 +95,12 @@ test "a share at a kitchen that nobody can reach doesn't stop another from filli
   expect queue.load(100, "school") == "north regular 90"
   expect queue.load(100) == "ERR nothing"
 }
+
+test "many small batches are shared like one large one" {
+  var queue = queue_with(["north regular 900", "south regular 100"], [])
+  for i in 0..50 { queue.accept(depot, "READY r{i} {lunch} regular 2") }
+
+  _ = queue.load(100)
+  expect queue.send("shelter/north", "ORDERS {lunch}").contains(" traveling=90 ")
+  expect queue.send("shelter/south", "ORDERS {lunch}").contains(" traveling=10 ")
+}
