@@ -19,7 +19,8 @@
 2. I'm never sent a meal that doesn't suit the diet that I ordered.
 3. Repeating a receipt never counts the same portions twice, and exactly the missing portions go
    back in the queue.
-4. Scarce meals are shared in proportion to unmet need, and nobody is sent more than they wait for.
+4. Scarce meals are shared in proportion to unmet need, however small the batches are, and nobody is
+   sent more than they wait for.
 5. My load fits my vehicle, and the kitchen that I named called in every portion of it, for the
    mealtime that I named. I leave with room only if it has nothing more that anyone can use.
 6. What the server has confirmed survives a crash, and sending a request again does nothing twice.
@@ -28,8 +29,9 @@
 ## Other rules
 - A batch is shared out when a vehicle loads from it, and not when it's called in. An order's unmet
   need is its waiting count at that time.
-- Portions that rounding leaves over go to the shares that lost most by it, and then to the oldest
-  order. So a share of under one portion may be nothing.
+- Each share is rounded down or up. Those that are rounded up belong to the orders that rounding has
+  cost most so far, at any kitchen, and then to the oldest. So a share of under one portion may be
+  nothing, but it counts toward the next batch.
 - A vehicle takes the shares of the oldest orders first, and may have drops for several shelters.
 - Shares that didn't fit are promised for the batch's next load, ahead of any newer need. They still
   count as waiting, so another kitchen may share with that order too, or fill it.

@@ -6,7 +6,7 @@ import ./loading
 import ./loads { Load, Trip }
 import ./quotas
 import ./rejection { Rejection }
-import ./state { State }
+import ./state { Credits, State }
 import ./terms { BatchId, LoadId, Name, Reference }
 
 // Fills a vehicle from a kitchen's batches. A repeat gets the id of the first load.
@@ -61,6 +61,7 @@ pub fn issue_load(edit state: State, driver: Name, reference: Reference, trip: T
   id = LoadId(state.loads.size() + 1)
   state.loads.insert(id, Load(driver, reference, trip))
   batch_ids = batches_in_loading_order(state, trip)
+  var credits = state.credits.get(trip.mealtime.word()) else Credits()
   for at, batch_id in batch_ids {
     invariant state.loads.row(id) is some(load)
       and (load.driver, load.reference, load.trip) == (driver, reference, trip)
@@ -74,10 +75,11 @@ pub fn issue_load(edit state: State, driver: Name, reference: Reference, trip: T
     invariant room_in(state, id) < trip.capacity or are_counts_kept(old state, state)
 
     if state.load(id).room() == 0 { break }
-    loading.load_from_batch(edit state, id, batch_id)
+    loading.load_from_batch(edit state, id, batch_id, edit credits)
   }
 
   if state.load(id).portions == 0 { fail Rejection.nothing }
+  state.credits.put(trip.mealtime.word(), credits)
   id
 }
 

@@ -61,6 +61,7 @@ pub spec fn has_same_rows(before: State, after: State) -> Bool {
   (every id: OrderId { after.orders.row(id) == before.orders.row(id) })
     and (every id: BatchId { after.batches.row(id) == before.batches.row(id) })
     and identical(after.promises, before.promises)
+    and identical(after.credits, before.credits)
     and identical(after.loads, before.loads)
     and identical(after.drops, before.drops)
 }

@@ -5,16 +5,21 @@ import ./facts {
 }
 import ./loads { Drop, Route }
 import ./sharing { Demand }
-import ./state { Promises, State }
+import ./state { Credits, Promises, State }
 import ./terms { BatchId, Count, DropId, LoadId, OrderId, Portions }
 
 // Shares out a batch, and loads the shares, oldest order first, until the vehicle is full. The rest
 // are kept as promises for the next vehicle.
-pub fn load_from_batch(edit state: State, load_id: LoadId, batch_id: BatchId) {
+pub fn load_from_batch(
+  edit state: State,
+  load_id: LoadId,
+  batch_id: BatchId,
+  edit credits: Credits,
+) {
   proved require may_carry(state, load_id, batch_id)
 
   // All of each share is sent or promised, and an order that has no share gets neither.
-  claim every (id, share) in shares_of(old state, batch_id) {
+  claim every (id, share) in shares_of(old state, batch_id, old credits).0 {
     sent_since(old state, state, id) + promised_in(state, batch_id, id) == share
   }
 
@@ -33,7 +38,10 @@ pub fn load_from_batch(edit state: State, load_id: LoadId, batch_id: BatchId) {
   claim room_in(state, load_id) == 0 or is_spent(state, batch_id)
   claim room_in(state, load_id) < room_in(old state, load_id) or are_counts_kept(old state, state)
 
-  promises = load_shares(edit state, load_id, batch_id, shares_of(state, batch_id))
+  (shares, new_credits) = shares_of(state, batch_id, credits)
+  for i, (order_id, _) in shares { credits[order_id] = new_credits[i] }
+
+  promises = load_shares(edit state, load_id, batch_id, shares)
   if promises.is_empty() {
     state.promises.remove(batch_id)
   } else {
@@ -103,40 +111,46 @@ fn load_shares(
   promises
 }
 
-// Returns the waiting orders that a batch suits, oldest first, each with its share.
-fn shares_of(state: State, batch_id: BatchId) -> List<(OrderId, Count)> {
+// Returns the waiting orders that a batch suits, oldest first, each with its share, and then a list
+// of their new credits.
+fn shares_of(
+  state: State,
+  batch_id: BatchId,
+  credits: Credits,
+) -> (List<(OrderId, Count)>, List<Int>) {
   // Every one of them is listed once, and no other order is.
-  claim every share in result { wants(state, batch_id, share.0) }
+  claim every share in result.0 { wants(state, batch_id, share.0) }
   claim every id: OrderId {
-    if wants(state, batch_id, id) { result.any(share => share.0 == id) }
+    if wants(state, batch_id, id) { result.0.any(share => share.0 == id) }
   }
 
-  claim every j in 0..result.size {
-    every i in 0..j { result[i].0 != result[j].0 }
+  claim every j in 0..result.0.size {
+    every i in 0..j { result.0[i].0 != result.0[j].0 }
   }
 
   // The shares are the fair ones for what's stored of the batch and of those orders.
-  claim result.map(share => Int(share.1)) == sharing.share_batch(
-    ready_in(state, batch_id),
-    result.map(share => demand_of(state, batch_id, share.0)),
-  )
+  claim result.0.map(share => Int(share.1))
+    == sharing.share_batch(
+      ready_in(state, batch_id),
+      result.0.map(share => demand_of(state, batch_id, share.0, credits)),
+    ).shares
 
   // So they use up the batch, or else fill every order.
-  claim result.sum(share => share.1) == ready_in(state, batch_id)
-    or every (id, share) in result { share == waiting_in(state, id) }
+  claim result.0.sum(share => share.1) == ready_in(state, batch_id)
+    or every (id, share) in result.0 { share == waiting_in(state, id) }
 
-  (ids, demands) = demands_on(state, batch_id)
-  shares = sharing.share_batch(state.batch(batch_id).ready, demands)
-  List.filled_by(ids.size, i => (ids[i], Count(shares[i])))
+  (ids, demands) = demands_on(state, batch_id, credits)
+  allotment = sharing.share_batch(state.batch(batch_id).ready, demands)
+  (List.filled_by(ids.size, i => (ids[i], Count(allotment.shares[i]))), allotment.credits)
 }
 
-fn demands_on(state: State, batch_id: BatchId) -> (List<OrderId>, List<Demand>) {
+fn demands_on(state: State, batch_id: BatchId, credits: Credits) -> (List<OrderId>, List<Demand>) {
   claim every id: OrderId { result.0.has(id) == wants(state, batch_id, id) }
   claim every j in 0..result.0.size {
     every i in 0..j { result.0[i] != result.0[j] }
   }
 
-  claim result.1 == result.0.map(id => demand_of(state, batch_id, id))
+  claim result.1 == result.0.map(id => demand_of(state, batch_id, id, credits))
 
   batch = state.batch(batch_id)
   promises = state.promises.get(batch_id) else Map()
@@ -150,7 +164,7 @@ fn demands_on(state: State, batch_id: BatchId) -> (List<OrderId>, List<Demand>) 
       every i in 0..j { ids[i] != ids[j] }
     }
 
-    invariant demands == ids.map(id => demand_of(state, batch_id, id))
+    invariant demands == ids.map(id => demand_of(state, batch_id, id, credits))
 
     order = row.value()
     if not batch.offer.can_fill(order.need) { continue }
@@ -159,17 +173,19 @@ fn demands_on(state: State, batch_id: BatchId) -> (List<OrderId>, List<Demand>) 
       waiting: order.waiting,
       promised: promises.get(row.key()) else 0,
       has_dietary_need: not order.need.diet.is_regular(),
+      credit: credits.get(row.key()) else 0,
     })
   }
 
   (ids, demands)
 }
 
-spec fn demand_of(state: State, batch_id: BatchId, order_id: OrderId) -> Demand {
+spec fn demand_of(state: State, batch_id: BatchId, order_id: OrderId, credits: Credits) -> Demand {
   Demand {
     waiting: waiting_in(state, order_id),
     promised: promised_in(state, batch_id, order_id),
     has_dietary_need: state.orders.row(order_id) is some(order) and order.need.diet.labels.size > 0,
+    credit: credits.get(order_id) else 0,
   }
 }
 

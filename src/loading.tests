@@ -4,7 +4,14 @@ import random
 import ./helpers { Queue, field, lunch }
 
 // `due` is the sum of an order's exact shares, and `sent` is the sum of its drops.
-data Tally { shelter: Text, diet: Text, due: F64 = 0.0, sent: Int = 0 }
+data Tally {
+  shelter: Text,
+  diet: Text,
+  waiting: Int,
+  canceled: Int = 0,
+  due: F64 = 0.0,
+  sent: Int = 0,
+}
 
 type Relief { queue: Queue = Queue(), rng: random.Rng, tallies: List<Tally> = [], refs: Int = 0 }
 
@@ -16,28 +23,23 @@ fn Relief.new_ref(edit self) -> Text {
 }
 
 fn Relief.order(edit self, diets: [Text], largest: Int) {
-  tally = Tally { shelter: "shelter/s{@tallies.size}", diet: diets[@rng.below(diets.size)] }
-  @queue.accept(tally.shelter, "ORDER a {lunch} {tally.diet} {1 + @rng.below(largest)}")
+  diet = diets[@rng.below(diets.size)]
+  tally = Tally { shelter: "shelter/s{@tallies.size}", diet, waiting: 1 + @rng.below(largest) }
+  @queue.accept(tally.shelter, "ORDER a {lunch} {diet} {tally.waiting}")
   @tallies.push(tally)
-}
-
-fn Relief.count(edit self, order: Int, key: Str) -> Int {
-  number(@queue.send(@tallies[order].shelter, "ORDERS {lunch}"), key)
 }
 
 fn Relief.cancel(edit self) {
   order = @rng.below(@tallies.size)
-  total = @count(order, "canceled") + @rng.below(@count(order, "waiting") + 1)
-  @queue.accept(@tallies[order].shelter, "CANCEL {order + 1} {total}")
+  portions = @rng.below(@tallies[order].waiting + 1)
+  @tallies[order].waiting -= portions
+  @tallies[order].canceled += portions
+  @queue.accept(@tallies[order].shelter, "CANCEL {order + 1} {@tallies[order].canceled}")
 }
 
 // A new kitchen calls in a batch, and vehicles come for it until nobody can use any more.
 fn Relief.share(edit self, diet: Str, portions: Int) {
-  var needs = List<Int>()
-  for order in 0..@tallies.size {
-    needs.push(if diet.contains(@tallies[order].diet) { @count(order, "waiting") } else { 0 })
-  }
-
+  needs = @tallies.map(tally => if diet.contains(tally.diet) { tally.waiting } else { 0 })
   for order, need in needs {
     @tallies[order].due += F64(portions * need) / F64(max(needs.sum(), portions))
   }
@@ -49,7 +51,9 @@ fn Relief.share(edit self, diet: Str, portions: Int) {
     reply = @queue.send("driver/ann", request)
     if reply == "ERR nothing" { return }
     for drop in reply.lines()[1..] {
-      @tallies[number(drop, "order") - 1].sent += number(drop, "portions")
+      edit tally = @tallies[number(drop, "order") - 1]
+      tally.sent += number(drop, "portions")
+      tally.waiting -= number(drop, "portions")
     }
   }
 }
@@ -60,6 +64,7 @@ fn Relief.receive(edit self) {
   for drop in @queue.send(shelter, "DROPS").lines()[1..] {
     arrived = @rng.below(number(drop, "portions") + 1)
     @queue.accept(shelter, "RECEIVE {number(drop, "drop")} {arrived}")
+    @tallies[number(drop, "order") - 1].waiting += number(drop, "portions") - arrived
   }
 }
 

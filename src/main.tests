@@ -227,3 +227,16 @@ test "the shares that a vehicle left behind survive a restart" {
     expect send("driver/ann", "LOAD b depot {lunch} 40").starts_with("OK 1\ndrop=2 order=2")
   })
 }
+
+test "what rounding has cost an order survives a restart" {
+  with_server(() => {
+    expect send("shelter/north", "ORDER a {lunch} regular 600") == "OK order=1"
+    expect send("shelter/south", "ORDER a {lunch} regular 400") == "OK order=2"
+    expect send("kitchen/depot", "READY a {lunch} regular 1") == "OK batch=1"
+    expect send("driver/ann", "LOAD a depot {lunch} 40").starts_with("OK 1\ndrop=1 order=1")
+    power_loss()
+    start([])
+    expect send("kitchen/depot", "READY b {lunch} regular 1") == "OK batch=2"
+    expect send("driver/ann", "LOAD b depot {lunch} 40").starts_with("OK 1\ndrop=2 order=2")
+  })
+}

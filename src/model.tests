@@ -7,6 +7,8 @@ pub const labels: List<Text> = [
   "soy-free", "fish-free", "low-salt", "diabetic", "soft",
 ]
 
+const million = 1_000_000
+
 // The details of an order or a batch. Its diet may list labels in any order, and more than once.
 pub data Meals { owner: Text, reference: Text, mealtime: Text, diet: List<Text>, portions: Int }
 
@@ -21,6 +23,7 @@ pub data Model {
   trips: List<Trip> = [],
   drops: List<Drop> = [],
   promises: Map<(Int, Int), Int> = Map(),  // By batch and order.
+  credits: List<Int> = [],                 // By order, in millionths of a portion.
 }
 
 fn ids(count: Int) -> List<Int> { List.filled_by(count, id => id) }
@@ -92,6 +95,7 @@ fn add_once(edit rows: List<Meals>, kind: Str, new: Meals) -> Text {
 pub fn Model.order(edit self, order: Meals) -> Text {
   reply = add_once(edit @orders, "order", order)
   @canceled.grow_to(@orders.size, 0)
+  @credits.grow_to(@orders.size, 0)
   reply
 }
 
@@ -127,22 +131,28 @@ pub fn Model.receive(edit self, shelter: Str, id: Int, arrived: Int) -> Text {
 }
 
 // Gives everyone the whole portions of their exact share. Then it hands out the rest one at a time,
-// each to whoever is furthest below theirs.
-fn deal(edit shares: List<Int>, supply: Int, wants: [Int]) {
+// each to whoever has lost most by rounding so far, of those who are below their exact share.
+fn deal(edit shares: List<Int>, edit credits: List<Int>, supply: Int, wants: [Int]) {
   whole = wants.sum()
   amount = min(supply - shares.sum(), whole)
   if amount == 0 { return }
   var dealt = wants.map(want => amount * want / whole)
+  for i, want in wants { credits[i] += million * amount * want / whole }
+
   while dealt.sum() < amount {
-    gaps = List.filled_by(wants.size, i => amount * wants[i] - dealt[i] * whole)
-    next = gaps.find(gaps.max() else 0) else panic("somebody wants a portion")
+    below = ids(wants.size).filter(i => dealt[i] * whole < amount * wants[i])
+    next = below.min_by(i => (million * dealt[i] - credits[i], i)) else panic("somebody is below")
     dealt[next] += 1
   }
 
-  for i, portions in dealt { shares[i] += portions }
+  for i, portions in dealt {
+    shares[i] += portions
+    credits[i] -= million * portions
+  }
 }
 
-fn Model.shares(self, batch: Int) -> List<Int> {
+fn Model.share_out(edit self, batch: Int) -> List<Int> {
+  ready = @ready(batch)
   met = @batches[batch].met()
   count = @orders.size
   wants = List.filled_by(count, i => {
@@ -152,12 +162,12 @@ fn Model.shares(self, batch: Int) -> List<Int> {
 
   var shares = List.filled(count, 0)
   promised = List.filled_by(count, i => min(wants[i], @promises.get((batch, i)) else 0))
-  deal(edit shares, @ready(batch), promised)
+  deal(edit shares, edit @credits, ready, promised)
   dietary =
     List.filled_by(count, i => if @orders[i].diet.is_empty() { 0 } else { wants[i] - shares[i] })
-  deal(edit shares, @ready(batch), dietary)
+  deal(edit shares, edit @credits, ready, dietary)
   rest = List.filled_by(count, i => wants[i] - shares[i])
-  deal(edit shares, @ready(batch), rest)
+  deal(edit shares, edit @credits, ready, rest)
   shares
 }
 
@@ -179,7 +189,8 @@ pub fn Model.load(edit self, trip: Trip) -> Text {
   batches.sort_by(id => if @batches[id].diet.is_empty() { 99 } else { @batches[id].met().size })
   for batch in batches {
     if room == 0 { continue }
-    for order, share in @shares(batch) {
+    shares = @share_out(batch)
+    for order, share in shares {
       portions = min(share, room)
       @promises[(batch, order)] = share - portions
       room -= portions

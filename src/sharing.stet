@@ -1,10 +1,16 @@
 // The arithmetic of sharing a batch among orders. Each list has an item for each order, oldest
 // first.
-import decimal
 import ./terms { Count }
 
+// An order's credit is what rounding has cost it so far, in millionths of a portion. It's negative
+// if the order has gained. Without it, the same orders would lose by every batch.
+const credit_per_portion = 1_000_000
+
 // One order that a batch suits. `promised` is what's left of its share from the batch's last load.
-pub data Demand { waiting: Count, promised: Count, has_dietary_need: Bool }
+pub data Demand { waiting: Count, promised: Count, has_dietary_need: Bool, credit: Int = 0 }
+
+// Each order's share of a batch, and its credit afterward.
+pub data Allotment { shares: List<Int>, credits: List<Int> }
 
 // Whether `share` is fair to one need, when `supply` is shared among needs that add up to `whole`.
 // It's all of the need if there's enough, and otherwise less than a portion from the exact ratio.
@@ -18,24 +24,67 @@ spec fn owed(demand: Demand) -> Int { min(demand.promised, demand.waiting) }
 spec fn beyond(demand: Demand) -> Int { demand.waiting - owed(demand) }
 
 // Gives each need all that it asks for if there's enough, and otherwise a share in proportion.
-// Portions that rounding leaves over go to the shares that lost most by it, and then to the oldest.
-fn in_proportion(supply: Count, needs: [Int]) -> List<Int> {
-  proved require every need in needs { need >= 0 }
-  claim result.size == needs.size
+// Shares are rounded down, and credited with what that costs them. Those with the most credit, and
+// then the oldest, are rounded up instead, until the supply is used.
+fn in_proportion(supply: Count, needs: [Int], edit credits: List<Int>) -> List<Int> {
+  proved require credits.size == needs.size and every need in needs { need >= 0 }
+  claim result.size == needs.size and credits.size == needs.size
   claim result.sum() == min(supply, needs.sum())
   claim every i in 0..needs.size { 0 <= result[i] <= needs[i] }
   claim every i in 0..needs.size { is_fair(result[i], supply, needs[i], needs.sum()) }
 
-  if supply >= needs.sum() { return copy needs }
-  decimal.split_by_weights(supply, needs) else panic("some need is positive")
+  whole = needs.sum()
+  if supply >= whole { return copy needs }
+  if supply == 0 { return List.filled(needs.size, 0) }
+
+  var shares = needs.map(need => supply * need / whole)
+  for i, need in needs {
+    credits[i] += supply * need % whole * credit_per_portion / whole
+  }
+
+  var ranking = List.filled_by(needs.size, i => i), left = supply - shares.sum()
+  ranking.sort_by_int(i => -credits[i])
+  prove shares.sum() * whole <= supply * whole
+  for at, i in ranking {
+    invariant shares.size == needs.size and credits.size == needs.size
+    invariant left >= 0 and shares.sum() + left == supply
+    invariant every j in 0..needs.size {
+      0 <= shares[j] <= needs[j] and is_fair(shares[j], supply, needs[j], whole)
+    }
+
+    invariant left == 0 or every j in ranking[..at] { shares[j] * whole >= supply * needs[j] }
+
+    if left > 0 and shares[i] * whole < supply * needs[i] {
+      shares[i] += 1
+      credits[i] -= credit_per_portion
+      left -= 1
+    }
+  }
+
+  // If any were left, no share would be below its exact one, and so they'd use the whole supply.
+  prove if left > 0 { shares.sum() * whole >= needs.sum() * supply } by {
+    scaled_sums_compare(shares, whole, needs, supply)
+  }
+
+  shares
+}
+
+// What holds between each pair of scaled items holds between the scaled sums.
+proof fn scaled_sums_compare(a: [Int], a_factor: Int, b: [Int], b_factor: Int) {
+  require a.size == b.size and every i in 0..a.size { a[i] * a_factor >= b[i] * b_factor }
+  claim a.sum() * a_factor >= b.sum() * b_factor
+
+  if a.size > 0 {
+    scaled_sums_compare(a[..a.size - 1], a_factor, b[..b.size - 1], b_factor)
+  }
 }
 
 // Raises the shares toward their limits with what's left of the supply, in proportion to how far
 // short each one is.
-fn top_up(supply: Count, shares: [Int], limits: [Int]) -> List<Int> {
-  proved require shares.size == limits.size and shares.sum() <= supply
+fn top_up(supply: Count, shares: [Int], limits: [Int], edit credits: List<Int>) -> List<Int> {
+  proved require shares.size == limits.size == credits.size and shares.sum() <= supply
   proved require every i in 0..shares.size { 0 <= shares[i] <= limits[i] }
-  claim result.size == shares.size
+  claim result.size == shares.size and credits.size == shares.size
   claim result.sum() == min(supply, limits.sum())
   claim every i in 0..shares.size { shares[i] <= result[i] <= limits[i] }
   claim every i in 0..shares.size {
@@ -48,24 +97,27 @@ fn top_up(supply: Count, shares: [Int], limits: [Int]) -> List<Int> {
   }
 
   shortfalls = List.filled_by(shares.size, i => limits[i] - shares[i])
-  extras = in_proportion(supply - shares.sum(), shortfalls)
+  extras = in_proportion(supply - shares.sum(), shortfalls, edit credits)
   List.filled_by(shares.size, i => shares[i] + extras[i])
 }
 
 // Returns each order's share of the portions that a batch has ready. Promises come first, so that
 // the orders that one vehicle had no room for don't lose their shares to those that it served.
 // Dietary needs come next, since they can't be met from just any batch.
-pub fn share_batch(ready: Count, demands: [Demand]) -> List<Int> {
-  claim result.size == demands.size
+pub fn share_batch(ready: Count, demands: [Demand]) -> Allotment {
+  claim result.shares.size == demands.size and result.credits.size == demands.size
 
   // Nobody gets more than they wait for, and no food is held back while somebody waits for it.
-  claim every i in 0..demands.size { 0 <= result[i] <= demands[i].waiting }
-  claim result.sum() == min(ready, demands.sum(demand => demand.waiting))
-  claim result.sum() == ready or every i in 0..demands.size { result[i] == demands[i].waiting }
+  claim every i in 0..demands.size { 0 <= result.shares[i] <= demands[i].waiting }
+  claim result.shares.sum() == min(ready, demands.sum(demand => demand.waiting))
+  claim result.shares.sum() == ready
+    or every i in 0..demands.size { result.shares[i] == demands[i].waiting }
 
   // A promise is kept as long as it's needed and the batch has the food.
   claim if demands.sum(demand => min(demand.promised, demand.waiting)) <= ready {
-    every i in 0..demands.size { result[i] >= min(demands[i].promised, demands[i].waiting) }
+    every i in 0..demands.size {
+      result.shares[i] >= min(demands[i].promised, demands[i].waiting)
+    }
   }
 
   // A new batch is shared in proportion among the dietary needs, and then among the rest.
@@ -75,9 +127,9 @@ pub fn share_batch(ready: Count, demands: [Demand]) -> List<Int> {
   claim if is_new {
     every i in 0..demands.size {
       if demands[i].has_dietary_need {
-        is_fair(result[i], ready, demands[i].waiting, dietary)
+        is_fair(result.shares[i], ready, demands[i].waiting, dietary)
       } else {
-        is_fair(result[i], max(ready - dietary, 0), demands[i].waiting, regular)
+        is_fair(result.shares[i], max(ready - dietary, 0), demands[i].waiting, regular)
       }
     }
   }
@@ -90,12 +142,12 @@ pub fn share_batch(ready: Count, demands: [Demand]) -> List<Int> {
   spec more_regular =
     demands.sum(demand => if demand.has_dietary_need { 0 } else { beyond(demand) })
   claim if promised > ready {
-    every i in 0..demands.size { is_fair(result[i], ready, owed(demands[i]), promised) }
+    every i in 0..demands.size { is_fair(result.shares[i], ready, owed(demands[i]), promised) }
   }
 
   claim if promised <= ready {
     every i, demand in demands {
-      extra = result[i] - owed(demand)
+      extra = result.shares[i] - owed(demand)
       if demand.has_dietary_need {
         is_fair(extra, ready - promised, beyond(demand), more_dietary)
       } else {
@@ -104,15 +156,16 @@ pub fn share_batch(ready: Count, demands: [Demand]) -> List<Int> {
     }
   }
 
+  var credits = demands.map(demand => demand.credit)
   promises = demands.map(demand => Int(min(demand.promised, demand.waiting)))
-  kept = in_proportion(ready, promises)
+  kept = in_proportion(ready, promises, edit credits)
   dietary_limits = List.filled_by(demands.size, i => {
     if demands[i].has_dietary_need { Int(demands[i].waiting) } else { kept[i] }
   })
 
-  with_dietary = top_up(ready, kept, dietary_limits)
+  with_dietary = top_up(ready, kept, dietary_limits, edit credits)
   limits = demands.map(demand => Int(demand.waiting))
-  shares = top_up(ready, with_dietary, limits)
+  shares = top_up(ready, with_dietary, limits, edit credits)
 
   // What each of the three rounds comes to, in the terms that the claims use.
   prove promises.sum() == promised
@@ -137,5 +190,5 @@ pub fn share_batch(ready: Count, demands: [Demand]) -> List<Int> {
 
   prove if promised <= ready and promised + more_dietary > ready { shares == with_dietary }
   prove if promised + more_dietary <= ready { with_dietary == dietary_limits }
-  shares
+  Allotment { shares, credits }
 }

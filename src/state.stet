@@ -70,12 +70,16 @@ pub DropIndexes is store.Indexes<DropId, Drop> {
 // portions, so another kitchen may fill the order first.
 pub type Promises = Map<OrderId, Count>
 
+// What rounding has cost each of a mealtime's orders so far (see sharing.stet).
+pub type Credits = Map<OrderId, Int>
+
 pub type State {
   pub orders: store.Table<OrderId, Order, store.InMemory, OrderIndexes> = store.Table(),
   pub batches: store.Table<BatchId, Batch, store.InMemory, BatchIndexes> = store.Table(),
   pub promises: store.Table<BatchId, Promises> = store.Table(),
   pub loads: store.Table<LoadId, Load, store.InMemory, LoadIndexes> = store.Table(),
   pub drops: store.Table<DropId, Drop, store.InMemory, DropIndexes> = store.Table(),
+  pub credits: store.Table<Text, Credits> = store.Table(),  // By the mealtime's word.
 }
 
 pub State is store.Tables
