@@ -52,6 +52,32 @@ fn order_and_cook(port: net.Port) {
   _ = send(port, "kitchen/depot", batches)
 }
 
+// Returns the shortest of five waits for a driver's request, whose reply has to begin with `reply`.
+fn best_time(port: net.Port, request: Str, reply: Str) -> Duration {
+  var best = forever
+  for _ in 0..5 {
+    socket = net.connect("127.0.0.1", port)
+    var connection = listener.wrap_outgoing(socket.id(), 2m)
+    started = Clock.monotonic()
+    connection.send("HELLO {token_of("driver/ann")}\n{request}\n")
+    _ = connection.read_line(1_024)
+    if connection.read_line(1_024) != reply { panic("the reply is wrong") }
+    best = min(best, Clock.monotonic() - started)
+  }
+
+  best
+}
+
+// Everyone waits while a LOAD runs, and a driver may ask again and again for food that nobody can
+// eat. So refusing it should take about as long as one pass over the queue, which NEEDS makes.
+fn ask_for_unwanted_food(port: net.Port) {
+  _ = send(port, "kitchen/school", List.filled_by(100, i => "READY r{i} {lunch} halal 100"))
+  one_pass = best_time(port, "NEEDS {lunch}", "OK 1")
+  refusal = best_time(port, "LOAD poll school {lunch} 100", "ERR nothing")
+  Log.line("NEEDS took {one_pass}, and a refused load took {refusal}")
+  if refusal > one_pass * 10 { panic("a refused load holds everyone up") }
+}
+
 // Returns the number of portions that were loaded.
 fn load_everything(port: net.Port) -> Int {
   var loaded = 0
@@ -77,7 +103,8 @@ fn receive_drops(port: net.Port, owner: Str) -> Int {
 fn main() {
   program = Env.get("PROGRAM") else panic("PROGRAM isn't set")
   port = settings.port("PORT") else panic("PORT isn't set")
-  owners = List.filled_by(shelter_count, i => shelter(i)) + ["kitchen/depot", "driver/ann"]
+  owners = List.filled_by(shelter_count, i => shelter(i))
+    + ["kitchen/depot", "kitchen/school", "driver/ann"]
   tokens = owners.map(owner => "{owner}:{token_of(owner)}").join(",")
   :started(server) = exec.start(
     exec.any_program(program, ["--listen", "127.0.0.1:{port}"]),
@@ -90,6 +117,7 @@ fn main() {
   if Exec.stream(server, :output)?.next() is none { panic("the server didn't start") }
 
   order_and_cook(port)
+  ask_for_unwanted_food(port)
   if load_everything(port) != 109_900 { panic("some food wasn't loaded") }
   arrived = tasks.map_index(shelter_count, i => receive_drops(port, shelter(i))).sum()
 
