@@ -41,6 +41,10 @@ pub fn issue_load(edit state: State, driver: Name, reference: Reference, trip: T
 
   claim if fails Rejection.nothing { has_nothing_for(old state, trip) }
 
+  // Sharing out a batch takes a pass over the queue, while everyone else waits. So that's only done
+  // for food that somebody could use when the driver came, and never for a load that's refused.
+  claim before loading.load_from_batch(_, _, shared, _) { not is_spent(old state, shared) }
+
   // A new ref gets a load if it's within the quota, and the kitchen has food that someone can use.
   spec issued = old state.loads
   claim if issued.rows_with(it => it.reference, (driver, reference)).is_empty() {
