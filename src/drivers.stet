@@ -1,4 +1,5 @@
 // What a driver can do, which is to have a vehicle loaded.
+import ./diets { Diet }
 import ./facts {
   are_counts_kept, has_nothing_for, is_for_trip, is_spent, only_sends_food, ready_in, room_in,
 }
@@ -7,7 +8,7 @@ import ./loads { Load, Trip }
 import ./quotas
 import ./rejection { Rejection }
 import ./state { Credits, State }
-import ./terms { BatchId, LoadId, Name, Reference }
+import ./terms { BatchId, LoadId, Mealtime, Name, OrderId, Reference }
 
 // Fills a vehicle from a kitchen's batches. A repeat gets the id of the first load.
 pub fn issue_load(edit state: State, driver: Name, reference: Reference, trip: Trip) -> LoadId {
@@ -65,6 +66,7 @@ pub fn issue_load(edit state: State, driver: Name, reference: Reference, trip: T
   id = LoadId(state.loads.size() + 1)
   state.loads.insert(id, Load(driver, reference, trip))
   batch_ids = batches_in_loading_order(state, trip)
+  diets = diets_waiting(state, trip.mealtime)
   var credits = state.credits.get(trip.mealtime.word()) else Credits()
   for at, batch_id in batch_ids {
     invariant state.loads.row(id) is some(load)
@@ -79,7 +81,12 @@ pub fn issue_load(edit state: State, driver: Name, reference: Reference, trip: T
     invariant room_in(state, id) < trip.capacity or are_counts_kept(old state, state)
 
     if state.load(id).room() == 0 { break }
-    loading.load_from_batch(edit state, id, batch_id, edit credits)
+    food = state.batch(batch_id).offer.diet
+    if diets.any(needed => food.suits(needed)) {
+      loading.load_from_batch(edit state, id, batch_id, edit credits)
+    } else {
+      state.promises.remove(batch_id)  // None of them is needed any more.
+    }
   }
 
   if state.load(id).portions == 0 { fail Rejection.nothing }
@@ -87,10 +94,44 @@ pub fn issue_load(edit state: State, driver: Name, reference: Reference, trip: T
   id
 }
 
+fn diets_waiting(state: State, mealtime: Mealtime) -> Set<Diet> {
+  claim every id: OrderId {
+    if awaited_diet(state, id, mealtime) is some(diet) { result.has(diet) }
+  }
+
+  claim every diet in result {
+    any id: OrderId { awaited_diet(state, id, mealtime) == some(diet) }
+  }
+
+  var diets = Set<Diet>()
+  for row in state.orders.all_with_key(it => it.waiting_for, mealtime.word()) {
+    invariant every id: OrderId {
+      if awaited_diet(state, id, mealtime) is some(diet) {
+        diets.has(diet) or _rest.rows_left().has(id)
+      }
+    }
+
+    invariant every diet in diets {
+      any id: OrderId { awaited_diet(state, id, mealtime) == some(diet) }
+    }
+
+    // The index goes by a mealtime's word, and a proof doesn't know that no two have the same one.
+    need = row.value().need
+    if need.mealtime == mealtime { diets.add(need.diet) }
+  }
+
+  diets
+}
+
+spec fn awaited_diet(state: State, id: OrderId, mealtime: Mealtime) -> Diet? {
+  order = try state.orders.row(id)
+  if order.waiting > 0 and order.need.mealtime == mealtime { order.need.diet } else { none }
+}
+
 // Dietary batches go first, so that they aren't stuck behind the regular ones when vehicles are
 // few. Among them the plainest go first, which saves the others for those who can eat nothing else.
 fn batches_in_loading_order(state: State, trip: Trip) -> List<BatchId> {
-  claim every id in result { is_for_trip(state, id, trip) }
+  claim every id in result { is_for_trip(state, id, trip) and ready_in(state, id) > 0 }
   claim every id: BatchId {
     if is_for_trip(state, id, trip) and ready_in(state, id) > 0 { result.has(id) }
   }
