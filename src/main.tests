@@ -6,7 +6,7 @@ import ./helpers { lunch }
 with scenarios
 
 const owners: List<Text> = [
-  "shelter/north", "shelter/south", "kitchen/depot", "driver/ann", "driver/bo",
+  "shelter/north", "shelter/south", "kitchen/depot", "driver/ann", "driver/bo", "driver/north",
 ]
 
 fn token_of(owner: Str) -> Text { "secret-token-of-{owner.replace("/", "-")}" }
@@ -238,5 +238,35 @@ test "what rounding has cost an order survives a restart" {
     start([])
     expect send("kitchen/depot", "READY b {lunch} regular 1") == "OK batch=2"
     expect send("driver/ann", "LOAD b depot {lunch} 40").starts_with("OK 1\ndrop=2 order=2")
+  })
+}
+
+fn sign_in(owner: Str, connection: Str) -> Text {
+  write_bytes(connection, "HELLO {token_of(owner)}\n", 1s).bytes().utf8_lossy()
+}
+
+test "a party may have 100 connections, so that it can't take everyone else's" {
+  with_server(() => {
+    for i in 0..100 {
+      expect sign_in("shelter/north", "open-{i}") == "OK shelter/north\n"
+    }
+
+    hello = "HELLO {token_of("shelter/north")}"
+    reply = write_bytes("extra", "{hello}\nORDER a {lunch} vegan 1\n", 1s)
+    expect reply.bytes() == "ERR busy\n" and reply.is_closed()
+    expect write_bytes("open-0", "ORDERS {lunch}\n", 1s).bytes() == "OK 0\n"
+    expect send("shelter/south", "ORDERS {lunch}") == "OK 0"
+    expect send("driver/north", "DROPS") == "OK 0"
+
+    // However a connection ends, its place is free again.
+    match each("closed", "unknown", "long", "silent") {
+      "closed" => scenarios.close("open-0")
+      "unknown" => _ = write_bytes("open-0", "EAT\n", 1s)
+      "long" => _ = write_bytes("open-0", "x".repeat(2_000), 1s)
+      else => scenarios.wait(10m)
+    }
+
+    scenarios.wait(1s)
+    expect sign_in("shelter/north", "next") == "OK shelter/north\n"
   })
 }
