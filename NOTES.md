@@ -49,6 +49,8 @@
   receipt, gets `ERR conflict`.
 - A shelter or a kitchen may have 100 orders or batches for each mealtime. Each party may have
   100,000 orders, batches or loads in all, and nothing is ever removed.
+- A party may have 100 connections open at once. One more gets `ERR busy` for its `HELLO`, and is
+  closed.
 - The server closes a connection after a failed sign-in, a line that's too long or isn't a command
   (including a blank one), or ten minutes of silence.
 - A line that isn't finished within a minute closes the connection too. An unfinished line never

@@ -9,3 +9,5 @@ pub fn Party.parse(word: Str) -> Party? {
   (role, name) = word.cut('/')
   Party { role: try Role.from_name(role), name: try Name.of(try name) }
 }
+
+pub fn Party.word(self) -> Text { "{@role.name}/{@name}" }

@@ -6,6 +6,7 @@ import server/auth_throttle
 import server/config
 import server/listener
 import server/rules
+import server/slots
 import server/store
 import ./commands
 import ./parties { Party }
@@ -15,6 +16,9 @@ import ./rejection { Rejection }
 import ./state { database }
 
 const max_line_size = 1_024
+
+// So that one party can't take all of the listener's connections.
+const per_party = slots.Limit { name: "connections", max_per_key: 100 }
 
 pub const options: listener.Options = listener.Options {
   idle_timeout: 10m,
@@ -28,6 +32,12 @@ pub fn handle_connection(edit connection: listener.Connection, tokens: config.To
   claim before respond(sender, _) { last sign_in returned signed_in and signed_in == sender }
 
   party = sign_in(edit connection, tokens) else return
+  served = slots.try_run(per_party, party.word(), () => serve(edit connection, party))
+  if served is none { connection.send("ERR busy\n") }
+}
+
+fn serve(edit connection: listener.Connection, party: Party) {
+  connection.send("OK {party.word()}\n")
   loop {
     line = next_line(edit connection)
     reply = respond(party, line) catch e {
@@ -51,7 +61,7 @@ fn next_line(edit connection: listener.Connection) -> List<u8> {
   connection.read_line(max_line_size)
 }
 
-// Answers the connection's first line, and returns none if that doesn't sign anyone in.
+// Reads the connection's first line. If that doesn't sign anyone in, it says why and returns none.
 fn sign_in(edit connection: listener.Connection, tokens: config.Tokens) -> Party? {
   claim if succeeds and result is some(party) {
     any auth_throttle.verify_token_text(_, _, _) returned outcome {
@@ -65,10 +75,7 @@ fn sign_in(edit connection: listener.Connection, tokens: config.Tokens) -> Party
   }
 
   match outcome {
-    :valid(owner) => {
-      connection.send("OK {owner}\n")
-      return Party.parse(owner) else panic("main has checked each token's owner")
-    }
+    :valid(owner) => return Party.parse(owner) else panic("main has checked each token's owner")
     :invalid => connection.send("ERR token\n")
     :try_later => connection.send("ERR busy\n")
   }
