@@ -23,12 +23,18 @@ pub data Diet { labels: List<Label> }
 // drop somebody's need. The labels are put in one order, so that equal diets compare as equal.
 pub fn Diet.parse(word: Str) -> Diet? {
   // The diet has just the labels that were written, and no part of the word is ignored.
+  claim if word == "regular" { result is some(diet) and diet.labels.is_empty() }
   claim if word != "regular" and result is some(diet) {
     every label: Label { diet.labels.has(label) == word.parts('+').has(label.word) }
   }
 
   claim if word != "regular" and result is some(diet) {
     every part in word.parts('+') { diet.labels.any(label => label.word == part) }
+  }
+
+  // Any word that's made of labels is accepted.
+  claim if word.parts('+').all(part => Label.all.any(label => label.word == part)) {
+    result is not none
   }
 
   if word == "regular" { return Diet { labels: [] } }
