@@ -62,6 +62,11 @@ pub fn run(edit state: State, party: Party, command: Command) -> Text {
     }
   }
 
+  // Promises and credits last from one load to the next.
+  claim command is :load(_, _)
+    or (identical(state.promises, old state.promises)
+      and identical(state.credits, old state.credits))
+
   match (party.role, command) {
     (:shelter, :order(reference, need)) =>
       "OK order={shelters.place_order(edit state, party.name, reference, need)}"

@@ -12,6 +12,8 @@ pub fn call_in(edit state: State, kitchen: Name, reference: Reference, offer: Of
       and (batch.kitchen, batch.reference, batch.offer) == (kitchen, reference, offer)
   }
 
+  claim if succeeds { state.batches.differs_only_at(old state.batches, result) }
+
   // A ref that the kitchen has used changes nothing, and is accepted just if the details match.
   claim every id: BatchId {
     if (old state).batches.row(id) is some(was)

@@ -8,6 +8,8 @@ import tasks
 import server/config
 import server/listener
 import server/saved_state
+import ./loading
+import ./orders
 import ./parties { Party }
 import ./state { database }
 import ./talk
@@ -15,6 +17,9 @@ import ./talk
 // The data is only changed by a command from a connection that has signed in.
 claim never uses saved_state.Database.change except [talk.respond]
 claim never uses talk.respond except [talk.handle_connection]
+
+// Food is only sent as its share of a batch, so the claims on sharing cover all of it.
+claim never uses orders.Order.dispatch except [loading.load_from_batch]
 
 data Options is cli.Cli {
   listen: net.Address,  // where clients connect

@@ -13,6 +13,8 @@ pub fn place_order(edit state: State, shelter: Name, reference: Reference, need:
       and (order.shelter, order.reference, order.need) == (shelter, reference, need)
   }
 
+  claim if succeeds { state.orders.differs_only_at(old state.orders, result) }
+
   // A ref that the shelter has used changes nothing, and is accepted just if the details match.
   claim every id: OrderId {
     if (old state).orders.row(id) is some(was)
