@@ -6,6 +6,23 @@
   20 people with nothing that they can eat. So a batch goes first to the orders with a dietary need
   that it suits, in proportion, and the rest to the regular orders, in proportion. The cost is that
   a scarce vegetarian batch may leave the regular orders with none of it.
+- **Should spare special meals be held back?** They aren't. A kitchen with 100 regular meals and 20
+  gluten-free ones sends all 20 to an order for 100 regular, so a gluten-free order that comes a
+  minute later gets nothing. Loading regular food first would save them, at the risk of waste.
+- **Should batches be matched to diets, and not just shared?** Each is shared by itself. With orders
+  for 10 halal and 10 nut-free, and 10 each of halal+nut-free and halal+soft, 5 people go without
+  and 5 meals are left. Matching could feed all 20, but not in proportion for each batch.
+- **Should each vehicle be shared in proportion too?** It takes the oldest orders' shares first,
+  which means fewer stops. So if two shelters have shares of 500 and only one vehicle for 500 ever
+  comes, the older order gets it all.
+- **Is a promised portion still unmet need?** Yes, so that a kitchen that nobody can reach holds
+  nobody up. But the order is then counted again by other batches. Two orders for 1,000 got 448 and
+  552 from ten kitchens, when each kitchen's 100 meals left in two trips.
+- **What happens to the orders of a shelter that's removed from TOKENS?** They stay in the queue and
+  take their shares, and a removed kitchen's batches can still be loaded. To clear them, give the
+  name a new token, and cancel or discard with that. The server could skip them instead.
+- **Are the quotas below large enough?** The spec gives none. Finished and canceled orders count
+  toward them, and so do empty batches.
 - **Does a mealtime ever end?** The spec gives no deadline, so the server never looks at the clock.
   A driver names the mealtime to load for, a kitchen discards what has spoiled, and a shelter
   cancels what it no longer wants.
