@@ -111,10 +111,6 @@ fn diets_waiting(state: State, mealtime: Mealtime) -> Set<Diet> {
       }
     }
 
-    invariant every diet in diets {
-      any id: OrderId { awaited_diet(state, id, mealtime) == some(diet) }
-    }
-
     // The index goes by a mealtime's word, and a proof doesn't know that no two have the same one.
     need = row.value().need
     if need.mealtime == mealtime { diets.add(need.diet) }

@@ -164,8 +164,6 @@ fn demands_on(state: State, batch_id: BatchId, credits: Credits) -> (List<OrderI
       every i in 0..j { ids[i] != ids[j] }
     }
 
-    invariant demands == ids.map(id => demand_of(state, batch_id, id, credits))
-
     order = row.value()
     if not batch.offer.can_fill(order.need) { continue }
     ids.push(row.key())

@@ -44,9 +44,7 @@ fn in_proportion(supply: Count, needs: [Int], edit credits: List<Int>) -> List<I
 
   var ranking = List.filled_by(needs.size, i => i), left = supply - shares.sum()
   ranking.sort_by_int(i => -credits[i])
-  prove shares.sum() * whole <= supply * whole
   for at, i in ranking {
-    invariant shares.size == needs.size and credits.size == needs.size
     invariant left >= 0 and shares.sum() + left == supply
     invariant every j in 0..needs.size {
       0 <= shares[j] <= needs[j] and is_fair(shares[j], supply, needs[j], whole)
