@@ -104,3 +104,29 @@ test "many small batches are shared like one large one" {
   expect queue.send("shelter/north", "ORDERS {lunch}").contains(" traveling=90 ")
   expect queue.send("shelter/south", "ORDERS {lunch}").contains(" traveling=10 ")
 }
+
+test "when vehicles run short, the shelters take turns" {
+  var queue = queue_with(["north regular 1000", "south regular 1000"], ["regular 1000"])
+  for shelter in ["north", "south", "north", "south"] {
+    expect queue.load(100) == "{shelter} regular 100"
+  }
+}
+
+test "the part that an order has been sent leaves out what was lost or canceled" {
+  var queue = queue_with(["north regular 100", "south regular 100"], ["regular 200"])
+  expect queue.load(40) == "north regular 40"
+  expect queue.load(30) == "south regular 30"
+  queue.accept("shelter/north", "RECEIVE 1 10")
+  expect queue.load(5) == "north regular 5"
+  queue.accept("shelter/north", "CANCEL 1 75")
+  expect queue.load(5) == "south regular 5"
+}
+
+test "parts are compared exactly, and a tie goes to the oldest order" {
+  // One portion is a smaller part of South's need only if South needs more.
+  (south, next) = each((100_000, "south"), (99_999, "north"), (99_998, "north"))
+  var queue = queue_with(["north regular 99999", "south regular {south}"], ["regular 100"])
+  expect queue.load(1) == "north regular 1"
+  expect queue.load(1) == "south regular 1"
+  expect queue.load(1) == "{next} regular 1"
+}
