@@ -19,6 +19,16 @@ pub spec fn sent_since(before: State, after: State, id: OrderId) -> Int {
   (after.orders.row(id)?.traveling else 0) - (before.orders.row(id)?.traveling else 0)
 }
 
+// Whether one order has been sent a smaller part of its need than another, or else the same part
+// and is older. The fractions are cross-multiplied, so that they're compared exactly.
+pub spec fn is_further_behind(state: State, id: OrderId, other_id: OrderId) -> Bool {
+  order = state.orders.row(id) else return false
+  other = state.orders.row(other_id) else return false
+  part = (order.traveling + order.delivered) * (other.need.portions - other.canceled)
+  other_part = (other.traveling + other.delivered) * (order.need.portions - order.canceled)
+  part < other_part or (part == other_part and id < other_id)
+}
+
 // This doesn't call `Offer.can_fill`, so that a slip there can't hide an order from the claims too.
 pub spec fn suits(state: State, batch_id: BatchId, order_id: OrderId) -> Bool {
   state.orders.row(order_id) is some(order)

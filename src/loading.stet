@@ -1,7 +1,7 @@
 // Sharing out one batch, and putting the shares on a vehicle.
 import ./facts {
-  adds_drops_of, are_counts_kept, is_spent, may_carry, only_sends_food, promised_in, ready_in,
-  room_in, sent_since, suits, waiting_in, wants,
+  adds_drops_of, are_counts_kept, is_further_behind, is_spent, may_carry, only_sends_food,
+  promised_in, ready_in, room_in, sent_since, suits, waiting_in, wants,
 }
 import ./loads { Drop, Route }
 import ./sharing { Demand }
@@ -26,6 +26,15 @@ pub fn load_from_batch(
   claim every id: OrderId {
     wants(old state, batch_id, id)
       or (sent_since(old state, state, id) == 0 and promised_in(state, batch_id, id) == 0)
+  }
+
+  // No order is sent any while the share of one that was further behind is left.
+  claim every served: OrderId {
+    every left: OrderId {
+      if sent_since(old state, state, served) > 0 and promised_in(state, batch_id, left) > 0 {
+        not is_further_behind(old state, left, served)
+      }
+    }
   }
 
   // What's sent is from this batch and on this vehicle, and other batches keep their promises.
