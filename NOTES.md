@@ -12,9 +12,6 @@
 - **Should batches be matched to diets, and not just shared?** Each is shared by itself. With orders
   for 10 halal and 10 nut-free, and 10 each of halal+nut-free and halal+soft, 5 people go without
   and 5 meals are left. Matching could feed all 20, but not in proportion for each batch.
-- **Should each vehicle be shared in proportion too?** It takes the oldest orders' shares first,
-  which means fewer stops. So if two shelters have shares of 500 and only one vehicle for 500 ever
-  comes, the older order gets it all.
 - **Is a promised portion still unmet need?** Yes, so that a kitchen that nobody can reach holds
   nobody up. But the order is then counted again by other batches. Two orders for 1,000 got 448 and
   552 from ten kitchens, when each kitchen's 100 meals left in two trips.
@@ -42,6 +39,8 @@
    mealtime that I named. I leave with room only if it has nothing more that anyone can use.
 6. What the server has confirmed survives a crash, and sending a request again does nothing twice.
 7. Nobody else can cancel my order, confirm my delivery or discard my food.
+8. A vehicle takes none of another order's share while it leaves behind my share of the same batch,
+   if I had been sent a smaller part of my need.
 
 ## Other rules
 - A batch is shared out when a vehicle loads from it, and not when it's called in. An order's unmet
@@ -49,7 +48,11 @@
 - Each share is rounded down or up. Those that are rounded up belong to the orders that rounding has
   cost most so far, at any kitchen, and then to the oldest. So a share of under one portion may be
   nothing, but it counts toward the next batch.
-- A vehicle takes the shares of the oldest orders first, and may have drops for several shelters.
+- A vehicle first takes the share of the order that has been sent the smallest part of its need, and
+  on a tie the oldest. That part is traveling plus delivered, over requested less canceled. It's
+  compared exactly, as it stands when the batch is shared.
+- A single vehicle isn't split in proportion. It takes all that fits of one share before the next,
+  and may have drops for several shelters, which are numbered and listed as they're loaded.
 - Shares that didn't fit are promised for the batch's next load, ahead of any newer need. They still
   count as waiting, so another kitchen may share with that order too, or fill it.
 - A promise that's no longer needed is shared out again. If a discard leaves too little for the

@@ -40,8 +40,8 @@ test "a load lists its drops, and moves their portions from waiting to traveling
 test "small vehicles deliver the same shares as a large one" {
   var queue = queue_with(["north regular 300", "south regular 100"], ["regular 100"])
   expect queue.load(40) == "north regular 40"
-  expect queue.load(40) == "north regular 35, south regular 5"
-  expect queue.load(40) == "south regular 20"
+  expect queue.load(40) == "south regular 25, north regular 15"
+  expect queue.load(40) == "north regular 20"
   expect queue.load(40) == "ERR nothing"
 }
 
@@ -77,7 +77,7 @@ test "a share that's canceled goes to someone else" {
   expect queue.load(75) == "north regular 75"
   expect queue.send("shelter/north", "CANCEL 1 226") == "ERR over"
   queue.accept("shelter/south", "CANCEL 2 90")
-  expect queue.load(75) == "north regular 15, south regular 10"
+  expect queue.load(75) == "south regular 10, north regular 15"
 }
 
 test "a discard shrinks the shares that are left, in proportion" {
@@ -85,7 +85,7 @@ test "a discard shrinks the shares that are left, in proportion" {
   expect queue.load(50) == "north regular 50"
   expect queue.send(depot, "DISCARD 1 51") == "ERR over"
   queue.accept(depot, "DISCARD 1 30")
-  expect queue.load(50) == "north regular 10, south regular 10"
+  expect queue.load(50) == "south regular 10, north regular 10"
 }
 
 test "a share at a kitchen that nobody can reach doesn't stop another from filling the order" {

@@ -7,9 +7,10 @@ import ./loads { Drop, Route }
 import ./sharing { Demand }
 import ./state { Credits, Promises, State }
 import ./terms { BatchId, Count, DropId, LoadId, OrderId, Portions }
+import ./turns
 
-// Shares out a batch, and loads the shares, oldest order first, until the vehicle is full. The rest
-// are kept as promises for the next vehicle.
+// Shares out a batch, and loads the shares until the vehicle is full. The rest are kept as promises
+// for the next vehicle.
 pub fn load_from_batch(
   edit state: State,
   load_id: LoadId,
@@ -50,7 +51,8 @@ pub fn load_from_batch(
   (shares, new_credits) = shares_of(state, batch_id, credits)
   for i, (order_id, _) in shares { credits[order_id] = new_credits[i] }
 
-  promises = load_shares(edit state, load_id, batch_id, shares)
+  in_order = turns.in_loading_order(state, shares)
+  promises = load_shares(edit state, load_id, batch_id, in_order)
   if promises.is_empty() {
     state.promises.remove(batch_id)
   } else {
@@ -80,6 +82,13 @@ fn load_shares(
       or (sent_since(old state, state, id) == 0 and not result.has(id))
   }
 
+  // Once some of a share is left, none of the later ones is sent.
+  claim every j in 0..shares.size {
+    every i in 0..j {
+      not result.has(shares[i].0) or sent_since(old state, state, shares[j].0) == 0
+    }
+  }
+
   claim adds_drops_of(old state, state, load_id, batch_id)
   claim only_sends_food(old state, state, load_id)
   claim room_in(state, load_id) < room_in(old state, load_id) or are_counts_kept(old state, state)
@@ -100,6 +109,12 @@ fn load_shares(
     invariant every id: OrderId {
       shares[..at].any(done => done.0 == id)
         or (sent_since(old state, state, id) == 0 and not promises.has(id))
+    }
+
+    invariant every j in 0..at {
+      every i in 0..j {
+        not promises.has(shares[i].0) or sent_since(old state, state, shares[j].0) == 0
+      }
     }
 
     invariant adds_drops_of(old state, state, load_id, batch_id)

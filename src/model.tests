@@ -171,6 +171,13 @@ fn Model.share_out(edit self, batch: Int) -> List<Int> {
   shares
 }
 
+// The part of an order's need that it has been sent. A float tells any two such fractions apart,
+// since they differ by at least one in ten billion.
+fn Model.part_sent(self, order: Int) -> F64 {
+  needed = @orders[order].portions - @canceled[order]
+  if needed == 0 { 1.0 } else { F64(@traveling(order) + @delivered(order)) / F64(needed) }
+}
+
 fn Model.manifest(self, trip: Int) -> Text {
   listing(ids(@drops.size).filter(id => @drops[id].trip == trip).map(id => @drop_line(id)))
 }
@@ -190,9 +197,9 @@ pub fn Model.load(edit self, trip: Trip) -> Text {
   for batch in batches {
     if room == 0 { continue }
     shares = @share_out(batch)
-    for order, share in shares {
-      portions = min(share, room)
-      @promises[(batch, order)] = share - portions
+    for order in ids(shares.size).sorted_by(order => (@part_sent(order), order)) {
+      portions = min(shares[order], room)
+      @promises[(batch, order)] = shares[order] - portions
       room -= portions
       if portions > 0 {
         @drops.push(Drop { trip: @trips.size, order, batch, portions })
