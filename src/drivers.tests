@@ -130,3 +130,33 @@ test "parts are compared exactly, and a tie goes to the oldest order" {
   expect queue.load(1) == "south regular 1"
   expect queue.load(1) == "{next} regular 1"
 }
+
+test "special meals stay behind while there's regular food for a regular order" {
+  var queue = queue_with(["north regular 100"], ["gluten-free 20", "regular 100"])
+  expect queue.load(200) == "north regular 100"
+  queue.accept("shelter/south", "ORDER a {lunch} gluten-free 20")
+  expect queue.load(200) == "south gluten-free 20"
+}
+
+test "special meals go to dietary orders first, and to regular ones last" {
+  var queue = queue_with(["north regular 100", "south halal 10"], ["halal 50", "regular 70"])
+  expect queue.load(200) == "south halal 10, north regular 70, north halal 30"
+  expect queue.send(ann, "PICKUPS {lunch}") == "OK 1\nkitchen=depot ready=10"
+}
+
+test "a special meal that's promised to a regular order goes to a newer dietary need" {
+  var queue = queue_with(["north regular 500"], ["gluten-free 100"])
+  expect queue.load(50) == "north gluten-free 50"
+  queue.accept("shelter/south", "ORDER a {lunch} gluten-free 40")
+  expect queue.load(45) == "south gluten-free 40, north gluten-free 5"
+  expect queue.load(100) == "north gluten-free 5"
+}
+
+test "that promise is kept until the third round, and only shrinks there" {
+  var queue = queue_with(["north regular 300", "south regular 100"], ["halal 100"])
+  expect queue.load(55) == "north halal 55"  // That leaves 20 for North, and 25 for South.
+  queue.accept("shelter/east", "ORDER a {lunch} halal 40")
+  expect queue.load(9) == "east halal 9"
+  queue.accept("shelter/east", "CANCEL 3 31")
+  expect queue.load(100) == "south halal 20, north halal 16"
+}
