@@ -1,14 +1,15 @@
 // What a driver can do, which is to have a vehicle loaded.
 import ./diets { Diet }
 import ./facts {
-  are_counts_kept, has_nothing_for, is_for_trip, is_spent, only_sends_food, ready_in, room_in,
+  are_counts_kept, has_nothing_for, is_dietary, is_for_trip, is_special, is_spent, only_sends_food,
+  ready_in, room_in, wants,
 }
 import ./loading
 import ./loads { Load, Trip }
 import ./quotas
 import ./rejection { Rejection }
 import ./state { Credits, State }
-import ./terms { BatchId, LoadId, Mealtime, Name, OrderId, Reference }
+import ./terms { BatchId, DropId, LoadId, Mealtime, Name, OrderId, Reference }
 
 // Fills a vehicle from a kitchen's batches. A repeat gets the id of the first load.
 pub fn issue_load(edit state: State, driver: Name, reference: Reference, trip: Trip) -> LoadId {
@@ -41,6 +42,25 @@ pub fn issue_load(edit state: State, driver: Name, reference: Reference, trip: T
   }
 
   claim if fails Rejection.nothing { has_nothing_for(old state, trip) }
+
+  // No special meal goes to a regular order if somebody needs it, or if regular food would do.
+  claim if succeeds {
+    every id: DropId {
+      if (old state).drops.row(id) is none
+          and state.drops.row(id) is some(drop)
+          and is_special(state, drop.batch)
+          and not is_dietary(state, drop.order) {
+        (every order_id: OrderId {
+          not (is_dietary(state, order_id) and wants(state, drop.batch, order_id))
+        })
+          and every other: BatchId {
+            if is_for_trip(state, other, trip) and not is_special(state, other) {
+              ready_in(state, other) == 0
+            }
+          }
+      }
+    }
+  }
 
   // Sharing out a batch takes a pass over the queue, while everyone else waits. So that's only done
   // for food that somebody could use when the driver came, and never for a load that's refused.

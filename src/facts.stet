@@ -41,6 +41,14 @@ pub spec fn wants(state: State, batch_id: BatchId, order_id: OrderId) -> Bool {
   suits(state, batch_id, order_id) and waiting_in(state, order_id) > 0
 }
 
+pub spec fn is_dietary(state: State, id: OrderId) -> Bool {
+  state.orders.row(id) is some(order) and order.need.diet.labels.size > 0
+}
+
+pub spec fn is_special(state: State, id: BatchId) -> Bool {
+  state.batches.row(id) is some(batch) and batch.offer.diet.labels.size > 0
+}
+
 pub spec fn is_for_trip(state: State, batch_id: BatchId, trip: Trip) -> Bool {
   state.batches.row(batch_id) is some(batch)
     and batch.kitchen == trip.kitchen
