@@ -6,9 +6,6 @@
   20 people with nothing that they can eat. So a batch goes first to the orders with a dietary need
   that it suits, in proportion, and the rest to the regular orders, in proportion. The cost is that
   a scarce vegetarian batch may leave the regular orders with none of it.
-- **Should spare special meals be held back?** They aren't. A kitchen with 100 regular meals and 20
-  gluten-free ones sends all 20 to an order for 100 regular, so a gluten-free order that comes a
-  minute later gets nothing. Loading regular food first would save them, at the risk of waste.
 - **Should batches be matched to diets, and not just shared?** Each is shared by itself. With orders
   for 10 halal and 10 nut-free, and 10 each of halal+nut-free and halal+soft, 5 people go without
   and 5 meals are left. Matching could feed all 20, but not in proportion for each batch.
@@ -39,10 +36,16 @@
    mealtime that I named. I leave with room only if it has nothing more that anyone can use.
 6. What the server has confirmed survives a crash, and sending a request again does nothing twice.
 7. Nobody else can cancel my order, confirm my delivery or discard my food.
-8. A vehicle takes none of another order's share while it leaves behind my share of the same batch,
-   if I had been sent a smaller part of my need.
+8. A vehicle takes none of another order's share while it leaves behind my share of the same batch
+   and round, if I had been sent a smaller part of my need.
+9. No special meal goes to a regular order while that kitchen has regular food ready for the
+   mealtime, or while a dietary order that it suits is waiting.
 
 ## Other rules
+- A vehicle is loaded in three rounds, until it's full. The rules of sharing apply within each.
+  1. The kitchen's dietary batches, the plainest first and then the oldest, for dietary orders.
+  2. Its regular batches, oldest first.
+  3. Its dietary batches again, in the same order, for regular orders.
 - A batch is shared out when a vehicle loads from it, and not when it's called in. An order's unmet
   need is its waiting count at that time.
 - Each share is rounded down or up. Those that are rounded up belong to the orders that rounding has
@@ -57,8 +60,9 @@
   count as waiting, so another kitchen may share with that order too, or fill it.
 - A promise that's no longer needed is shared out again. If a discard leaves too little for the
   promises, they shrink in proportion.
-- A kitchen's dietary batches are loaded before its regular ones, the plainest first, and then the
-  oldest.
+- A dietary batch's promise to a regular order gives way to any dietary need, even a newer one. It's
+  kept until a vehicle reaches that batch in the third round, and shrinks there if too little is
+  left.
 - Only waiting portions can be canceled, and only ready ones discarded. Neither can be undone, and a
   total that's lower than an earlier one gets `ERR conflict`.
 - Missing portions return to their order, for the same mealtime. Their food doesn't return to the

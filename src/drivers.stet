@@ -1,14 +1,16 @@
 // What a driver can do, which is to have a vehicle loaded.
+import ./batches { Batch }
 import ./diets { Diet }
 import ./facts {
-  are_counts_kept, has_nothing_for, is_dietary, is_for_trip, is_special, is_spent, only_sends_food,
-  ready_in, room_in, wants,
+  are_counts_kept, has_nothing_for, is_dietary, is_for_trip, is_last_resort, is_special,
+  is_spent_in, only_sends_food, ready_in, room_in, wants_in,
 }
 import ./loading
 import ./loads { Load, Trip }
 import ./quotas
 import ./rejection { Rejection }
-import ./state { Credits, State }
+import ./rounds { Round }
+import ./state { Credits, Promises, State }
 import ./terms { BatchId, DropId, LoadId, Mealtime, Name, OrderId, Reference }
 
 // Fills a vehicle from a kitchen's batches. A repeat gets the id of the first load.
@@ -36,35 +38,25 @@ pub fn issue_load(edit state: State, driver: Name, reference: Reference, trip: T
   }
 
   // A vehicle leaves with room, or is turned away, only if the kitchen has nothing more that anyone
-  // can use.
+  // can use. It never leaves empty.
   claim if succeeds and (old state).loads.row(result) is none {
     room_in(state, result) == 0 or has_nothing_for(state, trip)
+  }
+
+  claim if succeeds and (old state).loads.row(result) is none {
+    room_in(state, result) < trip.capacity
   }
 
   claim if fails Rejection.nothing { has_nothing_for(old state, trip) }
 
   // No special meal goes to a regular order if somebody needs it, or if regular food would do.
-  claim if succeeds {
-    every id: DropId {
-      if (old state).drops.row(id) is none
-          and state.drops.row(id) is some(drop)
-          and is_special(state, drop.batch)
-          and not is_dietary(state, drop.order) {
-        (every order_id: OrderId {
-          not (is_dietary(state, order_id) and wants(state, drop.batch, order_id))
-        })
-          and every other: BatchId {
-            if is_for_trip(state, other, trip) and not is_special(state, other) {
-              ready_in(state, other) == 0
-            }
-          }
-      }
-    }
-  }
+  claim if succeeds { saves_special_meals(old state, state, trip) }
 
   // Sharing out a batch takes a pass over the queue, while everyone else waits. So that's only done
   // for food that somebody could use when the driver came, and never for a load that's refused.
-  claim before loading.load_from_batch(_, _, shared, _) { not is_spent(old state, shared) }
+  claim before loading.load_from_batch(_, _, round, shared, _) {
+    not is_spent_in(old state, round, shared)
+  }
 
   // A new ref gets a load if it's within the quota, and the kitchen has food that someone can use.
   spec issued = old state.loads
@@ -83,35 +75,106 @@ pub fn issue_load(edit state: State, driver: Name, reference: Reference, trip: T
 
   quotas.check_total(state.loads.count_by(it => it.driver, driver))
 
+  steps = loading_steps(state, trip)
+  diets = diets_waiting(state, trip.mealtime)
+  prove every step in steps {
+    is_wanted(state, step.0, step.1, diets) == not is_spent_in(state, step.0, step.1)
+  } by {
+    waiting_diets_decide(state, trip, step.0, step.1, diets)
+  }
+
+  proof steps_cover_everything(state, trip, steps)
+  if not steps.any(((round, batch_id)) => is_wanted(state, round, batch_id, diets)) {
+    fail Rejection.nothing
+  }
+
   id = LoadId(state.loads.size() + 1)
   state.loads.insert(id, Load(driver, reference, trip))
-  batch_ids = batches_in_loading_order(state, trip)
-  diets = diets_waiting(state, trip.mealtime)
   var credits = state.credits.get(trip.mealtime.word()) else Credits()
-  for at, batch_id in batch_ids {
+  for at, (round, batch_id) in steps {
     invariant state.loads.row(id) is some(load)
       and (load.driver, load.reference, load.trip) == (driver, reference, trip)
     invariant only_sends_food(old state, state, id)
-    invariant every other in batch_ids { is_for_trip(state, other, trip) }
-    invariant every other: BatchId {
-      if is_for_trip(state, other, trip) and ready_in(state, other) > 0 { batch_ids.has(other) }
-    }
-
-    invariant room_in(state, id) == 0 or every i in 0..at { is_spent(state, batch_ids[i]) }
+    invariant saves_special_meals(old state, state, trip)
+    invariant room_in(state, id) == 0
+      or every step in steps[..at] { is_spent_in(state, step.0, step.1) }
     invariant room_in(state, id) < trip.capacity or are_counts_kept(old state, state)
 
     if state.load(id).room() == 0 { break }
-    food = state.batch(batch_id).offer.diet
-    if diets.any(needed => food.suits(needed)) {
-      loading.load_from_batch(edit state, id, batch_id, edit credits)
+    prove is_step(old state, trip, round, batch_id)
+    if is_wanted(state, round, batch_id, diets) {
+      prove is_wanted(old state, round, batch_id, diets)
+      prove not is_spent_in(old state, round, batch_id)
+      prove if round is :spare { is_spent_in(state, :dietary, batch_id) }
+      prove if round is :spare {
+        every other: BatchId {
+          if is_for_trip(state, other, trip) and not is_special(state, other) {
+            is_spent_in(state, :regular, other)
+          }
+        }
+      }
+
+      prove every order_id: OrderId {
+        if round is :spare and wants_in(state, round, batch_id, order_id) {
+          is_last_resort(state, batch_id, trip)
+        }
+      }
+
+      loading.load_from_batch(edit state, id, round, batch_id, edit credits)
     } else {
-      state.promises.remove(batch_id)  // None of them is needed any more.
+      loading.replace_promises(edit state, round, batch_id, Promises())  // None can be met now.
     }
   }
 
-  if state.load(id).portions == 0 { fail Rejection.nothing }
+  prove every round: Round {
+    every batch_id: BatchId {
+      if is_step(state, trip, round, batch_id) { is_step(old state, trip, round, batch_id) }
+    }
+  }
+
+  proof steps_cover_everything(state, trip, steps)
+  prove if room_in(state, id) > 0 { has_nothing_for(state, trip) }
+  prove not has_nothing_for(old state, trip)
   state.credits.put(trip.mealtime.word(), credits)
   id
+}
+
+// Whether each new drop of special meals for a regular order was a last resort.
+spec fn saves_special_meals(before: State, after: State, trip: Trip) -> Bool {
+  every id: DropId {
+    if before.drops.row(id) is none
+        and after.drops.row(id) is some(drop)
+        and is_special(after, drop.batch)
+        and not is_dietary(after, drop.order) {
+      is_last_resort(after, drop.batch, trip)
+    }
+  }
+}
+
+// Whether a batch has food that suits one of these diets, in this round.
+fn is_wanted(state: State, round: Round, batch_id: BatchId, diets: Set<Diet>) -> Bool {
+  batch = state.batch(batch_id)
+  batch.ready > 0 and diets.any(needed => round.serves(needed) and batch.offer.diet.suits(needed))
+}
+
+// The diets that are waiting tell whether a batch is spent, with no further pass over the queue.
+proof fn waiting_diets_decide(
+  state: State,
+  trip: Trip,
+  round: Round,
+  batch_id: BatchId,
+  diets: Set<Diet>,
+) {
+  require is_for_trip(state, batch_id, trip)
+  require every id: OrderId {
+    if awaited_diet(state, id, trip.mealtime) is some(diet) { diets.has(diet) }
+  }
+
+  require every diet in diets {
+    any id: OrderId { awaited_diet(state, id, trip.mealtime) == some(diet) }
+  }
+
+  claim is_wanted(state, round, batch_id, diets) == not is_spent_in(state, round, batch_id)
 }
 
 fn diets_waiting(state: State, mealtime: Mealtime) -> Set<Diet> {
@@ -144,12 +207,67 @@ spec fn awaited_diet(state: State, id: OrderId, mealtime: Mealtime) -> Diet? {
   if order.waiting > 0 and order.need.mealtime == mealtime { order.need.diet } else { none }
 }
 
-// Dietary batches go first, so that they aren't stuck behind the regular ones when vehicles are
-// few. Among them the plainest go first, which saves the others for those who can eat nothing else.
-fn batches_in_loading_order(state: State, trip: Trip) -> List<BatchId> {
-  claim every id in result { is_for_trip(state, id, trip) and ready_in(state, id) > 0 }
+// Returns each round's batches, in the order that a vehicle takes them.
+fn loading_steps(state: State, trip: Trip) -> List<(Round, BatchId)> {
+  claim every step in result { is_step(state, trip, step.0, step.1) }
+  claim every round: Round {
+    every id: BatchId {
+      if is_step(state, trip, round, id) { result.has((round, id)) }
+    }
+  }
+
+  claim every j in 0..result.size {
+    every i in 0..j { result[i].0 is not :spare or result[j].0 is :spare }
+  }
+
+  batches = batches_in_loading_order(state, trip)
+  special = batches.filter(((_, batch)) => not batch.offer.diet.is_regular()).map(((id, _)) => id)
+  regular = batches.filter(((_, batch)) => batch.offer.diet.is_regular()).map(((id, _)) => id)
+  prove every id: BatchId { special.has(id) == is_step(state, trip, :dietary, id) }
+  prove every id: BatchId { regular.has(id) == is_step(state, trip, :regular, id) }
+  special.map(id => (Round.dietary, id))
+    + regular.map(id => (Round.regular, id))
+    + special.map(id => (Round.spare, id))
+}
+
+spec fn is_step(state: State, trip: Trip, round: Round, id: BatchId) -> Bool {
+  is_for_trip(state, id, trip)
+    and ready_in(state, id) > 0
+    and is_special(state, id) == (round is not :regular)
+}
+
+// Every order that a batch suits is in one of that batch's rounds.
+proof fn steps_cover_everything(state: State, trip: Trip, steps: [(Round, BatchId)]) {
+  require every round: Round {
+    every id: BatchId {
+      if is_step(state, trip, round, id) { steps.has((round, id)) }
+    }
+  }
+
+  claim if every step in steps { is_spent_in(state, step.0, step.1) } {
+    has_nothing_for(state, trip)
+  }
+
+  prove every id: BatchId {
+    if is_for_trip(state, id, trip) and ready_in(state, id) > 0 {
+      if is_special(state, id) {
+        steps.has((Round.dietary, id)) and steps.has((Round.spare, id))
+      } else {
+        steps.has((Round.regular, id))
+      }
+    }
+  }
+}
+
+// The plainest batches go first, which saves the others for those who can eat nothing else, and
+// then the oldest.
+fn batches_in_loading_order(state: State, trip: Trip) -> List<(BatchId, Batch)> {
+  claim every (id, batch) in result {
+    state.batches.row(id) == some(batch) and is_for_trip(state, id, trip) and batch.ready > 0
+  }
+
   claim every id: BatchId {
-    if is_for_trip(state, id, trip) and ready_in(state, id) > 0 { result.has(id) }
+    if is_for_trip(state, id, trip) and ready_in(state, id) > 0 { result.any(row => row.0 == id) }
   }
 
   key = (trip.kitchen, trip.mealtime.word())
@@ -165,6 +283,6 @@ fn batches_in_loading_order(state: State, trip: Trip) -> List<BatchId> {
     if is_for_trip(state, id, trip) and ready_in(state, id) > 0 { batches.any(row => row.0 == id) }
   }
 
-  batches.sort_by(((_, batch)) => (batch.offer.diet.is_regular(), batch.offer.diet.labels_met()))
-  batches.map(((id, _)) => id)
+  batches.sort_by(((_, batch)) => batch.offer.diet.labels_met())
+  batches
 }

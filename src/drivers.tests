@@ -1,4 +1,5 @@
 import ./helpers { Queue, dinner, lunch }
+import ./terms { BatchId, OrderId }
 
 const depot = "kitchen/depot"
 const ann = "driver/ann"
@@ -131,6 +132,14 @@ test "parts are compared exactly, and a tie goes to the oldest order" {
   expect queue.load(1) == "{next} regular 1"
 }
 
+test "a batch is shared in proportion among dietary orders, and what's left among regular ones" {
+  var queue = queue_with(["east regular 500", "north halal 30", "south halal 10"], ["halal 20"])
+  expect queue.load(100) == "north halal 15, south halal 5"
+
+  queue = queue_with(["east regular 400", "north halal 40", "south regular 100"], ["halal 50"])
+  expect queue.load(100) == "north halal 40, east halal 8, south halal 2"
+}
+
 test "special meals stay behind while there's regular food for a regular order" {
   var queue = queue_with(["north regular 100"], ["gluten-free 20", "regular 100"])
   expect queue.load(200) == "north regular 100"
@@ -159,4 +168,11 @@ test "that promise is kept until the third round, and only shrinks there" {
   expect queue.load(9) == "east halal 9"
   queue.accept("shelter/east", "CANCEL 3 31")
   expect queue.load(100) == "south halal 20, north halal 16"
+}
+
+test "promises that were saved for both kinds of order are met in their own rounds" {
+  var queue =
+    queue_with(["north regular 500", "east halal 30", "south halal 40"], ["halal 80", "regular 10"])
+  queue.state.promises.put(BatchId(1), Map.of_pairs([(OrderId(1), 50), (OrderId(2), 30)]))
+  expect queue.load(100) == "east halal 30, south halal 40, north regular 10, north halal 10"
 }

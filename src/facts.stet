@@ -1,5 +1,6 @@
 // The words that claims use to describe the stored data. None of this runs.
 import ./loads { Trip }
+import ./rounds { Round }
 import ./state { State }
 import ./terms { BatchId, Count, DropId, LoadId, OrderId }
 
@@ -49,6 +50,14 @@ pub spec fn is_special(state: State, id: BatchId) -> Bool {
   state.batches.row(id) is some(batch) and batch.offer.diet.labels.size > 0
 }
 
+pub spec fn is_served_in(state: State, round: Round, id: OrderId) -> Bool {
+  is_dietary(state, id) == (round is :dietary)
+}
+
+pub spec fn wants_in(state: State, round: Round, batch_id: BatchId, order_id: OrderId) -> Bool {
+  wants(state, batch_id, order_id) and is_served_in(state, round, order_id)
+}
+
 pub spec fn is_for_trip(state: State, batch_id: BatchId, trip: Trip) -> Bool {
   state.batches.row(batch_id) is some(batch)
     and batch.kitchen == trip.kitchen
@@ -60,11 +69,25 @@ pub spec fn is_spent(state: State, batch_id: BatchId) -> Bool {
   ready_in(state, batch_id) == 0 or every id: OrderId { not wants(state, batch_id, id) }
 }
 
-// The same, for all that a trip's kitchen has for its mealtime.
+// The same, for the orders of one round.
+pub spec fn is_spent_in(state: State, round: Round, batch_id: BatchId) -> Bool {
+  ready_in(state, batch_id) == 0 or every id: OrderId { not wants_in(state, round, batch_id, id) }
+}
+
+// Whether all that a trip's kitchen has for its mealtime is spent.
 pub spec fn has_nothing_for(state: State, trip: Trip) -> Bool {
   every id: BatchId {
     if is_for_trip(state, id, trip) { is_spent(state, id) }
   }
+}
+
+// Whether a batch's special meals may go to regular orders: no dietary order is waiting for them,
+// and the kitchen has no regular food.
+pub spec fn is_last_resort(state: State, batch_id: BatchId, trip: Trip) -> Bool {
+  (every id: OrderId { not (is_dietary(state, id) and wants(state, batch_id, id)) })
+    and every id: BatchId {
+      if is_for_trip(state, id, trip) and not is_special(state, id) { ready_in(state, id) == 0 }
+    }
 }
 
 pub spec fn may_carry(state: State, load_id: LoadId, batch_id: BatchId) -> Bool {
@@ -84,14 +107,23 @@ pub spec fn has_same_rows(before: State, after: State) -> Bool {
     and identical(after.drops, before.drops)
 }
 
-// Whether the only change to the drops is that this load has new ones from this batch.
-pub spec fn adds_drops_of(before: State, after: State, load_id: LoadId, batch_id: BatchId) -> Bool {
+// Whether the only change to the drops is that this load has new ones from this batch, for orders
+// of this round that were waiting.
+pub spec fn adds_drops_of(
+  before: State,
+  after: State,
+  load_id: LoadId,
+  round: Round,
+  batch_id: BatchId,
+) -> Bool {
   every id: DropId {
     after.drops.row(id) == before.drops.row(id)
       or (before.drops.row(id) is none
         and after.drops.row(id) is some(drop)
         and drop.load == load_id
-        and drop.batch == batch_id)
+        and drop.batch == batch_id
+        and ready_in(before, batch_id) > 0
+        and wants_in(before, round, batch_id, drop.order))
   }
 }
 

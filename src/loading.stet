@@ -1,58 +1,92 @@
 // Sharing out one batch, and putting the shares on a vehicle.
 import ./facts {
-  adds_drops_of, are_counts_kept, is_further_behind, is_spent, may_carry, only_sends_food,
-  promised_in, ready_in, room_in, sent_since, suits, waiting_in, wants,
+  adds_drops_of, are_counts_kept, is_further_behind, is_served_in, is_spent_in, may_carry,
+  only_sends_food, promised_in, ready_in, room_in, sent_since, suits, waiting_in, wants_in,
 }
 import ./loads { Drop, Route }
+import ./rounds { Round }
 import ./sharing { Demand }
 import ./state { Credits, Promises, State }
 import ./terms { BatchId, Count, DropId, LoadId, OrderId, Portions }
 import ./turns
 
-// Shares out a batch, and loads the shares until the vehicle is full. The rest are kept as promises
-// for the next vehicle.
+// Shares out a batch among the orders of a round, and loads the shares until the vehicle is full.
+// The rest are kept as promises for the next vehicle.
 pub fn load_from_batch(
   edit state: State,
   load_id: LoadId,
+  round: Round,
   batch_id: BatchId,
   edit credits: Credits,
 ) {
   proved require may_carry(state, load_id, batch_id)
 
-  // All of each share is sent or promised, and an order that has no share gets neither.
-  claim every (id, share) in shares_of(old state, batch_id, old credits).0 {
+  // All of each share is sent or promised. An order that has no share is sent nothing, and is only
+  // left with a promise if that's for another round.
+  claim every (id, share) in shares_of(old state, round, batch_id, old credits).0 {
     sent_since(old state, state, id) + promised_in(state, batch_id, id) == share
   }
 
   claim every id: OrderId {
-    wants(old state, batch_id, id)
-      or (sent_since(old state, state, id) == 0 and promised_in(state, batch_id, id) == 0)
+    wants_in(old state, round, batch_id, id)
+      or (sent_since(old state, state, id) == 0
+        and promised_in(state, batch_id, id) == promised_outside(old state, round, batch_id, id))
   }
 
   // No order is sent any while the share of one that was further behind is left.
   claim every served: OrderId {
     every left: OrderId {
-      if sent_since(old state, state, served) > 0 and promised_in(state, batch_id, left) > 0 {
+      if sent_since(old state, state, served) > 0
+          and is_served_in(old state, round, left)
+          and promised_in(state, batch_id, left) > 0 {
         not is_further_behind(old state, left, served)
       }
     }
   }
 
   // What's sent is from this batch and on this vehicle, and other batches keep their promises.
-  claim adds_drops_of(old state, state, load_id, batch_id)
+  claim adds_drops_of(old state, state, load_id, round, batch_id)
   claim only_sends_food(old state, state, load_id)
   claim state.promises.differs_only_at(old state.promises, batch_id)
 
   // While there's room, nothing is left as a promise, and nothing is left that anyone could use.
-  claim room_in(state, load_id) == 0 or state.promises.row(batch_id) is none
-  claim room_in(state, load_id) == 0 or is_spent(state, batch_id)
+  claim room_in(state, load_id) == 0 or every id: OrderId {
+    promised_in(state, batch_id, id) == promised_outside(old state, round, batch_id, id)
+  }
+
+  claim room_in(state, load_id) == 0 or is_spent_in(state, round, batch_id)
   claim room_in(state, load_id) < room_in(old state, load_id) or are_counts_kept(old state, state)
 
-  (shares, new_credits) = shares_of(state, batch_id, credits)
+  (shares, new_credits) = shares_of(state, round, batch_id, credits)
   for i, (order_id, _) in shares { credits[order_id] = new_credits[i] }
 
   in_order = turns.in_loading_order(state, shares)
-  promises = load_shares(edit state, load_id, batch_id, in_order)
+  promises = load_shares(edit state, load_id, round, batch_id, in_order)
+  replace_promises(edit state, round, batch_id, promises)
+}
+
+// Replaces a batch's promises to the orders of one round, and keeps the others.
+pub fn replace_promises(
+  edit state: State,
+  round: Round,
+  batch_id: BatchId,
+  take promises: Promises,
+) {
+  claim every id: OrderId {
+    promised_in(state, batch_id, id)
+      == (promises.get(id) else promised_outside(old state, round, batch_id, id))
+  }
+
+  claim identical(state, State { ..old state, promises: state.promises })
+  claim state.promises.differs_only_at(old state.promises, batch_id)
+
+  earlier = state.promises.get(batch_id) else Promises()
+  for id, portions in earlier {
+    if not promises.has(id) and not round.serves(state.order(id).need.diet) {
+      promises[id] = portions
+    }
+  }
+
   if promises.is_empty() {
     state.promises.remove(batch_id)
   } else {
@@ -60,15 +94,20 @@ pub fn load_from_batch(
   }
 }
 
+spec fn promised_outside(state: State, round: Round, batch_id: BatchId, id: OrderId) -> Count {
+  if is_served_in(state, round, id) { 0 } else { promised_in(state, batch_id, id) }
+}
+
 // Returns what there was no room for.
 fn load_shares(
   edit state: State,
   load_id: LoadId,
+  round: Round,
   batch_id: BatchId,
   shares: [(OrderId, Count)],
 ) -> Promises {
   proved require may_carry(state, load_id, batch_id)
-  proved require every share in shares { suits(state, batch_id, share.0) }
+  proved require every share in shares { wants_in(state, round, batch_id, share.0) }
   proved require every j in 0..shares.size {
     every i in 0..j { shares[i].0 != shares[j].0 }
   }
@@ -89,7 +128,7 @@ fn load_shares(
     }
   }
 
-  claim adds_drops_of(old state, state, load_id, batch_id)
+  claim adds_drops_of(old state, state, load_id, round, batch_id)
   claim only_sends_food(old state, state, load_id)
   claim room_in(state, load_id) < room_in(old state, load_id) or are_counts_kept(old state, state)
   claim if room_in(state, load_id) > 0 {
@@ -117,7 +156,7 @@ fn load_shares(
       }
     }
 
-    invariant adds_drops_of(old state, state, load_id, batch_id)
+    invariant adds_drops_of(old state, state, load_id, round, batch_id)
     invariant only_sends_food(old state, state, load_id)
     invariant room < room_in(old state, load_id) or are_counts_kept(old state, state)
     invariant room == 0 or promises.is_empty()
@@ -135,17 +174,18 @@ fn load_shares(
   promises
 }
 
-// Returns the waiting orders that a batch suits, oldest first, each with its share, and then a list
-// of their new credits.
+// Returns a round's waiting orders that a batch suits, oldest first, each with its share, and then
+// a list of their new credits.
 fn shares_of(
   state: State,
+  round: Round,
   batch_id: BatchId,
   credits: Credits,
 ) -> (List<(OrderId, Count)>, List<Int>) {
   // Every one of them is listed once, and no other order is.
-  claim every share in result.0 { wants(state, batch_id, share.0) }
+  claim every share in result.0 { wants_in(state, round, batch_id, share.0) }
   claim every id: OrderId {
-    if wants(state, batch_id, id) { result.0.any(share => share.0 == id) }
+    if wants_in(state, round, batch_id, id) { result.0.any(share => share.0 == id) }
   }
 
   claim every j in 0..result.0.size {
@@ -163,13 +203,18 @@ fn shares_of(
   claim result.0.sum(share => share.1) == ready_in(state, batch_id)
     or every (id, share) in result.0 { share == waiting_in(state, id) }
 
-  (ids, demands) = demands_on(state, batch_id, credits)
+  (ids, demands) = demands_on(state, round, batch_id, credits)
   allotment = sharing.share_batch(state.batch(batch_id).ready, demands)
   (List.filled_by(ids.size, i => (ids[i], Count(allotment.shares[i]))), allotment.credits)
 }
 
-fn demands_on(state: State, batch_id: BatchId, credits: Credits) -> (List<OrderId>, List<Demand>) {
-  claim every id: OrderId { result.0.has(id) == wants(state, batch_id, id) }
+fn demands_on(
+  state: State,
+  round: Round,
+  batch_id: BatchId,
+  credits: Credits,
+) -> (List<OrderId>, List<Demand>) {
+  claim every id: OrderId { result.0.has(id) == wants_in(state, round, batch_id, id) }
   claim every j in 0..result.0.size {
     every i in 0..j { result.0[i] != result.0[j] }
   }
@@ -179,9 +224,10 @@ fn demands_on(state: State, batch_id: BatchId, credits: Credits) -> (List<OrderI
   batch = state.batch(batch_id)
   promises = state.promises.get(batch_id) else Map()
   var ids = List<OrderId>(), demands = List<Demand>()
-  for row in state.orders.all_with_key(it => it.waiting_for, batch.offer.mealtime.word()) {
+  queue = (batch.offer.mealtime.word(), round is :dietary)
+  for row in state.orders.all_with_key(it => it.waiting_by_kind, queue) {
     invariant every id: OrderId {
-      ids.has(id) == (wants(state, batch_id, id) and not _rest.rows_left().has(id))
+      ids.has(id) == (wants_in(state, round, batch_id, id) and not _rest.rows_left().has(id))
     }
 
     invariant every j in 0..ids.size {
@@ -194,7 +240,6 @@ fn demands_on(state: State, batch_id: BatchId, credits: Credits) -> (List<OrderI
     demands.push(Demand {
       waiting: order.waiting,
       promised: promises.get(row.key()) else 0,
-      has_dietary_need: not order.need.diet.is_regular(),
       credit: credits.get(row.key()) else 0,
     })
   }
@@ -206,7 +251,6 @@ spec fn demand_of(state: State, batch_id: BatchId, order_id: OrderId, credits: C
   Demand {
     waiting: waiting_in(state, order_id),
     promised: promised_in(state, batch_id, order_id),
-    has_dietary_need: state.orders.row(order_id) is some(order) and order.need.diet.labels.size > 0,
     credit: credits.get(order_id) else 0,
   }
 }

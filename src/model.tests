@@ -151,21 +151,20 @@ fn deal(edit shares: List<Int>, edit credits: List<Int>, supply: Int, wants: [In
   }
 }
 
-fn Model.share_out(edit self, batch: Int) -> List<Int> {
+// Returns every order's share, which is nothing unless it's one of `orders`.
+fn Model.share_out(edit self, batch: Int, orders: [Int]) -> List<Int> {
   ready = @ready(batch)
   met = @batches[batch].met()
   count = @orders.size
   wants = List.filled_by(count, i => {
     can_eat = @orders[i].diet.all(label => met.has(label))
-    if can_eat and @orders[i].mealtime == @batches[batch].mealtime { @waiting(i) } else { 0 }
+    is_in_time = @orders[i].mealtime == @batches[batch].mealtime
+    if orders.has(i) and can_eat and is_in_time { @waiting(i) } else { 0 }
   })
 
   var shares = List.filled(count, 0)
   promised = List.filled_by(count, i => min(wants[i], @promises.get((batch, i)) else 0))
   deal(edit shares, edit @credits, ready, promised)
-  dietary =
-    List.filled_by(count, i => if @orders[i].diet.is_empty() { 0 } else { wants[i] - shares[i] })
-  deal(edit shares, edit @credits, ready, dietary)
   rest = List.filled_by(count, i => wants[i] - shares[i])
   deal(edit shares, edit @credits, ready, rest)
   shares
@@ -193,16 +192,22 @@ pub fn Model.load(edit self, trip: Trip) -> Text {
   batches.retain(
     id => @batches[id].owner == trip.kitchen and @batches[id].mealtime == trip.mealtime
   )
-  batches.sort_by(id => if @batches[id].diet.is_empty() { 99 } else { @batches[id].met().size })
-  for batch in batches {
-    if room == 0 { continue }
-    shares = @share_out(batch)
-    for order in ids(shares.size).sorted_by(order => (@part_sent(order), order)) {
-      portions = min(shares[order], room)
-      @promises[(batch, order)] = shares[order] - portions
-      room -= portions
-      if portions > 0 {
-        @drops.push(Drop { trip: @trips.size, order, batch, portions })
+  special =
+    batches.filter(id => not @batches[id].diet.is_empty()).sorted_by(id => @batches[id].met().size)
+  plain = batches.filter(id => @batches[id].diet.is_empty())
+  dietary = ids(@orders.size).filter(id => not @orders[id].diet.is_empty())
+  regular = ids(@orders.size).filter(id => @orders[id].diet.is_empty())
+  for (cooked, orders) in [(special, dietary), (plain, regular), (special, regular)] {
+    for batch in cooked {
+      if room == 0 { continue }
+      shares = @share_out(batch, orders)
+      for order in orders.sorted_by(order => (@part_sent(order), order)) {
+        portions = min(shares[order], room)
+        @promises[(batch, order)] = shares[order] - portions
+        room -= portions
+        if portions > 0 {
+          @drops.push(Drop { trip: @trips.size, order, batch, portions })
+        }
       }
     }
   }

@@ -7,7 +7,7 @@ import ./terms { Count }
 const credit_per_portion = 1_000_000
 
 // One order that a batch suits. `promised` is what's left of its share from the batch's last load.
-pub data Demand { waiting: Count, promised: Count, has_dietary_need: Bool, credit: Int = 0 }
+pub data Demand { waiting: Count, promised: Count, credit: Int = 0 }
 
 // Each order's share of a batch, and its credit afterward.
 pub data Allotment { shares: List<Int>, credits: List<Int> }
@@ -101,7 +101,6 @@ fn top_up(supply: Count, shares: [Int], limits: [Int], edit credits: List<Int>) 
 
 // Returns each order's share of the portions that a batch has ready. Promises come first, so that
 // the orders that one vehicle had no room for don't lose their shares to those that it served.
-// Dietary needs come next, since they can't be met from just any batch.
 pub fn share_batch(ready: Count, demands: [Demand]) -> Allotment {
   claim result.shares.size == demands.size and result.credits.size == demands.size
 
@@ -118,75 +117,37 @@ pub fn share_batch(ready: Count, demands: [Demand]) -> Allotment {
     }
   }
 
-  // A new batch is shared in proportion among the dietary needs, and then among the rest.
-  spec dietary = demands.sum(demand => if demand.has_dietary_need { demand.waiting } else { 0 })
-  spec regular = demands.sum(demand => if demand.has_dietary_need { 0 } else { demand.waiting })
+  // A new batch is shared in proportion to what each order waits for.
+  spec waiting = demands.sum(demand => demand.waiting)
   spec is_new = demands.all(demand => demand.promised == 0)
   claim if is_new {
-    every i in 0..demands.size {
-      if demands[i].has_dietary_need {
-        is_fair(result.shares[i], ready, demands[i].waiting, dietary)
-      } else {
-        is_fair(result.shares[i], max(ready - dietary, 0), demands[i].waiting, regular)
-      }
-    }
+    every i, demand in demands { is_fair(result.shares[i], ready, demand.waiting, waiting) }
   }
 
   // If there's too little for the promises, they shrink in proportion. Otherwise what's left is
   // shared like a new batch, by what each order needs beyond its promise.
   spec promised = demands.sum(demand => owed(demand))
-  spec more_dietary =
-    demands.sum(demand => if demand.has_dietary_need { beyond(demand) } else { 0 })
-  spec more_regular =
-    demands.sum(demand => if demand.has_dietary_need { 0 } else { beyond(demand) })
   claim if promised > ready {
     every i in 0..demands.size { is_fair(result.shares[i], ready, owed(demands[i]), promised) }
   }
 
   claim if promised <= ready {
     every i, demand in demands {
-      extra = result.shares[i] - owed(demand)
-      if demand.has_dietary_need {
-        is_fair(extra, ready - promised, beyond(demand), more_dietary)
-      } else {
-        is_fair(extra, max(ready - promised - more_dietary, 0), beyond(demand), more_regular)
-      }
+      is_fair(result.shares[i] - owed(demand), ready - promised, beyond(demand), waiting - promised)
     }
   }
 
   var credits = demands.map(demand => demand.credit)
   promises = demands.map(demand => Int(min(demand.promised, demand.waiting)))
   kept = in_proportion(ready, promises, edit credits)
-  dietary_limits = List.filled_by(demands.size, i => {
-    if demands[i].has_dietary_need { Int(demands[i].waiting) } else { kept[i] }
-  })
-
-  with_dietary = top_up(ready, kept, dietary_limits, edit credits)
   limits = demands.map(demand => Int(demand.waiting))
-  shares = top_up(ready, with_dietary, limits, edit credits)
+  shares = top_up(ready, kept, limits, edit credits)
 
-  // What each of the three rounds comes to, in the terms that the claims use.
-  prove promises.sum() == promised
+  // What each step comes to, in the terms that the claims use.
+  prove promises.sum() == promised and limits.sum() == waiting
   prove every i in 0..demands.size { is_fair(kept[i], ready, owed(demands[i]), promised) }
   prove if is_new { kept.sum() == 0 and kept.all(share => share == 0) }
-  prove if is_new { dietary_limits.sum() == dietary }
-  prove limits.sum() == dietary + regular
-  prove if promised > ready { with_dietary == kept }
   prove if promised > ready { shares == kept }
   prove if promised <= ready { kept == promises }
-  prove if promised <= ready { dietary_limits.sum() == promised + more_dietary }
-  prove limits.sum() == promised + more_dietary + more_regular
-  prove if promised <= ready {
-    every i, demand in demands {
-      if demand.has_dietary_need {
-        is_fair(with_dietary[i] - owed(demand), ready - promised, beyond(demand), more_dietary)
-      } else {
-        with_dietary[i] == owed(demand)
-      }
-    }
-  }
-
-  prove if promised <= ready and promised + more_dietary > ready { shares == with_dietary }
-  prove if promised + more_dietary <= ready { with_dietary == dietary_limits }
   Allotment { shares, credits }
 }

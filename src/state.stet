@@ -13,7 +13,8 @@ pub data OrderIndexes {
   reference: store.Index<(Name, Reference)>,
   shelter: store.Index<Name>,
   shelter_and_mealtime: store.Index<(Name, Text)>,
-  waiting_for: store.Index<Text>,  // The queue for each mealtime.
+  waiting_for: store.Index<Text>,              // The queue for each mealtime.
+  waiting_by_kind: store.Index<(Text, Bool)>,  // The same, split by whether an order is dietary.
 }
 
 pub OrderIndexes is store.Indexes<OrderId, Order> {
@@ -21,7 +22,10 @@ pub OrderIndexes is store.Indexes<OrderId, Order> {
     @reference.add_unique((order.shelter, order.reference))
     @shelter.add(order.shelter)
     @shelter_and_mealtime.add((order.shelter, order.need.mealtime.word()))
-    if order.waiting > 0 { @waiting_for.add(order.need.mealtime.word()) }
+    if order.waiting > 0 {
+      @waiting_for.add(order.need.mealtime.word())
+      @waiting_by_kind.add((order.need.mealtime.word(), not order.need.diet.is_regular()))
+    }
   }
 }
 

@@ -1,0 +1,9 @@
+// A vehicle is loaded in three rounds, until it's full.
+import ./diets { Diet }
+
+pub type Round =
+  | dietary  // Special meals go to those who can eat nothing else.
+  | regular  // Regular food goes to regular orders.
+  | spare    // The special meals that are left go to regular orders.
+
+pub fn Round.serves(self, needed: Diet) -> Bool { needed.is_regular() == (self is not :dietary) }
