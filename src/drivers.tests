@@ -176,3 +176,38 @@ test "promises that were saved for both kinds of order are met in their own roun
   queue.state.promises.put(BatchId(1), Map.of_pairs([(OrderId(1), 50), (OrderId(2), 30)]))
   expect queue.load(100) == "east halal 30, south halal 40, north regular 10, north halal 10"
 }
+
+// North and South each order 200. Depot sends North 100, and promises South its other 100.
+fn queue_with_mill(portions: Int) -> Queue {
+  var queue = queue_with(["north regular 200", "south regular 200"], ["regular 200"])
+  queue.accept("kitchen/mill", "READY a {lunch} regular {portions}")
+  expect queue.load(100) == "north regular 100"
+  queue
+}
+
+test "what one kitchen has promised isn't counted as need by another" {
+  var queue = queue_with_mill(100)
+  expect queue.load(100, "mill") == "south regular 50, north regular 50"
+  expect queue.load(100) == "south regular 100"
+}
+
+test "a promise counts for less when its batch has too little left" {
+  var queue = queue_with_mill(100)
+  queue.accept(depot, "DISCARD 1 50")
+  expect queue.load(100, "mill") == "south regular 60, north regular 40"
+}
+
+test "food beyond the unpromised needs goes to those who would still wait" {
+  var queue = queue_with_mill(260)
+  expect queue.send("shelter/south", "ORDERS {lunch}").contains(" waiting=200 ")
+  expect queue.load(300, "mill") == "south regular 160, north regular 100"
+  expect queue.load(100) == "south regular 40"
+}
+
+test "a promise of special meals counts when the same kitchen shares regular food" {
+  var queue = queue_with(["north regular 300", "south regular 100"], ["vegetarian 100"])
+  expect queue.load(75) == "north vegetarian 75"
+  queue.accept(depot, "READY b {lunch} regular 20")
+  expect queue.load(20) == "south regular 5, north regular 15"
+  expect queue.load(100) == "south vegetarian 25"
+}
