@@ -1,5 +1,5 @@
-// Rounding may cost an order part of a portion in each batch, but that mustn't add up. These tests
-// go by the replies alone, and know nothing of how the code rounds.
+// Over many batches, each order has to get its proportion. These tests go by the replies alone, and
+// know nothing of how the code rounds or promises.
 import random
 import ./helpers { Queue, field, lunch }
 
@@ -46,16 +46,21 @@ fn Relief.share(edit self, diet: Str, portions: Int) {
 
   kitchen = @new_ref()
   @queue.accept("kitchen/{kitchen}", "READY a {lunch} {diet} {portions}")
-  loop {
-    request = "LOAD {@new_ref()} {kitchen} {lunch} {1 + @rng.below(2 * portions)}"
-    reply = @queue.send("driver/ann", request)
-    if reply == "ERR nothing" { return }
-    for drop in reply.lines()[1..] {
-      edit tally = @tallies[number(drop, "order") - 1]
-      tally.sent += number(drop, "portions")
-      tally.waiting -= number(drop, "portions")
-    }
+  while @load(kitchen, 2 * portions) {}
+}
+
+// Sends a vehicle of any size up to `largest`, and returns false if there was nothing for it.
+fn Relief.load(edit self, kitchen: Str, largest: Int) -> Bool {
+  request = "LOAD {@new_ref()} {kitchen} {lunch} {1 + @rng.below(largest)}"
+  reply = @queue.send("driver/ann", request)
+  if reply == "ERR nothing" { return false }
+  for drop in reply.lines()[1..] {
+    edit tally = @tallies[number(drop, "order") - 1]
+    tally.sent += number(drop, "portions")
+    tally.waiting -= number(drop, "portions")
   }
+
+  true
 }
 
 // Confirms a shelter's drops, with any number of each missing.
@@ -89,5 +94,42 @@ test "over many batches, each order is sent within two portions of its exact sha
     }
 
     for tally in relief.tallies { expect (F64(tally.sent) - tally.due).abs() < 2.0 }
+  }
+}
+
+test "once all is carried, every order has the same part of its need, however the vehicles came" {
+  set_time_limit(120s)
+  var relief = Relief { rng: random.new(each(0..5)) }
+  (diet, cooked) = each<(Text, List<Text>)>(
+    ("regular", ["regular"]),
+    ("regular", ["regular", "halal", "halal+soft"]),
+    ("halal", ["halal", "halal+soft"]),
+  )
+  largest_order = each(30, 3_000)
+  for _ in 0..each(2, 30) { relief.order([diet], largest_order) }
+
+  // Batches are called in between the loads, and may add up to more than is needed.
+  needs = relief.tallies.map(tally => tally.waiting)
+  largest_batch = 1 + needs.sum() / each(3, 8)
+  kitchens: List<Text> = ["a", "b", "c", "d"]
+  var supply = 0
+  for _ in 0..8 {
+    portions = 1 + relief.rng.below(largest_batch)
+    details = "{lunch} {cooked[relief.rng.below(cooked.size)]} {portions}"
+    kitchen = kitchens[relief.rng.below(kitchens.size)]
+    relief.queue.accept("kitchen/{kitchen}", "READY {relief.new_ref()} {details}")
+    supply += portions
+    for _ in 0..relief.rng.below(4) {
+      _ = relief.load(kitchens[relief.rng.below(kitchens.size)], 1 + largest_batch / 3)
+    }
+  }
+
+  for kitchen in kitchens {
+    while relief.load(kitchen, 1 + largest_batch / 3) {}
+  }
+
+  part = min(F64(supply) / F64(needs.sum()), 1.0)
+  for order, tally in relief.tallies {
+    expect (F64(tally.sent) - part * F64(needs[order])).abs() < 2.0
   }
 }
