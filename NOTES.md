@@ -9,9 +9,6 @@
 - **Should batches be matched to diets, and not just shared?** Each is shared by itself. With orders
   for 10 halal and 10 nut-free, and 10 each of halal+nut-free and halal+soft, 5 people go without
   and 5 meals are left. Matching could feed all 20, but not in proportion for each batch.
-- **Is a promised portion still unmet need?** Yes, so that a kitchen that nobody can reach holds
-  nobody up. But the order is then counted again by other batches. Two orders for 1,000 got 448 and
-  552 from ten kitchens, when each kitchen's 100 meals left in two trips.
 - **What happens to the orders of a shelter that's removed from TOKENS?** They stay in the queue and
   take their shares, and a removed kitchen's batches can still be loaded. To clear them, give the
   name a new token, and cancel or discard with that. The server could skip them instead.
@@ -30,8 +27,8 @@
 2. I'm never sent a meal that doesn't suit the diet that I ordered.
 3. Repeating a receipt never counts the same portions twice, and exactly the missing portions go
    back in the queue.
-4. Scarce meals are shared in proportion to unmet need, however small the batches are, and nobody is
-   sent more than they wait for.
+4. Scarce meals are shared in proportion to unmet need, however small the batches are. A promised
+   portion isn't counted as need again, and nobody is sent more than they wait for.
 5. My load fits my vehicle, and the kitchen that I named called in every portion of it, for the
    mealtime that I named. I leave with room only if it has nothing more that anyone can use.
 6. What the server has confirmed survives a crash, and sending a request again does nothing twice.
@@ -46,8 +43,14 @@
   1. The kitchen's dietary batches, the plainest first and then the oldest, for dietary orders.
   2. Its regular batches, oldest first.
   3. Its dietary batches again, in the same order, for regular orders.
-- A batch is shared out when a vehicle loads from it, and not when it's called in. An order's unmet
-  need is its waiting count at that time.
+- A batch is shared out when a vehicle loads from it, and not when it's called in.
+- A batch meets its own promises first. What's left goes in proportion to each order's unpromised
+  need: what it waits for, less its promises from every batch at any kitchen, and never below zero.
+  Any more goes in proportion to what the orders would still wait for, so that a kitchen that nobody
+  can reach holds nobody up.
+- Where another batch has less ready than it has promised, each of its promises counts in
+  proportion, rounded down. That goes by all that it has promised, to dietary and regular orders
+  alike, whether or not they still wait.
 - Each share is rounded down or up. Those that are rounded up belong to the orders that rounding has
   cost most so far, at any kitchen, and then to the oldest. So a share of under one portion may be
   nothing, but it counts toward the next batch.
@@ -56,10 +59,10 @@
   compared exactly, as it stands when the batch is shared.
 - A single vehicle isn't split in proportion. It takes all that fits of one share before the next,
   and may have drops for several shelters, which are numbered and listed as they're loaded.
-- Shares that didn't fit are promised for the batch's next load, ahead of any newer need. They still
-  count as waiting, so another kitchen may share with that order too, or fill it.
-- A promise that's no longer needed is shared out again. If a discard leaves too little for the
-  promises, they shrink in proportion.
+- Shares that didn't fit are promised for the batch's next load. They still show as waiting in every
+  reply, and another kitchen may fill the order first.
+- A promise that's no longer needed is shared out again, when a vehicle next reaches its batch in
+  that round. If a discard has left too little for the promises, they then shrink in proportion.
 - A dietary batch's promise to a regular order gives way to any dietary need, even a newer one. It's
   kept until a vehicle reaches that batch in the third round, and shrinks there if too little is
   left.

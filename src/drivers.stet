@@ -7,6 +7,7 @@ import ./facts {
 }
 import ./loading
 import ./loads { Load, Trip }
+import ./promised { Promised }
 import ./quotas
 import ./rejection { Rejection }
 import ./rounds { Round }
@@ -54,7 +55,7 @@ pub fn issue_load(edit state: State, driver: Name, reference: Reference, trip: T
 
   // Sharing out a batch takes a pass over the queue, while everyone else waits. So that's only done
   // for food that somebody could use when the driver came, and never for a load that's refused.
-  claim before loading.load_from_batch(_, _, round, shared, _) {
+  claim before loading.load_from_batch(_, _, round, shared, _, _) {
     not is_spent_in(old state, round, shared)
   }
 
@@ -91,6 +92,7 @@ pub fn issue_load(edit state: State, driver: Name, reference: Reference, trip: T
   id = LoadId(state.loads.size() + 1)
   state.loads.insert(id, Load(driver, reference, trip))
   var credits = state.credits.get(trip.mealtime.word()) else Credits()
+  var promised = Promised(state, trip.mealtime)
   for at, (round, batch_id) in steps {
     invariant state.loads.row(id) is some(load)
       and (load.driver, load.reference, load.trip) == (driver, reference, trip)
@@ -102,6 +104,7 @@ pub fn issue_load(edit state: State, driver: Name, reference: Reference, trip: T
 
     if state.load(id).room() == 0 { break }
     prove is_step(old state, trip, round, batch_id)
+    promised.subtract(state, batch_id)
     if is_wanted(state, round, batch_id, diets) {
       prove is_wanted(old state, round, batch_id, diets)
       prove not is_spent_in(old state, round, batch_id)
@@ -120,10 +123,12 @@ pub fn issue_load(edit state: State, driver: Name, reference: Reference, trip: T
         }
       }
 
-      loading.load_from_batch(edit state, id, round, batch_id, edit credits)
+      loading.load_from_batch(edit state, id, round, batch_id, promised, edit credits)
     } else {
       loading.replace_promises(edit state, round, batch_id, Promises())  // None can be met now.
     }
+
+    promised.add(state, batch_id)
   }
 
   prove every round: Round {

@@ -211,3 +211,12 @@ test "a promise of special meals counts when the same kitchen shares regular foo
   expect queue.load(20) == "south regular 5, north regular 15"
   expect queue.load(100) == "south vegetarian 25"
 }
+
+test "a promise that counts for less is rounded down" {
+  var queue = queue_with(["north regular 20", "south regular 10"], ["regular 30"])
+  expect queue.load(10) == "north regular 10"  // That leaves 10 for each.
+  queue.accept(depot, "DISCARD 1 1")           // Now each counts for 9, and not for 9.5 or 10.
+  queue.accept("shelter/east", "ORDER a {lunch} regular 1")
+  queue.accept("kitchen/mill", "READY a {lunch} regular 2")
+  expect queue.load(2, "mill") == "south regular 1, north regular 1"
+}

@@ -4,6 +4,7 @@ import ./facts {
   only_sends_food, promised_in, ready_in, room_in, sent_since, suits, waiting_in, wants_in,
 }
 import ./loads { Drop, Route }
+import ./promised { Promised }
 import ./rounds { Round }
 import ./sharing { Demand }
 import ./state { Credits, Promises, State }
@@ -11,19 +12,21 @@ import ./terms { BatchId, Count, DropId, LoadId, OrderId, Portions }
 import ./turns
 
 // Shares out a batch among the orders of a round, and loads the shares until the vehicle is full.
-// The rest are kept as promises for the next vehicle.
+// The rest are kept as promises for the next vehicle. `elsewhere` is what other batches have
+// promised.
 pub fn load_from_batch(
   edit state: State,
   load_id: LoadId,
   round: Round,
   batch_id: BatchId,
+  elsewhere: Promised,
   edit credits: Credits,
 ) {
   proved require may_carry(state, load_id, batch_id)
 
   // All of each share is sent or promised. An order that has no share is sent nothing, and is only
   // left with a promise if that's for another round.
-  claim every (id, share) in shares_of(old state, round, batch_id, old credits).0 {
+  claim every (id, share) in shares_of(old state, round, batch_id, elsewhere, old credits).0 {
     sent_since(old state, state, id) + promised_in(state, batch_id, id) == share
   }
 
@@ -57,12 +60,32 @@ pub fn load_from_batch(
   claim room_in(state, load_id) == 0 or is_spent_in(state, round, batch_id)
   claim room_in(state, load_id) < room_in(old state, load_id) or are_counts_kept(old state, state)
 
-  (shares, new_credits) = shares_of(state, round, batch_id, credits)
+  (shares, new_credits) = shares_of(state, round, batch_id, elsewhere, credits)
   for i, (order_id, _) in shares { credits[order_id] = new_credits[i] }
 
   in_order = turns.in_loading_order(state, shares)
   promises = load_shares(edit state, load_id, round, batch_id, in_order)
+  prove every (id, share) in shares {
+    sent_since(old state, state, id) + (promises.get(id) else 0) == share
+  }
+
+  prove every served: OrderId {
+    every left: OrderId {
+      if sent_since(old state, state, served) > 0 and promises.has(left) {
+        not is_further_behind(old state, left, served)
+      }
+    }
+  }
+
+  prove room_in(state, load_id) == 0 or is_spent_in(state, round, batch_id)
+  prove every id: OrderId {
+    is_served_in(state, round, id) == is_served_in(old state, round, id)
+  }
+
   replace_promises(edit state, round, batch_id, promises)
+  prove every (id, share) in shares {
+    sent_since(old state, state, id) + promised_in(state, batch_id, id) == share
+  }
 }
 
 // Replaces a batch's promises to the orders of one round, and keeps the others.
@@ -180,6 +203,7 @@ fn shares_of(
   state: State,
   round: Round,
   batch_id: BatchId,
+  elsewhere: Promised,
   credits: Credits,
 ) -> (List<(OrderId, Count)>, List<Int>) {
   // Every one of them is listed once, and no other order is.
@@ -196,14 +220,14 @@ fn shares_of(
   claim result.0.map(share => Int(share.1))
     == sharing.share_batch(
       ready_in(state, batch_id),
-      result.0.map(share => demand_of(state, batch_id, share.0, credits)),
+      result.0.map(share => demand_of(state, batch_id, share.0, elsewhere, credits)),
     ).shares
 
   // So they use up the batch, or else fill every order.
   claim result.0.sum(share => share.1) == ready_in(state, batch_id)
     or every (id, share) in result.0 { share == waiting_in(state, id) }
 
-  (ids, demands) = demands_on(state, round, batch_id, credits)
+  (ids, demands) = demands_on(state, round, batch_id, elsewhere, credits)
   allotment = sharing.share_batch(state.batch(batch_id).ready, demands)
   (List.filled_by(ids.size, i => (ids[i], Count(allotment.shares[i]))), allotment.credits)
 }
@@ -212,6 +236,7 @@ fn demands_on(
   state: State,
   round: Round,
   batch_id: BatchId,
+  elsewhere: Promised,
   credits: Credits,
 ) -> (List<OrderId>, List<Demand>) {
   claim every id: OrderId { result.0.has(id) == wants_in(state, round, batch_id, id) }
@@ -219,7 +244,7 @@ fn demands_on(
     every i in 0..j { result.0[i] != result.0[j] }
   }
 
-  claim result.1 == result.0.map(id => demand_of(state, batch_id, id, credits))
+  claim result.1 == result.0.map(id => demand_of(state, batch_id, id, elsewhere, credits))
 
   batch = state.batch(batch_id)
   promises = state.promises.get(batch_id) else Map()
@@ -240,6 +265,7 @@ fn demands_on(
     demands.push(Demand {
       waiting: order.waiting,
       promised: promises.get(row.key()) else 0,
+      elsewhere: elsewhere.to(row.key()),
       credit: credits.get(row.key()) else 0,
     })
   }
@@ -247,10 +273,17 @@ fn demands_on(
   (ids, demands)
 }
 
-spec fn demand_of(state: State, batch_id: BatchId, order_id: OrderId, credits: Credits) -> Demand {
+spec fn demand_of(
+  state: State,
+  batch_id: BatchId,
+  order_id: OrderId,
+  elsewhere: Promised,
+  credits: Credits,
+) -> Demand {
   Demand {
     waiting: waiting_in(state, order_id),
     promised: promised_in(state, batch_id, order_id),
+    elsewhere: elsewhere.to(order_id),
     credit: credits.get(order_id) else 0,
   }
 }

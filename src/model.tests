@@ -151,6 +151,14 @@ fn deal(edit shares: List<Int>, edit credits: List<Int>, supply: Int, wants: [In
   }
 }
 
+// What a batch's promise to an order counts for, when another batch is shared.
+fn Model.counted(self, batch: Int, order: Int) -> Int {
+  promise = @promises.get((batch, order)) else 0
+  if promise == 0 { return 0 }
+  total = ids(@orders.size).sum(other => @promises.get((batch, other)) else 0)
+  promise * min(@ready(batch), total) / total
+}
+
 // Returns every order's share, which is nothing unless it's one of `orders`.
 fn Model.share_out(edit self, batch: Int, orders: [Int]) -> List<Int> {
   ready = @ready(batch)
@@ -165,6 +173,12 @@ fn Model.share_out(edit self, batch: Int, orders: [Int]) -> List<Int> {
   var shares = List.filled(count, 0)
   promised = List.filled_by(count, i => min(wants[i], @promises.get((batch, i)) else 0))
   deal(edit shares, edit @credits, ready, promised)
+  others = ids(@batches.size).filter(other => other != batch)
+  unpromised = List.filled_by(count, i => {
+    max(wants[i] - (@promises.get((batch, i)) else 0) - others.sum(other => @counted(other, i)), 0)
+  })
+
+  deal(edit shares, edit @credits, ready, unpromised)
   rest = List.filled_by(count, i => wants[i] - shares[i])
   deal(edit shares, edit @credits, ready, rest)
   shares

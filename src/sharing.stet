@@ -6,8 +6,9 @@ import ./terms { Count }
 // if the order has gained. Without it, the same orders would lose by every batch.
 const credit_per_portion = 1_000_000
 
-// One order that a batch suits. `promised` is what's left of its share from the batch's last load.
-pub data Demand { waiting: Count, promised: Count, credit: Int = 0 }
+// One order that a batch suits. `promised` is what's left of its share from the batch's last load,
+// and `elsewhere` is what other batches have promised it.
+pub data Demand { waiting: Count, promised: Count, elsewhere: Size = 0, credit: Int = 0 }
 
 // Each order's share of a batch, and its credit afterward.
 pub data Allotment { shares: List<Int>, credits: List<Int> }
@@ -19,9 +20,15 @@ spec fn is_fair(share: Int, supply: Int, need: Int, whole: Int) -> Bool {
   (share - 1) * whole < supply * need < (share + 1) * whole
 }
 
-// The part of an order's need that it was promised, and the rest.
+// What an order waits for has three parts: what this batch has promised it, what no batch has, and
+// what only other batches have.
 spec fn owed(demand: Demand) -> Int { min(demand.promised, demand.waiting) }
-spec fn beyond(demand: Demand) -> Int { demand.waiting - owed(demand) }
+
+spec fn unpromised(demand: Demand) -> Int {
+  max(demand.waiting - demand.promised - demand.elsewhere, 0)
+}
+
+spec fn expected(demand: Demand) -> Int { demand.waiting - owed(demand) - unpromised(demand) }
 
 // Gives each need all that it asks for if there's enough, and otherwise a share in proportion.
 // Shares are rounded down, and credited with what that costs them. Those with the most credit, and
@@ -100,7 +107,9 @@ fn top_up(supply: Count, shares: [Int], limits: [Int], edit credits: List<Int>) 
 }
 
 // Returns each order's share of the portions that a batch has ready. Promises come first, so that
-// the orders that one vehicle had no room for don't lose their shares to those that it served.
+// the orders that one vehicle had no room for don't lose their shares to those that it served. Need
+// that no batch has promised to meet comes next. The rest goes to those who would still wait, so
+// that a kitchen that nobody can reach holds nobody up.
 pub fn share_batch(ready: Count, demands: [Demand]) -> Allotment {
   claim result.shares.size == demands.size and result.credits.size == demands.size
 
@@ -117,37 +126,54 @@ pub fn share_batch(ready: Count, demands: [Demand]) -> Allotment {
     }
   }
 
-  // A new batch is shared in proportion to what each order waits for.
+  // If nothing has been promised, it's shared in proportion to what each order waits for.
   spec waiting = demands.sum(demand => demand.waiting)
-  spec is_new = demands.all(demand => demand.promised == 0)
+  spec is_new = demands.all(demand => demand.promised == 0 and demand.elsewhere == 0)
   claim if is_new {
     every i, demand in demands { is_fair(result.shares[i], ready, demand.waiting, waiting) }
   }
 
-  // If there's too little for the promises, they shrink in proportion. Otherwise what's left is
-  // shared like a new batch, by what each order needs beyond its promise.
+  // The three parts are filled in turn, and the one at which the food runs out is shared in
+  // proportion.
   spec promised = demands.sum(demand => owed(demand))
+  spec unmet = demands.sum(demand => unpromised(demand))
   claim if promised > ready {
     every i in 0..demands.size { is_fair(result.shares[i], ready, owed(demands[i]), promised) }
   }
 
-  claim if promised <= ready {
+  claim if promised <= ready < promised + unmet {
     every i, demand in demands {
-      is_fair(result.shares[i] - owed(demand), ready - promised, beyond(demand), waiting - promised)
+      is_fair(result.shares[i] - owed(demand), ready - promised, unpromised(demand), unmet)
+    }
+  }
+
+  claim if promised + unmet <= ready {
+    every i, demand in demands {
+      extra = result.shares[i] - owed(demand) - unpromised(demand)
+      is_fair(extra, ready - promised - unmet, expected(demand), waiting - promised - unmet)
     }
   }
 
   var credits = demands.map(demand => demand.credit)
   promises = demands.map(demand => Int(min(demand.promised, demand.waiting)))
   kept = in_proportion(ready, promises, edit credits)
+  unpromised_limits = List.filled_by(demands.size, i => {
+    kept[i] + max(demands[i].waiting - demands[i].promised - demands[i].elsewhere, 0)
+  })
+
+  with_unpromised = top_up(ready, kept, unpromised_limits, edit credits)
   limits = demands.map(demand => Int(demand.waiting))
-  shares = top_up(ready, kept, limits, edit credits)
+  shares = top_up(ready, with_unpromised, limits, edit credits)
 
   // What each step comes to, in the terms that the claims use.
   prove promises.sum() == promised and limits.sum() == waiting
   prove every i in 0..demands.size { is_fair(kept[i], ready, owed(demands[i]), promised) }
-  prove if is_new { kept.sum() == 0 and kept.all(share => share == 0) }
+  prove if is_new { promised == 0 and unmet == waiting }
+  prove if promised > ready { with_unpromised == kept }
   prove if promised > ready { shares == kept }
   prove if promised <= ready { kept == promises }
+  prove if promised <= ready { unpromised_limits.sum() == promised + unmet }
+  prove if promised <= ready < promised + unmet { shares == with_unpromised }
+  prove if promised + unmet <= ready { with_unpromised == unpromised_limits }
   Allotment { shares, credits }
 }
