@@ -97,6 +97,7 @@ pub fn issue_load(edit state: State, driver: Name, reference: Reference, trip: T
     invariant state.loads.row(id) is some(load)
       and (load.driver, load.reference, load.trip) == (driver, reference, trip)
     invariant only_sends_food(old state, state, id)
+    invariant promised.mealtime == trip.mealtime and promised.is_current(state, left_out: none)
     invariant saves_special_meals(old state, state, trip)
     invariant room_in(state, id) == 0
       or every step in steps[..at] { is_spent_in(state, step.0, step.1) }
@@ -105,6 +106,7 @@ pub fn issue_load(edit state: State, driver: Name, reference: Reference, trip: T
     if state.load(id).room() == 0 { break }
     prove is_step(old state, trip, round, batch_id)
     promised.subtract(state, batch_id)
+    spec earlier = state
     if is_wanted(state, round, batch_id, diets) {
       prove is_wanted(old state, round, batch_id, diets)
       prove not is_spent_in(old state, round, batch_id)
@@ -128,6 +130,7 @@ pub fn issue_load(edit state: State, driver: Name, reference: Reference, trip: T
       loading.replace_promises(edit state, round, batch_id, Promises())  // None can be met now.
     }
 
+    proof promised.stays_current(earlier, state, batch_id)
     promised.add(state, batch_id)
   }
 

@@ -2,7 +2,7 @@
 import ./loads { Trip }
 import ./rounds { Round }
 import ./state { State }
-import ./terms { BatchId, Count, DropId, LoadId, OrderId }
+import ./terms { BatchId, Count, DropId, LoadId, Mealtime, OrderId }
 
 pub spec fn waiting_in(state: State, id: OrderId) -> Count { state.orders.row(id)?.waiting else 0 }
 pub spec fn ready_in(state: State, id: BatchId) -> Count { state.batches.row(id)?.ready else 0 }
@@ -56,6 +56,10 @@ pub spec fn is_served_in(state: State, round: Round, id: OrderId) -> Bool {
 
 pub spec fn wants_in(state: State, round: Round, batch_id: BatchId, order_id: OrderId) -> Bool {
   wants(state, batch_id, order_id) and is_served_in(state, round, order_id)
+}
+
+pub spec fn is_cooked_for(state: State, id: BatchId, mealtime: Mealtime) -> Bool {
+  state.batches.row(id) is some(batch) and batch.offer.mealtime == mealtime
 }
 
 pub spec fn is_for_trip(state: State, batch_id: BatchId, trip: Trip) -> Bool {

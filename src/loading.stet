@@ -1,7 +1,8 @@
 // Sharing out one batch, and putting the shares on a vehicle.
 import ./facts {
-  adds_drops_of, are_counts_kept, is_further_behind, is_served_in, is_spent_in, may_carry,
-  only_sends_food, promised_in, ready_in, room_in, sent_since, suits, waiting_in, wants_in,
+  adds_drops_of, are_counts_kept, is_cooked_for, is_further_behind, is_served_in, is_spent_in,
+  may_carry, only_sends_food, promised_in, ready_in, room_in, sent_since, suits, waiting_in,
+  wants_in,
 }
 import ./loads { Drop, Route }
 import ./promised { Promised }
@@ -23,6 +24,8 @@ pub fn load_from_batch(
   edit credits: Credits,
 ) {
   proved require may_carry(state, load_id, batch_id)
+  proved require is_cooked_for(state, batch_id, elsewhere.mealtime)
+  proved require elsewhere.is_current(state, left_out: batch_id)
 
   // All of each share is sent or promised. An order that has no share is sent nothing, and is only
   // left with a promise if that's for another round.
@@ -51,6 +54,7 @@ pub fn load_from_batch(
   claim adds_drops_of(old state, state, load_id, round, batch_id)
   claim only_sends_food(old state, state, load_id)
   claim state.promises.differs_only_at(old state.promises, batch_id)
+  claim state.batches.differs_only_at(old state.batches, batch_id)
 
   // While there's room, nothing is left as a promise, and nothing is left that anyone could use.
   claim room_in(state, load_id) == 0 or every id: OrderId {
@@ -153,6 +157,7 @@ fn load_shares(
 
   claim adds_drops_of(old state, state, load_id, round, batch_id)
   claim only_sends_food(old state, state, load_id)
+  claim state.batches.differs_only_at(old state.batches, batch_id)
   claim room_in(state, load_id) < room_in(old state, load_id) or are_counts_kept(old state, state)
   claim if room_in(state, load_id) > 0 {
     result.is_empty()
@@ -181,6 +186,7 @@ fn load_shares(
 
     invariant adds_drops_of(old state, state, load_id, round, batch_id)
     invariant only_sends_food(old state, state, load_id)
+    invariant state.batches.differs_only_at(old state.batches, batch_id)
     invariant room < room_in(old state, load_id) or are_counts_kept(old state, state)
     invariant room == 0 or promises.is_empty()
     invariant room == 0
