@@ -15,6 +15,7 @@ type Trial {
   rng: random.Rng,
   labels: List<Text>,  // What its diets are made of.
   largest: Int,        // The size of its largest order or batch.
+  largest_vehicle: Int = 10_000,
   accepted: List<Exchange> = [],
 }
 
@@ -104,7 +105,7 @@ fn Trial.load(edit self) {
     reference: @reference(),
     kitchen: @pick(names),
     mealtime: @mostly(lunch, mealtimes),
-    capacity: @amount(min(@largest / 2, 10_000)),
+    capacity: @amount(min(@largest / 2, @largest_vehicle)),
   }
 
   request = "LOAD {trip.reference} {trip.kitchen} {trip.mealtime} {trip.capacity}"
@@ -180,6 +181,14 @@ test "it agrees on every label, and on amounts up to the largest" {
   set_time_limit(120s)
   largest = each(30, 1_000, 100_000)
   var trial = Trial { rng: random.new(each(40..60)), labels: model.labels, largest }
+  trial.run()
+  expect not trial.model.drops.is_empty()
+}
+
+test "it agrees when vehicles are so small that most batches have promises" {
+  set_time_limit(120s)
+  labels: List<Text> = ["halal", "soft"]
+  var trial = Trial { rng: random.new(each(60..90)), labels, largest: 60, largest_vehicle: 8 }
   trial.run()
   expect not trial.model.drops.is_empty()
 }

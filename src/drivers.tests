@@ -220,3 +220,14 @@ test "a promise that counts for less is rounded down" {
   queue.accept("kitchen/mill", "READY a {lunch} regular 2")
   expect queue.load(2, "mill") == "south regular 1, north regular 1"
 }
+
+test "a promise that wasn't needed when a vehicle passed doesn't come back" {
+  var queue = queue_with(["north halal 100", "south regular 10"], ["halal 100", "regular 10"])
+  expect queue.load(10) == "north halal 10"
+  queue.accept("kitchen/mill", "READY a {lunch} halal 90")
+  expect queue.load(90, "mill") == "north halal 90"
+  expect queue.load(10) == "south regular 10"
+  queue.accept("shelter/north", "RECEIVE 2 0")
+  queue.accept("shelter/east", "ORDER a {lunch} halal 90")
+  expect queue.load(90) == "east halal 45, north halal 45"
+}

@@ -7,6 +7,7 @@ import tasks
 import server/listener
 
 const shelter_count = 200
+const mill_count = 50
 const lunch = "2027-01-07/lunch"
 
 fn token_of(owner: Str) -> Text { "secret-token-of-{owner.replace("/", "-")}" }
@@ -100,11 +101,27 @@ fn receive_drops(port: net.Port, owner: Str) -> Int {
   total(drops, "portions") - drops.size
 }
 
+// Each mill is left with a promise to every order. The hall's 100 batches are then shared by what
+// all of those leave unpromised.
+fn load_beside_promises(port: net.Port) {
+  for i in 0..mill_count {
+    _ = send(port, "kitchen/mill-{i}", ["READY a {lunch} halal+nut-free 100000"])
+    _ = send(port, "driver/ann", ["LOAD mill-{i} mill-{i} {lunch} 1"])
+  }
+
+  _ = send(port, "kitchen/hall", List.filled_by(100, i => "READY r{i} {lunch} halal+nut-free 100"))
+  started = Clock.monotonic()
+  drops = send(port, "driver/ann", ["LOAD hall hall {lunch} 10000"])
+  Log.line("a load beside {mill_count} kitchens' promises took {Clock.monotonic() - started}")
+  if total(drops, "portions") != 10_000 { panic("promises held a load up") }
+}
+
 fn main() {
   program = Env.get("PROGRAM") else panic("PROGRAM isn't set")
   port = settings.port("PORT") else panic("PORT isn't set")
   owners = List.filled_by(shelter_count, i => shelter(i))
-    + ["kitchen/depot", "kitchen/school", "driver/ann"]
+    + List.filled_by(mill_count, i => "kitchen/mill-{i}")
+    + ["kitchen/depot", "kitchen/school", "kitchen/hall", "driver/ann"]
   tokens = owners.map(owner => "{owner}:{token_of(owner)}").join(",")
   :started(server) = exec.start(
     exec.any_program(program, ["--listen", "127.0.0.1:{port}"]),
@@ -134,5 +151,6 @@ fn main() {
     panic("the needs are wrong")
   }
 
+  load_beside_promises(port)
   if exec.stop(server, :term, 10s) is not :exited(0) { panic("the server didn't stop cleanly") }
 }
