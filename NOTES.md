@@ -1,26 +1,7 @@
 # Notes
 
 ## Open questions about the spec
-- **Should special meals be shared with people who could eat anything?** Sharing strictly by unmet
-  need would give 20 gluten-free meals almost entirely to an order for 500 regular ones, and leave
-  20 people with nothing that they can eat. So a batch goes first to the orders with a dietary need
-  that it suits, in proportion, and the rest to the regular orders, in proportion. The cost is that
-  a scarce vegetarian batch may leave the regular orders with none of it.
-- **Should batches be matched to diets, and not just shared?** Each is shared by itself. With orders
-  for 10 halal and 10 nut-free, and 10 each of halal+nut-free and halal+soft, 5 people go without
-  and 5 meals are left. Matching could feed all 20, but not in proportion for each batch.
-- **What happens to the orders of a shelter that's removed from TOKENS?** They stay in the queue and
-  take their shares, and a removed kitchen's batches can still be loaded. To clear them, give the
-  name a new token, and cancel or discard with that. The server could skip them instead.
-- **Are the quotas below large enough?** The spec gives none. Finished and canceled orders count
-  toward them, and so do empty batches.
-- **Does a mealtime ever end?** The spec gives no deadline, so the server never looks at the clock.
-  A driver names the mealtime to load for, a kitchen discards what has spoiled, and a shelter
-  cancels what it no longer wants.
-- **What if a load never arrives?** Only the shelter can say so, by confirming that 0 arrived. Until
-  then those portions count as traveling. A timeout could send the same meals twice.
-- **Can a receipt be corrected?** No, the first one is final, since its shortfall may already be on
-  another vehicle. A shelter that miscounted orders more, or cancels.
+None.
 
 ## Rules that must always hold
 1. My order's waiting, traveling, delivered and canceled portions add up to what I asked for.
@@ -43,7 +24,10 @@
   1. The kitchen's dietary batches, the plainest first and then the oldest, for dietary orders.
   2. Its regular batches, oldest first.
   3. Its dietary batches again, in the same order, for regular orders.
+- Dietary orders come first, so a scarce vegetarian batch may leave regular orders with none of it.
 - A batch is shared out when a vehicle loads from it, and not when it's called in.
+- Batches are shared one at a time, and aren't matched to diets. So with orders for 10 halal and 10
+  nut-free, and 10 each of halal+nut-free and halal+soft, 5 people go without and 5 meals are left.
 - A batch meets its own promises first. What's left goes in proportion to each order's unpromised
   need: what it waits for, less its promises from every batch at any kitchen, and never below zero.
   Any more goes in proportion to what the orders would still wait for, so that a kitchen that nobody
@@ -70,12 +54,21 @@
   total that's lower than an earlier one gets `ERR conflict`.
 - Missing portions return to their order, for the same mealtime. Their food doesn't return to the
   kitchen.
+- Only the shelter reports a lost load, by confirming that 0 arrived. Until then those portions
+  count as traveling.
+- A receipt is final, since its shortfall may already be on another vehicle. A shelter that
+  miscounted orders more, or cancels.
+- A mealtime never ends, since the queue has no clock. A driver names the mealtime to load for, a
+  kitchen discards what has spoiled, and a shelter cancels what it no longer wants.
+- The orders of a shelter that's removed from TOKENS stay queued and take their shares, and a
+  removed kitchen's batches can still be loaded. README.md says how to clear them.
 - Any driver may load at any kitchen. A `LOAD` that gets `ERR nothing` doesn't use up its ref, and
   an unknown kitchen gets that reply too.
 - A ref belongs to its sender for good. Using it with other details, or giving a drop a different
   receipt, gets `ERR conflict`.
 - A shelter or a kitchen may have 100 orders or batches for each mealtime. Each party may have
-  100,000 orders, batches or loads in all, and nothing is ever removed.
+  100,000 orders, batches or loads in all, and nothing is ever removed. Finished and canceled orders
+  count toward those quotas, and so do empty batches.
 - A party may have 100 connections open at once. One more gets `ERR busy` for its `HELLO`, and is
   closed.
 - The server closes a connection after a failed sign-in, a line that's too long or isn't a command
