@@ -255,16 +255,6 @@ proof fn steps_cover_everything(state: State, trip: Trip, steps: [(Round, BatchI
   claim if every step in steps { is_spent_in(state, step.0, step.1) } {
     has_nothing_for(state, trip)
   }
-
-  prove every id: BatchId {
-    if is_for_trip(state, id, trip) and ready_in(state, id) > 0 {
-      if is_special(state, id) {
-        steps.has((Round.dietary, id)) and steps.has((Round.spare, id))
-      } else {
-        steps.has((Round.regular, id))
-      }
-    }
-  }
 }
 
 // The plainest batches go first, which saves the others for those who can eat nothing else, and
@@ -287,9 +277,6 @@ fn batches_in_loading_order(state: State, trip: Trip) -> List<(BatchId, Batch)> 
 
   // The index goes by a mealtime's word, and a proof doesn't know that no two have the same one.
   batches.retain(((_, batch)) => batch.ready > 0 and batch.offer.mealtime == trip.mealtime)
-  prove every id: BatchId {
-    if is_for_trip(state, id, trip) and ready_in(state, id) > 0 { batches.any(row => row.0 == id) }
-  }
 
   batches.sort_by(((_, batch)) => batch.offer.diet.labels_met())
   batches

@@ -79,10 +79,6 @@ fn batches_with_food(state: State, mealtime: Mealtime) -> List<BatchId> {
           and not _rest.rows_left().has(id))
     }
 
-    invariant every j in 0..ids.size {
-      every i in 0..j { ids[i] != ids[j] }
-    }
-
     // The index goes by a mealtime's word, and a proof doesn't know that no two have the same one.
     if row.value().offer.mealtime == mealtime { ids.push(row.key()) }
   }
@@ -129,7 +125,6 @@ fn count(edit sums: Map<OrderId, Int>, state: State, batch_id: BatchId, sign: In
     }
 
     part = if ready < total { portions * ready / total } else { portions }
-    prove part == counted(state, batch_id, id)
     sums[id] = (sums.get(id) else 0) + sign * part
   }
 }
@@ -144,16 +139,6 @@ pub proof fn Promised.stays_current(self, before: State, after: State, batch_id:
   claim @is_current(after, batch_id)
 
   prove @has_each_batch(after)
-  prove every other: BatchId {
-    every id: OrderId {
-      other == batch_id or counted(after, other, id) == counted(before, other, id)
-    }
-  }
-
-  prove every id: OrderId {
-    @batch_ids.has(batch_id)
-      or (counted(after, batch_id, id) == 0 and counted(before, batch_id, id) == 0)
-  }
 
   prove every id: OrderId {
     sum_over(after, @batch_ids, id) - counted(after, batch_id, id)

@@ -47,14 +47,6 @@ pub fn in_loading_order(state: State, shares: [(OrderId, Count)]) -> List<(Order
     turns.push(Turn { order: id, share, sent, needed: order.need.portions - order.canceled })
   }
 
-  prove every a in turns {
-    every b in turns {
-      every c in turns { not a.is_before(c) or a.is_before(b) or b.is_before(c) }
-    }
-  } by {
-    is_ordering(a, b, c)
-  }
-
   turns.sort_with((a, b) => a.is_before(b))
   prove every turn in turns { is_true_of(state, turn) }
   prove every j in 0..turns.size {
@@ -77,9 +69,4 @@ spec fn is_true_of(state: State, turn: Turn) -> Bool {
 // The fractions are cross-multiplied, so that they're compared exactly.
 fn Turn.is_before(self, other: Turn) -> Bool {
   (@sent * other.needed, @order) < (other.sent * @needed, other.order)
-}
-
-// A sort relies on this of its comparison.
-proof fn is_ordering(a: Turn, b: Turn, c: Turn) {
-  claim not a.is_before(c) or a.is_before(b) or b.is_before(c)
 }
