@@ -105,11 +105,14 @@ pub fn issue_load(edit state: State, driver: Name, reference: Reference, trip: T
 
     if state.load(id).room() == 0 { break }
     prove is_step(old state, trip, round, batch_id)
-    promised.subtract(state, batch_id)
+    promised.subtract(state, batch_id)  // That leaves what the other batches have promised.
     spec earlier = state
     if is_wanted(state, round, batch_id, diets) {
       prove is_wanted(old state, round, batch_id, diets)
       prove not is_spent_in(old state, round, batch_id)
+
+      // A vehicle that still has room in the third round has used up the first two. Any regular
+      // food that was left would suit a regular order, so if one is waiting, there's none.
       prove if round is :spare { is_spent_in(state, :dietary, batch_id) }
       prove if round is :spare {
         every other: BatchId {

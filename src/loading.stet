@@ -56,7 +56,7 @@ pub fn load_from_batch(
   claim state.promises.differs_only_at(old state.promises, batch_id)
   claim state.batches.differs_only_at(old state.batches, batch_id)
 
-  // While there's room, nothing is left as a promise, and nothing is left that anyone could use.
+  // While there's room, the round leaves no promise, and nothing that its orders could use.
   claim room_in(state, load_id) == 0 or every id: OrderId {
     promised_in(state, batch_id, id) == promised_outside(old state, round, batch_id, id)
   }
