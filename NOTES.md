@@ -1,9 +1,13 @@
 # Notes
 
 ## Open questions about the spec
-None.
+- Should a `ROUTE` be allowed a longer line? It keeps the limit of 1,024 bytes, so a driver can name
+  about 85 shelters whose names have ten letters, but only about 22 with the longest names.
 
 ## Rules that must always hold
+A load is a `LOAD` or a `ROUTE`. For a route, rules 10 to 12 replace the first sentence of rule 4,
+the last of rule 5, and rule 8.
+
 1. My order's waiting, traveling, delivered and canceled portions add up to what I asked for.
 2. I'm never sent a meal that doesn't suit the diet that I ordered.
 3. Repeating a receipt never counts the same portions twice, and exactly the missing portions go
@@ -18,6 +22,11 @@ None.
    and round, if I had been sent a smaller part of my need.
 9. No special meal goes to a regular order while that kitchen has regular food ready for the
    mealtime, or while a dietary order that it suits is waiting.
+10. My route never has drops for more shelters than my limit, or for one that I can't reach.
+11. A route takes nothing that's still promised, in that round, to a shelter that isn't one of its
+    stops.
+12. A route leaves with room only if the kitchen has nothing more that the rules of routes let its
+    stops have. It's refused as empty only if they let no reachable shelter have anything.
 
 ## Other rules
 - A vehicle is loaded in three rounds, until it's full. The rules of sharing apply within each.
@@ -41,15 +50,31 @@ None.
 - A vehicle first takes the share of the order that has been sent the smallest part of its need, and
   on a tie the oldest. That part is traveling plus delivered, over requested less canceled. It's
   compared exactly, as it stands when the batch is shared.
-- A single vehicle isn't split in proportion. It takes all that fits of one share before the next,
-  and may have drops for several shelters, which are numbered and listed as they're loaded.
-- Shares that didn't fit are promised for the batch's next load. They still show as waiting in every
-  reply, and another kitchen may fill the order first.
+- A `LOAD` isn't split in proportion. It takes all that fits of one share before the next, and may
+  have drops for several shelters. Drops are numbered and listed as they're loaded.
+- Shares that didn't fit a `LOAD` are promised for the batch's next load. They still show as waiting
+  in every reply, and another kitchen may fill the order first.
 - A promise that's no longer needed is shared out again, when a vehicle next reaches its batch in
   that round. If a discard has left too little for the promises, they then shrink in proportion.
 - A dietary batch's promise to a regular order gives way to any dietary need, even a newer one. It's
   kept until a vehicle reaches that batch in the third round, and shrinks there if too little is
   left.
+- A route takes the same batches in the same rounds, until it's full. At each batch, among that
+  round's waiting orders that it suits:
+  1. The batch's promises for that round are brought up to date for every shelter, as in a `LOAD`.
+     What's ready beyond them is free.
+  2. Stops are chosen, from the least served order on, until the limit is reached. An order is
+     skipped if its shelter can't be reached, or if the batch has neither free food nor a promise
+     for it. A stop stays for the whole route, and counts even if it's sent nothing.
+  3. The free food and the promises to the stops' orders, or the vehicle's room if that's less, are
+     shared among those orders as a `LOAD` shares a batch. Every share is loaded, least served
+     first.
+  4. What an order is sent comes off this batch's promise to it. A route makes no new promises.
+- A route's third round passes over a batch, and leaves its promises alone, while the kitchen has
+  regular food ready, even if that's promised, or while a dietary order that the batch suits waits
+  at any shelter, reachable or not.
+- A route's rounding, in steps 1 and 3, counts toward later batches just as a `LOAD`'s does. A route
+  that's refused changes nothing, so it doesn't bring any promise up to date.
 - Only waiting portions can be canceled, and only ready ones discarded. Neither can be undone, and a
   total that's lower than an earlier one gets `ERR conflict`.
 - Missing portions return to their order, for the same mealtime. Their food doesn't return to the
@@ -62,10 +87,13 @@ None.
   kitchen discards what has spoiled, and a shelter cancels what it no longer wants.
 - The orders of a shelter that's removed from TOKENS stay queued and take their shares, and a
   removed kitchen's batches can still be loaded. README.md says how to clear them.
-- Any driver may load at any kitchen. A `LOAD` that gets `ERR nothing` doesn't use up its ref, and
-  an unknown kitchen gets that reply too.
+- Any driver may load at any kitchen. A load that gets `ERR nothing` doesn't use up its ref, and an
+  unknown kitchen gets that reply too.
 - A ref belongs to its sender for good. Using it with other details, or giving a drop a different
   receipt, gets `ERR conflict`.
+- `LOAD` and `ROUTE` share their refs and their quota. A repeat has to match in command and in every
+  detail, though a route's names may be reordered or repeated. Naming every shelter isn't the same
+  as naming none.
 - A shelter or a kitchen may have 100 orders or batches for each mealtime. Each party may have
   100,000 orders, batches or loads in all, and nothing is ever removed. Finished and canceled orders
   count toward those quotas, and so do empty batches.
