@@ -149,6 +149,7 @@ fn Trial.expect_same_lists(edit self) {
   expect @queue.send("{role}/{name}", "DROPS") == @model.list_drops(role, name)
   expect @queue.send("{role}/{name}", "NEEDS {mealtime}") == @model.list_needs(mealtime)
   expect @queue.send("{role}/{name}", "PICKUPS {mealtime}") == @model.list_pickups(mealtime)
+  expect @queue.send("{role}/{name}", "SHELTERS {mealtime}") == @model.list_shelters(mealtime)
 }
 
 fn Trial.run(edit self) {

@@ -271,3 +271,17 @@ pub fn Model.list_pickups(self, mealtime: Str) -> Text {
   totals.retain((_, total) => total > 0)
   listing(totals.map((kitchen, total) => "kitchen={kitchen} ready={total}").sorted())
 }
+
+pub fn Model.list_shelters(self, mealtime: Str) -> Text {
+  var rows = List<(F64, Text, Text)>()
+  for shelter in Set.of(@orders.map(order => order.owner)) {
+    orders = ids_of(@orders, shelter, mealtime)
+    sent = orders.sum(id => @traveling(id) + @delivered(id))
+    waiting = orders.sum(id => @waiting(id))
+    if waiting == 0 { continue }
+    line = "shelter={shelter} sent={sent} waiting={waiting}"
+    rows.push((F64(sent) / F64(sent + waiting), shelter, line))
+  }
+
+  listing(rows.sorted_by(row => (row.0, row.1[..])).map(row => row.2))
+}

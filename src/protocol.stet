@@ -21,6 +21,7 @@ pub type Query =
   | batches(Mealtime)
   | needs(Mealtime)
   | pickups(Mealtime)
+  | shelters(Mealtime)
   | drops(after: DropId?)
 
 // Returns the token in a connection's first line.
@@ -62,6 +63,7 @@ pub fn parse(line: [u8]) -> Request {
     ["BATCHES", mealtime] => :query(:batches(parse_mealtime(mealtime)))
     ["NEEDS", mealtime] => :query(:needs(parse_mealtime(mealtime)))
     ["PICKUPS", mealtime] => :query(:pickups(parse_mealtime(mealtime)))
+    ["SHELTERS", mealtime] => :query(:shelters(parse_mealtime(mealtime)))
     ["DROPS"] => :query(:drops(none))
     ["DROPS", after] => :query(:drops(DropId(parse_number(after))))
     [word, ..] if is_command(word) => fail Rejection.args
@@ -71,7 +73,7 @@ pub fn parse(line: [u8]) -> Request {
 
 fn is_command(word: Str) -> Bool {
   word is "ORDER" | "CANCEL" | "RECEIVE" | "READY" | "DISCARD" | "LOAD" | "ORDERS" | "BATCHES"
-    | "NEEDS" | "PICKUPS" | "DROPS"
+    | "NEEDS" | "PICKUPS" | "SHELTERS" | "DROPS"
 }
 
 fn parse_name(word: Str) -> Name { Name.of(word) else fail Rejection.name }

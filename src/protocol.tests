@@ -10,6 +10,8 @@ test "a malformed request is told why" {
     ("ORDER a lunch regular 1", "mealtime"),
     ("ORDER a {lunch} peanut-free 1", "diet"),
     ("LOAD a Depot {lunch} 1", "name"),
+    ("SHELTERS", "args"),
+    ("SHELTERS lunch", "mealtime"),
     ("CANCEL 1 100001", "number"),
     ("LOAD a depot {lunch} 0", "number"),
     ("LOAD a depot {lunch} 10001", "number"),

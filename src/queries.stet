@@ -15,6 +15,7 @@ pub fn run(state: State, party: Party, query: Query) -> Text {
     (:kitchen, :batches(mealtime)) => batches_of(state, party.name, mealtime)
     (_, :needs(mealtime)) => needs(state, mealtime)
     (_, :pickups(mealtime)) => pickups(state, mealtime)
+    (_, :shelters(mealtime)) => waiting_shelters(state, mealtime)
     (_, :drops(after)) => traveling_drops(state, party, after)
     else => fail Rejection.forbidden
   })
@@ -50,6 +51,40 @@ fn pickups(state: State, mealtime: Mealtime) -> List<Text> {
   }
 
   totals.map((kitchen, ready) => "kitchen={kitchen} ready={ready}").sorted()
+}
+
+// A shelter's portions, added up over its orders for one mealtime.
+data Progress { shelter: Name, sent: Int, waiting: Int }
+
+// The shelters that have portions waiting, with the least served first.
+fn waiting_shelters(state: State, mealtime: Mealtime) -> List<Text> {
+  var shelters = Set<Name>()
+  for row in state.orders.all_with_key(it => it.waiting_for, mealtime.word()) {
+    shelters.add(row.value().shelter)
+  }
+
+  var rows = shelters.keys().map(shelter => progress_of(state, shelter, mealtime))
+  rows.sort_with((a, b) => a.is_before(b))
+  rows.map(row => "shelter={row.shelter} sent={row.sent} waiting={row.waiting}")
+}
+
+// This counts the orders that have left the queue too.
+fn progress_of(state: State, shelter: Name, mealtime: Mealtime) -> Progress {
+  var sent = 0, waiting = 0
+  for row in state.orders.all_with_key(it => it.shelter_and_mealtime, (shelter, mealtime.word())) {
+    order = row.value()
+    sent += order.traveling + order.delivered
+    waiting += order.waiting
+  }
+
+  Progress { shelter, sent, waiting }
+}
+
+// The fractions are cross-multiplied, so that they're compared exactly.
+fn Progress.is_before(self, other: Progress) -> Bool {
+  part = @sent * (other.sent + other.waiting)
+  other_part = other.sent * (@sent + @waiting)
+  part < other_part or (part == other_part and @shelter < other.shelter)
 }
 
 fn traveling_drops(state: State, party: Party, after: DropId?) -> List<Text> {

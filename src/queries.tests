@@ -28,6 +28,49 @@ test "anyone can see what's waiting and what's ready, which leaves out what has 
   expect queue.send(anyone, "PICKUPS {dinner}") == "OK 0"
 }
 
+test "anyone can see which shelters are waiting, with the least served first and ties by name" {
+  var queue = busy_queue()
+  anyone = each("shelter/north", "kitchen/depot", "driver/ann")
+  queue.accept("driver/ann", "LOAD a depot {lunch} 30")
+  queue.accept("shelter/west", "ORDER a {lunch} kosher 1")
+  queue.accept("shelter/east", "ORDER a {lunch} kosher 2")
+  expect queue.send(anyone, "SHELTERS {lunch}").lines() == [
+    "OK 4",
+    "shelter=east sent=0 waiting=2",
+    "shelter=west sent=0 waiting=1",
+    "shelter=south sent=10 waiting=60",
+    "shelter=north sent=20 waiting=80",
+  ]
+  expect queue.send(anyone, "SHELTERS {dinner}") == "OK 1\nshelter=south sent=0 waiting=9"
+}
+
+test "what a shelter was sent includes finished orders, but nothing that was lost or canceled" {
+  var queue = busy_queue()
+  queue.accept("driver/ann", "LOAD a depot {lunch} 30")
+  queue.accept("shelter/south", "RECEIVE 2 7")
+  queue.accept("shelter/south", "CANCEL 2 43")
+  queue.accept("shelter/north", "CANCEL 1 80")
+  expect queue.send("driver/ann", "SHELTERS {lunch}") == "OK 1\nshelter=south sent=7 waiting=20"
+}
+
+test "the parts that shelters were sent are compared exactly" {
+  // Each is sent one portion, of nearly the most that a shelter can order.
+  var queue = Queue()
+  for shelter in ["north", "south"] {
+    for i in 0..100 {
+      queue.accept("shelter/{shelter}", "ORDER r{i} {lunch} regular 100000")
+    }
+  }
+
+  queue.accept("kitchen/depot", "READY a {lunch} regular 200")
+  queue.accept("driver/ann", "LOAD a depot {lunch} 101")
+  for drop in 2..=100 { queue.accept("shelter/north", "RECEIVE {drop} 0") }
+
+  queue.accept("shelter/north", "CANCEL 1 1")
+  expect queue.send("driver/ann", "SHELTERS {lunch}")
+    == "OK 2\nshelter=south sent=1 waiting=9999999\nshelter=north sent=1 waiting=9999998"
+}
+
 test "a drop is shown to its three parties until it has a receipt" {
   var queue = busy_queue()
   queue.accept("driver/ann", "LOAD a depot {lunch} 30")
