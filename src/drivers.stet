@@ -11,6 +11,7 @@ import ./promised { Promised }
 import ./quotas
 import ./rejection { Rejection }
 import ./rounds { Round }
+import ./routes
 import ./state { Credits, Promises, State }
 import ./terms { BatchId, DropId, LoadId, Mealtime, Name, OrderId, Reference }
 
@@ -38,9 +39,9 @@ pub fn issue_load(edit state: State, driver: Name, reference: Reference, trip: T
     }
   }
 
-  // A vehicle leaves with room, or is turned away, only if the kitchen has nothing more that anyone
-  // can use. It never leaves empty.
-  claim if succeeds and (old state).loads.row(result) is none {
+  // A LOAD leaves with room, or is turned away, only if the kitchen has nothing more that anyone
+  // can use. No vehicle leaves empty.
+  claim if trip.stop_limits is none and succeeds and (old state).loads.row(result) is none {
     room_in(state, result) == 0 or has_nothing_for(state, trip)
   }
 
@@ -48,7 +49,7 @@ pub fn issue_load(edit state: State, driver: Name, reference: Reference, trip: T
     room_in(state, result) < trip.capacity
   }
 
-  claim if fails Rejection.nothing { has_nothing_for(old state, trip) }
+  claim if trip.stop_limits is none and fails Rejection.nothing { has_nothing_for(old state, trip) }
 
   // No special meal goes to a regular order if somebody needs it, or if regular food would do.
   claim if succeeds { saves_special_meals(old state, state, trip) }
@@ -75,6 +76,9 @@ pub fn issue_load(edit state: State, driver: Name, reference: Reference, trip: T
   }
 
   quotas.check_total(state.loads.count_by(it => it.driver, driver))
+  if trip.stop_limits is some(limits) {
+    return routes.issue_route(edit state, driver, reference, trip, limits)
+  }
 
   steps = loading_steps(state, trip)
   diets = diets_waiting(state, trip.mealtime)
@@ -163,7 +167,7 @@ spec fn saves_special_meals(before: State, after: State, trip: Trip) -> Bool {
 }
 
 // Whether a batch has food that suits one of these diets, in this round.
-fn is_wanted(state: State, round: Round, batch_id: BatchId, diets: Set<Diet>) -> Bool {
+pub fn is_wanted(state: State, round: Round, batch_id: BatchId, diets: Set<Diet>) -> Bool {
   batch = state.batch(batch_id)
   batch.ready > 0 and diets.any(needed => round.serves(needed) and batch.offer.diet.suits(needed))
 }
@@ -188,7 +192,7 @@ proof fn waiting_diets_decide(
   claim is_wanted(state, round, batch_id, diets) == not is_spent_in(state, round, batch_id)
 }
 
-fn diets_waiting(state: State, mealtime: Mealtime) -> Set<Diet> {
+pub fn diets_waiting(state: State, mealtime: Mealtime) -> Set<Diet> {
   claim every id: OrderId {
     if awaited_diet(state, id, mealtime) is some(diet) { result.has(diet) }
   }
@@ -219,7 +223,7 @@ spec fn awaited_diet(state: State, id: OrderId, mealtime: Mealtime) -> Diet? {
 }
 
 // Returns each round's batches, in the order that a vehicle takes them.
-fn loading_steps(state: State, trip: Trip) -> List<(Round, BatchId)> {
+pub fn loading_steps(state: State, trip: Trip) -> List<(Round, BatchId)> {
   claim every step in result { is_step(state, trip, step.0, step.1) }
   claim every round: Round {
     every id: BatchId {

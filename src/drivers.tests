@@ -1,30 +1,8 @@
-import ./helpers { Queue, dinner, lunch }
+import ./helpers { Queue, dinner, lunch, queue_with }
 import ./terms { BatchId, OrderId }
 
 const depot = "kitchen/depot"
 const ann = "driver/ann"
-
-// Each order is a shelter, a diet and a number, and each batch is a diet and a number.
-fn queue_with(orders: [Str], batches: [Str]) -> Queue {
-  var queue = Queue()
-  for i, order in orders {
-    (shelter, meals) = order.cut(' ')
-    queue.accept("shelter/{shelter}", "ORDER r{i} {lunch} {meals else ""}")
-  }
-
-  for i, batch in batches { queue.accept(depot, "READY r{i} {lunch} {batch}") }
-
-  queue
-}
-
-// Asks for a new load, and returns each drop's shelter, diet and portions, or else the rejection.
-fn Queue.load(edit self, capacity: Int, kitchen: Str = "depot") -> Text {
-  reply = @send(ann, "LOAD r{@state.loads.size()} {kitchen} {lunch} {capacity}")
-  if reply.starts_with("ERR") { return reply }
-  reply.lines()[1..]
-    .map(line => ["shelter", "diet", "portions"].map(key => helpers.field(line, key)).join(" "))
-    .join(", ")
-}
 
 test "a load lists its drops, and moves their portions from waiting to traveling" {
   var queue = queue_with(["north regular 300", "south regular 100"], ["halal 100"])

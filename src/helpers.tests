@@ -28,6 +28,36 @@ pub fn Queue.accept(edit self, sender: Str, line: Str) {
   expect @send(sender, line).starts_with("OK")
 }
 
+// Each order is a shelter, a diet and a number, and each of the depot's batches is a diet and a
+// number.
+pub fn queue_with(orders: [Str], batches: [Str]) -> Queue {
+  var queue = Queue()
+  for i, order in orders {
+    (shelter, meals) = order.cut(' ')
+    queue.accept("shelter/{shelter}", "ORDER r{i} {lunch} {meals else ""}")
+  }
+
+  for i, batch in batches { queue.accept("kitchen/depot", "READY r{i} {lunch} {batch}") }
+
+  queue
+}
+
+// These ask for a new load, and return each drop's shelter, diet and portions, or the rejection.
+pub fn Queue.load(edit self, capacity: Int, kitchen: Str = "depot") -> Text {
+  summary(@send("driver/ann", "LOAD r{@state.loads.size()} {kitchen} {lunch} {capacity}"))
+}
+
+pub fn Queue.route(edit self, capacity: Int, stops: Int, kitchen: Str = "depot") -> Text {
+  summary(@send("driver/ann", "ROUTE r{@state.loads.size()} {kitchen} {lunch} {capacity} {stops}"))
+}
+
+pub fn summary(reply: Str) -> Text {
+  if reply.starts_with("ERR") { return reply }
+  reply.lines()[1..]
+    .map(line => ["shelter", "diet", "portions"].map(key => field(line, key)).join(" "))
+    .join(", ")
+}
+
 fn respond(edit state: State, party: Party, line: Str) -> Text {
   match protocol.parse(line) {
     :query(query) => queries.run(state, party, query)

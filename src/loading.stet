@@ -126,7 +126,7 @@ spec fn promised_outside(state: State, round: Round, batch_id: BatchId, id: Orde
 }
 
 // Returns what there was no room for.
-fn load_shares(
+pub fn load_shares(
   edit state: State,
   load_id: LoadId,
   round: Round,

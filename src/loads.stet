@@ -1,9 +1,18 @@
 // A load is one trip of a vehicle, and a drop is its portions from one batch for one order.
 import server/store
-import ./terms { BatchId, Capacity, Count, LoadId, Mealtime, Name, OrderId, Portions, Reference }
+import ./terms {
+  BatchId, Capacity, Count, LoadId, Mealtime, Name, OrderId, Portions, Reference, StopCount,
+}
 
-// What a driver asked for.
-pub data Trip { kitchen: Name, mealtime: Mealtime, capacity: Capacity }
+// What a driver asked for. Only a ROUTE has limits on its stops.
+pub data Trip {
+  kitchen: Name,
+  mealtime: Mealtime,
+  capacity: Capacity,
+  stop_limits: StopLimits? = none,
+}
+
+pub data StopLimits { most: StopCount }
 
 pub type Load {
   pub readonly driver: Name,

@@ -11,6 +11,7 @@ import server/saved_state
 import ./loading
 import ./orders
 import ./parties { Party }
+import ./route_loading
 import ./state { database }
 import ./talk
 
@@ -19,7 +20,10 @@ claim never uses saved_state.Database.change except [talk.respond]
 claim never uses talk.respond except [talk.handle_connection]
 
 // Food is only sent as its share of a batch, so the claims on sharing cover all of it.
-claim never uses orders.Order.dispatch except [loading.load_from_batch]
+claim never uses orders.Order.dispatch except [
+  loading.load_from_batch,
+  route_loading.load_from_batch,
+]
 
 data Options is cli.Cli {
   listen: net.Address,  // where clients connect

@@ -1,10 +1,12 @@
 // Parses a line into a request. README.md lists the commands.
 import ./batches { Offer }
 import ./diets { Diet }
-import ./loads { Trip }
+import ./loads { StopLimits, Trip }
 import ./orders { Need }
 import ./rejection { Rejection }
-import ./terms { BatchId, Capacity, Count, DropId, Mealtime, Name, OrderId, Portions, Reference }
+import ./terms {
+  BatchId, Capacity, Count, DropId, Mealtime, Name, OrderId, Portions, Reference, StopCount,
+}
 
 pub type Request = command(Command) | query(Query)
 
@@ -14,7 +16,7 @@ pub type Command =
   | receive(drop: DropId, arrived: Count)
   | ready(reference: Reference, offer: Offer)
   | discard(batch: BatchId, total: Count)
-  | load(reference: Reference, trip: Trip)
+  | load(reference: Reference, trip: Trip)  // A LOAD or a ROUTE.
 
 pub type Query =
   | orders(Mealtime)
@@ -52,11 +54,12 @@ pub fn parse(line: [u8]) -> Request {
     )
     ["DISCARD", batch, total] =>
       :command(:discard(BatchId(parse_number(batch)), parse_count(total)))
-    ["LOAD", reference, kitchen, mealtime, capacity] => :command(
+    ["LOAD", reference, kitchen, mealtime, capacity] =>
+      :command(:load(parse_reference(reference), parse_trip(kitchen, mealtime, capacity)))
+    ["ROUTE", reference, kitchen, mealtime, capacity, stops] => :command(
       :load(parse_reference(reference), Trip {
-        kitchen: parse_name(kitchen),
-        mealtime: parse_mealtime(mealtime),
-        capacity: parse_capacity(capacity),
+        ..parse_trip(kitchen, mealtime, capacity),
+        stop_limits: StopLimits { most: parse_stop_count(stops) },
       })
     )
     ["ORDERS", mealtime] => :query(:orders(parse_mealtime(mealtime)))
@@ -72,8 +75,16 @@ pub fn parse(line: [u8]) -> Request {
 }
 
 fn is_command(word: Str) -> Bool {
-  word is "ORDER" | "CANCEL" | "RECEIVE" | "READY" | "DISCARD" | "LOAD" | "ORDERS" | "BATCHES"
-    | "NEEDS" | "PICKUPS" | "SHELTERS" | "DROPS"
+  word is "ORDER" | "CANCEL" | "RECEIVE" | "READY" | "DISCARD" | "LOAD" | "ROUTE" | "ORDERS"
+    | "BATCHES" | "NEEDS" | "PICKUPS" | "SHELTERS" | "DROPS"
+}
+
+fn parse_trip(kitchen: Str, mealtime: Str, capacity: Str) -> Trip {
+  Trip {
+    kitchen: parse_name(kitchen),
+    mealtime: parse_mealtime(mealtime),
+    capacity: parse_capacity(capacity),
+  }
 }
 
 fn parse_name(word: Str) -> Name { Name.of(word) else fail Rejection.name }
@@ -91,4 +102,8 @@ fn parse_count(word: Str) -> Count { Count.of(parse_number(word)) else fail Reje
 
 fn parse_capacity(word: Str) -> Capacity {
   Capacity.of(parse_number(word)) else fail Rejection.number
+}
+
+fn parse_stop_count(word: Str) -> StopCount {
+  StopCount.of(parse_number(word)) else fail Rejection.number
 }

@@ -15,6 +15,10 @@ test "a malformed request is told why" {
     ("CANCEL 1 100001", "number"),
     ("LOAD a depot {lunch} 0", "number"),
     ("LOAD a depot {lunch} 10001", "number"),
+    ("ROUTE a depot {lunch} 1", "args"),
+    ("ROUTE a depot {lunch} 10001 1", "number"),
+    ("ROUTE a depot {lunch} 1 0", "number"),
+    ("ROUTE a depot {lunch} 1 101", "number"),
     ("ORDER a {lunch} regular 0", "number"),
     ("ORDER a {lunch} regular -1", "number"),
     ("ORDER a {lunch} regular 100001", "number"),
@@ -37,6 +41,7 @@ test "each request is refused to the other roles" {
     ("DISCARD 1 1", "kitchen"),
     ("BATCHES {lunch}", "kitchen"),
     ("LOAD a depot {lunch} 1", "driver"),
+    ("ROUTE a depot {lunch} 1 100", "driver"),
   ] {
     expect (queue.send("{role}/same-name", line) == "ERR forbidden") == (role != allowed)
   }

@@ -55,6 +55,7 @@ test "a driver may have 100,000 loads in all, and can still repeat them" {
   last = queue.send("driver/ann", "LOAD last depot {lunch} 10")
   expect last.starts_with("OK 1\ndrop=1 ")
   expect queue.send("driver/ann", "LOAD more depot {lunch} 10") == "ERR quota"
+  expect queue.send("driver/ann", "ROUTE more depot {lunch} 10 1") == "ERR quota"
   expect queue.send("driver/ann", "LOAD last depot {lunch} 10") == last
   expect queue.send("driver/bo", "LOAD more depot {lunch} 10").starts_with("OK 1\ndrop=2 ")
 }

@@ -9,6 +9,6 @@ pub type Rejection =
   | forbidden  // The command is for another role.
   | missing    // There's no such thing, or it belongs to someone else.
   | over       // It's for more portions than there are.
-  | nothing    // The kitchen has nothing ready that a waiting order can use.
+  | nothing    // The kitchen has nothing ready that this vehicle can take to a waiting order.
   | conflict   // It contradicts an earlier request.
   | quota      // The caller has reached one of its quotas.

@@ -106,6 +106,14 @@ fn top_up(supply: Count, shares: [Int], limits: [Int], edit credits: List<Int>) 
   List.filled_by(shares.size, i => shares[i] + extras[i])
 }
 
+// Returns what's kept of each order's promise, which is the first step of `share_batch`.
+pub fn keep_promises(ready: Count, demands: [Demand]) -> Allotment {
+  var credits = demands.map(demand => demand.credit)
+  promises = demands.map(demand => Int(min(demand.promised, demand.waiting)))
+  shares = in_proportion(ready, promises, edit credits)
+  Allotment { shares, credits }
+}
+
 // Returns each order's share of the portions that a batch has ready. Promises come first, so that
 // the orders that one vehicle had no room for don't lose their shares to those that it served. Need
 // that no batch has promised to meet comes next. The rest goes to those who would still wait, so

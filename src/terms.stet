@@ -13,6 +13,9 @@ pub type Count = Int where 0 <= it <= max_portions
 // How many portions a vehicle holds. The limit also bounds the rows that one load writes.
 pub type Capacity = Int where 1 <= it <= 10_000
 
+// How many shelters a route may stop at.
+pub type StopCount = Int where 1 <= it <= 100
+
 // The server numbers each kind from 1.
 pub type OrderId = distinct Int
 pub type BatchId = distinct Int

@@ -60,6 +60,11 @@ pub fn in_loading_order(state: State, shares: [(OrderId, Count)]) -> List<(Order
   turns.map(turn => (turn.order, turn.share))
 }
 
+// The same order, for orders that don't have their shares yet.
+pub fn least_served_first(state: State, ids: [OrderId]) -> List<OrderId> {
+  in_loading_order(state, ids.map(id => (id, Count(1)))).map(share => share.0)
+}
+
 spec fn is_true_of(state: State, turn: Turn) -> Bool {
   state.orders.row(turn.order) is some(order)
     and turn.sent == order.traveling + order.delivered

@@ -1,0 +1,144 @@
+// Choosing a route's stops at one batch, and loading their shares of it.
+import ./batches { Batch }
+import ./diets { Diet }
+import ./drivers
+import ./loading
+import ./orders { Order }
+import ./promised { Promised }
+import ./rounds { Round }
+import ./sharing { Demand }
+import ./state { Credits, Promises, State }
+import ./stops { Stops }
+import ./terms { BatchId, Count, LoadId, OrderId }
+import ./turns
+
+// `elsewhere` is what other batches have promised, and `diets` has those of all the waiting orders
+// that the route might serve.
+pub fn load_from_batch(
+  edit state: State,
+  load_id: LoadId,
+  round: Round,
+  batch_id: BatchId,
+  elsewhere: Promised,
+  diets: Set<Diet>,
+  edit stops: Stops,
+  edit credits: Credits,
+) {
+  (promises, new_credits) = renewed_promises(state, round, batch_id, credits)
+  for id, credit in new_credits { credits[id] = credit }
+
+  free = state.batch(batch_id).ready - promises.values().sum(portions => Int(portions))
+  candidates = candidates_for(state, round, batch_id, free, promises, diets, stops)
+  served = choose_stops(state, candidates, edit stops)
+  room = state.load(load_id).room()
+  shares = share_out(state, served, free, room, promises, elsewhere, edit credits)
+
+  in_order = turns.in_loading_order(state, shares)
+  _ = loading.load_shares(edit state, load_id, round, batch_id, in_order)
+  loading.replace_promises(edit state, round, batch_id, promises_left(promises, shares))
+}
+
+// Returns a batch's promises for one round, once they're up to date, and then the new credits of
+// their orders. Those that aren't needed go, and the rest shrink if too little is left.
+fn renewed_promises(
+  state: State,
+  round: Round,
+  batch_id: BatchId,
+  credits: Credits,
+) -> (Promises, Credits) {
+  batch = state.batch(batch_id)
+  earlier = state.promises.get(batch_id) else Promises()
+  var ids = earlier.keys().filter(id => is_waiting_for(state.order(id), round, batch))
+  ids.sort()
+  demands = ids.map(id => Demand {
+    waiting: state.order(id).waiting,
+    promised: earlier.get(id) else 0,
+    credit: credits.get(id) else 0,
+  })
+
+  kept = sharing.keep_promises(batch.ready, demands)
+  var promises = Promises(), new_credits = Credits()
+  for i, id in ids {
+    if kept.shares[i] > 0 { promises[id] = Count(kept.shares[i]) }
+    new_credits[id] = kept.credits[i]
+  }
+
+  (promises, new_credits)
+}
+
+fn is_waiting_for(order: Order, round: Round, batch: Batch) -> Bool {
+  order.waiting > 0 and round.serves(order.need.diet) and batch.offer.can_fill(order.need)
+}
+
+// Returns the orders that the batch has free food or a promise for, oldest first, at shelters that
+// are stops or could become them.
+fn candidates_for(
+  state: State,
+  round: Round,
+  batch_id: BatchId,
+  free: Int,
+  promises: Promises,
+  diets: Set<Diet>,
+  stops: Stops,
+) -> List<OrderId> {
+  // Everyone waits during a pass over the queue, so that's only made for free food that's wanted.
+  if free == 0 {
+    return promises.keys().filter(id => stops.admits(state.order(id).shelter))
+  }
+
+  if not drivers.is_wanted(state, round, batch_id, diets) { return [] }
+
+  batch = state.batch(batch_id)
+  var ids = List<OrderId>()
+  queue = (batch.offer.mealtime.word(), round is :dietary)
+  for row in state.orders.all_with_key(it => it.waiting_by_kind, queue) {
+    order = row.value()
+    if batch.offer.can_fill(order.need) and stops.admits(order.shelter) { ids.push(row.key()) }
+  }
+
+  ids
+}
+
+// Makes stops of the least served orders' shelters, and returns the orders that are at a stop.
+fn choose_stops(state: State, candidates: [OrderId], edit stops: Stops) -> List<OrderId> {
+  for id in turns.least_served_first(state, candidates) {
+    stops.add_if_admitted(state.order(id).shelter)
+  }
+
+  candidates.filter(id => stops.shelters.has(state.order(id).shelter))
+}
+
+// Shares the free food and these orders' promises among them, or as much of that as fits.
+fn share_out(
+  state: State,
+  served: [OrderId],
+  free: Int,
+  room: Count,
+  promises: Promises,
+  elsewhere: Promised,
+  edit credits: Credits,
+) -> List<(OrderId, Count)> {
+  demands = served.map(id => Demand {
+    waiting: state.order(id).waiting,
+    promised: promises.get(id) else 0,
+    elsewhere: elsewhere.to(id),
+    credit: credits.get(id) else 0,
+  })
+
+  amount = min(free + demands.sum(demand => Int(demand.promised)), room)
+  allotment = sharing.share_batch(Count(amount), demands)
+  for i, id in served { credits[id] = allotment.credits[i] }
+
+  List.filled_by(served.size, i => (served[i], Count(allotment.shares[i])))
+}
+
+// What an order is sent comes off its promise.
+fn promises_left(promises: Promises, shares: [(OrderId, Count)]) -> Promises {
+  var left = copy promises
+  for (id, share) in shares {
+    promise = left.get(id) else 0
+    if promise > share { left[id] = promise - share } else { left.swap_remove(id) }
+  }
+
+  left
+}

@@ -1,0 +1,54 @@
+import ./helpers { Queue, lunch, queue_with }
+
+const depot = "kitchen/depot"
+const ann = "driver/ann"
+
+test "a route is split in proportion among the least served shelters" {
+  var queue =
+    queue_with(["north regular 300", "south regular 100", "east regular 200"], ["regular 600"])
+  expect queue.route(100, stops: 2) == "north regular 75, south regular 25"
+  expect queue.route(100, stops: 2) == "east regular 47, north regular 53"
+  queue.accept("shelter/north", "RECEIVE 1 5")
+  expect queue.send(ann, "SHELTERS {lunch}").lines() == [
+    "OK 3",
+    "shelter=north sent=58 waiting=242",
+    "shelter=east sent=47 waiting=153",
+    "shelter=south sent=25 waiting=75",
+  ]
+}
+
+test "a route shares its refs with loads, and a repeat has to match in command and stops" {
+  var queue = queue_with(["north regular 300"], ["regular 100"])
+  first = queue.send(ann, "ROUTE a depot {lunch} 40 2")
+  expect queue.send(ann, "ROUTE a depot {lunch} 40 2") == first
+  expect queue.send(ann, "ROUTE a depot {lunch} 40 3") == "ERR conflict"
+  expect queue.send(ann, "LOAD a depot {lunch} 40") == "ERR conflict"
+  queue.accept(ann, "LOAD b depot {lunch} 40")
+  expect queue.send(ann, "ROUTE b depot {lunch} 40 100") == "ERR conflict"
+  expect queue.send(depot, "BATCHES {lunch}").contains("ready=20 loaded=80")
+}
+
+test "special meals don't go to a regular order while a dietary one waits beyond the stops" {
+  var queue = queue_with(
+    ["north regular 100", "south halal 10", "south regular 100", "east halal 10"],
+    ["halal 50", "regular 60"],
+  )
+  expect queue.route(200, stops: 1) == "south halal 10, south regular 60"
+  expect queue.route(200, stops: 2) == "east halal 10, north halal 30"
+}
+
+test "a route counts what another kitchen has promised, and takes its own stops' promises" {
+  var queue = queue_with(["north regular 200", "south regular 200"], ["regular 200"])
+  queue.accept("kitchen/mill", "READY a {lunch} regular 100")
+  expect queue.load(100) == "north regular 100"
+  expect queue.route(60, stops: 2, kitchen: "mill") == "south regular 30, north regular 30"
+  expect queue.route(200, stops: 2) == "south regular 100"
+}
+
+test "a stop stays for the whole route, even if it was sent nothing" {
+  var queue = queue_with(
+    ["north gluten-free 10", "east regular 100", "south gluten-free 10", "south regular 50"],
+    ["gluten-free 1", "regular 100"],
+  )
+  expect queue.route(100, stops: 2) == "north gluten-free 1, south regular 50"
+}
