@@ -47,8 +47,15 @@ pub fn Queue.load(edit self, capacity: Int, kitchen: Str = "depot") -> Text {
   summary(@send("driver/ann", "LOAD r{@state.loads.size()} {kitchen} {lunch} {capacity}"))
 }
 
-pub fn Queue.route(edit self, capacity: Int, stops: Int, kitchen: Str = "depot") -> Text {
-  summary(@send("driver/ann", "ROUTE r{@state.loads.size()} {kitchen} {lunch} {capacity} {stops}"))
+pub fn Queue.route(
+  edit self,
+  capacity: Int,
+  stops: Int,
+  to: Str = "",
+  kitchen: Str = "depot",
+) -> Text {
+  details = "{kitchen} {lunch} {capacity} {stops} {to}"
+  summary(@send("driver/ann", "ROUTE r{@state.loads.size()} {details}"))
 }
 
 pub fn summary(reply: Str) -> Text {

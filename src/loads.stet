@@ -12,7 +12,9 @@ pub data Trip {
   stop_limits: StopLimits? = none,
 }
 
-pub data StopLimits { most: StopCount }
+// If `reachable` is none, every shelter is. Its names are sorted and none comes twice, so that
+// equal limits compare as equal.
+pub data StopLimits { most: StopCount, reachable: List<Name>? }
 
 pub type Load {
   pub readonly driver: Name,

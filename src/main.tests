@@ -6,7 +6,8 @@ import ./helpers { lunch }
 with scenarios
 
 const owners: List<Text> = [
-  "shelter/north", "shelter/south", "kitchen/depot", "driver/ann", "driver/bo", "driver/north",
+  "shelter/north", "shelter/south", "shelter/east", "kitchen/depot", "driver/ann", "driver/bo",
+  "driver/north",
 ]
 
 fn token_of(owner: Str) -> Text { "secret-token-of-{owner.replace("/", "-")}" }
@@ -228,6 +229,37 @@ test "the shares that a vehicle left behind survive a restart" {
   })
 }
 
+test "a route's details survive a restart, so that a repeat can be told from a conflict" {
+  with_server(() => {
+    expect send("shelter/north", "ORDER a {lunch} regular 300") == "OK order=1"
+    expect send("shelter/south", "ORDER a {lunch} regular 100") == "OK order=2"
+    expect send("shelter/east", "ORDER a {lunch} regular 200") == "OK order=3"
+    expect send("kitchen/depot", "READY a {lunch} regular 600") == "OK batch=1"
+    trip = "depot {lunch} 500"
+    first = send("driver/ann", "ROUTE a {trip} 3 south+east+nowhere")
+    expect helpers.summary(first) == "south regular 100, east regular 200"
+    expect send("driver/ann", "SHELTERS {lunch}") == "OK 1\nshelter=north sent=0 waiting=300"
+
+    power_loss()
+    start([])
+    for (request, reply) in [
+      ("ROUTE a {trip} 3 nowhere+east+south+east", first),
+      ("ROUTE a {trip} 2 south+east+nowhere", "ERR conflict"),
+      ("ROUTE a {trip} 3 south+east", "ERR conflict"),
+      ("ROUTE a {trip} 3", "ERR conflict"),
+      ("LOAD a {trip}", "ERR conflict"),
+      ("ROUTE b {trip} 3 south", "ERR nothing"),
+      ("ROUTE b {trip} 0", "ERR number"),
+      ("ROUTE b {trip} 101", "ERR number"),
+      ("ROUTE b {trip} 3 north+", "ERR name"),
+    ] {
+      expect send("driver/ann", request) == reply
+    }
+
+    expect send("shelter/north", "ROUTE b {trip} 3") == "ERR forbidden"
+  })
+}
+
 test "what rounding has cost an order survives a restart" {
   with_server(() => {
     expect send("shelter/north", "ORDER a {lunch} regular 600") == "OK order=1"
@@ -268,5 +300,22 @@ test "a party may have 100 connections, so that it can't take everyone else's" {
 
     scenarios.wait(1s)
     expect sign_in("shelter/north", "next") == "OK shelter/north\n"
+  })
+}
+
+test "a route that's refused doesn't shrink a promise or use up its ref" {
+  with_server(() => {
+    order_and_cook()
+    expect send("shelter/south", "ORDER a {lunch} regular 50") == "OK order=2"
+
+    // 20 each are left.
+    expect send("driver/ann", "LOAD a depot {lunch} 20").ends_with("portions=20")
+    expect send("shelter/east", "ORDER a {lunch} regular 50") == "OK order=3"
+    expect send("kitchen/depot", "DISCARD 1 37").starts_with("OK")
+    expect send("driver/ann", "ROUTE b depot {lunch} 40 1 east") == "ERR nothing"
+
+    // If the 3 had been split, East would now get some.
+    expect send("shelter/north", "CANCEL 1 80").starts_with("OK")
+    expect helpers.summary(send("driver/ann", "ROUTE b depot {lunch} 40 3")) == "south regular 3"
   })
 }

@@ -56,12 +56,10 @@ pub fn parse(line: [u8]) -> Request {
       :command(:discard(BatchId(parse_number(batch)), parse_count(total)))
     ["LOAD", reference, kitchen, mealtime, capacity] =>
       :command(:load(parse_reference(reference), parse_trip(kitchen, mealtime, capacity)))
-    ["ROUTE", reference, kitchen, mealtime, capacity, stops] => :command(
-      :load(parse_reference(reference), Trip {
-        ..parse_trip(kitchen, mealtime, capacity),
-        stop_limits: StopLimits { most: parse_stop_count(stops) },
-      })
-    )
+    ["ROUTE", reference, kitchen, mealtime, capacity, stops] =>
+      parse_route(reference, kitchen, mealtime, capacity, stops, none)
+    ["ROUTE", reference, kitchen, mealtime, capacity, stops, shelters] =>
+      parse_route(reference, kitchen, mealtime, capacity, stops, shelters)
     ["ORDERS", mealtime] => :query(:orders(parse_mealtime(mealtime)))
     ["BATCHES", mealtime] => :query(:batches(parse_mealtime(mealtime)))
     ["NEEDS", mealtime] => :query(:needs(parse_mealtime(mealtime)))
@@ -77,6 +75,31 @@ pub fn parse(line: [u8]) -> Request {
 fn is_command(word: Str) -> Bool {
   word is "ORDER" | "CANCEL" | "RECEIVE" | "READY" | "DISCARD" | "LOAD" | "ROUTE" | "ORDERS"
     | "BATCHES" | "NEEDS" | "PICKUPS" | "SHELTERS" | "DROPS"
+}
+
+fn parse_route(
+  reference: Str,
+  kitchen: Str,
+  mealtime: Str,
+  capacity: Str,
+  stops: Str,
+  shelters: Str?,
+) -> Request {
+  :command(:load(parse_reference(reference), Trip {
+    ..parse_trip(kitchen, mealtime, capacity),
+    stop_limits: StopLimits {
+      most: parse_stop_count(stops),
+      reachable: shelters.map(word => parse_names(word)),
+    },
+  }))
+}
+
+// Reads a word such as north+south.
+fn parse_names(word: Str) -> List<Name> {
+  var names = word.split('+').map(name => parse_name(name))
+  names.sort()
+  names.dedup()
+  names
 }
 
 fn parse_trip(kitchen: Str, mealtime: Str, capacity: Str) -> Trip {

@@ -19,6 +19,10 @@ test "a malformed request is told why" {
     ("ROUTE a depot {lunch} 10001 1", "number"),
     ("ROUTE a depot {lunch} 1 0", "number"),
     ("ROUTE a depot {lunch} 1 101", "number"),
+    ("ROUTE a depot {lunch} 1 1 north+", "name"),
+    ("ROUTE a depot {lunch} 1 1 north++south", "name"),
+    ("ROUTE a depot {lunch} 1 1 north+South", "name"),
+    ("ROUTE a depot {lunch} 1 1 north south", "args"),
     ("ORDER a {lunch} regular 0", "number"),
     ("ORDER a {lunch} regular -1", "number"),
     ("ORDER a {lunch} regular 100001", "number"),

@@ -8,7 +8,7 @@ import ./rounds { Round }
 import ./route_loading
 import ./state { Credits, State }
 import ./stops { Stops }
-import ./terms { BatchId, LoadId, Name, Reference }
+import ./terms { BatchId, LoadId, Mealtime, Name, Reference }
 
 // Fills a vehicle for a new ref. If it would be empty, the caller has to discard the draft.
 pub fn issue_route(
@@ -18,9 +18,10 @@ pub fn issue_route(
   trip: Trip,
   limits: StopLimits,
 ) -> LoadId {
-  // A driver may ask again and again for food that nobody can eat, so that's refused quickly.
+  // A driver may ask again and again for food that nobody in reach can eat, so that's refused
+  // quickly.
   var stops = Stops(limits)
-  diets = diets_waiting(state, trip.mealtime)
+  diets = diets_in_reach(state, trip.mealtime, stops)
   steps = drivers.loading_steps(state, trip)
   if not steps.any(((round, batch_id)) => is_wanted(state, round, batch_id, diets)) {
     fail Rejection.nothing
@@ -38,6 +39,16 @@ pub fn issue_route(
   if state.load(id).portions == 0 { fail Rejection.nothing }
   state.credits.put(trip.mealtime.word(), credits)
   id
+}
+
+fn diets_in_reach(state: State, mealtime: Mealtime, stops: Stops) -> Set<Diet> {
+  var diets = Set<Diet>()
+  for row in state.orders.all_with_key(it => it.waiting_for, mealtime.word()) {
+    order = row.value()
+    if stops.admits(order.shelter) { diets.add(order.need.diet) }
+  }
+
+  diets
 }
 
 // Loads from each of a round's batches, until the vehicle is full.

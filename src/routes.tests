@@ -52,3 +52,52 @@ test "a stop stays for the whole route, even if it was sent nothing" {
   )
   expect queue.route(100, stops: 2) == "north gluten-free 1, south regular 50"
 }
+
+// Three shelters each order 200. North is sent its 100, and the others are each promised 100.
+fn queue_with_promises() -> Queue {
+  var queue =
+    queue_with(["north regular 200", "south regular 200", "east regular 200"], ["regular 300"])
+  expect queue.load(100) == "north regular 100"
+  queue
+}
+
+test "a route leaves what's promised to other shelters, and what it sends comes off a promise" {
+  var queue = queue_with_promises()
+  expect queue.route(200, stops: 1, to: "north") == "ERR nothing"
+  expect queue.route(200, stops: 1) == "south regular 100"
+  expect queue.route(30, stops: 1) == "east regular 30"
+  expect queue.load(200) == "east regular 70"
+}
+
+test "after a discard, a route shrinks every shelter's promise" {
+  var queue = queue_with_promises()
+  queue.accept(depot, "DISCARD 1 100")
+  expect queue.route(200, stops: 1, to: "east") == "east regular 50"
+  expect queue.load(200) == "south regular 50"
+}
+
+test "a promise that's no longer needed is free for a route" {
+  var queue = queue_with_promises()
+  queue.accept("shelter/south", "CANCEL 2 200")
+  expect queue.route(200, stops: 1, to: "north") == "north regular 100"
+}
+
+test "special meals don't go to a regular order while regular food is promised to another" {
+  var queue = queue_with(["north regular 100", "south regular 100"], ["regular 100"])
+  expect queue.load(50) == "north regular 50"
+  queue.accept(depot, "READY b {lunch} vegan 40")
+  expect queue.route(100, stops: 1, to: "north") == "ERR nothing"
+  expect queue.route(100, stops: 2) == "south regular 50, north vegan 20, south vegan 20"
+}
+
+test "nor while a dietary order that they suit waits out of reach" {
+  var queue = queue_with(["north regular 100", "south halal 1"], ["halal 50", "vegan 10"])
+  expect queue.route(100, stops: 9, to: "north") == "north vegan 10"
+}
+
+test "a shelter that the batch has nothing for doesn't use up a stop" {
+  var queue = queue_with_promises()
+  queue.accept("shelter/west", "ORDER a {lunch} regular 10")
+  expect queue.route(30, stops: 1, to: "south") == "south regular 30"
+  expect queue.route(200, stops: 1, to: "west+south") == "south regular 70"
+}

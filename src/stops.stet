@@ -8,7 +8,11 @@ pub fn Stops.new(limits: StopLimits) -> Stops { Stops { limits } }
 
 // Whether a shelter is a stop, or could still become one.
 pub fn Stops.admits(self, shelter: Name) -> Bool {
-  @shelters.has(shelter) or @shelters.size < @limits.most
+  @shelters.has(shelter) or (@shelters.size < @limits.most and @can_reach(shelter))
+}
+
+fn Stops.can_reach(self, shelter: Name) -> Bool {
+  @limits.reachable is not some(names) or names.has(shelter)
 }
 
 pub fn Stops.add_if_admitted(edit self, shelter: Name) {
