@@ -16,6 +16,7 @@ type Trial {
   labels: List<Text>,  // What its diets are made of.
   largest: Int,        // The size of its largest order or batch.
   largest_vehicle: Int = 10_000,
+  has_routes: Bool = false,
   accepted: List<Exchange> = [],
 }
 
@@ -99,17 +100,33 @@ fn Trial.discard(edit self) {
   @expect_reply("kitchen/{kitchen}", "DISCARD {id + 1} {total}", @model.discard(kitchen, id, total))
 }
 
-fn Trial.load(edit self) {
-  trip = Trip {
+fn Trial.trip(edit self) -> Trip {
+  Trip {
     driver: @pick(names),
     reference: @reference(),
     kitchen: @pick(names),
     mealtime: @mostly(lunch, mealtimes),
     capacity: @amount(min(@largest / 2, @largest_vehicle)),
   }
+}
 
+fn Trial.load(edit self) {
+  if @has_routes and @rng.below(3) > 0 { return @route() }
+  trip = @trip()
   request = "LOAD {trip.reference} {trip.kitchen} {trip.mealtime} {trip.capacity}"
   @expect_reply("driver/{trip.driver}", request, @model.load(trip))
+}
+
+fn Trial.route(edit self) {
+  var shelters = List<Text>()
+  if @rng.below(2) == 0 {
+    for _ in 0..=@rng.below(3) { shelters.push(@mostly(@pick(names), ["nowhere"])) }
+  }
+
+  stops = 1 + @rng.below(3)
+  trip = Trip { ..@trip(), stops, shelters: Set.of(shelters) }
+  details = "{trip.kitchen} {trip.mealtime} {trip.capacity} {stops} {shelters.join("+")}"
+  @expect_reply("driver/{trip.driver}", "ROUTE {trip.reference} {details}", @model.load(trip))
 }
 
 fn Trial.receive(edit self) {
@@ -192,4 +209,47 @@ test "it agrees when vehicles are so small that most batches have promises" {
   var trial = Trial { rng: random.new(each(60..90)), labels, largest: 60, largest_vehicle: 8 }
   trial.run()
   expect not trial.model.drops.is_empty()
+}
+
+test "it agrees when routes come between the loads" {
+  set_time_limit(120s)
+  (largest, largest_vehicle) = each((30, 15), (60, 8), (100_000, 10_000))
+  labels: List<Text> = ["halal", "soft"]
+  var trial = Trial {
+    rng: random.new(each(90..105)),
+    labels,
+    largest,
+    largest_vehicle,
+    has_routes: true,
+  }
+
+  trial.run()
+  expect trial.model.trips.any(trip => trip.stops is not none)
+}
+
+// Small loads leave promises, and discards cut into them. The routes then have room to go through
+// many batches. Only the replies are compared, which leaves time for many more of them.
+test "it agrees on routes through batches that have promises" {
+  set_time_limit(120s)
+  labels: List<Text> = ["halal", "soft"]
+  var trial = Trial { rng: random.new(each(200..400)), labels, largest: 60 }
+  for _ in 0..150 {
+    match trial.rng.below(14) {
+      0 | 1 | 2 => trial.order()
+      3 | 4 => trial.call_in()
+      5 => trial.cancel()
+      6 => trial.discard()
+      7 => trial.receive()
+      8 | 9 | 10 => {
+        trial.largest_vehicle = 3
+        trial.load()
+      }
+      else => {
+        trial.largest_vehicle = 30
+        trial.route()
+      }
+    }
+  }
+
+  trial.expect_same_counts()
 }

@@ -12,7 +12,17 @@ const million = 1_000_000
 // The details of an order or a batch. Its diet may list labels in any order, and more than once.
 pub data Meals { owner: Text, reference: Text, mealtime: Text, diet: List<Text>, portions: Int }
 
-pub data Trip { driver: Text, reference: Text, kitchen: Text, mealtime: Text, capacity: Int }
+// It's a ROUTE if it has stops. If it names no shelters, it can reach them all.
+pub data Trip {
+  driver: Text,
+  reference: Text,
+  kitchen: Text,
+  mealtime: Text,
+  capacity: Int,
+  stops: Int? = none,
+  shelters: Set<Text> = Set(),
+}
+
 pub data Drop { trip: Int, order: Int, batch: Int, portions: Int, arrived: Int? = none }
 
 pub data Model {
@@ -159,28 +169,31 @@ fn Model.counted(self, batch: Int, order: Int) -> Int {
   promise * min(@ready(batch), total) / total
 }
 
-// Returns every order's share, which is nothing unless it's one of `orders`.
-fn Model.share_out(edit self, batch: Int, orders: [Int]) -> List<Int> {
-  ready = @ready(batch)
+// What each order could use of a batch, which is nothing unless it's one of `orders`.
+fn Model.wants(self, batch: Int, orders: [Int]) -> List<Int> {
   met = @batches[batch].met()
-  count = @orders.size
-  wants = List.filled_by(count, i => {
+  List.filled_by(@orders.size, i => {
     can_eat = @orders[i].diet.all(label => met.has(label))
     is_in_time = @orders[i].mealtime == @batches[batch].mealtime
     if orders.has(i) and can_eat and is_in_time { @waiting(i) } else { 0 }
   })
+}
 
+// Returns every order's share of `amount` portions of a batch.
+fn Model.share_out(edit self, batch: Int, orders: [Int], amount: Int) -> List<Int> {
+  count = @orders.size
+  wants = @wants(batch, orders)
   var shares = List.filled(count, 0)
   promised = List.filled_by(count, i => min(wants[i], @promises.get((batch, i)) else 0))
-  deal(edit shares, edit @credits, ready, promised)
+  deal(edit shares, edit @credits, amount, promised)
   others = ids(@batches.size).filter(other => other != batch)
   unpromised = List.filled_by(count, i => {
     max(wants[i] - (@promises.get((batch, i)) else 0) - others.sum(other => @counted(other, i)), 0)
   })
 
-  deal(edit shares, edit @credits, ready, unpromised)
+  deal(edit shares, edit @credits, amount, unpromised)
   rest = List.filled_by(count, i => wants[i] - shares[i])
-  deal(edit shares, edit @credits, ready, rest)
+  deal(edit shares, edit @credits, amount, rest)
   shares
 }
 
@@ -195,6 +208,58 @@ fn Model.manifest(self, trip: Int) -> Text {
   listing(ids(@drops.size).filter(id => @drops[id].trip == trip).map(id => @drop_line(id)))
 }
 
+// Both of these return the number of portions that they loaded.
+fn Model.load_batch(edit self, batch: Int, orders: [Int], room: Int) -> Int {
+  shares = @share_out(batch, orders, @ready(batch))
+  var loaded = 0
+  for order in orders.sorted_by(order => (@part_sent(order), order)) {
+    portions = min(shares[order], room - loaded)
+    @promises[(batch, order)] = shares[order] - portions
+    loaded += portions
+    if portions > 0 {
+      @drops.push(Drop { trip: @trips.size, order, batch, portions })
+    }
+  }
+
+  loaded
+}
+
+fn Model.route_batch(
+  edit self,
+  trip: Trip,
+  batch: Int,
+  orders: [Int],
+  room: Int,
+  edit stops: List<Text>,
+) -> Int {
+  wants = @wants(batch, orders)
+  needed = List.filled_by(wants.size, i => min(wants[i], @promises.get((batch, i)) else 0))
+  var promised = List.filled(wants.size, 0)
+  deal(edit promised, edit @credits, @ready(batch), needed)
+  for order in orders { @promises[(batch, order)] = promised[order] }
+
+  free = @ready(batch) - promised.sum()
+  in_turn = orders.filter(order => wants[order] > 0).sorted_by(order => (@part_sent(order), order))
+  for order in in_turn {
+    shelter = @orders[order].owner
+    if not trip.shelters.is_empty() and not trip.shelters.has(shelter) { continue }
+    if free == 0 and promised[order] == 0 { continue }
+    if some(stops.size) != trip.stops { stops.push_unique(shelter) }
+  }
+
+  served = in_turn.filter(order => stops.has(@orders[order].owner))
+  shares = @share_out(batch, served, min(free + served.sum(order => promised[order]), room))
+  for order in served {
+    portions = shares[order]
+    @promises[(batch, order)] = max(promised[order] - portions, 0)
+    if portions > 0 {
+      @drops.push(Drop { trip: @trips.size, order, batch, portions })
+    }
+  }
+
+  shares.sum()
+}
+
 pub fn Model.load(edit self, trip: Trip) -> Text {
   earlier = @trips.find_where(row => row.driver == trip.driver and row.reference == trip.reference)
   if earlier is some(id) {
@@ -203,6 +268,7 @@ pub fn Model.load(edit self, trip: Trip) -> Text {
 
   var room = trip.capacity, batches = ids(@batches.size)
   promises_before = copy @promises
+  credits_before = copy @credits
   batches.retain(
     id => @batches[id].owner == trip.kitchen and @batches[id].mealtime == trip.mealtime
   )
@@ -211,23 +277,22 @@ pub fn Model.load(edit self, trip: Trip) -> Text {
   plain = batches.filter(id => @batches[id].diet.is_empty())
   dietary = ids(@orders.size).filter(id => not @orders[id].diet.is_empty())
   regular = ids(@orders.size).filter(id => @orders[id].diet.is_empty())
-  for (cooked, orders) in [(special, dietary), (plain, regular), (special, regular)] {
+  var stops = List<Text>()
+  for round, (cooked, orders) in [(special, dietary), (plain, regular), (special, regular)] {
     for batch in cooked {
       if room == 0 { continue }
-      shares = @share_out(batch, orders)
-      for order in orders.sorted_by(order => (@part_sent(order), order)) {
-        portions = min(shares[order], room)
-        @promises[(batch, order)] = shares[order] - portions
-        room -= portions
-        if portions > 0 {
-          @drops.push(Drop { trip: @trips.size, order, batch, portions })
-        }
+      if trip.stops is none {
+        room -= @load_batch(batch, orders, room)
+      } else if round < 2
+          or (plain.all(id => @ready(id) == 0) and @wants(batch, dietary).sum() == 0) {
+        room -= @route_batch(trip, batch, orders, room, edit stops)
       }
     }
   }
 
   if room == trip.capacity {
     @promises = promises_before
+    @credits = credits_before
     return "ERR nothing"
   }
 
