@@ -1,10 +1,9 @@
 // Choosing a route's stops at one batch, and loading their shares of it.
 import ./batches { Batch }
-import ./diets { Diet }
-import ./drivers
 import ./loading
-import ./orders { Order }
+import ./orders { Need }
 import ./promised { Promised }
+import ./reach { Queued }
 import ./rounds { Round }
 import ./sharing { Demand }
 import ./state { Credits, Promises, State }
@@ -12,15 +11,15 @@ import ./stops { Stops }
 import ./terms { BatchId, Count, LoadId, OrderId }
 import ./turns
 
-// `elsewhere` is what other batches have promised, and `diets` has those of all the waiting orders
-// that the route might serve.
+// `elsewhere` is what other batches have promised, and `queue` has every order that the route might
+// serve.
 pub fn load_from_batch(
   edit state: State,
   load_id: LoadId,
   round: Round,
   batch_id: BatchId,
   elsewhere: Promised,
-  diets: Set<Diet>,
+  queue: [Queued],
   edit stops: Stops,
   edit credits: Credits,
 ) {
@@ -28,7 +27,7 @@ pub fn load_from_batch(
   for id, credit in new_credits { credits[id] = credit }
 
   free = state.batch(batch_id).ready - promises.values().sum(portions => Int(portions))
-  candidates = candidates_for(state, round, batch_id, free, promises, diets, stops)
+  candidates = candidates_for(state, round, batch_id, free, promises, queue, stops)
   served = choose_stops(state, candidates, edit stops)
   room = state.load(load_id).room()
   shares = share_out(state, served, free, room, promises, elsewhere, edit credits)
@@ -48,13 +47,17 @@ fn renewed_promises(
 ) -> (Promises, Credits) {
   batch = state.batch(batch_id)
   earlier = state.promises.get(batch_id) else Promises()
-  var ids = earlier.keys().filter(id => is_waiting_for(state.order(id), round, batch))
-  ids.sort()
-  demands = ids.map(id => Demand {
-    waiting: state.order(id).waiting,
-    promised: earlier.get(id) else 0,
-    credit: credits.get(id) else 0,
-  })
+  var ids = List<OrderId>(), demands = List<Demand>()
+  for id in earlier.keys().sorted() {
+    order = state.order(id)
+    if order.waiting == 0 or not is_offered_to(batch, round, order.need) { continue }
+    ids.push(id)
+    demands.push(Demand {
+      waiting: order.waiting,
+      promised: earlier.get(id) else 0,
+      credit: credits.get(id) else 0,
+    })
+  }
 
   kept = sharing.keep_promises(batch.ready, demands)
   var promises = Promises(), new_credits = Credits()
@@ -66,34 +69,27 @@ fn renewed_promises(
   (promises, new_credits)
 }
 
-fn is_waiting_for(order: Order, round: Round, batch: Batch) -> Bool {
-  order.waiting > 0 and round.serves(order.need.diet) and batch.offer.can_fill(order.need)
+fn is_offered_to(batch: Batch, round: Round, need: Need) -> Bool {
+  round.serves(need.diet) and batch.offer.can_fill(need)
 }
 
-// Returns the orders that the batch has free food or a promise for, oldest first, at shelters that
-// are stops or could become them.
+// Returns the round's waiting orders that the batch suits and has free food or a promise for,
+// oldest first, at shelters that are stops or could become them.
 fn candidates_for(
   state: State,
   round: Round,
   batch_id: BatchId,
   free: Int,
   promises: Promises,
-  diets: Set<Diet>,
+  queue: [Queued],
   stops: Stops,
 ) -> List<OrderId> {
-  // Everyone waits during a pass over the queue, so that's only made for free food that's wanted.
-  if free == 0 {
-    return promises.keys().filter(id => stops.admits(state.order(id).shelter))
-  }
-
-  if not drivers.is_wanted(state, round, batch_id, diets) { return [] }
-
   batch = state.batch(batch_id)
   var ids = List<OrderId>()
-  queue = (batch.offer.mealtime.word(), round is :dietary)
-  for row in state.orders.all_with_key(it => it.waiting_by_kind, queue) {
-    order = row.value()
-    if batch.offer.can_fill(order.need) and stops.admits(order.shelter) { ids.push(row.key()) }
+  for order in queue {
+    if free == 0 and not promises.has(order.id) { continue }
+    if not is_offered_to(batch, round, order.need) or not stops.admits(order.shelter) { continue }
+    if state.order(order.id).waiting > 0 { ids.push(order.id) }
   }
 
   ids

@@ -1,14 +1,14 @@
 // Loading a route, which is a vehicle that only stops at a few shelters.
-import ./diets { Diet }
 import ./drivers { diets_waiting, is_wanted }
 import ./loads { Load, StopLimits, Trip }
 import ./promised { Promised }
+import ./reach { Queued }
 import ./rejection { Rejection }
 import ./rounds { Round }
 import ./route_loading
 import ./state { Credits, State }
 import ./stops { Stops }
-import ./terms { BatchId, LoadId, Mealtime, Name, Reference }
+import ./terms { BatchId, LoadId, Name, Reference }
 
 // Fills a vehicle for a new ref. If it would be empty, the caller has to discard the draft.
 pub fn issue_route(
@@ -18,10 +18,12 @@ pub fn issue_route(
   trip: Trip,
   limits: StopLimits,
 ) -> LoadId {
+  var stops = Stops(limits)
+  queue = reach.orders_in_reach(state, trip.mealtime, stops)
+
   // A driver may ask again and again for food that nobody in reach can eat, so that's refused
   // quickly.
-  var stops = Stops(limits)
-  diets = diets_in_reach(state, trip.mealtime, stops)
+  diets = Set.of(queue.map(order => order.need.diet))
   steps = drivers.loading_steps(state, trip)
   if not steps.any(((round, batch_id)) => is_wanted(state, round, batch_id, diets)) {
     fail Rejection.nothing
@@ -33,7 +35,7 @@ pub fn issue_route(
   var promised = Promised(state, trip.mealtime)
   for round in Round.all {
     if state.load(id).room() == 0 { break }
-    load_round(edit state, id, round, diets, edit stops, edit promised, edit credits)
+    load_round(edit state, id, round, queue, edit stops, edit promised, edit credits)
   }
 
   if state.load(id).portions == 0 { fail Rejection.nothing }
@@ -41,22 +43,12 @@ pub fn issue_route(
   id
 }
 
-fn diets_in_reach(state: State, mealtime: Mealtime, stops: Stops) -> Set<Diet> {
-  var diets = Set<Diet>()
-  for row in state.orders.all_with_key(it => it.waiting_for, mealtime.word()) {
-    order = row.value()
-    if stops.admits(order.shelter) { diets.add(order.need.diet) }
-  }
-
-  diets
-}
-
 // Loads from each of a round's batches, until the vehicle is full.
 fn load_round(
   edit state: State,
   id: LoadId,
   round: Round,
-  diets: Set<Diet>,
+  queue: [Queued],
   edit stops: Stops,
   edit promised: Promised,
   edit credits: Credits,
@@ -70,7 +62,7 @@ fn load_round(
       round,
       batch_id,
       promised,
-      diets,
+      queue,
       edit stops,
       edit credits,
     )

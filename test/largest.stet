@@ -74,9 +74,15 @@ fn best_time(port: net.Port, request: Str, reply: Str) -> Duration {
 fn ask_for_unwanted_food(port: net.Port) {
   _ = send(port, "kitchen/school", List.filled_by(100, i => "READY r{i} {lunch} halal 100"))
   one_pass = best_time(port, "NEEDS {lunch}", "OK 1")
-  refusal = best_time(port, "LOAD poll school {lunch} 100", "ERR nothing")
-  Log.line("NEEDS took {one_pass}, and a refused load took {refusal}")
-  if refusal > one_pass * 10 { panic("a refused load holds everyone up") }
+  for request in [
+    "LOAD poll school {lunch} 100",
+    "ROUTE poll school {lunch} 100 100",
+    "ROUTE poll depot {lunch} 100 100 nowhere",
+  ] {
+    refusal = best_time(port, request, "ERR nothing")
+    Log.line("NEEDS took {one_pass}, and refusing {request} took {refusal}")
+    if refusal > one_pass * 10 { panic("a refused load holds everyone up") }
+  }
 }
 
 // Returns the number of portions that were loaded.
@@ -116,12 +122,27 @@ fn load_beside_promises(port: net.Port) {
   if total(drops, "portions") != 10_000 { panic("promises held a load up") }
 }
 
+// The largest vehicle goes through 100 batches, for the fewest stops and for the most.
+fn route_through_every_batch(port: net.Port) {
+  for stops in [1, 100] {
+    batches = List.filled_by(100, i => "READY r{i} {lunch} halal+nut-free 100")
+    _ = send(port, "kitchen/for-{stops}", batches)
+    started = Clock.monotonic()
+    drops = send(port, "driver/ann", ["ROUTE for-{stops} for-{stops} {lunch} 10000 {stops}"])
+    Log.line("a route with {stops} stops took {Clock.monotonic() - started}")
+    if total(drops, "portions") != 10_000 { panic("a route left with room") }
+    shelters = Set.of(drops.map(drop => drop.words().list()[3]))
+    if shelters.size > stops { panic("a route has too many stops") }
+  }
+}
+
 fn main() {
   program = Env.get("PROGRAM") else panic("PROGRAM isn't set")
   port = settings.port("PORT") else panic("PORT isn't set")
   owners = List.filled_by(shelter_count, i => shelter(i))
     + List.filled_by(mill_count, i => "kitchen/mill-{i}")
-    + ["kitchen/depot", "kitchen/school", "kitchen/hall", "driver/ann"]
+    + ["kitchen/depot", "kitchen/school", "kitchen/hall", "kitchen/for-1", "kitchen/for-100"]
+    + ["driver/ann"]
   tokens = owners.map(owner => "{owner}:{token_of(owner)}").join(",")
   :started(server) = exec.start(
     exec.any_program(program, ["--listen", "127.0.0.1:{port}"]),
@@ -151,6 +172,12 @@ fn main() {
     panic("the needs are wrong")
   }
 
+  shelters = send(port, "driver/ann", ["SHELTERS {lunch}"])
+  if total(shelters, "sent") != arrived or total(shelters, "waiting") != waiting {
+    panic("the shelters' totals are wrong")
+  }
+
   load_beside_promises(port)
+  route_through_every_batch(port)
   if exec.stop(server, :term, 10s) is not :exited(0) { panic("the server didn't stop cleanly") }
 }
