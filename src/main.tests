@@ -141,6 +141,20 @@ test "two drivers who arrive together don't get the same food" {
   })
 }
 
+test "routes and a load that arrive together don't get the same food, or each other's ref" {
+  with_server(() => {
+    order_and_cook()
+    replies = send_together([
+      ("driver/ann", "ROUTE a depot {lunch} 40 1"),
+      ("driver/ann", "LOAD a depot {lunch} 40"),
+      ("driver/bo", "ROUTE a depot {lunch} 40 1 north"),
+    ])
+    expect replies.map(reply => helpers.summary(reply)).sorted()
+      == ["ERR conflict", "north regular 20", "north regular 40"]
+    expect has_counts("waiting=40 traveling=60 delivered=0 canceled=0")
+  })
+}
+
 test "of receipts that race for one drop, only one is counted" {
   with_server(() => {
     order_and_cook()
@@ -190,7 +204,7 @@ test "a write that can't be saved isn't confirmed, or seen by a read" {
 test "whatever fails, a confirmed load is kept, and a retry loads the vehicle once" {
   with_server(() => {
     order_and_cook()
-    request = "LOAD a depot {lunch} 40"
+    request = each("LOAD a depot {lunch} 40", "ROUTE a depot {lunch} 40 1 north")
     reply = simulate(() => send("driver/ann", request))
     if reply.starts_with("OK 1") { expect send("driver/ann", "DROPS") == reply }
 
