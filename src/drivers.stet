@@ -1,9 +1,10 @@
 // What a driver can do, which is to have a vehicle loaded.
 import ./batches { Batch }
+import ./books { are_drops_booked, do_totals_add_up }
 import ./diets { Diet }
 import ./facts {
   are_counts_kept, has_nothing_for, is_dietary, is_for_trip, is_last_resort, is_special,
-  is_spent_in, only_sends_food, ready_in, room_in, wants_in,
+  is_spent_in, is_step, keeps_to, only_sends_food, ready_in, room_in, saves_special_meals, wants_in,
 }
 import ./loading
 import ./loads { Load, Trip }
@@ -13,7 +14,7 @@ import ./rejection { Rejection }
 import ./rounds { Round }
 import ./routes
 import ./state { Credits, Promises, State }
-import ./terms { BatchId, DropId, LoadId, Mealtime, Name, OrderId, Reference }
+import ./terms { BatchId, LoadId, Mealtime, Name, OrderId, Reference }
 
 // Fills a vehicle from a kitchen's batches. A repeat gets the id of the first load.
 pub fn issue_load(edit state: State, driver: Name, reference: Reference, trip: Trip) -> LoadId {
@@ -27,6 +28,12 @@ pub fn issue_load(edit state: State, driver: Name, reference: Reference, trip: T
   claim if succeeds {
     identical(state, old state)
       or ((old state).loads.row(result) is none and only_sends_food(old state, state, result))
+  }
+
+  // The proofs of the store's rules rest on these.
+  claim if succeeds { are_drops_booked(old state, state) }
+  claim if succeeds { do_totals_add_up(old state, state) } by {
+    books.booked_drops_add_up(old state, state)
   }
 
   // A ref that the driver has used changes nothing, and is accepted just if the details match.
@@ -50,6 +57,11 @@ pub fn issue_load(edit state: State, driver: Name, reference: Reference, trip: T
   }
 
   claim if trip.stop_limits is none and fails Rejection.nothing { has_nothing_for(old state, trip) }
+
+  // A route has drops for no more shelters than its limit, and none for one that it can't reach.
+  claim if succeeds and (old state).loads.row(result) is none and trip.stop_limits is some(limits) {
+    keeps_to(old state, state, limits)
+  }
 
   // No special meal goes to a regular order if somebody needs it, or if regular food would do.
   claim if succeeds { saves_special_meals(old state, state, trip) }
@@ -100,7 +112,7 @@ pub fn issue_load(edit state: State, driver: Name, reference: Reference, trip: T
   for at, (round, batch_id) in steps {
     invariant state.loads.row(id) is some(load)
       and (load.driver, load.reference, load.trip) == (driver, reference, trip)
-    invariant only_sends_food(old state, state, id)
+    invariant only_sends_food(old state, state, id) and are_drops_booked(old state, state)
     invariant promised.mealtime == trip.mealtime and promised.is_current(state, left_out: none)
     invariant saves_special_meals(old state, state, trip)
     invariant room_in(state, id) == 0
@@ -154,18 +166,6 @@ pub fn issue_load(edit state: State, driver: Name, reference: Reference, trip: T
   id
 }
 
-// Whether each new drop of special meals for a regular order was a last resort.
-spec fn saves_special_meals(before: State, after: State, trip: Trip) -> Bool {
-  every id: DropId {
-    if before.drops.row(id) is none
-        and after.drops.row(id) is some(drop)
-        and is_special(after, drop.batch)
-        and not is_dietary(after, drop.order) {
-      is_last_resort(after, drop.batch, trip)
-    }
-  }
-}
-
 // Whether a batch has food that suits one of these diets, in this round.
 pub fn is_wanted(state: State, round: Round, batch_id: BatchId, diets: Set<Diet>) -> Bool {
   batch = state.batch(batch_id)
@@ -173,7 +173,7 @@ pub fn is_wanted(state: State, round: Round, batch_id: BatchId, diets: Set<Diet>
 }
 
 // The diets that are waiting tell whether a batch is spent, with no further pass over the queue.
-proof fn waiting_diets_decide(
+pub proof fn waiting_diets_decide(
   state: State,
   trip: Trip,
   round: Round,
@@ -243,12 +243,6 @@ pub fn loading_steps(state: State, trip: Trip) -> List<(Round, BatchId)> {
   special.map(id => (Round.dietary, id))
     + regular.map(id => (Round.regular, id))
     + special.map(id => (Round.spare, id))
-}
-
-spec fn is_step(state: State, trip: Trip, round: Round, id: BatchId) -> Bool {
-  is_for_trip(state, id, trip)
-    and ready_in(state, id) > 0
-    and is_special(state, id) == (round is not :regular)
 }
 
 // Every order that a batch suits is in one of that batch's rounds.

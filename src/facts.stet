@@ -1,8 +1,9 @@
 // The words that claims use to describe the stored data. None of this runs.
-import ./loads { Trip }
+import ./loads { StopLimits, Trip }
 import ./rounds { Round }
 import ./state { State }
-import ./terms { BatchId, Count, DropId, LoadId, Mealtime, OrderId }
+import ./stops { Stops }
+import ./terms { BatchId, Count, DropId, LoadId, Mealtime, Name, OrderId }
 
 pub spec fn waiting_in(state: State, id: OrderId) -> Count { state.orders.row(id)?.waiting else 0 }
 pub spec fn ready_in(state: State, id: BatchId) -> Count { state.batches.row(id)?.ready else 0 }
@@ -94,6 +95,25 @@ pub spec fn is_last_resort(state: State, batch_id: BatchId, trip: Trip) -> Bool 
     }
 }
 
+// Whether each new drop of special meals for a regular order was a last resort.
+pub spec fn saves_special_meals(before: State, after: State, trip: Trip) -> Bool {
+  every id: DropId {
+    if before.drops.row(id) is none
+        and after.drops.row(id) is some(drop)
+        and is_special(after, drop.batch)
+        and not is_dietary(after, drop.order) {
+      is_last_resort(after, drop.batch, trip)
+    }
+  }
+}
+
+// Whether a batch has food for a trip, and is one of this round's.
+pub spec fn is_step(state: State, trip: Trip, round: Round, id: BatchId) -> Bool {
+  is_for_trip(state, id, trip)
+    and ready_in(state, id) > 0
+    and is_special(state, id) == (round is not :regular)
+}
+
 pub spec fn may_carry(state: State, load_id: LoadId, batch_id: BatchId) -> Bool {
   state.loads.row(load_id) is some(load) and is_for_trip(state, batch_id, load.trip)
 }
@@ -171,4 +191,37 @@ pub spec fn only_sends_food(before: State, after: State, load_id: LoadId) -> Boo
     and drops_are_kept
     and load_is_kept
     and after.loads.differs_only_at(before.loads, load_id)
+}
+
+pub spec fn is_at_stop(state: State, stops: Stops, id: OrderId) -> Bool {
+  state.orders.row(id) is some(order) and stops.shelters.has(order.shelter)
+}
+
+// Whether an order's shelter is a stop, or could still become one.
+pub spec fn is_admitted(state: State, stops: Stops, id: OrderId) -> Bool {
+  state.orders.row(id) is some(order) and stops.admits(order.shelter)
+}
+
+// Whether each new drop is for one of these shelters.
+pub spec fn only_drops_at(before: State, after: State, shelters: Set<Name>) -> Bool {
+  every id: DropId {
+    if before.drops.row(id) is none and after.drops.row(id) is some(drop) {
+      shelters.has(drop.route.shelter)
+    }
+  }
+}
+
+// Whether the new drops are for no more shelters than the limit, and only for reachable ones.
+pub spec fn keeps_to(before: State, after: State, limits: StopLimits) -> Bool {
+  any shelters: Set<Name> {
+    shelters.size <= limits.most
+      and (limits.reachable is not some(names) or every shelter in shelters { names.has(shelter) })
+      and only_drops_at(before, after, shelters)
+  }
+}
+
+pub spec fn are_distinct(ids: [OrderId]) -> Bool {
+  every j in 0..ids.size {
+    every i in 0..j { ids[i] != ids[j] }
+  }
 }

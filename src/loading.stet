@@ -1,4 +1,5 @@
 // Sharing out one batch, and putting the shares on a vehicle.
+import ./books { are_drops_booked }
 import ./facts {
   adds_drops_of, are_counts_kept, is_cooked_for, is_further_behind, is_served_in, is_spent_in,
   may_carry, only_sends_food, promised_in, ready_in, room_in, sent_since, suits, waiting_in,
@@ -52,7 +53,7 @@ pub fn load_from_batch(
 
   // What's sent is from this batch and on this vehicle, and other batches keep their promises.
   claim adds_drops_of(old state, state, load_id, round, batch_id)
-  claim only_sends_food(old state, state, load_id)
+  claim only_sends_food(old state, state, load_id) and are_drops_booked(old state, state)
   claim state.promises.differs_only_at(old state.promises, batch_id)
   claim state.batches.differs_only_at(old state.batches, batch_id)
 
@@ -156,7 +157,8 @@ pub fn load_shares(
   }
 
   claim adds_drops_of(old state, state, load_id, round, batch_id)
-  claim only_sends_food(old state, state, load_id)
+  claim are_drops_for(old state, state, shares)
+  claim only_sends_food(old state, state, load_id) and are_drops_booked(old state, state)
   claim state.batches.differs_only_at(old state.batches, batch_id)
   claim room_in(state, load_id) < room_in(old state, load_id) or are_counts_kept(old state, state)
   claim if room_in(state, load_id) > 0 {
@@ -185,7 +187,8 @@ pub fn load_shares(
     }
 
     invariant adds_drops_of(old state, state, load_id, round, batch_id)
-    invariant only_sends_food(old state, state, load_id)
+    invariant are_drops_for(old state, state, shares)
+    invariant only_sends_food(old state, state, load_id) and are_drops_booked(old state, state)
     invariant state.batches.differs_only_at(old state.batches, batch_id)
     invariant room < room_in(old state, load_id) or are_counts_kept(old state, state)
     invariant room == 0 or promises.is_empty()
@@ -201,6 +204,16 @@ pub fn load_shares(
   }
 
   promises
+}
+
+// Whether each new drop goes to the shelter of an order that has a share.
+spec fn are_drops_for(before: State, after: State, shares: [(OrderId, Count)]) -> Bool {
+  every id: DropId {
+    if before.drops.row(id) is none and after.drops.row(id) is some(drop) {
+      shares.any(share => share.0 == drop.order)
+        and before.orders.row(drop.order)?.shelter == drop.route.shelter
+    }
+  }
 }
 
 // Returns a round's waiting orders that a batch suits, oldest first, each with its share, and then

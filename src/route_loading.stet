@@ -1,9 +1,14 @@
 // Choosing a route's stops at one batch, and loading their shares of it.
 import ./batches { Batch }
+import ./books { are_drops_booked }
+import ./facts {
+  adds_drops_of, are_distinct, is_admitted, is_at_stop, is_cooked_for, may_carry, only_drops_at,
+  only_sends_food, waiting_in, wants_in,
+}
 import ./loading
 import ./orders { Need }
 import ./promised { Promised }
-import ./reach { Queued }
+import ./reach { Queued, is_queue_for }
 import ./rounds { Round }
 import ./sharing { Demand }
 import ./state { Credits, Promises, State }
@@ -23,6 +28,19 @@ pub fn load_from_batch(
   edit stops: Stops,
   edit credits: Credits,
 ) {
+  proved require may_carry(state, load_id, batch_id)
+  proved require is_cooked_for(state, batch_id, elsewhere.mealtime)
+  proved require elsewhere.is_current(state, left_out: batch_id)
+  proved require is_queue_for(state, elsewhere.mealtime, stops, queue)
+
+  // What's sent is from this batch, on this vehicle and for a stop, and other batches keep their
+  // promises.
+  claim stops.follows(old stops) and only_drops_at(old state, state, stops.shelters)
+  claim adds_drops_of(old state, state, load_id, round, batch_id)
+  claim only_sends_food(old state, state, load_id) and are_drops_booked(old state, state)
+  claim state.promises.differs_only_at(old state.promises, batch_id)
+  claim state.batches.differs_only_at(old state.batches, batch_id)
+
   (promises, new_credits) = renewed_promises(state, round, batch_id, credits)
   for id, credit in new_credits { credits[id] = credit }
 
@@ -84,9 +102,23 @@ fn candidates_for(
   queue: [Queued],
   stops: Stops,
 ) -> List<OrderId> {
+  proved require state.batches.row(batch_id) is some(row)
+    and is_queue_for(state, row.offer.mealtime, stops, queue)
+  claim are_distinct(result)
+  claim every id: OrderId {
+    result.has(id) == is_candidate(state, round, batch_id, free, promises, stops, id)
+  }
+
   batch = state.batch(batch_id)
   var ids = List<OrderId>()
-  for order in queue {
+  for at, order in queue {
+    invariant are_distinct(ids)
+    invariant every id: OrderId {
+      ids.has(id)
+        == (is_candidate(state, round, batch_id, free, promises, stops, id)
+          and queue[..at].any(done => done.id == id))
+    }
+
     if free == 0 and not promises.has(order.id) { continue }
     if not is_offered_to(batch, round, order.need) or not stops.admits(order.shelter) { continue }
     if state.order(order.id).waiting > 0 { ids.push(order.id) }
@@ -95,13 +127,54 @@ fn candidates_for(
   ids
 }
 
+spec fn is_candidate(
+  state: State,
+  round: Round,
+  batch_id: BatchId,
+  free: Int,
+  promises: Promises,
+  stops: Stops,
+  id: OrderId,
+) -> Bool {
+  wants_in(state, round, batch_id, id)
+    and is_admitted(state, stops, id)
+    and (free != 0 or promises.has(id))
+}
+
 // Makes stops of the least served orders' shelters, and returns the orders that are at a stop.
 fn choose_stops(state: State, candidates: [OrderId], edit stops: Stops) -> List<OrderId> {
-  for id in turns.least_served_first(state, candidates) {
+  proved require are_distinct(candidates) and every id in candidates { waiting_in(state, id) > 0 }
+  claim stops.follows(old stops) and are_distinct(result)
+  claim every id: OrderId {
+    result.has(id) == (candidates.has(id) and is_at_stop(state, stops, id))
+  }
+
+  // A candidate is only left out if the limit has been reached.
+  claim every id in candidates {
+    is_at_stop(state, stops, id) == is_admitted(state, stops, id)
+  }
+
+  in_order = turns.least_served_first(state, candidates)
+  for at, id in in_order {
+    invariant stops.follows(old stops)
+    invariant every done in in_order[..at] {
+      is_at_stop(state, stops, done) == is_admitted(state, stops, done)
+    }
+
     stops.add_if_admitted(state.order(id).shelter)
   }
 
-  candidates.filter(id => stops.shelters.has(state.order(id).shelter))
+  var served = List<OrderId>()
+  for at, id in candidates {
+    invariant are_distinct(served)
+    invariant every other: OrderId {
+      served.has(other) == (candidates[..at].has(other) and is_at_stop(state, stops, other))
+    }
+
+    if stops.shelters.has(state.order(id).shelter) { served.push(id) }
+  }
+
+  served
 }
 
 // Shares the free food and these orders' promises among them, or as much of that as fits.
@@ -114,6 +187,8 @@ fn share_out(
   elsewhere: Promised,
   edit credits: Credits,
 ) -> List<(OrderId, Count)> {
+  claim result.size == served.size and every i, id in served { result[i].0 == id }
+
   demands = served.map(id => Demand {
     waiting: state.order(id).waiting,
     promised: promises.get(id) else 0,

@@ -175,50 +175,22 @@ pub State is saved_state.Stored {
       tx.keeps_rule("a drop only changes by getting its one receipt", receipts_are_final)
     proved require kept_receipts_are_final
 
-    traveling_adds_up = after.drops.totals_match(
-      before.drops,
-      drop => drop.order,
-      drop => if drop.arrived is none { drop.portions } else { 0 },
-      after.orders,
-      before.orders,
-      order => order.traveling,
-    )
+    traveling_adds_up = does_traveling_add_up(before, after)
     kept_traveling_adds_up =
       tx.keeps_rule("what's traveling is the drops that have no receipt", traveling_adds_up)
     proved require kept_traveling_adds_up
 
-    delivered_adds_up = after.drops.totals_match(
-      before.drops,
-      drop => drop.order,
-      drop => drop.arrived else 0,
-      after.orders,
-      before.orders,
-      order => order.delivered,
-    )
+    delivered_adds_up = does_delivered_add_up(before, after)
     kept_delivered_adds_up =
       tx.keeps_rule("what's delivered is the sum of the receipts", delivered_adds_up)
     proved require kept_delivered_adds_up
 
-    batches_add_up = after.drops.totals_match(
-      before.drops,
-      drop => drop.batch,
-      drop => drop.portions,
-      after.batches,
-      before.batches,
-      batch => batch.loaded,
-    )
+    batches_add_up = do_batches_add_up(before, after)
     kept_batches_add_up =
       tx.keeps_rule("every portion in a drop was taken from its batch", batches_add_up)
     proved require kept_batches_add_up
 
-    loads_add_up = after.drops.totals_match(
-      before.drops,
-      drop => drop.load,
-      drop => drop.portions,
-      after.loads,
-      before.loads,
-      load => load.portions,
-    )
+    loads_add_up = do_loads_add_up(before, after)
     kept_loads_add_up =
       tx.keeps_rule("every portion in a drop counts against its vehicle", loads_add_up)
     proved require kept_loads_add_up
@@ -244,4 +216,49 @@ fn State.is_on_its_trip(self, drop: Drop) -> Bool {
   batch = @batches.get(drop.batch) else return false
   load = @loads.get(drop.load) else return false
   batch.kitchen == load.trip.kitchen and batch.offer.mealtime == load.trip.mealtime
+}
+
+// These four are functions of their own so that a load can claim them (see books.stet).
+pub fn does_traveling_add_up(before: State, after: State) -> Bool {
+  after.drops.totals_match(
+    before.drops,
+    drop => drop.order,
+    drop => if drop.arrived is none { drop.portions } else { 0 },
+    after.orders,
+    before.orders,
+    order => order.traveling,
+  )
+}
+
+pub fn does_delivered_add_up(before: State, after: State) -> Bool {
+  after.drops.totals_match(
+    before.drops,
+    drop => drop.order,
+    drop => drop.arrived else 0,
+    after.orders,
+    before.orders,
+    order => order.delivered,
+  )
+}
+
+pub fn do_batches_add_up(before: State, after: State) -> Bool {
+  after.drops.totals_match(
+    before.drops,
+    drop => drop.batch,
+    drop => drop.portions,
+    after.batches,
+    before.batches,
+    batch => batch.loaded,
+  )
+}
+
+pub fn do_loads_add_up(before: State, after: State) -> Bool {
+  after.drops.totals_match(
+    before.drops,
+    drop => drop.load,
+    drop => drop.portions,
+    after.loads,
+    before.loads,
+    load => load.portions,
+  )
 }

@@ -3,6 +3,8 @@ import ./loads { StopLimits }
 import ./terms { Name }
 
 pub type Stops { pub readonly limits: StopLimits, pub readonly shelters: Set<Name> = Set() }
+  claim @shelters.size <= @limits.most
+  claim @limits.reachable is not some(names) or every shelter in @shelters { names.has(shelter) }
 
 pub fn Stops.new(limits: StopLimits) -> Stops { Stops { limits } }
 
@@ -16,5 +18,18 @@ fn Stops.can_reach(self, shelter: Name) -> Bool {
 }
 
 pub fn Stops.add_if_admitted(edit self, shelter: Name) {
+  claim @follows(old self) and @shelters.has(shelter) == @admits(shelter)
+
   if @admits(shelter) { @shelters.add(shelter) }
+}
+
+// Whether these are the same route's stops later on. A stop stays, and so does a refusal.
+pub spec fn Stops.follows(self, earlier: Stops) -> Bool {
+  @limits == earlier.limits
+    and (every shelter: Name {
+      if earlier.shelters.has(shelter) { @shelters.has(shelter) }
+    })
+    and every shelter: Name {
+      if @admits(shelter) { earlier.admits(shelter) }
+    }
 }
