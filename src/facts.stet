@@ -1,7 +1,7 @@
 // The words that claims use to describe the stored data. None of this runs.
 import ./loads { StopLimits, Trip }
 import ./rounds { Round }
-import ./state { State }
+import ./state { Promises, State }
 import ./stops { Stops }
 import ./terms { BatchId, Count, DropId, LoadId, Mealtime, Name, OrderId }
 
@@ -217,6 +217,33 @@ pub spec fn keeps_to(before: State, after: State, limits: StopLimits) -> Bool {
     shelters.size <= limits.most
       and (limits.reachable is not some(names) or every shelter in shelters { names.has(shelter) })
       and only_drops_at(before, after, shelters)
+  }
+}
+
+pub spec fn total_of(promises: Promises) -> Int { promises.values().sum(portions => Int(portions)) }
+
+// The part of a batch's promise that an order of this round still needs.
+pub spec fn owed_in(state: State, round: Round, batch_id: BatchId, id: OrderId) -> Int {
+  if not wants_in(state, round, batch_id, id) { return 0 }
+  min(promised_in(state, batch_id, id), waiting_in(state, id))
+}
+
+// Whether a batch has enough ready for all that it has promised in a round.
+pub spec fn can_keep_promises(state: State, round: Round, batch_id: BatchId) -> Bool {
+  any promises: Promises {
+    total_of(promises) <= ready_in(state, batch_id) and every id: OrderId {
+      if is_served_in(state, round, id) {
+        promised_in(state, batch_id, id) == (promises.get(id) else 0)
+      }
+    }
+  }
+}
+
+pub spec fn makes_no_promise(before: State, after: State) -> Bool {
+  every batch_id: BatchId {
+    every id: OrderId {
+      promised_in(after, batch_id, id) <= promised_in(before, batch_id, id)
+    }
   }
 }
 

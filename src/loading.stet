@@ -167,6 +167,14 @@ pub fn load_shares(
       and every (id, share) in shares { waiting_in(state, id) == waiting_in(old state, id) - share }
   }
 
+  // If they all fit, they all go.
+  claim room_in(state, load_id)
+    == max(room_in(old state, load_id) - shares.sum(share => share.1), 0)
+  claim if shares.sum(share => share.1) <= room_in(old state, load_id) {
+    result.is_empty()
+      and ready_in(state, batch_id) == ready_in(old state, batch_id) - shares.sum(share => share.1)
+  }
+
   var room = state.load(load_id).room(), promises = Promises()
   for at, (order_id, share) in shares {
     invariant every other in shares { suits(state, batch_id, other.0) }
@@ -191,10 +199,12 @@ pub fn load_shares(
     invariant only_sends_food(old state, state, load_id) and are_drops_booked(old state, state)
     invariant state.batches.differs_only_at(old state.batches, batch_id)
     invariant room < room_in(old state, load_id) or are_counts_kept(old state, state)
-    invariant room == 0 or promises.is_empty()
-    invariant room == 0
-      or ready_in(state, batch_id)
-        == ready_in(old state, batch_id) - shares[..at].sum(done => done.1)
+    invariant room == max(room_in(old state, load_id) - shares[..at].sum(done => done.1), 0)
+    invariant if shares[..at].sum(done => done.1) <= room_in(old state, load_id) {
+      promises.is_empty()
+        and ready_in(state, batch_id)
+          == ready_in(old state, batch_id) - shares[..at].sum(done => done.1)
+    }
 
     portions = min(share, room)
     if portions > 0 { dispatch(edit state, load_id, batch_id, order_id, portions) }

@@ -2,8 +2,9 @@
 import ./batches { Batch }
 import ./books { are_drops_booked }
 import ./facts {
-  adds_drops_of, are_distinct, is_admitted, is_at_stop, is_cooked_for, may_carry, only_drops_at,
-  only_sends_food, waiting_in, wants_in,
+  adds_drops_of, are_distinct, can_keep_promises, is_admitted, is_at_stop, is_cooked_for,
+  is_served_in, may_carry, only_drops_at, only_sends_food, owed_in, promised_in, ready_in, room_in,
+  sent_since, total_of, waiting_in, wants_in,
 }
 import ./loading
 import ./orders { Need }
@@ -33,6 +34,29 @@ pub fn load_from_batch(
   proved require elsewhere.is_current(state, left_out: batch_id)
   proved require is_queue_for(state, elsewhere.mealtime, stops, queue)
 
+  // Only orders at stops are sent any. What they're sent comes off their promises, once those are
+  // up to date, and nothing else does. The batch still has the food for all that are left.
+  spec renewed = renewed_promises(old state, round, batch_id, old credits).0
+  claim every id: OrderId {
+    sent_since(old state, state, id) == 0
+      or (wants_in(old state, round, batch_id, id) and is_at_stop(old state, stops, id))
+  }
+
+  claim every id: OrderId {
+    promised_in(state, batch_id, id)
+      == if is_served_in(old state, round, id) {
+        max((renewed.get(id) else 0) - sent_since(old state, state, id), 0)
+      } else {
+        promised_in(old state, batch_id, id)
+      }
+  }
+
+  claim every id: OrderId {
+    promised_in(state, batch_id, id) <= promised_in(old state, batch_id, id)
+  }
+
+  claim can_keep_promises(state, round, batch_id)
+
   // What's sent is from this batch, on this vehicle and for a stop, and other batches keep their
   // promises.
   claim stops.follows(old stops) and only_drops_at(old state, state, stops.shelters)
@@ -52,7 +76,23 @@ pub fn load_from_batch(
 
   in_order = turns.in_loading_order(state, shares)
   _ = loading.load_shares(edit state, load_id, round, batch_id, in_order)
-  loading.replace_promises(edit state, round, batch_id, promises_left(promises, shares))
+  prove every (id, share) in shares { sent_since(old state, state, id) == share }
+  prove every id: OrderId { served.has(id) or sent_since(old state, state, id) == 0 }
+  prove every id: OrderId {
+    is_served_in(state, round, id) == is_served_in(old state, round, id)
+  }
+
+  left = promises_left(promises, shares)
+  prove every id: OrderId {
+    (left.get(id) else 0) == max((promises.get(id) else 0) - sent_since(old state, state, id), 0)
+  }
+
+  prove total_of(left) == ready_in(state, batch_id) - (free - unpromised_part(shares, promises))
+  spec kept = left
+  loading.replace_promises(edit state, round, batch_id, left)
+  prove every id: OrderId {
+    if is_served_in(state, round, id) { promised_in(state, batch_id, id) == (kept.get(id) else 0) }
+  }
 }
 
 // Returns a batch's promises for one round, once they're up to date, and then the new credits of
@@ -63,10 +103,29 @@ fn renewed_promises(
   batch_id: BatchId,
   credits: Credits,
 ) -> (Promises, Credits) {
+  // None is for more than is still owed, and none is for less unless they take all of the batch.
+  claim total_of(result.0) <= ready_in(state, batch_id)
+  claim every id, portions in result.0 { 0 < portions <= owed_in(state, round, batch_id, id) }
+  claim total_of(result.0) == ready_in(state, batch_id) or every id: OrderId {
+    (result.0.get(id) else 0) == owed_in(state, round, batch_id, id)
+  }
+
   batch = state.batch(batch_id)
   earlier = state.promises.get(batch_id) else Promises()
   var ids = List<OrderId>(), demands = List<Demand>()
-  for id in earlier.keys().sorted() {
+  holders = earlier.keys().sorted()
+  prove are_distinct(holders) and every id: OrderId { holders.has(id) == earlier.has(id) }
+  for at, id in holders {
+    invariant are_distinct(ids) and ids.size == demands.size
+    invariant every other: OrderId {
+      ids.has(other) == (holders[..at].has(other) and wants_in(state, round, batch_id, other))
+    }
+
+    invariant every i, other in ids {
+      demands[i].waiting == waiting_in(state, other)
+        and demands[i].promised == promised_in(state, batch_id, other)
+    }
+
     order = state.order(id)
     if order.waiting == 0 or not is_offered_to(batch, round, order.need) { continue }
     ids.push(id)
@@ -80,6 +139,10 @@ fn renewed_promises(
   kept = sharing.keep_promises(batch.ready, demands)
   var promises = Promises(), new_credits = Credits()
   for i, id in ids {
+    invariant total_of(promises) == kept.shares[..i].sum()
+    invariant every j in 0..i { (promises.get(ids[j]) else 0) == kept.shares[j] }
+    invariant every other, portions in promises { portions > 0 and ids[..i].has(other) }
+
     if kept.shares[i] > 0 { promises[id] = Count(kept.shares[i]) }
     new_credits[id] = kept.credits[i]
   }
@@ -187,7 +250,13 @@ fn share_out(
   elsewhere: Promised,
   edit credits: Credits,
 ) -> List<(OrderId, Count)> {
+  proved require free >= 0
+    and every id in served { (promises.get(id) else 0) <= waiting_in(state, id) }
   claim result.size == served.size and every i, id in served { result[i].0 == id }
+
+  // The shares all fit, and what they take beyond their own promises is free food.
+  claim result.sum(share => share.1) <= room
+  claim 0 <= unpromised_part(result, promises) <= free
 
   demands = served.map(id => Demand {
     waiting: state.order(id).waiting,
@@ -200,13 +269,66 @@ fn share_out(
   allotment = sharing.share_batch(Count(amount), demands)
   for i, id in served { credits[id] = allotment.credits[i] }
 
-  List.filled_by(served.size, i => (served[i], Count(allotment.shares[i])))
+  shares = List.filled_by(served.size, i => (served[i], Count(allotment.shares[i])))
+  spec promised = demands.sum(demand => Int(demand.promised))
+  prove demands.sum(demand => min(demand.promised, demand.waiting)) == promised
+  prove shares.sum(share => share.1) == allotment.shares.sum()
+  prove shares.sum(share => promises.get(share.0) else 0) == promised
+  prove if promised > amount {
+    every (id, share) in shares { share <= (promises.get(id) else 0) }
+  }
+
+  prove if promised > amount { unpromised_part(shares, promises) == 0 }
+  prove if promised <= amount {
+    every (id, share) in shares { share >= (promises.get(id) else 0) }
+  }
+
+  prove if promised <= amount {
+    unpromised_part(shares, promises) == allotment.shares.sum() - promised
+  }
+
+  shares
+}
+
+// What these shares take beyond their orders' promises.
+spec fn unpromised_part(shares: [(OrderId, Count)], promises: Promises) -> Int {
+  shares.sum(share => max(share.1 - (promises.get(share.0) else 0), 0))
 }
 
 // What an order is sent comes off its promise.
 fn promises_left(promises: Promises, shares: [(OrderId, Count)]) -> Promises {
+  proved require every j in 0..shares.size {
+    every i in 0..j { shares[i].0 != shares[j].0 }
+  }
+
+  claim every (id, share) in shares {
+    (result.get(id) else 0) == max((promises.get(id) else 0) - share, 0)
+  }
+
+  claim every id: OrderId {
+    shares.any(share => share.0 == id) or result.get(id) == promises.get(id)
+  }
+
+  claim every id, _ in result { promises.has(id) }
+  claim total_of(result)
+    == total_of(promises) - shares.sum(share => share.1) + unpromised_part(shares, promises)
+
   var left = copy promises
-  for (id, share) in shares {
+  for at, (id, share) in shares {
+    invariant every done in shares[..at] {
+      (left.get(done.0) else 0) == max((promises.get(done.0) else 0) - done.1, 0)
+    }
+
+    invariant every other: OrderId {
+      shares[..at].any(done => done.0 == other) or left.get(other) == promises.get(other)
+    }
+
+    invariant every other, _ in left { promises.has(other) }
+    invariant total_of(left)
+      == total_of(promises)
+        - shares[..at].sum(done => done.1)
+        + unpromised_part(shares[..at], promises)
+
     promise = left.get(id) else 0
     if promise > share { left[id] = promise - share } else { left.swap_remove(id) }
   }

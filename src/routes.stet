@@ -2,8 +2,8 @@
 import ./drivers { diets_waiting, is_wanted }
 import ./books { are_drops_booked }
 import ./facts {
-  is_for_trip, is_last_resort, is_spent_in, is_step, keeps_to, only_drops_at, only_sends_food,
-  room_in, saves_special_meals,
+  is_for_trip, is_last_resort, is_spent_in, is_step, keeps_to, makes_no_promise, only_drops_at,
+  only_sends_food, room_in, saves_special_meals,
 }
 import ./loads { Load, StopLimits, Trip }
 import ./promised { Promised }
@@ -37,6 +37,7 @@ pub fn issue_route(
   claim succeeds or fails Rejection.nothing
   claim if succeeds { keeps_to(old state, state, limits) }
   claim if succeeds { saves_special_meals(old state, state, trip) }
+  claim makes_no_promise(old state, state)
 
   var stops = Stops(limits)
   queue = reach.orders_in_reach(state, trip.mealtime, stops)
@@ -60,7 +61,7 @@ pub fn issue_route(
     invariant stops.limits == limits and only_drops_at(old state, state, stops.shelters)
     invariant promised.mealtime == trip.mealtime and promised.is_current(state, left_out: none)
     invariant is_queue_for(state, trip.mealtime, stops, queue)
-    invariant saves_special_meals(old state, state, trip)
+    invariant saves_special_meals(old state, state, trip) and makes_no_promise(old state, state)
 
     if state.load(id).room() == 0 { break }
     load_round(edit state, id, trip, round, queue, edit stops, edit promised, edit credits)
@@ -89,7 +90,7 @@ fn load_round(
   claim is_queue_for(state, trip.mealtime, stops, queue)
   claim only_sends_food(old state, state, id) and are_drops_booked(old state, state)
   claim stops.follows(old stops) and only_drops_at(old state, state, stops.shelters)
-  claim saves_special_meals(old state, state, trip)
+  claim saves_special_meals(old state, state, trip) and makes_no_promise(old state, state)
 
   batch_ids = batches_of_round(state, trip, round)
   for batch_id in batch_ids {
@@ -97,7 +98,7 @@ fn load_round(
     invariant is_queue_for(state, trip.mealtime, stops, queue)
     invariant only_sends_food(old state, state, id) and are_drops_booked(old state, state)
     invariant stops.follows(old stops) and only_drops_at(old state, state, stops.shelters)
-    invariant saves_special_meals(old state, state, trip)
+    invariant saves_special_meals(old state, state, trip) and makes_no_promise(old state, state)
 
     if state.load(id).room() == 0 { break }
     promised.subtract(state, batch_id)  // That leaves what the other batches have promised.

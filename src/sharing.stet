@@ -108,8 +108,17 @@ fn top_up(supply: Count, shares: [Int], limits: [Int], edit credits: List<Int>) 
 
 // Returns what's kept of each order's promise, which is the first step of `share_batch`.
 pub fn keep_promises(ready: Count, demands: [Demand]) -> Allotment {
+  claim result.shares.size == demands.size and result.credits.size == demands.size
+  spec promised = demands.sum(demand => owed(demand))
+  claim result.shares.sum() == min(ready, promised)
+  claim every i, demand in demands {
+    0 <= result.shares[i] <= owed(demand)
+      and is_fair(result.shares[i], ready, owed(demand), promised)
+  }
+
   var credits = demands.map(demand => demand.credit)
   promises = demands.map(demand => Int(min(demand.promised, demand.waiting)))
+  prove promises.sum() == promised
   shares = in_proportion(ready, promises, edit credits)
   Allotment { shares, credits }
 }
@@ -147,6 +156,10 @@ pub fn share_batch(ready: Count, demands: [Demand]) -> Allotment {
   spec unmet = demands.sum(demand => unpromised(demand))
   claim if promised > ready {
     every i in 0..demands.size { is_fair(result.shares[i], ready, owed(demands[i]), promised) }
+  }
+
+  claim if promised > ready {
+    every i in 0..demands.size { result.shares[i] <= owed(demands[i]) }
   }
 
   claim if promised <= ready < promised + unmet {
