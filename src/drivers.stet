@@ -3,8 +3,9 @@ import ./batches { Batch }
 import ./books { are_drops_booked, do_totals_add_up }
 import ./diets { Diet }
 import ./facts {
-  are_counts_kept, has_nothing_for, is_dietary, is_for_trip, is_last_resort, is_special,
-  is_spent_in, is_step, keeps_to, only_sends_food, ready_in, room_in, saves_special_meals, wants_in,
+  are_counts_kept, has_nothing_for, has_nothing_in_reach, is_dietary, is_for_trip, is_last_resort,
+  is_special, is_spent_in, is_step, keeps_to, leaves_nothing_for_stops, makes_no_promise,
+  only_sends_food, ready_in, room_in, saves_special_meals, wants_in,
 }
 import ./loading
 import ./loads { Load, Trip }
@@ -62,6 +63,18 @@ pub fn issue_load(edit state: State, driver: Name, reference: Reference, trip: T
   claim if succeeds and (old state).loads.row(result) is none and trip.stop_limits is some(limits) {
     keeps_to(old state, state, limits)
   }
+
+  // It leaves with room only if the kitchen has nothing more for its stops, and is turned away only
+  // if there's nothing for any shelter that it can reach. It makes no promise.
+  claim if succeeds and (old state).loads.row(result) is none and trip.stop_limits is some(limits) {
+    room_in(state, result) == 0 or leaves_nothing_for_stops(old state, state, trip, limits)
+  }
+
+  claim if fails Rejection.nothing and trip.stop_limits is some(limits) {
+    has_nothing_in_reach(old state, state, trip, limits)
+  }
+
+  claim trip.stop_limits is none or makes_no_promise(old state, state)
 
   // No special meal goes to a regular order if somebody needs it, or if regular food would do.
   claim if succeeds { saves_special_meals(old state, state, trip) }

@@ -239,6 +239,80 @@ pub spec fn can_keep_promises(state: State, round: Round, batch_id: BatchId) -> 
   }
 }
 
+// Whether a batch has nothing more, in this round, for a shelter that is or could become a stop.
+// Either none of them waits for it, or all of it is owed to other shelters.
+pub spec fn is_spent_for_stops(
+  state: State,
+  round: Round,
+  batch_id: BatchId,
+  stops: Stops,
+) -> Bool {
+  opaque
+  ready_in(state, batch_id) == 0
+    or (every id: OrderId {
+      not (wants_in(state, round, batch_id, id) and is_admitted(state, stops, id))
+    })
+    or any promises: Promises {
+      is_all_owed_to_others(state, round, batch_id, stops, promises)
+    }
+}
+
+pub spec fn is_all_owed_to_others(
+  state: State,
+  round: Round,
+  batch_id: BatchId,
+  stops: Stops,
+  promises: Promises,
+) -> Bool {
+  total_of(promises) == ready_in(state, batch_id) and every id: OrderId {
+    (promises.get(id) else 0) == owed_in(state, round, batch_id, id)
+      and (not is_admitted(state, stops, id) or owed_in(state, round, batch_id, id) == 0)
+  }
+}
+
+// Whether a route may take from a batch in this round.
+pub spec fn is_route_step(state: State, trip: Trip, round: Round, id: BatchId) -> Bool {
+  is_step(state, trip, round, id) and (round is not :spare or is_last_resort(state, id, trip))
+}
+
+pub spec fn is_round_spent(state: State, trip: Trip, round: Round, stops: Stops) -> Bool {
+  every id: BatchId {
+    if is_route_step(state, trip, round, id) { is_spent_for_stops(state, round, id, stops) }
+  }
+}
+
+pub spec fn has_nothing_for_stops(state: State, trip: Trip, stops: Stops) -> Bool {
+  every round: Round { is_round_spent(state, trip, round, stops) }
+}
+
+// Whether the kitchen has nothing more for a route's stops, or for any shelter in reach if the
+// route has stops to spare.
+pub spec fn leaves_nothing_for_stops(
+  before: State,
+  after: State,
+  trip: Trip,
+  limits: StopLimits,
+) -> Bool {
+  any stops: Stops {
+    stops.limits == limits
+      and only_drops_at(before, after, stops.shelters)
+      and has_nothing_for_stops(after, trip, stops)
+  }
+}
+
+// Whether the kitchen has nothing for any shelter in reach, once its promises are up to date.
+// That's what `draft` has done, and it has sent nothing.
+pub spec fn has_nothing_in_reach(
+  before: State,
+  draft: State,
+  trip: Trip,
+  limits: StopLimits,
+) -> Bool {
+  are_counts_kept(before, draft)
+    and makes_no_promise(before, draft)
+    and has_nothing_for_stops(draft, trip, Stops(limits))
+}
+
 pub spec fn makes_no_promise(before: State, after: State) -> Bool {
   every batch_id: BatchId {
     every id: OrderId {

@@ -2,9 +2,10 @@
 import ./batches { Batch }
 import ./books { are_drops_booked }
 import ./facts {
-  adds_drops_of, are_distinct, can_keep_promises, is_admitted, is_at_stop, is_cooked_for,
-  is_served_in, may_carry, only_drops_at, only_sends_food, owed_in, promised_in, ready_in, room_in,
-  sent_since, total_of, waiting_in, wants_in,
+  adds_drops_of, are_counts_kept, are_distinct, can_keep_promises, is_admitted,
+  is_all_owed_to_others, is_at_stop, is_cooked_for, is_served_in, is_spent_for_stops, may_carry,
+  only_drops_at, only_sends_food, owed_in, promised_in, ready_in, room_in, sent_since, total_of,
+  waiting_in, wants_in,
 }
 import ./loading
 import ./orders { Need }
@@ -29,7 +30,7 @@ pub fn load_from_batch(
   edit stops: Stops,
   edit credits: Credits,
 ) {
-  proved require may_carry(state, load_id, batch_id)
+  proved require may_carry(state, load_id, batch_id) and room_in(state, load_id) > 0
   proved require is_cooked_for(state, batch_id, elsewhere.mealtime)
   proved require elsewhere.is_current(state, left_out: batch_id)
   proved require is_queue_for(state, elsewhere.mealtime, stops, queue)
@@ -56,6 +57,12 @@ pub fn load_from_batch(
   }
 
   claim can_keep_promises(state, round, batch_id)
+
+  // While there's room, nothing is left that a stop could have. If nothing is sent, no stop is
+  // made.
+  claim room_in(state, load_id) == 0 or is_spent_for_stops(state, round, batch_id, stops)
+  claim room_in(state, load_id) < room_in(old state, load_id)
+    or (are_counts_kept(old state, state) and identical(stops, old stops))
 
   // What's sent is from this batch, on this vehicle and for a stop, and other batches keep their
   // promises.
@@ -93,6 +100,36 @@ pub fn load_from_batch(
   prove every id: OrderId {
     if is_served_in(state, round, id) { promised_in(state, batch_id, id) == (kept.get(id) else 0) }
   }
+
+  prove every id: OrderId {
+    if wants_in(state, round, batch_id, id) and is_admitted(state, stops, id) {
+      served.has(id) or (free == 0 and not promises.has(id))
+    }
+  }
+
+  spec is_drained = room_in(state, load_id) > 0 and unpromised_part(shares, promises) == free
+  prove if is_drained {
+    every id: OrderId {
+      (kept.get(id) else 0) == if served.has(id) { 0 } else { promises.get(id) else 0 }
+    }
+  }
+
+  prove if is_drained {
+    every id: OrderId { (kept.get(id) else 0) == owed_in(state, round, batch_id, id) }
+  }
+
+  prove if is_drained { is_all_owed_to_others(state, round, batch_id, stops, kept) }
+  prove if room_in(state, load_id) > 0 and not is_drained {
+    every id: OrderId {
+      not (wants_in(state, round, batch_id, id) and is_admitted(state, stops, id))
+    }
+  }
+
+  prove if served.size > 0 {
+    served.has(served[0]) and (free > 0 or (promises.get(served[0]) else 0) > 0)
+  }
+
+  prove if served.size > 0 { room_in(state, load_id) < room_in(old state, load_id) }
 }
 
 // Returns a batch's promises for one round, once they're up to date, and then the new credits of
@@ -212,6 +249,8 @@ fn choose_stops(state: State, candidates: [OrderId], edit stops: Stops) -> List<
     result.has(id) == (candidates.has(id) and is_at_stop(state, stops, id))
   }
 
+  claim result.size > 0 or identical(stops, old stops)
+
   // A candidate is only left out if the limit has been reached.
   claim every id in candidates {
     is_at_stop(state, stops, id) == is_admitted(state, stops, id)
@@ -220,6 +259,8 @@ fn choose_stops(state: State, candidates: [OrderId], edit stops: Stops) -> List<
   in_order = turns.least_served_first(state, candidates)
   for at, id in in_order {
     invariant stops.follows(old stops)
+    invariant identical(stops, old stops)
+      or any done in in_order[..at] { is_at_stop(state, stops, done) }
     invariant every done in in_order[..at] {
       is_at_stop(state, stops, done) == is_admitted(state, stops, done)
     }
@@ -257,6 +298,19 @@ fn share_out(
   // The shares all fit, and what they take beyond their own promises is free food.
   claim result.sum(share => share.1) <= room
   claim 0 <= unpromised_part(result, promises) <= free
+
+  // If there's room to spare, every promise is met, and either the free food or the need is gone.
+  claim if result.sum(share => share.1) < room {
+    (every (id, share) in result { share >= (promises.get(id) else 0) })
+      and (unpromised_part(result, promises) == free
+        or every (id, share) in result { share == waiting_in(state, id) })
+  }
+
+  claim every id in served {
+    if room > 0 and waiting_in(state, id) > 0 and free + (promises.get(id) else 0) > 0 {
+      result.sum(share => share.1) > 0
+    }
+  }
 
   demands = served.map(id => Demand {
     waiting: state.order(id).waiting,
