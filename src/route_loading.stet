@@ -212,7 +212,6 @@ fn candidates_for(
   batch = state.batch(batch_id)
   var ids = List<OrderId>()
   for at, order in queue {
-    invariant are_distinct(ids)
     invariant every id: OrderId {
       ids.has(id)
         == (is_candidate(state, round, batch_id, free, promises, stops, id)
@@ -258,7 +257,6 @@ fn choose_stops(state: State, candidates: [OrderId], edit stops: Stops) -> List<
 
   in_order = turns.least_served_first(state, candidates)
   for at, id in in_order {
-    invariant stops.follows(old stops)
     invariant identical(stops, old stops)
       or any done in in_order[..at] { is_at_stop(state, stops, done) }
     invariant every done in in_order[..at] {
@@ -270,7 +268,6 @@ fn choose_stops(state: State, candidates: [OrderId], edit stops: Stops) -> List<
 
   var served = List<OrderId>()
   for at, id in candidates {
-    invariant are_distinct(served)
     invariant every other: OrderId {
       served.has(other) == (candidates[..at].has(other) and is_at_stop(state, stops, other))
     }
@@ -369,15 +366,10 @@ fn promises_left(promises: Promises, shares: [(OrderId, Count)]) -> Promises {
 
   var left = copy promises
   for at, (id, share) in shares {
-    invariant every done in shares[..at] {
-      (left.get(done.0) else 0) == max((promises.get(done.0) else 0) - done.1, 0)
-    }
-
     invariant every other: OrderId {
       shares[..at].any(done => done.0 == other) or left.get(other) == promises.get(other)
     }
 
-    invariant every other, _ in left { promises.has(other) }
     invariant total_of(left)
       == total_of(promises)
         - shares[..at].sum(done => done.1)

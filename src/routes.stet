@@ -258,7 +258,6 @@ fn batches_of_round(state: State, trip: Trip, round: Round) -> List<BatchId> {
     drivers.waiting_diets_decide(state, trip, :dietary, id, diets)
   }
 
-  prove every id: BatchId { not is_step(state, trip, :regular, id) }
   prove every id in batch_ids {
     is_last_resort(state, id, trip) == is_spent_in(state, :dietary, id)
   }

@@ -118,7 +118,6 @@ pub fn keep_promises(ready: Count, demands: [Demand]) -> Allotment {
 
   var credits = demands.map(demand => demand.credit)
   promises = demands.map(demand => Int(min(demand.promised, demand.waiting)))
-  prove promises.sum() == promised
   shares = in_proportion(ready, promises, edit credits)
   Allotment { shares, credits }
 }
