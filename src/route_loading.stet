@@ -82,7 +82,7 @@ pub fn load_from_batch(
   shares = share_out(state, served, free, room, promises, elsewhere, edit credits)
 
   in_order = turns.in_loading_order(state, shares)
-  _ = loading.load_shares(edit state, load_id, round, batch_id, in_order)
+  _ = loading.load_shares(edit state, load_id, round, batch_id, in_order)  // They all fit.
   prove every (id, share) in shares { sent_since(old state, state, id) == share }
   prove every id: OrderId { served.has(id) or sent_since(old state, state, id) == 0 }
   prove every id: OrderId {

@@ -1,6 +1,6 @@
 // Loading a route, which is a vehicle that only stops at a few shelters.
-import ./drivers { diets_waiting, is_wanted }
 import ./books { are_drops_booked }
+import ./drivers { diets_waiting, is_wanted }
 import ./facts {
   are_counts_kept, has_nothing_for_stops, has_nothing_in_reach, is_admitted, is_all_owed_to_others,
   is_dietary, is_last_resort, is_round_spent, is_route_step, is_special, is_spent_for_stops,
