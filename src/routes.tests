@@ -76,6 +76,14 @@ test "after a discard, a route shrinks every shelter's promise" {
   expect queue.load(200) == "south regular 50"
 }
 
+test "when promises shrink alike, the odd portion goes to the oldest order" {
+  var queue = queue_with(["north regular 100", "south regular 100"], ["regular 20"])
+  expect queue.load(3) == "north regular 3"
+  expect queue.load(3) == "south regular 3"  // That leaves 7 for each, with South's saved first.
+  queue.accept(depot, "DISCARD 1 1")
+  expect queue.route(100, stops: 1, to: "north") == "north regular 7"
+}
+
 test "a promise that's no longer needed is free for a route" {
   var queue = queue_with_promises()
   queue.accept("shelter/south", "CANCEL 2 200")
