@@ -1,15 +1,18 @@
 # Notes
 
 ## Open questions about the spec
-- Should a `ROUTE` be allowed a longer line? It keeps the limit of 1,024 bytes, so a driver can name
-  about 85 shelters whose names have ten letters, but only about 22 with the longest names.
+- What should `DIET` do when the order has portions traveling or delivered that don't suit the new
+  diet? The ticket has the whole order take the diet and keep its counts, but then those meals would
+  fill a need that they don't suit, against SPEC.md and rule 2. So it gets `ERR conflict`, and the
+  shelter has to cancel what's waiting and order again.
 
 ## Rules that must always hold
 A load is a `LOAD` or a `ROUTE`. For a route, rules 10 to 12 replace the first sentence of rule 4,
 the last of rule 5, and rule 8.
 
 1. My order's waiting, traveling, delivered and canceled portions add up to what I asked for.
-2. I'm never sent a meal that doesn't suit the diet that I ordered.
+2. I'm never sent a meal that doesn't suit the diet that I ordered. If I correct that diet, all of
+   my order's traveling and delivered portions suit the new one.
 3. Repeating a receipt never counts the same portions twice, and exactly the missing portions go
    back in the queue.
 4. Scarce meals are shared in proportion to unmet need, however small the batches are. A promised
@@ -17,7 +20,7 @@ the last of rule 5, and rule 8.
 5. My load fits my vehicle, and the kitchen that I named called in every portion of it, for the
    mealtime that I named. I leave with room only if it has nothing more that anyone can use.
 6. What the server has confirmed survives a crash, and sending a request again does nothing twice.
-7. Nobody else can cancel my order, confirm my delivery or discard my food.
+7. Nobody else can cancel or correct my order, confirm my delivery or discard my food.
 8. A vehicle takes none of another order's share while it leaves behind my share of the same batch
    and round, if I had been sent a smaller part of my need.
 9. No special meal goes to a regular order while that kitchen has regular food ready for the
@@ -27,6 +30,7 @@ the last of rule 5, and rule 8.
     stops.
 12. A route leaves with room only if the kitchen has nothing more that the rules of routes let its
     stops have. It's refused as empty only if they let no reachable shelter have anything.
+13. A correction changes none of my order's counts, and no other order.
 
 ## Other rules
 - A vehicle is loaded in three rounds, until it's full. The rules of sharing apply within each.
@@ -83,6 +87,11 @@ the last of rule 5, and rule 8.
   count as traveling.
 - A receipt is final, since its shortfall may already be on another vehicle. A shelter that
   miscounted orders more, or cancels.
+- A corrected order keeps its age, and what rounding has cost it. It gives up its promises from
+  every batch, even one that suits the new diet, and that food is free for the next vehicle.
+- A drop that's confirmed with 0 arrived fills no need, so it doesn't stand in a correction's way.
+- An order can be corrected even if none of it is waiting. A correction recalls no drop, so special
+  meals that were loaded for a dietary order stay with it if it becomes regular.
 - A mealtime never ends, since the queue has no clock. A driver names the mealtime to load for, a
   kitchen discards what has spoiled, and a shelter cancels what it no longer wants.
 - The orders of a shelter that's removed from TOKENS stay queued and take their shares, and a
