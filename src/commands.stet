@@ -72,6 +72,8 @@ pub fn run(edit state: State, party: Party, command: Command) -> Text {
       "OK order={shelters.place_order(edit state, party.name, reference, need)}"
     (:shelter, :cancel(id, total)) =>
       "OK {replies.order_line(id, shelters.cancel(edit state, party.name, id, total))}"
+    (:shelter, :diet(id, diet)) =>
+      "OK {replies.order_line(id, shelters.correct_diet(edit state, party.name, id, diet))}"
     (:shelter, :receive(id, arrived)) => {
       drop = shelters.receive(edit state, party.name, id, arrived)
       "OK drop={id} arrived={arrived} returned={drop.portions - arrived}"
@@ -92,7 +94,7 @@ spec fn is_on_record(state: State, party: Party, command: Command) -> Bool {
   match command {
     :order(reference, need) => party.role is :shelter and any id: OrderId {
       state.orders.row(id) is some(order)
-        and (order.shelter, order.reference, order.need) == (party.name, reference, need)
+        and (order.shelter, order.reference, order.first_need()) == (party.name, reference, need)
     }
     :ready(reference, offer) => party.role is :kitchen and any id: BatchId {
       state.batches.row(id) is some(batch)
@@ -103,6 +105,8 @@ spec fn is_on_record(state: State, party: Party, command: Command) -> Bool {
         and (load.driver, load.reference, load.trip) == (party.name, reference, trip)
     }
     :cancel(id, total) => state.orders.row(id) is some(order) and order.canceled >= total
+    :diet(id, diet) => state.orders.row(id) is some(order)
+      and (order.need.diet == diet or order.corrected_from == some(diet))
     :discard(id, total) => state.batches.row(id) is some(batch) and batch.discarded >= total
     :receive(id, arrived) => state.drops.row(id) is some(drop) and drop.arrived == some(arrived)
   }

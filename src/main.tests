@@ -287,6 +287,28 @@ test "what rounding has cost an order survives a restart" {
   })
 }
 
+test "a correction is final after a restart, and the order's ref goes by its first details" {
+  with_server(() => {
+    line = "order=1 ref=first diet=halal+soft "
+      + "requested=100 waiting=100 traveling=0 delivered=0 canceled=0"
+    expect send("shelter/north", "ORDER first {lunch} regular 100") == "OK order=1"
+    expect send("shelter/north", "DIET 1 halal+soft") == "OK {line}"
+
+    power_loss()
+    start([])
+    for (request, reply) in [
+      ("DIET 1 soft+halal", "OK {line}"),
+      ("DIET 1 vegan", "ERR conflict"),
+      ("DIET 1 regular", "ERR conflict"),
+      ("ORDER first {lunch} regular 100", "OK order=1"),
+      ("ORDER first {lunch} halal+soft 100", "ERR conflict"),
+      ("ORDERS {lunch}", "OK 1\n{line}"),
+    ] {
+      expect send("shelter/north", request) == reply
+    }
+  })
+}
+
 fn sign_in(owner: Str, connection: Str) -> Text {
   write_bytes(connection, "HELLO {token_of(owner)}\n", 1s).bytes().utf8_lossy()
 }

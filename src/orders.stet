@@ -15,6 +15,7 @@ pub type Order {
   pub readonly traveling: Count = 0,
   pub readonly delivered: Count = 0,
   pub readonly canceled: Count = 0,
+  pub readonly corrected_from: Diet? = none,  // The diet first sent, if `need` now has another.
 }
   claim @waiting + @traveling + @delivered + @canceled == @need.portions
 
@@ -24,6 +25,16 @@ pub fn Order.new(shelter: Name, reference: Reference, need: Need) -> Order {
   claim result.need == need and result.waiting == need.portions
 
   Order { shelter, reference, need, waiting: need.portions }
+}
+
+// The details that the order was placed with, which its ref goes by.
+pub fn Order.first_need(self) -> Need { Need { ..@need, diet: @corrected_from else @need.diet } }
+
+// Gives the order another diet, which can only be done once.
+pub fn Order.correct(edit self, diet: Diet) {
+  if @corrected_from is not none { fail Rejection.conflict }
+  @corrected_from = @need.diet
+  @need.diet = diet
 }
 
 // Cancels waiting portions until `total` have been canceled. Since it takes a total, a repeat

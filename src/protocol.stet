@@ -13,6 +13,7 @@ pub type Request = command(Command) | query(Query)
 pub type Command =
   | order(reference: Reference, need: Need)
   | cancel(order: OrderId, total: Count)
+  | diet(order: OrderId, diet: Diet)
   | receive(drop: DropId, arrived: Count)
   | ready(reference: Reference, offer: Offer)
   | discard(batch: BatchId, total: Count)
@@ -43,6 +44,7 @@ pub fn parse(line: [u8]) -> Request {
       })
     )
     ["CANCEL", order, total] => :command(:cancel(OrderId(parse_number(order)), parse_count(total)))
+    ["DIET", order, diet] => :command(:diet(OrderId(parse_number(order)), parse_diet(diet)))
     ["RECEIVE", drop, arrived] =>
       :command(:receive(DropId(parse_number(drop)), parse_count(arrived)))
     ["READY", reference, mealtime, diet, portions] => :command(
@@ -73,8 +75,8 @@ pub fn parse(line: [u8]) -> Request {
 }
 
 fn is_command(word: Str) -> Bool {
-  word is "ORDER" | "CANCEL" | "RECEIVE" | "READY" | "DISCARD" | "LOAD" | "ROUTE" | "ORDERS"
-    | "BATCHES" | "NEEDS" | "PICKUPS" | "SHELTERS" | "DROPS"
+  word is "ORDER" | "CANCEL" | "DIET" | "RECEIVE" | "READY" | "DISCARD" | "LOAD" | "ROUTE"
+    | "ORDERS" | "BATCHES" | "NEEDS" | "PICKUPS" | "SHELTERS" | "DROPS"
 }
 
 fn parse_route(

@@ -13,6 +13,8 @@ test "a malformed request is told why" {
     ("SHELTERS", "args"),
     ("SHELTERS lunch", "mealtime"),
     ("CANCEL 1 100001", "number"),
+    ("DIET 1", "args"),
+    ("DIET 1 halal soft", "args"),
     ("LOAD a depot {lunch} 0", "number"),
     ("LOAD a depot {lunch} 10001", "number"),
     ("ROUTE a depot {lunch} 1", "args"),
@@ -39,6 +41,7 @@ test "each request is refused to the other roles" {
   for (line, allowed) in [
     ("ORDER a {lunch} regular 1", "shelter"),
     ("CANCEL 1 1", "shelter"),
+    ("DIET 1 halal", "shelter"),
     ("RECEIVE 1 1", "shelter"),
     ("ORDERS {lunch}", "shelter"),
     ("READY a {lunch} regular 1", "kitchen"),

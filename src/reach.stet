@@ -6,7 +6,7 @@ import ./state { State }
 import ./stops { Stops }
 import ./terms { Mealtime, Name, OrderId }
 
-// The parts of an order that never change.
+// The parts of an order that a load doesn't change.
 pub data Queued { id: OrderId, shelter: Name, need: Need }
 
 // Returns a mealtime's waiting orders at the shelters that could be stops, oldest first.

@@ -10,5 +10,5 @@ pub type Rejection =
   | missing    // There's no such thing, or it belongs to someone else.
   | over       // It's for more portions than there are.
   | nothing    // The kitchen has nothing ready that this vehicle can take to a waiting order.
-  | conflict   // It contradicts an earlier request.
+  | conflict   // It contradicts an earlier request, or food that's been sent doesn't suit it.
   | quota      // The caller has reached one of its quotas.

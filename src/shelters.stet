@@ -1,4 +1,5 @@
 // What a shelter can do.
+import ./diets { Diet }
 import ./loads { Drop }
 import ./orders { Need, Order }
 import ./quotas
@@ -10,7 +11,7 @@ import ./terms { Count, DropId, Name, OrderId, Reference }
 pub fn place_order(edit state: State, shelter: Name, reference: Reference, need: Need) -> OrderId {
   claim if succeeds {
     state.orders.row(result) is some(order)
-      and (order.shelter, order.reference, order.need) == (shelter, reference, need)
+      and (order.shelter, order.reference, order.first_need()) == (shelter, reference, need)
   }
 
   claim if succeeds { state.orders.differs_only_at(old state.orders, result) }
@@ -21,7 +22,11 @@ pub fn place_order(edit state: State, shelter: Name, reference: Reference, need:
         and was.shelter == shelter
         and was.reference == reference {
       identical(state, old state)
-        and if was.need == need { succeeds and result == id } else { fails Rejection.conflict }
+        and if was.first_need() == need {
+          succeeds and result == id
+        } else {
+          fails Rejection.conflict
+        }
     }
   }
 
@@ -38,7 +43,7 @@ pub fn place_order(edit state: State, shelter: Name, reference: Reference, need:
   }
 
   if state.orders.find(it => it.reference, (shelter, reference)) is some((id, earlier)) {
-    if earlier.need != need { fail Rejection.conflict }
+    if earlier.first_need() != need { fail Rejection.conflict }
     return id
   }
 
@@ -72,6 +77,19 @@ pub fn cancel(edit state: State, shelter: Name, id: OrderId, total: Count) -> Or
   var order = state.orders.get(id) else fail Rejection.missing
   if order.shelter != shelter { fail Rejection.missing }
   order.cancel_up_to(total)
+  state.orders.put(id, order)
+  order
+}
+
+// Gives an order another diet, and returns it as it now stands.
+pub fn correct_diet(edit state: State, shelter: Name, id: OrderId, diet: Diet) -> Order {
+  var order = state.orders.get(id) else fail Rejection.missing
+  if order.shelter != shelter { fail Rejection.missing }
+  if order.need.diet == diet { return order }
+
+  // The order keeps its counts, so what it has been sent will go toward the new diet.
+  if not state.does_sent_food_suit(id, diet) { fail Rejection.conflict }
+  order.correct(diet)
   state.orders.put(id, order)
   order
 }

@@ -1,4 +1,4 @@
-import ./helpers { Queue, dinner, lunch }
+import ./helpers { Queue, dinner, lunch, queue_with }
 
 const north = "shelter/north"
 const south = "shelter/south"
@@ -99,4 +99,88 @@ test "a receipt has to be for the shelter's own drop, and for no more than was s
   expect queue.send(north, "RECEIVE 2 60") == "ERR missing"
   expect queue.send(north, "RECEIVE 1 61") == "ERR over"
   expect queue.has_counts("waiting=40 traveling=60 delivered=0 canceled=0")
+}
+
+test "once an order is corrected, lists and loads go by its new diet" {
+  var queue = queue_with(["north regular 100"], [])
+  expect queue.send(north, "DIET 1 halal")
+    == "OK order=1 ref=r0 diet=halal requested=100 waiting=100 traveling=0 delivered=0 canceled=0"
+  expect queue.send(north, "NEEDS {lunch}") == "OK 1\ndiet=halal waiting=100"
+  queue.accept("kitchen/depot", "READY a {lunch} regular 50")
+  expect queue.load(100) == "ERR nothing"
+  queue.accept("kitchen/depot", "READY b {lunch} halal 30")
+  expect queue.load(100) == "north halal 30"
+}
+
+test "a corrected order keeps its age" {
+  var queue = queue_with(["north regular 100", "south halal 100"], [])
+  queue.accept(north, "DIET 1 halal")
+  queue.accept("kitchen/depot", "READY a {lunch} halal 100")
+  expect queue.load(60) == "north halal 50, south halal 10"
+}
+
+test "a corrected order keeps what rounding has cost it" {
+  var queue = queue_with(["north vegetarian 600", "south vegetarian 400"], ["vegan 1", "vegan 1"])
+  expect queue.load(1) == "north vegan 1"
+  queue.accept(south, "DIET 2 vegan")
+  expect queue.load(1) == "south vegan 1"
+}
+
+test "an order that's corrected to regular only gets special meals as a last resort" {
+  var queue = queue_with(["north halal 50", "south halal 50"], [])
+  queue.accept(north, "DIET 1 regular")
+  queue.accept("kitchen/depot", "READY a {lunch} halal 60")
+  queue.accept("kitchen/depot", "READY b {lunch} regular 20")
+  expect queue.load(100) == "south halal 50, north regular 20, north halal 10"
+}
+
+test "a corrected order keeps its counts, and its drops can still be confirmed" {
+  var queue = queue_with(["north halal 100"], ["halal+nut-free 40"])
+  expect queue.load(25) == "north halal+nut-free 25"
+  queue.accept(north, "RECEIVE 1 20")
+  expect queue.load(15) == "north halal+nut-free 15"
+  queue.accept(north, "CANCEL 1 10")
+  expect queue.send(north, "DIET 1 nut-free+halal")
+    == "OK order=1 ref=r0 diet=halal+nut-free "
+      + "requested=100 waiting=55 traveling=15 delivered=20 canceled=10"
+  expect queue.send(north, "RECEIVE 2 12") == "OK drop=2 arrived=12 returned=3"
+}
+
+test "only its shelter can correct an order, and a refusal doesn't use up the correction" {
+  var queue = queue_with(["north regular 100"], [])
+  for (sender, request, reason) in [
+    (south, "DIET 1 halal", "missing"),
+    (south, "DIET 1 regular", "missing"),
+    ("kitchen/north", "DIET 1 halal", "forbidden"),
+    ("driver/north", "DIET 1 halal", "forbidden"),
+    (north, "DIET 9 halal", "missing"),
+    (north, "DIET x halal", "number"),
+    (north, "DIET 1 spicy", "diet"),
+    (north, "DIET 1", "args"),
+  ] {
+    expect queue.send(sender, request) == "ERR {reason}"
+  }
+
+  expect queue.send(north, "DIET 1 regular").starts_with("OK order=1 ref=r0 diet=regular ")
+  expect queue.send(north, "DIET 1 halal").starts_with("OK order=1 ref=r0 diet=halal ")
+}
+
+test "a correction is refused while any portion that doesn't suit it is traveling or delivered" {
+  var queue = queue_with(["north halal 100"], ["halal+nut-free 10"])
+  expect queue.load(100) == "north halal+nut-free 10"
+  queue.accept("kitchen/depot", "READY b {lunch} halal 30")
+  expect queue.load(100) == "north halal 30"
+  expect queue.send(north, "DIET 1 halal+nut-free") == "ERR conflict"
+  queue.accept(north, "RECEIVE 2 1")
+  expect queue.send(north, "DIET 1 halal+nut-free") == "ERR conflict"
+  expect queue.has_counts("diet=halal requested=100 waiting=89 traveling=10 delivered=1")
+  queue.accept(north, "DIET 1 regular")
+}
+
+test "food that never arrived, or that's for another order, doesn't prevent a correction" {
+  var queue = queue_with(["north regular 100", "north regular 100"], ["regular 60"])
+  expect queue.load(60) == "north regular 30, north regular 30"
+  queue.accept(north, "RECEIVE 1 0")
+  queue.accept(north, "DIET 1 halal")
+  expect queue.send(north, "DIET 2 halal") == "ERR conflict"
 }

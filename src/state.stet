@@ -3,6 +3,7 @@
 import server/saved_state
 import server/store
 import ./batches { Batch }
+import ./diets { Diet }
 import ./loads { Drop, Load }
 import ./orders { Order }
 import ./parties { Role }
@@ -57,11 +58,13 @@ pub LoadIndexes is store.Indexes<LoadId, Load> {
 pub data DropIndexes {
   load: store.Index<LoadId>,
   traveling: store.Index<(Text, Name)>,  // By the role and the name of each party.
+  sent_to: store.Index<OrderId>,         // The drops that have portions traveling or delivered.
 }
 
 pub DropIndexes is store.Indexes<DropId, Drop> {
   fn add_keys(edit self, _id: DropId, drop: Drop) {
     @load.add(drop.load)
+    if drop.arrived != some(0) { @sent_to.add(drop.order) }
     if drop.arrived is none {
       @traveling.add((Role.kitchen.name, drop.route.kitchen))
       @traveling.add((Role.driver.name, drop.route.driver))
@@ -95,6 +98,12 @@ pub fn State.order(self, id: OrderId) -> Order { @orders.get(id) else panic("no 
 pub fn State.batch(self, id: BatchId) -> Batch { @batches.get(id) else panic("no such batch") }
 pub fn State.load(self, id: LoadId) -> Load { @loads.get(id) else panic("no such load") }
 
+// Whether all of an order's traveling and delivered portions suit a diet.
+pub fn State.does_sent_food_suit(self, id: OrderId, diet: Diet) -> Bool {
+  drops = @drops.all_with_key(it => it.sent_to, id)
+  drops.all(row => @batch(row.value().batch).offer.diet.suits(diet))
+}
+
 pub State is saved_state.Stored {
   // This runs after every change, and nothing is saved if a rule is broken.
   fn rules(before: State, after: State, edit tx: saved_state.Tx) {
@@ -103,12 +112,35 @@ pub State is saved_state.Stored {
         or (later is some(now)
           and now.shelter == was.shelter
           and now.reference == was.reference
-          and now.need == was.need)
+          and now.first_need() == was.first_need())
     })
 
     kept_orders_are_fixed =
-      tx.keeps_rule("an order keeps its shelter, its ref and its need", orders_are_fixed)
+      tx.keeps_rule("an order keeps its shelter, its ref and its first need", orders_are_fixed)
     proved require kept_orders_are_fixed
+
+    corrections_are_final = after.orders.all_changes(before.orders, (_, earlier, later) => {
+      earlier is not some(was)
+        or was.corrected_from is none
+        or (later is some(now)
+          and now.need == was.need
+          and now.corrected_from == was.corrected_from)
+    })
+
+    kept_corrections_are_final =
+      tx.keeps_rule("an order's diet is corrected once at most", corrections_are_final)
+    proved require kept_corrections_are_final
+
+    corrections_are_suitable = after.orders.all_changes(before.orders, (id, earlier, later) => {
+      earlier is not some(was)
+        or later is not some(now)
+        or now.need.diet == was.need.diet
+        or after.does_sent_food_suit(id, now.need.diet)
+    })
+
+    kept_corrections_are_suitable =
+      tx.keeps_rule("what an order has been sent suits its new diet", corrections_are_suitable)
+    proved require kept_corrections_are_suitable
 
     cancels_are_final = after.orders.all_changes(before.orders, (_, earlier, later) => {
       earlier is not some(was) or (later is some(now) and now.canceled >= was.canceled)

@@ -98,7 +98,7 @@ test "a receipt can't be changed, even if the totals still add up" {
   })
 }
 
-test "an order's or a batch's diet can't be changed" {
+test "an order's or a batch's first diet can't be changed" {
   diet = Diet { labels: [:kosher] }
   expect not is_allowed(state => {
     state.orders.put(OrderId(2), Order("north", "b", Need { ..state.order(OrderId(2)).need, diet }))
@@ -110,6 +110,29 @@ test "an order's or a batch's diet can't be changed" {
       Batch("depot", "b", Offer { ..state.batch(BatchId(2)).offer, diet }),
     )
   })
+}
+
+fn corrected(take order: Order, word: Str) -> Order {
+  diet = Diet.parse(word) else panic("no such diet")
+  order.correct(diet) catch _ { panic("the order has been corrected already") }
+  order
+}
+
+test "an order can't be corrected to a diet that its food doesn't suit" {
+  (id, diet, is_suitable) = each((1, "regular", true), (1, "kosher", false), (2, "kosher", true))
+  expect is_suitable == is_allowed(state => {
+    state.orders.put(OrderId(id), corrected(state.order(OrderId(id)), diet))
+  })
+}
+
+test "a correction can't be undone or replaced" {
+  var queue = helpers.queue_with(["north regular 100"], [])
+  placed = queue.state.order(OrderId(1))
+  queue.accept("shelter/north", "DIET 1 halal")
+
+  var after = copy queue.state
+  after.orders.put(OrderId(1), each(placed, corrected(placed, "kosher")))
+  expect not helpers.are_rules_kept(queue.state, after)
 }
 
 test "an order or a batch can't be given to someone else, or get another ref" {
