@@ -61,7 +61,7 @@ pub fn Promised.new(state: State, mealtime: Mealtime) -> Promised {
   Promised { mealtime, batch_ids, portions }
 }
 
-fn batches_with_food(state: State, mealtime: Mealtime) -> List<BatchId> {
+pub fn batches_with_food(state: State, mealtime: Mealtime) -> List<BatchId> {
   claim every id: BatchId {
     result.has(id) == (is_cooked_for(state, id, mealtime) and ready_in(state, id) > 0)
   }

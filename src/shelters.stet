@@ -2,10 +2,11 @@
 import ./diets { Diet }
 import ./loads { Drop }
 import ./orders { Need, Order }
+import ./promised
 import ./quotas
 import ./rejection { Rejection }
 import ./state { State }
-import ./terms { Count, DropId, Name, OrderId, Reference }
+import ./terms { Count, DropId, Mealtime, Name, OrderId, Reference }
 
 // Adds an order to the queue. A repeat gets the id of the first.
 pub fn place_order(edit state: State, shelter: Name, reference: Reference, need: Need) -> OrderId {
@@ -91,7 +92,16 @@ pub fn correct_diet(edit state: State, shelter: Name, id: OrderId, diet: Diet) -
   if not state.does_sent_food_suit(id, diet) { fail Rejection.conflict }
   order.correct(diet)
   state.orders.put(id, order)
+  give_up_promises(edit state, id, order.need.mealtime)
   order
+}
+
+// Batches that have no food left are passed over, since their promises never count again.
+fn give_up_promises(edit state: State, id: OrderId, mealtime: Mealtime) {
+  for batch_id in promised.batches_with_food(state, mealtime) {
+    if state.promises.read(batch_id, promises => promises.has(id)) != some(true) { continue }
+    _ = state.promises.update(batch_id, promises => { promises.swap_remove(id) })
+  }
 }
 
 // Records how many of a drop's portions arrived, and returns the drop with its receipt.

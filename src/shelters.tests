@@ -184,3 +184,31 @@ test "food that never arrived, or that's for another order, doesn't prevent a co
   queue.accept(north, "DIET 1 halal")
   expect queue.send(north, "DIET 2 halal") == "ERR conflict"
 }
+
+test "a correction gives up the order's promise, but naming the same diet doesn't" {
+  var queue = queue_with(["north regular 100", "south regular 100"], ["regular 100"])
+  expect queue.load(50) == "north regular 50"
+  expect queue.send(south, "DIET 2 regular")
+    == "OK order=2 ref=r1 diet=regular requested=100 waiting=100 traveling=0 delivered=0 canceled=0"
+  expect queue.route(100, stops: 1, to: "north") == "ERR nothing"
+  queue.accept(south, "DIET 2 vegan")
+  expect queue.route(100, stops: 1, to: "north") == "north regular 50"
+}
+
+test "a promise is shared out again even if its batch suits the new diet" {
+  var queue = queue_with(["north vegetarian 120", "south vegetarian 120"], ["vegan 120"])
+  expect queue.load(60) == "north vegan 60"
+  queue.accept(south, "DIET 2 vegan")
+  expect queue.load(100) == "south vegan 40, north vegan 20"
+}
+
+test "a correction gives up promises at every kitchen, and leaves those of other orders" {
+  var queue =
+    queue_with(["north regular 100", "south regular 100", "east regular 100"], ["regular 30"])
+  queue.accept("kitchen/mill", "READY a {lunch} regular 60")
+  expect queue.load(10) == "north regular 10"
+  expect queue.load(20, kitchen: "mill") == "south regular 20"
+  queue.accept("shelter/east", "DIET 3 halal")
+  expect queue.route(100, stops: 1, to: "north") == "north regular 10"
+  expect queue.route(100, stops: 1, to: "south", kitchen: "mill") == "south regular 20"
+}
