@@ -17,6 +17,7 @@ type Trial {
   largest: Int,        // The size of its largest order or batch.
   largest_vehicle: Int = 10_000,
   has_routes: Bool = false,
+  has_corrections: Bool = false,
   accepted: List<Exchange> = [],
 }
 
@@ -56,10 +57,15 @@ fn Trial.around(edit self, low: Int, high: Int) -> Int {
   number.clamp(0, 100_000)
 }
 
-fn Trial.meals(edit self, most_labels: Int) -> Meals {
+fn Trial.diet(edit self, most_labels: Int) -> List<Text> {
   var diet = List<Text>()
   for _ in 0..@rng.below(most_labels + 1) { diet.push(@pick(@labels)) }
 
+  diet
+}
+
+fn Trial.meals(edit self, most_labels: Int) -> Meals {
+  diet = @diet(most_labels)
   Meals {
     owner: @pick(names),
     reference: @reference(),
@@ -69,9 +75,12 @@ fn Trial.meals(edit self, most_labels: Int) -> Meals {
   }
 }
 
+fn diet_word(diet: [Text]) -> Text {
+  if diet.is_empty() { "regular" } else { diet.join("+") }
+}
+
 fn details(meals: Meals) -> Text {
-  diet: Text = if meals.diet.is_empty() { "regular" } else { meals.diet.join("+") }
-  "{meals.reference} {meals.mealtime} {diet} {meals.portions}"
+  "{meals.reference} {meals.mealtime} {diet_word(meals.diet)} {meals.portions}"
 }
 
 fn Trial.order(edit self) {
@@ -90,6 +99,15 @@ fn Trial.cancel(edit self) {
   shelter = @mostly(@model.orders[id].owner, names)
   total = @around(@model.canceled[id], @model.canceled[id] + @model.waiting(id))
   @expect_reply("shelter/{shelter}", "CANCEL {id + 1} {total}", @model.cancel(shelter, id, total))
+}
+
+fn Trial.correct(edit self) {
+  if @model.orders.is_empty() { return }
+  id = @rng.below(@model.orders.size)
+  shelter = @mostly(@model.orders[id].owner, names)
+  diet = @diet(most_labels: 2)
+  reply = @model.correct(shelter, id, diet)
+  @expect_reply("shelter/{shelter}", "DIET {id + 1} {diet_word(diet)}", reply)
 }
 
 fn Trial.discard(edit self) {
@@ -139,11 +157,11 @@ fn Trial.receive(edit self) {
 }
 
 // The model isn't told, since a repeat mustn't change anything. It gets its first reply again,
-// except that CANCEL and DISCARD answer by the counts as they now stand.
+// except that CANCEL, DIET and DISCARD answer by the rows as they now stand.
 fn Trial.repeat(edit self) {
   earlier = @rng.choice(@accepted) else return
   reply = @queue.send(earlier.sender, earlier.request)
-  if not earlier.request.starts_with("CANCEL") and not earlier.request.starts_with("DISCARD") {
+  if not ["CANCEL", "DIET", "DISCARD"].any(word => earlier.request.starts_with(word)) {
     expect reply == earlier.reply
   }
 }
@@ -171,6 +189,7 @@ fn Trial.expect_same_lists(edit self) {
 
 fn Trial.run(edit self) {
   for _ in 0..150 {
+    if @has_corrections and @rng.below(5) == 0 { @correct() }
     match @rng.below(11) {
       0 | 1 => @order()
       2 => @call_in()
@@ -229,27 +248,54 @@ test "it agrees when routes come between the loads" {
 
 // Small loads leave promises, and discards cut into them. The routes then have room to go through
 // many batches. Only the replies are compared, which leaves time for many more of them.
-test "it agrees on routes through batches that have promises" {
-  set_time_limit(120s)
-  labels: List<Text> = ["halal", "soft"]
-  var trial = Trial { rng: random.new(each(200..400)), labels, largest: 60 }
+fn Trial.run_with_promises(edit self) {
   for _ in 0..150 {
-    match trial.rng.below(14) {
-      0 | 1 | 2 => trial.order()
-      3 | 4 => trial.call_in()
-      5 => trial.cancel()
-      6 => trial.discard()
-      7 => trial.receive()
+    if @has_corrections and @rng.below(5) == 0 { @correct() }
+    match @rng.below(14) {
+      0 | 1 | 2 => @order()
+      3 | 4 => @call_in()
+      5 => @cancel()
+      6 => @discard()
+      7 => @receive()
       8 | 9 | 10 => {
-        trial.largest_vehicle = 3
-        trial.load()
+        @largest_vehicle = 3
+        @load()
       }
       else => {
-        trial.largest_vehicle = 30
-        trial.route()
+        @largest_vehicle = 30
+        @route()
       }
     }
   }
 
-  trial.expect_same_counts()
+  @expect_same_counts()
+}
+
+test "it agrees on routes through batches that have promises" {
+  set_time_limit(120s)
+  labels: List<Text> = ["halal", "soft"]
+  var trial = Trial { rng: random.new(each(200..400)), labels, largest: 60 }
+  trial.run_with_promises()
+}
+
+test "it agrees when diets are corrected" {
+  set_time_limit(120s)
+  var trial = Trial {
+    rng: random.new(each(400..425)),
+    labels: ["vegetarian", "vegan", "nut-free"],
+    largest: 30,
+    has_routes: true,
+    has_corrections: true,
+  }
+
+  trial.run()
+  expect trial.model.orders != trial.model.placed
+}
+
+test "it agrees when the orders that are corrected have promises" {
+  set_time_limit(120s)
+  labels: List<Text> = ["halal", "soft"]
+  var trial = Trial { rng: random.new(each(500..600)), labels, largest: 60, has_corrections: true }
+  trial.run_with_promises()
+  expect trial.model.orders != trial.model.placed
 }

@@ -26,6 +26,7 @@ pub data Trip {
 pub data Drop { trip: Int, order: Int, batch: Int, portions: Int, arrived: Int? = none }
 
 pub data Model {
+  placed: List<Meals> = [],  // The orders as they were first sent.
   orders: List<Meals> = [],
   canceled: List<Int> = [],
   batches: List<Meals> = [],
@@ -103,7 +104,8 @@ fn add_once(edit rows: List<Meals>, kind: Str, new: Meals) -> Text {
 }
 
 pub fn Model.order(edit self, order: Meals) -> Text {
-  reply = add_once(edit @orders, "order", order)
+  reply = add_once(edit @placed, "order", order)
+  @orders.grow_to(@placed.size, order)
   @canceled.grow_to(@orders.size, 0)
   @credits.grow_to(@orders.size, 0)
   reply
@@ -120,6 +122,23 @@ pub fn Model.cancel(edit self, shelter: Str, id: Int, total: Int) -> Text {
   if total < @canceled[id] { return "ERR conflict" }
   if total > @canceled[id] + @waiting(id) { return "ERR over" }
   @canceled[id] = total
+  "OK {@order_line(id)}"
+}
+
+pub fn Model.correct(edit self, shelter: Str, id: Int, diet: List<Text>) -> Text {
+  if @orders[id].owner != shelter { return "ERR missing" }
+  corrected = Meals { ..@orders[id], diet }
+  if corrected.word() == @orders[id].word() { return "OK {@order_line(id)}" }
+  if @orders[id].word() != @placed[id].word() { return "ERR conflict" }
+  for drop in @drops {
+    if drop.order != id or (drop.arrived else drop.portions) == 0 { continue }
+    met = @batches[drop.batch].met()
+    if not diet.all(label => met.has(label)) { return "ERR conflict" }
+  }
+
+  @orders[id] = corrected
+  for batch in ids(@batches.size) { @promises[(batch, id)] = 0 }
+
   "OK {@order_line(id)}"
 }
 
