@@ -187,6 +187,30 @@ test "when a cancellation races a load, the portions go to just one of them" {
   })
 }
 
+test "of corrections that race for one order, only one is accepted" {
+  with_server(() => {
+    order_and_cook()
+    replies =
+      send_together([("shelter/north", "DIET 1 halal"), ("shelter/north", "DIET 1 vegan")]).sorted()
+    expect replies[0] == "ERR conflict"
+    expect send("shelter/north", "ORDERS {lunch}") == replies[1].replace("OK ", "OK 1\n")
+  })
+}
+
+test "when a correction races a load, no regular meal goes to a halal order" {
+  with_server(() => {
+    order_and_cook()
+    request = each("LOAD a depot {lunch} 60", "ROUTE a depot {lunch} 60 1")
+    replies = send_together([("shelter/north", "DIET 1 halal"), ("driver/ann", request)])
+    if replies[0] == "ERR conflict" {
+      expect has_counts("diet=regular requested=100 waiting=40 traveling=60 delivered=0 canceled=0")
+    } else {
+      expect replies[1] == "ERR nothing"
+      expect has_counts("diet=halal requested=100 waiting=100 traveling=0 delivered=0 canceled=0")
+    }
+  })
+}
+
 test "a write that can't be saved isn't confirmed, or seen by a read" {
   with_server(() => {
     order_and_cook()
@@ -199,7 +223,7 @@ test "a write that can't be saved isn't confirmed, or seen by a read" {
   })
 }
 
-// These two run many times, each with a different fault inside `simulate`: a crash, a power loss,
+// These three run many times, each with a different fault inside `simulate`: a crash, a power loss,
 // a full disk or a failed sync, at each write and sync in turn.
 test "whatever fails, a confirmed load is kept, and a retry loads the vehicle once" {
   with_server(() => {
@@ -229,6 +253,26 @@ test "whatever fails, a confirmed receipt is kept, and a retry counts it once" {
     power_loss()
     start([])
     expect has_counts(counts)
+  })
+}
+
+test "whatever fails, a confirmed correction is kept, and its promise is given up with it" {
+  with_server(() => {
+    expect send("shelter/north", "ORDER a {lunch} vegetarian 100") == "OK order=1"
+    expect send("shelter/south", "ORDER a {lunch} vegetarian 50") == "OK order=2"
+    expect send("kitchen/depot", "READY a {lunch} vegan 60") == "OK batch=1"
+    expect helpers.summary(send("driver/ann", "LOAD a depot {lunch} 40")) == "north vegan 40"
+    line = "order=2 ref=a diet=vegan requested=50 waiting=50 traveling=0 delivered=0 canceled=0"
+    reply = simulate(() => send("shelter/south", "DIET 2 vegan"))
+    if reply == "OK {line}" {
+      expect send("shelter/south", "ORDERS {lunch}") == "OK 1\n{line}"
+    }
+
+    expect send("shelter/south", "DIET 2 vegan") == "OK {line}"
+    power_loss()
+    start([])
+    expect helpers.summary(send("driver/ann", "ROUTE b depot {lunch} 40 1 north"))
+      == "north vegan 20"
   })
 }
 

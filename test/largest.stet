@@ -136,6 +136,16 @@ fn route_through_every_batch(port: net.Port) {
   }
 }
 
+// Each of a shelter's orders gives up its promises from every mill.
+fn correct_orders(port: net.Port) {
+  orders = send(port, shelter(0), ["ORDERS {lunch}"])
+  started = Clock.monotonic()
+  _ = send(port, shelter(0), orders.map(order => "DIET {number(order, "order")} nut-free"))
+  Log.line("{orders.size} corrections took {Clock.monotonic() - started}")
+  expected = orders.map(order => order.replace("halal+nut-free", "nut-free"))
+  if send(port, shelter(0), ["ORDERS {lunch}"]) != expected { panic("a correction went wrong") }
+}
+
 fn main() {
   program = Env.get("PROGRAM") else panic("PROGRAM isn't set")
   port = settings.port("PORT") else panic("PORT isn't set")
@@ -179,5 +189,6 @@ fn main() {
 
   load_beside_promises(port)
   route_through_every_batch(port)
+  correct_orders(port)
   if exec.stop(server, :term, 10s) is not :exited(0) { panic("the server didn't stop cleanly") }
 }
