@@ -59,7 +59,11 @@ fn main() {
   system.private_file_modes()  // so that this machine's other users can't read what it saves
   options = cli.read<Options>("meals")
   tokens = read_tokens()
-  with saved_state.Store = database.open() {
+
+  // A DIET saves again all the promises of each batch that it had one from, in one change. With
+  // enough kitchens, that's more than the store allows by default.
+  store_options = saved_state.Options { max_change_bytes: system.no_limit }
+  with saved_state.Store = database.open(store_options) {
     database.upkeep().run(() => run_listener(options.listen, tokens))
   }
 }
