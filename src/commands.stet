@@ -1,7 +1,7 @@
 // The requests that write, and which role may send each. A command edits a draft of the State,
 // which is discarded if it's rejected.
 import ./drivers
-import ./facts { has_same_rows }
+import ./facts { has_same_rows, suits }
 import ./kitchens
 import ./parties { Party }
 import ./protocol { Command }
@@ -44,6 +44,20 @@ pub fn run(edit state: State, party: Party, command: Command) -> Text {
     }
   }
 
+  // Only a DIET from an order's own shelter changes its diet, or uses up its correction.
+  claim if succeeds {
+    every id: OrderId {
+      if (old state).orders.row(id) is some(was)
+          and state.orders.row(id) is some(now)
+          and (now.need != was.need or now.corrected_from != was.corrected_from) {
+        party.role is :shelter and party.name == was.shelter and command == :diet(id, now.need.diet)
+      }
+    }
+  }
+
+  // No command leaves a need filled with a meal that doesn't suit it.
+  claim if succeeds and are_all_meals_suitable(old state) { are_all_meals_suitable(state) }
+
   // Only a kitchen calls in or discards its batches, and only a driver takes on its loads.
   claim if succeeds {
     every id: BatchId {
@@ -62,10 +76,9 @@ pub fn run(edit state: State, party: Party, command: Command) -> Text {
     }
   }
 
-  // Promises and credits last from one load to the next.
-  claim command is :load(_, _)
-    or (identical(state.promises, old state.promises)
-      and identical(state.credits, old state.credits))
+  // Promises and credits last from one load to the next, but for the promises that a DIET gives up.
+  claim command is :load(_, _) | :diet(_, _) or identical(state.promises, old state.promises)
+  claim command is :load(_, _) or identical(state.credits, old state.credits)
 
   match (party.role, command) {
     (:shelter, :order(reference, need)) =>
@@ -87,6 +100,15 @@ pub fn run(edit state: State, party: Party, command: Command) -> Text {
       replies.manifest(state, id)
     }
     else => fail Rejection.forbidden
+  }
+}
+
+// Whether every traveling or delivered portion suits the diet that its order has now.
+spec fn are_all_meals_suitable(state: State) -> Bool {
+  every id: DropId {
+    if state.drops.row(id) is some(drop) and (drop.arrived else drop.portions) > 0 {
+      suits(state, drop.batch, drop.order)
+    }
   }
 }
 

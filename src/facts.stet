@@ -1,4 +1,5 @@
 // The words that claims use to describe the stored data. None of this runs.
+import ./diets { Diet }
 import ./loads { StopLimits, Trip }
 import ./rounds { Round }
 import ./state { Promises, State }
@@ -37,6 +38,17 @@ pub spec fn suits(state: State, batch_id: BatchId, order_id: OrderId) -> Bool {
     and state.batches.row(batch_id) is some(batch)
     and batch.offer.mealtime == order.need.mealtime
     and batch.offer.diet.suits(order.need.diet)
+}
+
+// Whether none of an order's traveling or delivered portions is unsuitable for a diet.
+pub spec fn is_only_sent_food_for(state: State, order_id: OrderId, diet: Diet) -> Bool {
+  every id: DropId {
+    if state.drops.row(id) is some(drop)
+        and drop.order == order_id
+        and (drop.arrived else drop.portions) > 0 {
+      state.batches.row(drop.batch) is some(batch) and batch.offer.diet.suits(diet)
+    }
+  }
 }
 
 pub spec fn wants(state: State, batch_id: BatchId, order_id: OrderId) -> Bool {
@@ -159,6 +171,7 @@ pub spec fn only_sends_food(before: State, after: State, load_id: LoadId) -> Boo
       (some(was), some(now)) => (now.shelter, now.reference, now.need)
           == (was.shelter, was.reference, was.need)
         and (now.delivered, now.canceled) == (was.delivered, was.canceled)
+        and now.corrected_from == was.corrected_from
         and now.waiting <= was.waiting
       (was, now) => was is none and now is none
     }

@@ -1,12 +1,13 @@
 // What a shelter can do.
 import ./diets { Diet }
+import ./facts { is_cooked_for, is_only_sent_food_for, promised_in, ready_in }
 import ./loads { Drop }
 import ./orders { Need, Order }
 import ./promised
 import ./quotas
 import ./rejection { Rejection }
 import ./state { State }
-import ./terms { Count, DropId, Mealtime, Name, OrderId, Reference }
+import ./terms { BatchId, Count, DropId, Mealtime, Name, OrderId, Reference }
 
 // Adds an order to the queue. A repeat gets the id of the first.
 pub fn place_order(edit state: State, shelter: Name, reference: Reference, need: Need) -> OrderId {
@@ -40,7 +41,12 @@ pub fn place_order(edit state: State, shelter: Name, reference: Reference, need:
               .rows_with(it => it.shelter_and_mealtime, (shelter, need.mealtime.word()))
               .size()
             < 100)
-      and if succeeds { state.orders.row(result)?.waiting == need.portions }
+      and if succeeds {
+        state.orders.row(result) is some(order)
+          and order.waiting == need.portions
+          and order.need == need
+          and order.corrected_from is none
+      }
   }
 
   if state.orders.find(it => it.reference, (shelter, reference)) is some((id, earlier)) {
@@ -84,6 +90,36 @@ pub fn cancel(edit state: State, shelter: Name, id: OrderId, total: Count) -> Or
 
 // Gives an order another diet, and returns it as it now stands.
 pub fn correct_diet(edit state: State, shelter: Name, id: OrderId, diet: Diet) -> Order {
+  // The order takes the diet, and keeps its counts and all of its other details.
+  claim if succeeds {
+    (old state).orders.row(id) is some(was)
+      and state.orders.row(id) == some(result)
+      and result.need == Need { ..was.need, diet }
+      and (result.shelter, result.reference, result.first_need())
+        == (was.shelter, was.reference, was.first_need())
+      and (result.waiting, result.traveling, result.delivered, result.canceled)
+        == (was.waiting, was.traveling, was.delivered, was.canceled)
+  }
+
+  // Nothing else changes but its promises.
+  claim state.orders.differs_only_at(old state.orders, id)
+  claim identical(state, State { ..old state, orders: state.orders, promises: state.promises })
+  claim if succeeds and (old state).orders.row(id)?.need.diet != diet {
+    gives_up_promises(old state, state, id, result.need.mealtime)
+  } else {
+    identical(state, old state)
+  }
+
+  // Its shelter can always name the diet that it has, and can correct it once, to any diet that
+  // its food suits.
+  claim if (old state).orders.row(id) is some(was) and was.shelter == shelter {
+    is_allowed = was.need.diet == diet
+      or (was.corrected_from is none and is_only_sent_food_for(old state, id, diet))
+    if is_allowed { succeeds } else { fails Rejection.conflict }
+  } else {
+    fails Rejection.missing
+  }
+
   var order = state.orders.get(id) else fail Rejection.missing
   if order.shelter != shelter { fail Rejection.missing }
   if order.need.diet == diet { return order }
@@ -98,9 +134,32 @@ pub fn correct_diet(edit state: State, shelter: Name, id: OrderId, diet: Diet) -
 
 // Batches that have no food left are passed over, since their promises never count again.
 fn give_up_promises(edit state: State, id: OrderId, mealtime: Mealtime) {
-  for batch_id in promised.batches_with_food(state, mealtime) {
+  claim gives_up_promises(old state, state, id, mealtime)
+  claim identical(state, State { ..old state, promises: state.promises })
+
+  batch_ids = promised.batches_with_food(state, mealtime)
+  for at, batch_id in batch_ids {
+    invariant every other: BatchId {
+      every holder: OrderId {
+        is_given_up = holder == id and batch_ids[..at].has(other)
+        promised_in(state, other, holder)
+          == if is_given_up { 0 } else { promised_in(old state, other, holder) }
+      }
+    }
+
     if state.promises.read(batch_id, promises => promises.has(id)) != some(true) { continue }
     _ = state.promises.update(batch_id, promises => { promises.swap_remove(id) })
+  }
+}
+
+// Whether an order has lost its promises from the batches that have food, and all others are kept.
+spec fn gives_up_promises(before: State, after: State, id: OrderId, mealtime: Mealtime) -> Bool {
+  every batch_id: BatchId {
+    has_food = is_cooked_for(before, batch_id, mealtime) and ready_in(before, batch_id) > 0
+    every holder: OrderId {
+      promised_in(after, batch_id, holder)
+        == if holder == id and has_food { 0 } else { promised_in(before, batch_id, holder) }
+    }
   }
 }
 

@@ -4,6 +4,7 @@ import server/saved_state
 import server/store
 import ./batches { Batch }
 import ./diets { Diet }
+import ./facts { is_only_sent_food_for }
 import ./loads { Drop, Load }
 import ./orders { Order }
 import ./parties { Role }
@@ -100,8 +101,10 @@ pub fn State.load(self, id: LoadId) -> Load { @loads.get(id) else panic("no such
 
 // Whether all of an order's traveling and delivered portions suit a diet.
 pub fn State.does_sent_food_suit(self, id: OrderId, diet: Diet) -> Bool {
-  drops = @drops.all_with_key(it => it.sent_to, id)
-  drops.all(row => @batch(row.value().batch).offer.diet.suits(diet))
+  claim result == is_only_sent_food_for(self, id, diet)
+
+  drops = @drops.all_with_key(it => it.sent_to, id).values()
+  drops.all(drop => @batch(drop.batch).offer.diet.suits(diet))
 }
 
 pub State is saved_state.Stored {
