@@ -28,7 +28,12 @@ pub fn Order.new(shelter: Name, reference: Reference, need: Need) -> Order {
 }
 
 // The details that the order was placed with, which its ref goes by.
-pub fn Order.first_need(self) -> Need { Need { ..@need, diet: @corrected_from else @need.diet } }
+pub fn Order.first_need(self) -> Need {
+  claim result.mealtime == @need.mealtime and result.portions == @need.portions
+  claim if @corrected_from is some(first) { result.diet == first } else { result == @need }
+
+  Need { ..@need, diet: @corrected_from else @need.diet }
+}
 
 // Gives the order another diet, which can only be done once.
 pub fn Order.correct(edit self, diet: Diet) {
