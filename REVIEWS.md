@@ -45,3 +45,40 @@ None of these breaks a written rule, but each could hurt someone. The worst is f
 These limits, which you've settled, work as NOTES.md and README.md say: batches aren't matched to
 diets, dietary orders come first, a route can leave a shelter with nothing, a mistyped receipt is
 final, a mealtime never ends, a removed shelter takes its shares, and empty batches use up a quota.
+
+## 2027-01-07, a second review, of 0e46c32
+**No bug was found.** This one looked where the first didn't, again on the built server:
+- Data from four older servers (45d8bd3, d5f4522, feb33d2 and d467832), in 78 upgrades among about
+  24,000 random requests. Lists and repeats got the same replies, and DIET went by the old drops. An
+  old promise still held, and older servers refused a saved route or correction that they predate.
+- 1,500 loads and routes over 20,000 orders, with 86 kills or stops just after a request, some while
+  the journal was being rewritten. Every reply matched that of a server that was never stopped.
+- A failed disk write under ORDER, LOAD, DIET and RECEIVE. Each got `ERR down`, changed no order,
+  and worked when sent again. With memory full, receipts, cancels, discards and repeats still worked.
+- Slow callers: the timeouts on the real clock, a line sent a byte at a time, 99 connections that
+  never read their replies, and 150 that hung up on a LOAD. No connection's slot was lost.
+- All 8,191 special diets in one queue, and paging through 10,000 drops while receipts came in.
+- Rounding over runs of 2,000 batches of 1 to 3 portions, with mixed diets, routes, lost drops, and
+  orders that came and went. Each order stayed within 1.4 portions of its exact shares.
+- README.md's examples, and its steps for removing a shelter.
+
+### For the owner to decide
+These follow the seven above. None breaks a written rule, and the worst is first.
+
+8. **Should one small order keep drawing routes to its shelter?** South orders 500, North orders 500
+   and then 1 more, and Depot calls in 300. Six routes of 50 with 1 stop, naming no shelters, take
+   North 250 and South 50. Without the order of 1, each gets 150. Its share rounds to nothing, so it
+   stays the least served order, though `SHELTERS` lists South first before each of the last three
+   routes. The ticket on routes has stops go by orders.
+9. **Should a shelter that orders late get any of a batch that's still at the kitchen?** North
+   orders 500, Depot calls in 500, and a LOAD takes 10. South then orders 500. A route to `south`
+   gets `ERR nothing`, and a LOAD of 500 takes all 490 to North, since they were promised. Had South
+   ordered before the first LOAD, its share would be 250.
+10. **Should README.md tell the organizer to set DATA and DATA_THERE=1?** Start the server as it
+    says, place an order, and restart from another folder. The queue is empty, with only a warning
+    in the log, and numbers begin again. So a repeated `CANCEL 1 40` takes 40 from that shelter's
+    new order 1. The first folder's data isn't touched. With DATA_THERE=1, it exits with code 2.
+11. **Should there be a list of the mealtimes that have portions waiting?** East types last year's
+    date, in `ORDER a 2026-01-07/lunch regular 100`, and gets `OK` and a number. No list for today
+    shows it, and even CANCEL's reply doesn't give its mealtime, so an organizer would have to guess
+    the date. Step 3 of removing a shelter also needs mealtimes that only that shelter may know.
