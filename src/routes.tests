@@ -1,4 +1,4 @@
-import ./helpers { Queue, lunch, queue_with }
+import ./helpers { Queue, field, lunch, queue_with }
 
 const depot = "kitchen/depot"
 const ann = "driver/ann"
@@ -28,13 +28,13 @@ test "a route shares its refs with loads, and a repeat has to match in command a
   expect queue.send(depot, "BATCHES {lunch}").contains("ready=20 loaded=80")
 }
 
-test "special meals don't go to a regular order while a dietary one waits beyond the stops" {
+test "a regular order gets the special meals that dietary ones beyond the stops don't need" {
   var queue = queue_with(
     ["north regular 100", "south halal 10", "south regular 100", "east halal 10"],
     ["halal 50", "regular 60"],
   )
-  expect queue.route(200, stops: 1) == "south halal 10, south regular 60"
-  expect queue.route(200, stops: 2) == "east halal 10, north halal 30"
+  expect queue.route(200, stops: 1) == "south halal 10, south regular 60, south halal 30"
+  expect queue.route(200, stops: 2) == "east halal 10"
 }
 
 test "a route counts what another kitchen has promised, and takes its own stops' promises" {
@@ -90,17 +90,67 @@ test "a promise that's no longer needed is free for a route" {
   expect queue.route(200, stops: 1, to: "north") == "north regular 100"
 }
 
-test "special meals don't go to a regular order while regular food is promised to another" {
+test "regular food that's promised to another shelter doesn't hold special meals back" {
   var queue = queue_with(["north regular 100", "south regular 100"], ["regular 100"])
   expect queue.load(50) == "north regular 50"
   queue.accept(depot, "READY b {lunch} vegan 40")
-  expect queue.route(100, stops: 1, to: "north") == "ERR nothing"
-  expect queue.route(100, stops: 2) == "south regular 50, north vegan 20, south vegan 20"
+  expect queue.route(100, stops: 1, to: "north") == "north vegan 40"
+  expect queue.route(100, stops: 2) == "south regular 50"
 }
 
-test "nor while a dietary order that they suit waits out of reach" {
+test "one promised portion doesn't strand a whole batch" {
+  var queue = queue_with(["north regular 500", "south regular 5"], ["regular 100"])
+  expect queue.load(99) == "north regular 99"
+  queue.accept(depot, "READY b {lunch} vegan 400")
+  expect queue.route(500, stops: 1, to: "north") == "north vegan 400"
+  expect queue.route(500, stops: 1, to: "south") == "south regular 1"
+}
+
+test "a batch keeps back just what a dietary order out of reach is waiting for" {
+  var queue = queue_with(["north regular 500", "south halal 1"], ["halal 500"])
+  expect queue.route(500, stops: 1, to: "north") == "north halal 499"
+  expect queue.route(500, stops: 1, to: "north") == "ERR nothing"
+  expect queue.route(500, stops: 1, to: "south") == "south halal 1"
+}
+
+test "it keeps nothing back for an order that it doesn't suit" {
   var queue = queue_with(["north regular 100", "south halal 1"], ["halal 50", "vegan 10"])
-  expect queue.route(100, stops: 9, to: "north") == "north vegan 10"
+  expect queue.route(100, stops: 9, to: "north") == "north halal 49, north vegan 10"
+}
+
+test "each batch keeps food back by itself, even for the same orders" {
+  var queue = queue_with(
+    ["north regular 300", "south halal 30", "east vegetarian 20"],
+    ["halal 100", "halal 25", "halal+vegan 100"],
+  )
+  expect queue.route(300, stops: 1, to: "north") == "north halal 70, north vegan+halal 50"
+  batches = queue.send(depot, "BATCHES {lunch}").lines()[1..]
+  expect batches.map(line => field(line, "ready")) == ["30", "25", "50"]
+}
+
+// North is sent 20 of Depot's 100 halal meals and promised 30 more, and East is promised 50.
+fn queue_with_spare_promises() -> Queue {
+  var queue = queue_with(["north regular 100", "east regular 100"], ["halal 100"])
+  expect queue.load(20) == "north halal 20"
+  queue
+}
+
+test "promises to regular orders shrink to what isn't kept back" {
+  var queue = queue_with_spare_promises()
+  queue.accept("shelter/south", "ORDER a {lunch} halal 40")
+  expect queue.route(100, stops: 1, to: "north") == "north halal 15"
+  expect queue.route(100, stops: 1, to: "east") == "east halal 25"
+  expect queue.load(100) == "south halal 40"
+}
+
+test "a batch that's all kept back is passed over, and its promises are left alone" {
+  var queue = queue_with_spare_promises()
+  needed = each(80, 81)
+  queue.accept("shelter/south", "ORDER a {lunch} halal {needed}")
+  queue.accept(depot, "READY b {lunch} vegan 5")
+  expect queue.route(100, stops: 1, to: "north") == "north vegan 5"
+  queue.accept("shelter/south", "CANCEL 3 {needed}")
+  expect queue.route(100, stops: 1, to: "north") == "north halal 30"
 }
 
 test "a shelter that the batch has nothing for doesn't use up a stop" {
