@@ -241,6 +241,26 @@ pub spec fn owed_in(state: State, round: Round, batch_id: BatchId, id: OrderId) 
   min(promised_in(state, batch_id, id), waiting_in(state, id))
 }
 
+// Each order's id, once.
+pub spec fn order_ids(state: State) -> [OrderId] { state.orders.contents().keys() }
+
+// What the dietary orders that a batch suits are waiting for, at every shelter.
+pub spec fn dietary_need(state: State, batch_id: BatchId) -> Int {
+  opaque
+  order_ids(state).sum(id => {
+    if wants_in(state, :dietary, batch_id, id) { waiting_in(state, id) } else { 0 }
+  })
+}
+
+pub spec fn kept_back_in(state: State, round: Round, batch_id: BatchId) -> Int {
+  if round is :spare { dietary_need(state, batch_id) } else { 0 }
+}
+
+// What a route treats as ready in a round. It's negative if the batch has too little to keep back.
+pub spec fn usable_in(state: State, round: Round, batch_id: BatchId) -> Int {
+  ready_in(state, batch_id) - kept_back_in(state, round, batch_id)
+}
+
 // Whether a batch has enough ready for all that it has promised in a round.
 pub spec fn can_keep_promises(state: State, round: Round, batch_id: BatchId) -> Bool {
   any promises: Promises {
@@ -253,7 +273,7 @@ pub spec fn can_keep_promises(state: State, round: Round, batch_id: BatchId) -> 
 }
 
 // Whether a batch has nothing more, in this round, for a shelter that is or could become a stop.
-// Either none of them waits for it, or all of it is owed to other shelters.
+// Either none of them waits for it, or all that isn't kept back is owed to other shelters.
 pub spec fn is_spent_for_stops(
   state: State,
   round: Round,
@@ -261,7 +281,7 @@ pub spec fn is_spent_for_stops(
   stops: Stops,
 ) -> Bool {
   opaque
-  ready_in(state, batch_id) == 0
+  usable_in(state, round, batch_id) <= 0
     or (every id: OrderId {
       not (wants_in(state, round, batch_id, id) and is_admitted(state, stops, id))
     })
@@ -277,7 +297,7 @@ pub spec fn is_all_owed_to_others(
   stops: Stops,
   promises: Promises,
 ) -> Bool {
-  total_of(promises) == ready_in(state, batch_id) and every id: OrderId {
+  total_of(promises) == usable_in(state, round, batch_id) and every id: OrderId {
     (promises.get(id) else 0) == owed_in(state, round, batch_id, id)
       and (not is_admitted(state, stops, id) or owed_in(state, round, batch_id, id) == 0)
   }
@@ -285,7 +305,7 @@ pub spec fn is_all_owed_to_others(
 
 // Whether a route may take from a batch in this round.
 pub spec fn is_route_step(state: State, trip: Trip, round: Round, id: BatchId) -> Bool {
-  is_step(state, trip, round, id) and (round is not :spare or is_last_resort(state, id, trip))
+  is_step(state, trip, round, id) and usable_in(state, round, id) > 0
 }
 
 pub spec fn is_round_spent(state: State, trip: Trip, round: Round, stops: Stops) -> Bool {

@@ -248,16 +248,17 @@ fn Model.route_batch(
   trip: Trip,
   batch: Int,
   orders: [Int],
+  ready: Int,
   room: Int,
   edit stops: List<Text>,
 ) -> Int {
   wants = @wants(batch, orders)
   needed = List.filled_by(wants.size, i => min(wants[i], @promises.get((batch, i)) else 0))
   var promised = List.filled(wants.size, 0)
-  deal(edit promised, edit @credits, @ready(batch), needed)
+  deal(edit promised, edit @credits, ready, needed)
   for order in orders { @promises[(batch, order)] = promised[order] }
 
-  free = @ready(batch) - promised.sum()
+  free = ready - promised.sum()
   in_turn = orders.filter(order => wants[order] > 0).sorted_by(order => (@part_sent(order), order))
   for order in in_turn {
     shelter = @orders[order].owner
@@ -302,9 +303,9 @@ pub fn Model.load(edit self, trip: Trip) -> Text {
       if room == 0 { continue }
       if trip.stops is none {
         room -= @load_batch(batch, orders, room)
-      } else if round < 2
-          or (plain.all(id => @ready(id) == 0) and @wants(batch, dietary).sum() == 0) {
-        room -= @route_batch(trip, batch, orders, room, edit stops)
+      } else {
+        left_over = @ready(batch) - if round == 2 { @wants(batch, dietary).sum() } else { 0 }
+        if left_over > 0 { room -= @route_batch(trip, batch, orders, left_over, room, edit stops) }
       }
     }
   }
