@@ -5,10 +5,14 @@
   diet? The ticket has the whole order take the diet and keep its counts, but then those meals would
   fill a need that they don't suit, against SPEC.md and rule 2. So it gets `ERR conflict`, and the
   shelter has to cancel what's waiting and order again.
+- Should a route skip its third round while the kitchen has regular food that isn't promised? No
+  stop is then waiting for regular food, so nothing is loaded either way, but step 1 may shrink
+  promises to other shelters. The ticket only has a batch passed over if nothing is left over, so
+  the round goes ahead.
 
 ## Rules that must always hold
 A load is a `LOAD` or a `ROUTE`. For a route, rules 10 to 12 replace the first sentence of rule 4,
-the last of rule 5, and rule 8.
+the last of rule 5, and rule 8, and rule 14 replaces rule 9.
 
 1. My order's waiting, traveling, delivered and canceled portions add up to what I asked for.
 2. I'm never sent a meal that doesn't suit the diet that I ordered. If I correct that diet, all of
@@ -31,6 +35,9 @@ the last of rule 5, and rule 8.
 12. A route leaves with room only if the kitchen has nothing more that the rules of routes let its
     stops have. It's refused as empty only if they let no reachable shelter have anything.
 13. A correction changes none of my order's counts, and no other order.
+14. When a route gives a special meal to a regular order, that batch still has enough for all the
+    waiting dietary orders that it suits, and any regular food left at that kitchen for the mealtime
+    is promised to other shelters.
 
 ## Other rules
 - A vehicle is loaded in three rounds, until it's full. The rules of sharing apply within each.
@@ -74,9 +81,10 @@ the last of rule 5, and rule 8.
      shared among those orders as a `LOAD` shares a batch. Every share is loaded, least served
      first.
   4. What an order is sent comes off this batch's promise to it. A route makes no new promises.
-- A route's third round passes over a batch, and leaves its promises alone, while the kitchen has
-  regular food ready, even if that's promised, or while a dietary order that the batch suits waits
-  at any shelter, reachable or not.
+- In a route's third round, each batch keeps back as many portions as the dietary orders that it
+  suits are then waiting for, at every shelter, reachable or not. If nothing is left over, the route
+  passes over the batch and leaves its promises alone. Otherwise the four steps treat what's left
+  over as all that's ready, so that round's promises may shrink.
 - A route's rounding, in steps 1 and 3, counts toward later batches just as a `LOAD`'s does. A route
   that's refused changes nothing, so it doesn't bring any promise up to date.
 - Only waiting portions can be canceled, and only ready ones discarded. Neither can be undone, and a

@@ -3,9 +3,9 @@ import ./batches { Batch }
 import ./books { are_drops_booked, do_totals_add_up }
 import ./diets { Diet }
 import ./facts {
-  are_counts_kept, has_nothing_for, has_nothing_in_reach, is_dietary, is_for_trip, is_last_resort,
-  is_special, is_spent_in, is_step, keeps_to, leaves_nothing_for_stops, makes_no_promise,
-  only_sends_food, ready_in, room_in, saves_special_meals, wants_in,
+  are_counts_kept, has_nothing_for, has_nothing_in_reach, is_for_trip, is_last_resort, is_special,
+  is_spent_in, is_step, keeps_to, leaves_nothing_for_stops, makes_no_promise, only_sends_food,
+  only_spares_leftovers, ready_in, room_in, saves_special_meals, wants_in,
 }
 import ./loading
 import ./loads { Load, Trip }
@@ -76,8 +76,12 @@ pub fn issue_load(edit state: State, driver: Name, reference: Reference, trip: T
 
   claim trip.stop_limits is none or makes_no_promise(old state, state)
 
-  // No special meal goes to a regular order if somebody needs it, or if regular food would do.
-  claim if succeeds { saves_special_meals(old state, state, trip) }
+  // No special meal goes to a regular order if somebody needs it, or if regular food would do. A
+  // route can't reach everyone, so it only has to leave enough, and may leave what's promised.
+  claim if succeeds and trip.stop_limits is none { saves_special_meals(old state, state, trip) }
+  claim if succeeds and (old state).loads.row(result) is none and trip.stop_limits is not none {
+    only_spares_leftovers(old state, state, trip)
+  }
 
   // Sharing out a batch takes a pass over the queue, while everyone else waits. So that's only done
   // for food that somebody could use when the driver came, and never for a load that's refused.
@@ -186,7 +190,7 @@ pub fn is_wanted(state: State, round: Round, batch_id: BatchId, diets: Set<Diet>
 }
 
 // The diets that are waiting tell whether a batch is spent, with no further pass over the queue.
-pub proof fn waiting_diets_decide(
+proof fn waiting_diets_decide(
   state: State,
   trip: Trip,
   round: Round,
@@ -205,7 +209,7 @@ pub proof fn waiting_diets_decide(
   claim is_wanted(state, round, batch_id, diets) == not is_spent_in(state, round, batch_id)
 }
 
-pub fn diets_waiting(state: State, mealtime: Mealtime) -> Set<Diet> {
+fn diets_waiting(state: State, mealtime: Mealtime) -> Set<Diet> {
   claim every id: OrderId {
     if awaited_diet(state, id, mealtime) is some(diet) { result.has(diet) }
   }

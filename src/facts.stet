@@ -98,8 +98,8 @@ pub spec fn has_nothing_for(state: State, trip: Trip) -> Bool {
   }
 }
 
-// Whether a batch's special meals may go to regular orders: no dietary order is waiting for them,
-// and the kitchen has no regular food.
+// Whether a LOAD may give a batch's special meals to regular orders: no dietary order is waiting
+// for them, and the kitchen has no regular food.
 pub spec fn is_last_resort(state: State, batch_id: BatchId, trip: Trip) -> Bool {
   (every id: OrderId { not (is_dietary(state, id) and wants(state, batch_id, id)) })
     and every id: BatchId {
@@ -247,9 +247,11 @@ pub spec fn order_ids(state: State) -> [OrderId] { state.orders.contents().keys(
 // What the dietary orders that a batch suits are waiting for, at every shelter.
 pub spec fn dietary_need(state: State, batch_id: BatchId) -> Int {
   opaque
-  order_ids(state).sum(id => {
-    if wants_in(state, :dietary, batch_id, id) { waiting_in(state, id) } else { 0 }
-  })
+  order_ids(state).sum(id => needed_of(state, batch_id, id))
+}
+
+pub spec fn needed_of(state: State, batch_id: BatchId, id: OrderId) -> Int {
+  if wants_in(state, :dietary, batch_id, id) { waiting_in(state, id) } else { 0 }
 }
 
 pub spec fn kept_back_in(state: State, round: Round, batch_id: BatchId) -> Int {
@@ -261,10 +263,11 @@ pub spec fn usable_in(state: State, round: Round, batch_id: BatchId) -> Int {
   ready_in(state, batch_id) - kept_back_in(state, round, batch_id)
 }
 
-// Whether a batch has enough ready for all that it has promised in a round.
+// Whether a batch has enough ready for all that it has promised in a round, and for what it keeps
+// back.
 pub spec fn can_keep_promises(state: State, round: Round, batch_id: BatchId) -> Bool {
   any promises: Promises {
-    total_of(promises) <= ready_in(state, batch_id) and every id: OrderId {
+    total_of(promises) <= usable_in(state, round, batch_id) and every id: OrderId {
       if is_served_in(state, round, id) {
         promised_in(state, batch_id, id) == (promises.get(id) else 0)
       }
@@ -330,6 +333,40 @@ pub spec fn leaves_nothing_for_stops(
     stops.limits == limits
       and only_drops_at(before, after, stops.shelters)
       and has_nothing_for_stops(after, trip, stops)
+  }
+}
+
+// Returns the batch of a new drop that gives special meals to a regular order.
+pub spec fn spared_batch(before: State, after: State, id: DropId) -> BatchId? {
+  drop = try after.drops.row(id)
+  is_spare = is_special(after, drop.batch) and not is_dietary(after, drop.order)
+  if before.drops.row(id) is none and is_spare { drop.batch } else { none }
+}
+
+// Whether any regular food that the kitchen has is owed to shelters that aren't stops.
+pub spec fn is_regular_food_taken(state: State, trip: Trip, stops: Stops) -> Bool {
+  every id: BatchId {
+    if is_step(state, trip, :regular, id) {
+      any promises: Promises { is_all_owed_to_others(state, :regular, id, stops, promises) }
+    }
+  }
+}
+
+// Whether each batch that gave special meals to a regular order still has enough for the dietary
+// ones, and the regular food was promised to other shelters.
+pub spec fn are_leftovers(before: State, after: State, trip: Trip, stops: Stops) -> Bool {
+  every id: DropId {
+    if spared_batch(before, after, id) is some(batch_id) {
+      ready_in(after, batch_id) >= dietary_need(after, batch_id)
+        and is_regular_food_taken(after, trip, stops)
+    }
+  }
+}
+
+// The same, where the other shelters are any that the route has no drop for.
+pub spec fn only_spares_leftovers(before: State, after: State, trip: Trip) -> Bool {
+  any stops: Stops {
+    only_drops_at(before, after, stops.shelters) and are_leftovers(before, after, trip, stops)
   }
 }
 

@@ -305,7 +305,9 @@ pub fn Model.load(edit self, trip: Trip) -> Text {
         room -= @load_batch(batch, orders, room)
       } else {
         left_over = @ready(batch) - if round == 2 { @wants(batch, dietary).sum() } else { 0 }
-        if left_over > 0 { room -= @route_batch(trip, batch, orders, left_over, room, edit stops) }
+        if left_over > 0 {
+          room -= @route_batch(trip, batch, orders, left_over, room, edit stops)
+        }
       }
     }
   }

@@ -3,14 +3,15 @@ import ./batches { Batch }
 import ./books { are_drops_booked }
 import ./facts {
   adds_drops_of, are_counts_kept, are_distinct, can_keep_promises, is_admitted,
-  is_all_owed_to_others, is_at_stop, is_cooked_for, is_served_in, is_spent_for_stops, may_carry,
-  only_drops_at, only_sends_food, owed_in, promised_in, ready_in, room_in, sent_since, total_of,
-  waiting_in, wants_in,
+  is_all_owed_to_others, is_at_stop, is_cooked_for, is_served_in, is_spent_for_stops, kept_back_in,
+  may_carry, only_drops_at, only_sends_food, owed_in, promised_in, ready_in, room_in, sent_since,
+  total_of, waiting_in, wants_in,
 }
 import ./loading
 import ./orders { Need }
 import ./promised { Promised }
 import ./reach { Queued, is_queue_for }
+import ./reserves
 import ./rounds { Round }
 import ./sharing { Demand }
 import ./state { Credits, Promises, State }
@@ -25,6 +26,7 @@ pub fn load_from_batch(
   load_id: LoadId,
   round: Round,
   batch_id: BatchId,
+  kept_back: Int,
   elsewhere: Promised,
   queue: [Queued],
   edit stops: Stops,
@@ -32,12 +34,16 @@ pub fn load_from_batch(
 ) {
   proved require may_carry(state, load_id, batch_id) and room_in(state, load_id) > 0
   proved require is_cooked_for(state, batch_id, elsewhere.mealtime)
+  proved require kept_back == kept_back_in(state, round, batch_id)
+  proved require 0 <= kept_back <= ready_in(state, batch_id)
   proved require elsewhere.is_current(state, left_out: batch_id)
   proved require is_queue_for(state, elsewhere.mealtime, stops, queue)
 
   // Only orders at stops are sent any. What they're sent comes off their promises, once those are
-  // up to date, and nothing else does. The batch still has the food for all that are left.
-  spec renewed = renewed_promises(old state, round, batch_id, old credits).0
+  // up to date, and nothing else does. The batch still has the food for all that are left, as
+  // well as what it keeps back.
+  spec usable = ready_in(old state, batch_id) - kept_back
+  spec renewed = renewed_promises(old state, round, batch_id, usable, old credits).0
   claim every id: OrderId {
     sent_since(old state, state, id) == 0
       or (wants_in(old state, round, batch_id, id) and is_at_stop(old state, stops, id))
@@ -57,6 +63,9 @@ pub fn load_from_batch(
   }
 
   claim can_keep_promises(state, round, batch_id)
+  claim every other: BatchId {
+    kept_back_in(state, round, other) == kept_back_in(old state, round, other)
+  }
 
   // While there's room, nothing is left that a stop could have. If nothing is sent, no stop is
   // made.
@@ -72,10 +81,11 @@ pub fn load_from_batch(
   claim state.promises.differs_only_at(old state.promises, batch_id)
   claim state.batches.differs_only_at(old state.batches, batch_id)
 
-  (promises, new_credits) = renewed_promises(state, round, batch_id, credits)
+  ready = state.batch(batch_id).ready - kept_back
+  (promises, new_credits) = renewed_promises(state, round, batch_id, ready, credits)
   for id, credit in new_credits { credits[id] = credit }
 
-  free = state.batch(batch_id).ready - promises.values().sum(portions => Int(portions))
+  free = ready - promises.values().sum(portions => Int(portions))
   candidates = candidates_for(state, round, batch_id, free, promises, queue, stops)
   served = choose_stops(state, candidates, edit stops)
   room = state.load(load_id).room()
@@ -94,9 +104,19 @@ pub fn load_from_batch(
     (left.get(id) else 0) == max((promises.get(id) else 0) - sent_since(old state, state, id), 0)
   }
 
-  prove total_of(left) == ready_in(state, batch_id) - (free - unpromised_part(shares, promises))
+  prove total_of(left)
+    == ready_in(state, batch_id) - kept_back - (free - unpromised_part(shares, promises))
   spec kept = left
   loading.replace_promises(edit state, round, batch_id, left)
+  prove every other: BatchId {
+    if round is :spare {
+      kept_back_in(state, round, other) == kept_back_in(old state, round, other)
+    }
+  } by {
+    reserves.need_stays(old state, state, load_id, other)
+  }
+
+  prove kept_back_in(state, round, batch_id) == kept_back
   prove every id: OrderId {
     if is_served_in(state, round, id) { promised_in(state, batch_id, id) == (kept.get(id) else 0) }
   }
@@ -133,17 +153,18 @@ pub fn load_from_batch(
 }
 
 // Returns a batch's promises for one round, once they're up to date, and then the new credits of
-// their orders. Those that aren't needed go, and the rest shrink if too little is left.
+// their orders. Those that aren't needed go, and the rest shrink if `ready` is too little.
 fn renewed_promises(
   state: State,
   round: Round,
   batch_id: BatchId,
+  ready: Count,
   credits: Credits,
 ) -> (Promises, Credits) {
-  // None is for more than is still owed, and none is for less unless they take all of the batch.
-  claim total_of(result.0) <= ready_in(state, batch_id)
+  // None is for more than is still owed, and none is for less unless they take all that's ready.
+  claim total_of(result.0) <= ready
   claim every id, portions in result.0 { 0 < portions <= owed_in(state, round, batch_id, id) }
-  claim total_of(result.0) == ready_in(state, batch_id) or every id: OrderId {
+  claim total_of(result.0) == ready or every id: OrderId {
     (result.0.get(id) else 0) == owed_in(state, round, batch_id, id)
   }
 
@@ -173,7 +194,7 @@ fn renewed_promises(
     })
   }
 
-  kept = sharing.keep_promises(batch.ready, demands)
+  kept = sharing.keep_promises(ready, demands)
   var promises = Promises(), new_credits = Credits()
   for i, id in ids {
     invariant total_of(promises) == kept.shares[..i].sum()

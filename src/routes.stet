@@ -1,21 +1,23 @@
 // Loading a route, which is a vehicle that only stops at a few shelters.
 import ./books { are_drops_booked }
-import ./drivers { diets_waiting, is_wanted }
+import ./drivers { is_wanted }
 import ./facts {
-  are_counts_kept, has_nothing_for_stops, has_nothing_in_reach, is_admitted, is_all_owed_to_others,
-  is_dietary, is_last_resort, is_round_spent, is_route_step, is_special, is_spent_for_stops,
-  is_spent_in, is_step, keeps_to, leaves_nothing_for_stops, makes_no_promise, only_drops_at,
-  only_sends_food, owed_in, promised_in, room_in, saves_special_meals, sent_since, wants_in,
+  are_counts_kept, are_leftovers, dietary_need, has_nothing_for_stops, has_nothing_in_reach,
+  is_admitted, is_all_owed_to_others, is_regular_food_taken, is_round_spent, is_route_step,
+  is_special, is_spent_for_stops, is_step, keeps_to, kept_back_in, leaves_nothing_for_stops,
+  makes_no_promise, only_drops_at, only_sends_food, only_spares_leftovers, promised_in, ready_in,
+  room_in, sent_since, spared_batch, total_of, usable_in, wants_in,
 }
 import ./loads { Load, StopLimits, Trip }
 import ./promised { Promised }
 import ./reach { Queued, is_queue_for }
 import ./rejection { Rejection }
+import ./reserves
 import ./rounds { Round }
 import ./route_loading
 import ./state { Credits, Promises, State }
 import ./stops { Stops }
-import ./terms { BatchId, LoadId, Name, OrderId, Reference }
+import ./terms { BatchId, DropId, LoadId, Name, OrderId, Reference }
 
 // Fills a vehicle for a new ref. If it would be empty, the caller has to discard the draft.
 pub fn issue_route(
@@ -38,7 +40,7 @@ pub fn issue_route(
   claim if succeeds { are_drops_booked(old state, state) }
   claim succeeds or fails Rejection.nothing
   claim if succeeds { keeps_to(old state, state, limits) }
-  claim if succeeds { saves_special_meals(old state, state, trip) }
+  claim if succeeds { only_spares_leftovers(old state, state, trip) }
   claim makes_no_promise(old state, state)
   claim if succeeds and room_in(state, result) > 0 {
     leaves_nothing_for_stops(old state, state, trip, limits)
@@ -80,7 +82,9 @@ pub fn issue_route(
     invariant stops.limits == limits and only_drops_at(old state, state, stops.shelters)
     invariant promised.mealtime == trip.mealtime and promised.is_current(state, left_out: none)
     invariant is_queue_for(state, trip.mealtime, stops, queue)
-    invariant saves_special_meals(old state, state, trip) and makes_no_promise(old state, state)
+    invariant makes_no_promise(old state, state)
+    invariant are_leftovers(old state, state, trip, stops)
+    invariant at == Round.all.size or spares_nothing(old state, state)
     invariant room_in(state, id) == 0 or every done: Round {
       if Int(done) < at { is_round_spent(state, trip, done, stops) }
     }
@@ -96,6 +100,7 @@ pub fn issue_route(
   state.credits.put(trip.mealtime.word(), credits)
   prove if room_in(state, id) > 0 { has_nothing_for_stops(state, trip, stops) }
   prove only_drops_at(old state, state, stops.shelters)
+  prove are_leftovers(old state, state, trip, stops)
   id
 }
 
@@ -123,32 +128,48 @@ fn load_round(
   claim is_queue_for(state, trip.mealtime, stops, queue)
   claim only_sends_food(old state, state, id) and are_drops_booked(old state, state)
   claim stops.follows(old stops) and only_drops_at(old state, state, stops.shelters)
-  claim saves_special_meals(old state, state, trip) and makes_no_promise(old state, state)
+  claim makes_no_promise(old state, state)
+  claim are_leftovers(old state, state, trip, stops)
+  claim round is :spare or spares_nothing(old state, state)
 
-  batch_ids = batches_of_round(state, trip, round)
-  for at, batch_id in batch_ids {
+  batches = batches_of_round(state, trip, round)
+  for at, (batch_id, kept_back) in batches {
     invariant every other: BatchId {
-      if is_route_step(state, trip, round, other) { batch_ids.has(other) }
-    }
-
-    invariant if round is :spare {
-      every other in batch_ids { is_last_resort(state, other, trip) }
+      kept_back_in(state, round, other) == kept_back_in(old state, round, other)
     }
 
     invariant are_earlier_rounds_spent(state, trip, round, stops)
     invariant room_in(state, id) == 0
-      or every done in batch_ids[..at] { is_spent_for_stops(state, round, done, stops) }
+      or every done in batches[..at] { is_spent_for_stops(state, round, done.0, stops) }
     invariant room_in(state, id) < room_in(old state, id)
       or (are_counts_kept(old state, state) and identical(stops, old stops))
     invariant promised.mealtime == trip.mealtime and promised.is_current(state, left_out: none)
     invariant is_queue_for(state, trip.mealtime, stops, queue)
     invariant only_sends_food(old state, state, id) and are_drops_booked(old state, state)
     invariant stops.follows(old stops) and only_drops_at(old state, state, stops.shelters)
-    invariant saves_special_meals(old state, state, trip) and makes_no_promise(old state, state)
+    invariant makes_no_promise(old state, state)
+    invariant are_leftovers(old state, state, trip, stops)
+    invariant round is :spare or spares_nothing(old state, state)
 
     if state.load(id).room() == 0 { break }
+    if state.batch(batch_id).ready <= kept_back { continue }
     promised.subtract(state, batch_id)  // That leaves what the other batches have promised.
-    prove is_route_step(old state, trip, round, batch_id)
+    prove is_step(old state, trip, round, batch_id)
+    prove is_route_step(state, trip, round, batch_id)
+    prove if round is :spare { is_unwanted_by_stops(state, batch_id, stops) } by {
+      leftovers_are_unwanted(state, batch_id, stops)
+    }
+
+    prove every order: OrderId {
+      if round is :spare
+          and wants_in(state, round, batch_id, order)
+          and is_admitted(state, stops, order) {
+        is_regular_food_taken(state, trip, stops)
+      }
+    } by {
+      regular_food_comes_first(state, trip, batch_id, stops, order)
+    }
+
     spec earlier = state
     spec earlier_stops = stops
     route_loading.load_from_batch(
@@ -156,30 +177,24 @@ fn load_round(
       id,
       round,
       batch_id,
+      kept_back,
       promised,
       queue,
       edit stops,
       edit credits,
     )
-    prove if round is :spare {
-      every other: BatchId {
-        is_last_resort(state, other, trip) == is_last_resort(earlier, other, trip)
-      }
-    } by {
-      last_resorts_stay(earlier, state, id, trip, batch_id)
-    }
-
     prove every r: Round {
       every other: BatchId {
         if is_step(state, trip, r, other) { is_step(earlier, trip, r, other) }
       }
     }
 
-    prove if round is :spare { is_last_resort(state, batch_id, trip) }
     prove if round is :spare { is_spent_for_stops(state, :dietary, batch_id, stops) }
     prove every r: Round {
       every other: BatchId {
-        if other != batch_id and is_spent_for_stops(earlier, r, other, earlier_stops) {
+        if other != batch_id
+            and (r == round or r is not :spare)
+            and is_spent_for_stops(earlier, r, other, earlier_stops) {
           is_spent_for_stops(state, r, other, stops)
         }
       }
@@ -187,6 +202,13 @@ fn load_round(
       stays_spent(earlier, state, id, earlier_stops, stops, r, other)
     }
 
+    prove if round is :spare and is_regular_food_taken(earlier, trip, earlier_stops) {
+      is_regular_food_taken(state, trip, stops)
+    } by {
+      stays_taken(earlier, state, id, earlier_stops, stops, trip, batch_id)
+    }
+
+    prove usable_in(state, round, batch_id) >= 0
     proof promised.stays_current(earlier, state, batch_id)
     promised.add(state, batch_id)
   }
@@ -198,16 +220,77 @@ spec fn are_earlier_rounds_spent(state: State, trip: Trip, round: Round, stops: 
   }
 }
 
-// The third round changes nothing that decides which batches are in it.
-proof fn last_resorts_stay(before: State, after: State, id: LoadId, trip: Trip, batch_id: BatchId) {
-  require only_sends_food(before, after, id) and is_special(before, batch_id)
-  require after.batches.differs_only_at(before.batches, batch_id)
+spec fn spares_nothing(before: State, after: State) -> Bool {
+  every id: DropId { spared_batch(before, after, id) is none }
+}
+
+spec fn is_unwanted_by_stops(state: State, batch_id: BatchId, stops: Stops) -> Bool {
+  every id: OrderId {
+    not (wants_in(state, :dietary, batch_id, id) and is_admitted(state, stops, id))
+  }
+}
+
+// A batch that has more than it keeps back has filled the stops' dietary orders.
+proof fn leftovers_are_unwanted(state: State, batch_id: BatchId, stops: Stops) {
+  require 0 <= dietary_need(state, batch_id) < ready_in(state, batch_id)
+  require is_spent_for_stops(state, :dietary, batch_id, stops)
+  claim is_unwanted_by_stops(state, batch_id, stops)
+
+  prove every promises: Promises {
+    if is_all_owed_to_others(state, :dietary, batch_id, stops, promises) {
+      total_of(promises) <= dietary_need(state, batch_id)
+    }
+  } by {
+    reserves.covers_promises(state, batch_id, promises)
+  }
+}
+
+// A regular order that's still waiting after the second round could have had any free regular food.
+proof fn regular_food_comes_first(
+  state: State,
+  trip: Trip,
+  batch_id: BatchId,
+  stops: Stops,
+  order: OrderId,
+) {
+  require is_round_spent(state, trip, :regular, stops) and is_step(state, trip, :spare, batch_id)
+  require wants_in(state, :spare, batch_id, order) and is_admitted(state, stops, order)
+  claim is_regular_food_taken(state, trip, stops)
+
+  prove every id: BatchId {
+    if is_step(state, trip, :regular, id) {
+      wants_in(state, :regular, id, order) and is_spent_for_stops(state, :regular, id, stops)
+    }
+  }
+}
+
+// Loading special meals for the stops leaves the regular food as it was.
+proof fn stays_taken(
+  before: State,
+  after: State,
+  id: LoadId,
+  earlier_stops: Stops,
+  stops: Stops,
+  trip: Trip,
+  batch_id: BatchId,
+) {
+  require only_sends_food(before, after, id) and stops.follows(earlier_stops)
   require every order: OrderId {
-    not is_dietary(before, order) or sent_since(before, after, order) == 0
+    is_admitted(before, earlier_stops, order) or sent_since(before, after, order) == 0
   }
 
-  claim every other: BatchId {
-    is_last_resort(after, other, trip) == is_last_resort(before, other, trip)
+  require is_special(before, batch_id) and after.batches.differs_only_at(before.batches, batch_id)
+  require after.promises.differs_only_at(before.promises, batch_id)
+  require is_regular_food_taken(before, trip, earlier_stops)
+  claim is_regular_food_taken(after, trip, stops)
+
+  prove every other: BatchId {
+    every promises: Promises {
+      if other != batch_id
+          and is_all_owed_to_others(before, :regular, other, earlier_stops, promises) {
+        is_all_owed_to_others(after, :regular, other, stops, promises)
+      }
+    }
   }
 }
 
@@ -231,6 +314,7 @@ proof fn stays_spent(
     promised_in(after, batch_id, order) == promised_in(before, batch_id, order)
   }
 
+  require kept_back_in(after, round, batch_id) == kept_back_in(before, round, batch_id)
   require is_spent_for_stops(before, round, batch_id, earlier_stops)
   claim is_spent_for_stops(after, round, batch_id, stops)
 
@@ -241,26 +325,21 @@ proof fn stays_spent(
   }
 }
 
-// Returns a round's batches, in the order that a vehicle takes them. Unlike a LOAD, a route may get
-// to the third round without using up the first two, so that only has those that are a last resort.
-fn batches_of_round(state: State, trip: Trip, round: Round) -> List<BatchId> {
-  claim every id: BatchId { result.has(id) == is_route_step(state, trip, round, id) }
+// Returns a round's batches in the order that a vehicle takes them, each with what it keeps back.
+// Unlike a LOAD, a route may get to the third round while dietary orders are waiting.
+fn batches_of_round(state: State, trip: Trip, round: Round) -> List<(BatchId, Int)> {
+  claim every (id, kept_back) in result {
+    is_step(state, trip, round, id) and 0 <= kept_back == kept_back_in(state, round, id)
+  }
+
+  claim every id: BatchId {
+    if is_step(state, trip, round, id) { result.any(batch => batch.0 == id) }
+  }
 
   steps = drivers.loading_steps(state, trip)
   batch_ids = steps.filter(step => step.0 == round).map(step => step.1)
   prove every id: BatchId { batch_ids.has(id) == is_step(state, trip, round, id) }
-  if round is not :spare { return batch_ids }
-  if steps.any(step => step.0 is :regular) { return [] }
-  diets = diets_waiting(state, trip.mealtime)
-  prove every id in batch_ids {
-    is_wanted(state, :dietary, id, diets) == not is_spent_in(state, :dietary, id)
-  } by {
-    drivers.waiting_diets_decide(state, trip, :dietary, id, diets)
-  }
-
-  prove every id in batch_ids {
-    is_last_resort(state, id, trip) == is_spent_in(state, :dietary, id)
-  }
-
-  batch_ids.filter(batch_id => not is_wanted(state, :dietary, batch_id, diets))
+  if round is not :spare or batch_ids.is_empty() { return batch_ids.map(id => (id, 0)) }
+  kept_back = reserves.kept_back(state, trip.mealtime, batch_ids)
+  List.filled_by(batch_ids.size, i => (batch_ids[i], kept_back[i]))
 }

@@ -85,6 +85,16 @@ fn ask_for_unwanted_food(port: net.Port) {
   }
 }
 
+// The same goes for a route that finds all of 100 batches kept back for the rest of the queue.
+fn ask_for_kept_food(port: net.Port) {
+  placed = send(port, "shelter/plain", ["ORDER a {lunch} regular 100000"])
+  one_pass = best_time(port, "NEEDS {lunch}", "OK 2")
+  refusal = best_time(port, "ROUTE poll depot {lunch} 100 100 plain", "ERR nothing")
+  Log.line("NEEDS took {one_pass}, and refusing food that's kept back took {refusal}")
+  if refusal > one_pass * 10 { panic("a refused route holds everyone up") }
+  _ = send(port, "shelter/plain", ["CANCEL {number(placed[0], "order")} 100000"])
+}
+
 // Returns the number of portions that were loaded.
 fn load_everything(port: net.Port) -> Int {
   var loaded = 0
@@ -152,7 +162,7 @@ fn main() {
   owners = List.filled_by(shelter_count, i => shelter(i))
     + List.filled_by(mill_count, i => "kitchen/mill-{i}")
     + ["kitchen/depot", "kitchen/school", "kitchen/hall", "kitchen/for-1", "kitchen/for-100"]
-    + ["driver/ann"]
+    + ["shelter/plain", "driver/ann"]
   tokens = owners.map(owner => "{owner}:{token_of(owner)}").join(",")
   :started(server) = exec.start(
     exec.any_program(program, ["--listen", "127.0.0.1:{port}"]),
@@ -166,6 +176,7 @@ fn main() {
 
   order_and_cook(port)
   ask_for_unwanted_food(port)
+  ask_for_kept_food(port)
   if load_everything(port) != 109_900 { panic("some food wasn't loaded") }
   arrived = tasks.map_index(shelter_count, i => receive_drops(port, shelter(i))).sum()
 
