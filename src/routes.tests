@@ -159,3 +159,58 @@ test "a shelter that the batch has nothing for doesn't use up a stop" {
   expect queue.route(30, stops: 1, to: "south") == "south regular 30"
   expect queue.route(200, stops: 1, to: "west+south") == "south regular 70"
 }
+
+test "a small extra order doesn't keep drawing routes to its shelter" {
+  var queue =
+    queue_with(["south regular 500", "north regular 500", "north regular 1"], ["regular 300"])
+  for shelter in ["south", "north", "north", "south", "north", "south"] {
+    expect queue.route(50, stops: 1) == "{shelter} regular 50"
+  }
+}
+
+test "a shelter's part counts its finished orders, but only those of the round" {
+  var queue = queue_with(["north regular 100"], ["regular 100"])
+  expect queue.load(100) == "north regular 100"
+  queue.accept("shelter/south", "ORDER a {lunch} regular 100")
+  queue.accept(depot, "READY b {lunch} regular 30")
+  expect queue.load(100) == "south regular 30"
+  queue.accept("shelter/north", "ORDER b {lunch} regular 20")
+  queue.accept("shelter/north", "ORDER c {lunch} halal 10")
+  queue.accept("shelter/south", "ORDER b {lunch} halal 10")
+  queue.accept(depot, "READY c {lunch} regular 40")
+  expect queue.route(40, stops: 1) == "south regular 40"
+  queue.accept(depot, "READY d {lunch} halal 10")
+  expect queue.route(10, stops: 1) == "north halal 10"
+}
+
+test "it leaves out the orders that the batch doesn't suit" {
+  var queue = queue_with(["north vegan 90", "north halal 10", "south halal 10"], ["vegan 90"])
+  expect queue.load(90) == "north vegan 90"
+  queue.accept(depot, "READY b {lunch} halal 10")
+  expect queue.route(10, stops: 1) == "north halal 10"
+}
+
+test "on a tie, the stop is the shelter with the oldest order that's waiting" {
+  var queue =
+    queue_with(["north regular 10", "south regular 10", "north regular 10"], ["regular 10"])
+  queue.accept("shelter/north", "CANCEL 1 10")
+  expect queue.route(10, stops: 1) == "south regular 10"
+}
+
+test "shelters' parts are compared exactly" {
+  // Each is sent one portion, of nearly the most that a shelter can order.
+  var queue = Queue()
+  for shelter in ["north", "south"] {
+    for i in 0..100 {
+      queue.accept("shelter/{shelter}", "ORDER r{i} {lunch} regular 100000")
+    }
+  }
+
+  queue.accept(depot, "READY a {lunch} regular 3")
+  for shelter in ["north", "south"] {
+    expect queue.route(1, stops: 1, to: shelter) == "{shelter} regular 1"
+  }
+
+  queue.accept("shelter/north", "CANCEL 100 1")
+  expect queue.route(1, stops: 1) == "south regular 1"
+}
