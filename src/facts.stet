@@ -215,6 +215,45 @@ pub spec fn is_admitted(state: State, stops: Stops, id: OrderId) -> Bool {
   state.orders.row(id) is some(order) and stops.admits(order.shelter)
 }
 
+// Whether one shelter has been sent a smaller part of its need than another, over their orders of a
+// round that a batch suits. The fractions are cross-multiplied, so that they're compared exactly.
+pub spec fn is_less_served(
+  state: State,
+  round: Round,
+  batch_id: BatchId,
+  shelter: Name,
+  other: Name,
+) -> Bool {
+  sent_to(state, round, batch_id, shelter) * asked_by(state, round, batch_id, other)
+    < sent_to(state, round, batch_id, other) * asked_by(state, round, batch_id, shelter)
+}
+
+pub spec fn sent_to(state: State, round: Round, batch_id: BatchId, shelter: Name) -> Int {
+  opaque
+  order_ids(state).sum(id => counts_for(state, round, batch_id, shelter, id).0)
+}
+
+pub spec fn asked_by(state: State, round: Round, batch_id: BatchId, shelter: Name) -> Int {
+  opaque
+  order_ids(state).sum(id => counts_for(state, round, batch_id, shelter, id).1)
+}
+
+// What one order adds to each of those totals.
+pub spec fn counts_for(
+  state: State,
+  round: Round,
+  batch_id: BatchId,
+  shelter: Name,
+  id: OrderId,
+) -> (Int, Int) {
+  order = state.orders.row(id) else return (0, 0)
+  if order.shelter == shelter and is_served_in(state, round, id) and suits(state, batch_id, id) {
+    (order.traveling + order.delivered, order.need.portions - order.canceled)
+  } else {
+    (0, 0)
+  }
+}
+
 // Whether each new drop is for one of these shelters.
 pub spec fn only_drops_at(before: State, after: State, shelters: Set<Name>) -> Bool {
   every id: DropId {

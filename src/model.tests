@@ -188,13 +188,18 @@ fn Model.counted(self, batch: Int, order: Int) -> Int {
   promise * min(@ready(batch), total) / total
 }
 
+fn Model.suits(self, batch: Int, order: Int) -> Bool {
+  met = @batches[batch].met()
+  @orders[order].mealtime == @batches[batch].mealtime
+    and @orders[order].diet.all(label => met.has(label))
+}
+
 // What each order could use of a batch, which is nothing unless it's one of `orders`.
 fn Model.wants(self, batch: Int, orders: [Int]) -> List<Int> {
-  met = @batches[batch].met()
-  List.filled_by(@orders.size, i => {
-    can_eat = @orders[i].diet.all(label => met.has(label))
-    is_in_time = @orders[i].mealtime == @batches[batch].mealtime
-    if orders.has(i) and can_eat and is_in_time { @waiting(i) } else { 0 }
+  List.filled_by(@orders.size, i => if orders.has(i) and @suits(batch, i) {
+    @waiting(i)
+  } else {
+    0
   })
 }
 
@@ -221,6 +226,14 @@ fn Model.share_out(edit self, batch: Int, orders: [Int], amount: Int) -> List<In
 fn Model.part_sent(self, order: Int) -> F64 {
   needed = @orders[order].portions - @canceled[order]
   if needed == 0 { 1.0 } else { F64(@traveling(order) + @delivered(order)) / F64(needed) }
+}
+
+// The same for a shelter, over those of `orders` that a batch suits. Two of these differ by at
+// least one in 10^14, which a float still tells apart.
+fn Model.shelter_part(self, shelter: Str, batch: Int, orders: [Int]) -> F64 {
+  own = orders.filter(order => @orders[order].owner == shelter and @suits(batch, order))
+  sent = own.sum(order => @traveling(order) + @delivered(order))
+  F64(sent) / F64(own.sum(order => @orders[order].portions - @canceled[order]))
 }
 
 fn Model.manifest(self, trip: Int) -> Text {
@@ -260,7 +273,9 @@ fn Model.route_batch(
 
   free = ready - promised.sum()
   in_turn = orders.filter(order => wants[order] > 0).sorted_by(order => (@part_sent(order), order))
-  for order in in_turn {
+  by_shelter =
+    in_turn.sorted_by(order => (@shelter_part(@orders[order].owner, batch, orders), order))
+  for order in by_shelter {
     shelter = @orders[order].owner
     if not trip.shelters.is_empty() and not trip.shelters.has(shelter) { continue }
     if free == 0 and promised[order] == 0 { continue }

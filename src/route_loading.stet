@@ -3,9 +3,9 @@ import ./batches { Batch }
 import ./books { are_drops_booked }
 import ./facts {
   adds_drops_of, are_counts_kept, are_distinct, can_keep_promises, is_admitted,
-  is_all_owed_to_others, is_at_stop, is_cooked_for, is_served_in, is_spent_for_stops, kept_back_in,
-  may_carry, only_drops_at, only_sends_food, owed_in, promised_in, ready_in, room_in, sent_since,
-  total_of, waiting_in, wants_in,
+  is_all_owed_to_others, is_at_stop, is_cooked_for, is_less_served, is_served_in,
+  is_spent_for_stops, kept_back_in, may_carry, only_drops_at, only_sends_food, owed_in, promised_in,
+  ready_in, room_in, sent_since, total_of, waiting_in, wants_in,
 }
 import ./loading
 import ./orders { Need }
@@ -65,6 +65,21 @@ pub fn load_from_batch(
   claim can_keep_promises(state, round, batch_id)
   claim every other: BatchId {
     kept_back_in(state, round, other) == kept_back_in(old state, round, other)
+  }
+
+  // No shelter becomes a stop while a less served one that could have been is passed over.
+  claim every id: OrderId {
+    if is_candidate(
+      old state,
+      round,
+      batch_id,
+      usable - total_of(renewed),
+      renewed,
+      old stops,
+      id,
+    ) {
+      is_not_passed_over(old state, round, batch_id, old stops, stops, id)
+    }
   }
 
   // While there's room, nothing is left that a stop could have. If nothing is sent, no stop is
@@ -259,6 +274,23 @@ spec fn is_candidate(
   wants_in(state, round, batch_id, id)
     and is_admitted(state, stops, id)
     and (free != 0 or promises.has(id))
+}
+
+// Whether an order's shelter is a stop, or else is no less served than any that has just become
+// one.
+spec fn is_not_passed_over(
+  state: State,
+  round: Round,
+  batch_id: BatchId,
+  earlier: Stops,
+  stops: Stops,
+  id: OrderId,
+) -> Bool {
+  order = state.orders.row(id) else return true
+  stops.shelters.has(order.shelter) or every chosen in stops.shelters {
+    earlier.shelters.has(chosen)
+      or not is_less_served(state, round, batch_id, order.shelter, chosen)
+  }
 }
 
 // Makes stops of the least served orders' shelters, and returns the orders that are at a stop.
