@@ -38,6 +38,8 @@ the last of rule 5, and rule 8, and rule 14 replaces rule 9.
 14. When a route gives a special meal to a regular order, that batch still has enough for all the
     waiting dietary orders that it suits, and any regular food left at that kitchen for the mealtime
     is promised to other shelters.
+15. A route never makes a shelter a stop while passing over a less served one that it could have
+    chosen at that batch.
 
 ## Other rules
 - A vehicle is loaded in three rounds, until it's full. The rules of sharing apply within each.
@@ -74,13 +76,17 @@ the last of rule 5, and rule 8, and rule 14 replaces rule 9.
   round's waiting orders that it suits:
   1. The batch's promises for that round are brought up to date for every shelter, as in a `LOAD`.
      What's ready beyond them is free.
-  2. Stops are chosen, from the least served order on, until the limit is reached. An order is
-     skipped if its shelter can't be reached, or if the batch has neither free food nor a promise
-     for it. A stop stays for the whole route, and counts even if it's sent nothing.
+  2. Stops are chosen, from the orders of the least served shelter on, and on a tie from the oldest,
+     until the limit is reached. An order is skipped if its shelter can't be reached, or if the
+     batch has neither free food nor a promise for it. A stop stays for the whole route, and counts
+     even if it's sent nothing.
   3. The free food and the promises to the stops' orders, or the vehicle's room if that's less, are
      shared among those orders as a `LOAD` shares a batch. Every share is loaded, least served
      first.
   4. What an order is sent comes off this batch's promise to it. A route makes no new promises.
+- To choose stops, a shelter's orders of that round that the batch suits are added up, including
+  those with nothing waiting. Its part is traveling plus delivered, over requested less canceled,
+  compared exactly. So it may differ from its place in `SHELTERS`, which adds up every diet.
 - In a route's third round, each batch keeps back as many portions as the dietary orders that it
   suits are then waiting for, at every shelter, reachable or not. If nothing is left over, the route
   passes over the batch and leaves its promises alone. Otherwise the four steps treat what's left

@@ -14,9 +14,10 @@ import ./reach { Queued, is_queue_for }
 import ./reserves
 import ./rounds { Round }
 import ./sharing { Demand }
+import ./standings
 import ./state { Credits, Promises, State }
 import ./stops { Stops }
-import ./terms { BatchId, Count, LoadId, OrderId }
+import ./terms { BatchId, Count, LoadId, Name, OrderId }
 import ./turns
 
 // `elsewhere` is what other batches have promised, and `queue` has every order that the route might
@@ -102,7 +103,7 @@ pub fn load_from_batch(
 
   free = ready - promises.values().sum(portions => Int(portions))
   candidates = candidates_for(state, round, batch_id, free, promises, queue, stops)
-  served = choose_stops(state, candidates, edit stops)
+  served = choose_stops(state, round, batch_id, candidates, edit stops)
   room = state.load(load_id).room()
   shares = share_out(state, served, free, room, promises, elsewhere, edit credits)
 
@@ -293,9 +294,16 @@ spec fn is_not_passed_over(
   }
 }
 
-// Makes stops of the least served orders' shelters, and returns the orders that are at a stop.
-fn choose_stops(state: State, candidates: [OrderId], edit stops: Stops) -> List<OrderId> {
-  proved require are_distinct(candidates) and every id in candidates { waiting_in(state, id) > 0 }
+// Makes stops of the candidates' least served shelters, and returns the orders that are at a stop.
+fn choose_stops(
+  state: State,
+  round: Round,
+  batch_id: BatchId,
+  candidates: [OrderId],
+  edit stops: Stops,
+) -> List<OrderId> {
+  proved require are_distinct(candidates)
+  proved require every id in candidates { is_admitted(state, stops, id) }
   claim stops.follows(old stops) and are_distinct(result)
   claim every id: OrderId {
     result.has(id) == (candidates.has(id) and is_at_stop(state, stops, id))
@@ -308,15 +316,47 @@ fn choose_stops(state: State, candidates: [OrderId], edit stops: Stops) -> List<
     is_at_stop(state, stops, id) == is_admitted(state, stops, id)
   }
 
-  in_order = turns.least_served_first(state, candidates)
-  for at, id in in_order {
-    invariant identical(stops, old stops)
-      or any done in in_order[..at] { is_at_stop(state, stops, done) }
-    invariant every done in in_order[..at] {
-      is_at_stop(state, stops, done) == is_admitted(state, stops, done)
+  // It never passes over a less served shelter.
+  claim every id in candidates {
+    is_not_passed_over(state, round, batch_id, old stops, stops, id)
+  }
+
+  // The candidates are oldest first, so that decides a tie. Each shelter's orders are only added up
+  // once in a route, since it then becomes a stop or else never can.
+  var newcomers = Set<Name>()
+  for at, id in candidates {
+    invariant every done in candidates[..at] {
+      state.orders.row(done) is some(order)
+        and (stops.shelters.has(order.shelter) or newcomers.has(order.shelter))
     }
 
-    stops.add_if_admitted(state.order(id).shelter)
+    invariant every shelter in newcomers {
+      any done in candidates { state.orders.row(done)?.shelter == shelter }
+    }
+
+    shelter = state.order(id).shelter
+    if not stops.shelters.has(shelter) { newcomers.add(shelter) }
+  }
+
+  in_order = standings.least_served_first(state, round, batch_id, newcomers.keys())
+  for at, shelter in in_order {
+    invariant stops.follows(old stops)
+    invariant identical(stops, old stops) or any done in in_order[..at] { stops.shelters.has(done) }
+    invariant every done in in_order[..at] { stops.shelters.has(done) == stops.admits(done) }
+    invariant every chosen in stops.shelters {
+      (old stops).shelters.has(chosen) or in_order[..at].has(chosen)
+    }
+
+    invariant every j in 0..in_order.size {
+      if (old stops).admits(in_order[j]) and not stops.shelters.has(in_order[j]) {
+        every chosen in stops.shelters {
+          (old stops).shelters.has(chosen)
+            or not is_less_served(state, round, batch_id, in_order[j], chosen)
+        }
+      }
+    }
+
+    stops.add_if_admitted(shelter)
   }
 
   var served = List<OrderId>()

@@ -30,6 +30,7 @@ fn Stops.can_reach(self, shelter: Name) -> Bool {
 pub fn Stops.add_if_admitted(edit self, shelter: Name) {
   claim @follows(old self) and @shelters.has(shelter) == @admits(shelter)
   claim @shelters.has(shelter) or identical(self, old self)
+  claim every other in @shelters { other == shelter or (old @shelters).has(other) }
 
   if @admits(shelter) { @shelters.add(shelter) }
 }

@@ -1,5 +1,5 @@
 // The order in which a vehicle takes a batch's shares.
-import ./facts { are_distinct, is_further_behind, waiting_in }
+import ./facts { is_further_behind, waiting_in }
 import ./state { State }
 import ./terms { Count, OrderId, Portions }
 
@@ -58,17 +58,6 @@ pub fn in_loading_order(state: State, shares: [(OrderId, Count)]) -> List<(Order
   }
 
   turns.map(turn => (turn.order, turn.share))
-}
-
-// The same order, for orders that don't have their shares yet.
-pub fn least_served_first(state: State, ids: [OrderId]) -> List<OrderId> {
-  proved require are_distinct(ids) and every id in ids { waiting_in(state, id) > 0 }
-  claim every id: OrderId { result.has(id) == ids.has(id) }
-  claim every j in 0..result.size {
-    every i in 0..j { not is_further_behind(state, result[j], result[i]) }
-  }
-
-  in_loading_order(state, ids.map(id => (id, Count(1)))).map(share => share.0)
 }
 
 spec fn is_true_of(state: State, turn: Turn) -> Bool {

@@ -1,0 +1,101 @@
+// The order in which shelters become a route's stops, at one batch.
+import ./facts { are_distinct, asked_by, counts_for, is_less_served, order_ids, sent_to }
+import ./rounds { Round }
+import ./state { State }
+import ./sums
+import ./terms { BatchId, Name, OrderId }
+
+type Needed = Int where it > 0
+
+// A shelter's portions, added up over its orders of one round that a batch suits.
+data Standing { shelter: Name, sent: Size, needed: Needed }
+
+// Puts first the shelter that has been sent the smallest part of its need. Those that tie stay in
+// the order given. Each has to be waiting for the batch.
+pub fn least_served_first(
+  state: State,
+  round: Round,
+  batch_id: BatchId,
+  shelters: [Name],
+) -> List<Name> {
+  claim every shelter: Name { result.has(shelter) == shelters.has(shelter) }
+  claim every j in 0..result.size {
+    every i in 0..j {
+      not is_less_served(state, round, batch_id, result[j], result[i])
+    }
+  }
+
+  var standings = shelters.map(shelter => standing_of(state, round, batch_id, shelter))
+  sort(edit standings)
+  prove every standing in standings {
+    standing.sent == sent_to(state, round, batch_id, standing.shelter)
+      and standing.needed == asked_by(state, round, batch_id, standing.shelter)
+  }
+
+  standings.map(standing => standing.shelter)
+}
+
+// This counts the orders that have left the queue too.
+fn standing_of(state: State, round: Round, batch_id: BatchId, shelter: Name) -> Standing {
+  claim result.shelter == shelter
+  claim result.sent == sent_to(state, round, batch_id, shelter)
+  claim result.needed == asked_by(state, round, batch_id, shelter)
+
+  offer = state.batch(batch_id).offer
+  key = (shelter, offer.mealtime.word())
+  ids = state.orders.all_with_key(it => it.shelter_and_mealtime, key).keys()
+  prove are_distinct(ids) and every id in ids { state.orders.row(id)?.shelter == shelter }
+  prove every id: OrderId {
+    ids.has(id) or counts_for(state, round, batch_id, shelter, id) == (0, 0)
+  }
+
+  var sent = 0, needed = 0
+  for at, id in ids {
+    invariant sent == ids[..at].sum(done => counts_for(state, round, batch_id, shelter, done).0)
+    invariant needed == ids[..at].sum(done => counts_for(state, round, batch_id, shelter, done).1)
+
+    order = state.order(id)
+    if not round.serves(order.need.diet) or not offer.can_fill(order.need) { continue }
+    sent += order.traveling + order.delivered
+    needed += order.need.portions - order.canceled
+  }
+
+  proof sums.same_terms(
+    ids,
+    order_ids(state),
+    id => counts_for(state, round, batch_id, shelter, id).0,
+  )
+  proof sums.same_terms(
+    ids,
+    order_ids(state),
+    id => counts_for(state, round, batch_id, shelter, id).1,
+  )
+  Standing { shelter, sent, needed }
+}
+
+fn sort(edit standings: List<Standing>) {
+  claim every standing: Standing { standings.has(standing) == (old standings).has(standing) }
+  claim every j in 0..standings.size {
+    every i in 0..j { not standings[j].is_before(standings[i]) }
+  }
+
+  prove every a in standings {
+    every b in standings {
+      every c in standings { not a.is_before(c) or a.is_before(b) or b.is_before(c) }
+    }
+  } by {
+    if a.is_before(c) { parts_are_ordered(a, b, c) }
+  }
+
+  standings.sort_with((a, b) => a.is_before(b))
+}
+
+// The fractions are cross-multiplied, so that they're compared exactly.
+fn Standing.is_before(self, other: Standing) -> Bool {
+  i128(@sent) * other.needed < i128(other.sent) * @needed
+}
+
+proof fn parts_are_ordered(a: Standing, b: Standing, c: Standing) {
+  require a.sent * c.needed < c.sent * a.needed
+  claim a.sent * b.needed < b.sent * a.needed or b.sent * c.needed < c.sent * b.needed
+}
