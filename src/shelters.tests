@@ -1,4 +1,4 @@
-import ./helpers { Queue, dinner, lunch, queue_with }
+import ./helpers { Queue, dinner, field, lunch, queue_with }
 
 const north = "shelter/north"
 const south = "shelter/south"
@@ -183,6 +183,50 @@ test "food that never arrived, or that's for another order, doesn't prevent a co
   queue.accept(north, "RECEIVE 1 0")
   queue.accept(north, "DIET 1 halal")
   expect queue.send(north, "DIET 2 halal") == "ERR conflict"
+}
+
+// These three follow README.md's steps for replacing North's first order, so keep them in line.
+fn Queue.replace_order(edit self) {
+  @cancel_waiting()
+  @accept(north, "ORDER again {lunch} nut-free 100")
+}
+
+fn Queue.cancel_waiting(edit self) {
+  order = @send(north, "ORDERS {lunch}").lines()[1]
+  total = ["waiting", "canceled"].sum(key => field(order, key).parse_digits(10) else panic("{key}"))
+  @accept(north, "CANCEL 1 {total}")
+}
+
+fn Queue.confirm_old_drop(edit self, drop: Int, arrived: Int) {
+  @accept(north, "RECEIVE {drop} {arrived}")
+}
+
+test "a shelter that replaces its order, and turns away the old diet, is sent no more of it" {
+  var queue = queue_with(["north regular 100"], ["regular 100"])
+  expect queue.load(20) == "north regular 20"
+  expect queue.send(north, "DIET 1 nut-free") == "ERR conflict"
+  queue.replace_order()
+  queue.confirm_old_drop(1, arrived: 0)
+  expect queue.load(100) == "ERR nothing"
+}
+
+test "after a refused correction, the old diet is loaded until it's all canceled" {
+  var queue = queue_with(["north regular 100"], ["regular 100"])
+  expect queue.load(10) == "north regular 10"
+  expect queue.send(north, "DIET 1 nut-free") == "ERR conflict"
+  expect queue.load(10) == "north regular 10"
+  for request in [
+    "CANCEL 1 80",
+    "ORDER again {lunch} nut-free 100",
+    "RECEIVE 1 0",
+    "CANCEL 1 90",
+    "RECEIVE 2 0",
+    "CANCEL 1 100",
+  ] {
+    queue.accept(north, request)
+  }
+
+  expect queue.load(100) == "ERR nothing"
 }
 
 test "a correction gives up the order's promise, but naming the same diet doesn't" {
