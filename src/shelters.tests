@@ -210,6 +210,23 @@ test "a shelter that replaces its order, and turns away the old diet, is sent no
   expect queue.load(100) == "ERR nothing"
 }
 
+type Few = Int where 0 <= it <= 9
+
+// Each drop has a size, less one, and at most how many of its portions arrive.
+test "however its drops end, a replaced order has nothing left to load" (drops: [(Few, Few); 4]) {
+  var queue = queue_with(["north regular 100"], ["regular 1000"])
+  for (size, _) in drops { expect queue.load(size + 1) == "north regular {size + 1}" }
+
+  expect queue.send(north, "DIET 1 nut-free") == "ERR conflict"
+  queue.replace_order()
+  for i, (size, arrived) in drops {
+    queue.confirm_old_drop(i + 1, min(arrived, size + 1))
+    expect queue.load(100) == "ERR nothing"
+  }
+
+  expect queue.has_counts("diet=regular requested=100 waiting=0 traveling=0")
+}
+
 test "after a refused correction, the old diet is loaded until it's all canceled" {
   var queue = queue_with(["north regular 100"], ["regular 100"])
   expect queue.load(10) == "north regular 10"
