@@ -1,10 +1,6 @@
 # Notes
 
 ## Open questions about the spec
-- What should `DIET` do when the order has portions traveling or delivered that don't suit the new
-  diet? The ticket has the whole order take the diet and keep its counts, but then those meals would
-  fill a need that they don't suit, against SPEC.md and rule 2. So it gets `ERR conflict`, and the
-  shelter has to cancel what's waiting and order again.
 - Should a route skip its third round while the kitchen has regular food that isn't promised? No
   stop is then waiting for regular food, so nothing is loaded either way, but step 1 may shrink
   promises to other shelters. The ticket only has a batch passed over if nothing is left over, so

@@ -198,7 +198,8 @@ fn Queue.cancel_waiting(edit self) {
 }
 
 fn Queue.confirm_old_drop(edit self, drop: Int, arrived: Int) {
-  @accept(north, "RECEIVE {drop} {arrived}")
+  receipt = @send(north, "RECEIVE {drop} {arrived}")
+  if field(receipt, "returned") != "0" { @cancel_waiting() }
 }
 
 test "a shelter that replaces its order, and turns away the old diet, is sent no more of it" {
