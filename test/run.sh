@@ -1,6 +1,7 @@
 #!/bin/bash
-# Checks the built server: bad tokens stop it from starting, a confirmed write survives a kill, and
-# SIGTERM stops it. The test runner sets PROGRAM and PORT.
+# Checks the built server, with the settings that README.md gives: bad tokens stop it from starting,
+# a confirmed write survives a kill and a restart from another folder, and SIGTERM stops it. The
+# test runner sets PROGRAM and PORT.
 set -e
 trap 'kill "$pid" 2> /dev/null || true' EXIT
 export TOKENS=shelter/north:token-for-the-north-shelter
@@ -34,6 +35,8 @@ expect_reply 'ORDER a 2027-01-07/lunch halal 300' 'OK order=1'
 
 kill -9 "$pid"
 wait "$pid" 2> /dev/null || true
+mkdir elsewhere
+cd elsewhere
 start_server
 expect_reply 'ORDER b 2027-01-07/lunch halal 300' 'OK order=2'
 expect_reply 'ORDER a 2027-01-07/lunch halal 300' 'OK order=1'
