@@ -26,9 +26,14 @@ start_server() {
   expect_reply 'HELLO token-for-the-north-shelter' 'OK shelter/north'
 }
 
-code=0
-TOKENS=cook/north:token-for-an-unknown-role timeout 20 "$PROGRAM" --listen "127.0.0.1:$PORT" || code=$?
-[ $code = 2 ] || { echo "an unknown role in TOKENS gave exit code $code"; exit 1; }
+# Exits with an error unless the setting $1 stops the server from starting.
+expect_refusal() {
+  local code=0
+  env "$1" timeout 20 "$PROGRAM" --listen "127.0.0.1:$PORT" || code=$?
+  [ $code = 2 ] || { echo "$1 gave exit code $code"; exit 1; }
+}
+
+expect_refusal TOKENS=cook/north:token-for-an-unknown-role
 
 start_server
 expect_reply 'ORDER a 2027-01-07/lunch halal 300' 'OK order=1'
@@ -37,6 +42,11 @@ kill -9 "$pid"
 wait "$pid" 2> /dev/null || true
 mkdir elsewhere
 cd elsewhere
+
+# However it comes to look in the wrong place, it never starts again with an empty queue.
+mkdir empty
+for folder in data "$PWD/mistyped" "$PWD/empty"; do expect_refusal "DATA=$folder"; done
+
 start_server
 expect_reply 'ORDER b 2027-01-07/lunch halal 300' 'OK order=2'
 expect_reply 'ORDER a 2027-01-07/lunch halal 300' 'OK order=1'
