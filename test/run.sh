@@ -5,6 +5,7 @@
 set -e
 trap 'kill "$pid" 2> /dev/null || true' EXIT
 export TOKENS=shelter/north:token-for-the-north-shelter
+export DATA=$PWD/data
 
 connect() { exec 3<> "/dev/tcp/127.0.0.1/$PORT"; }
 
@@ -40,6 +41,7 @@ expect_reply 'ORDER a 2027-01-07/lunch halal 300' 'OK order=1'
 
 kill -9 "$pid"
 wait "$pid" 2> /dev/null || true
+export DATA_THERE=1
 mkdir elsewhere
 cd elsewhere
 
