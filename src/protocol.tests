@@ -12,6 +12,7 @@ test "a malformed request is told why" {
     ("LOAD a Depot {lunch} 1", "name"),
     ("SHELTERS", "args"),
     ("SHELTERS lunch", "mealtime"),
+    ("MEALTIMES x", "args"),
     ("CANCEL 1 100001", "number"),
     ("DIET 1", "args"),
     ("DIET 1 halal soft", "args"),

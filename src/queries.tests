@@ -71,6 +71,34 @@ test "the parts that shelters were sent are compared exactly" {
     == "OK 2\nshelter=south sent=1 waiting=9999999\nshelter=north sent=1 waiting=9999998"
 }
 
+test "anyone can see which mealtimes have portions waiting or ready, even with a mistyped date" {
+  var queue = Queue()
+  anyone = each("shelter/north", "kitchen/depot", "driver/ann")
+  expect queue.send(anyone, "MEALTIMES") == "OK 0"
+  queue.accept("shelter/north", "ORDER a {dinner} regular 30")
+  queue.accept("shelter/south", "ORDER a {lunch} regular 20")
+  queue.accept("shelter/north", "ORDER b {lunch} halal 5")
+  queue.accept("shelter/east", "ORDER a 2026-01-07/lunch regular 100")
+  queue.accept("kitchen/depot", "READY a {lunch} regular 40")
+  queue.accept("kitchen/depot", "READY b 2027-01-07/breakfast regular 7")
+  expect queue.send(anyone, "MEALTIMES").lines() == [
+    "OK 4",
+    "mealtime=2026-01-07/lunch waiting=100 ready=0",
+    "mealtime=2027-01-07/breakfast waiting=0 ready=7",
+    "mealtime=2027-01-07/lunch waiting=25 ready=40",
+    "mealtime=2027-01-07/dinner waiting=30 ready=0",
+  ]
+
+  expect queue.load(100) == "south regular 20"
+  queue.accept("shelter/east", "CANCEL 4 100")
+  expect queue.send(anyone, "MEALTIMES").lines() == [
+    "OK 3",
+    "mealtime=2027-01-07/breakfast waiting=0 ready=7",
+    "mealtime=2027-01-07/lunch waiting=5 ready=20",
+    "mealtime=2027-01-07/dinner waiting=30 ready=0",
+  ]
+}
+
 test "a drop is shown to its three parties until it has a receipt" {
   var queue = busy_queue()
   queue.accept("driver/ann", "LOAD a depot {lunch} 30")
