@@ -1,7 +1,9 @@
 // Runs random requests on both the queue and the model, and compares every reply.
 import random
+import time
 import ./helpers { Queue, dinner, lunch }
 import ./model { Meals, Model, Trip }
+import ./terms { Meal }
 
 // Every role has the same names, and one name begins another, so that a mix-up would show.
 const names: List<Text> = ["a", "ab", "c"]
@@ -83,13 +85,11 @@ fn details(meals: Meals) -> Text {
   "{meals.reference} {meals.mealtime} {diet_word(meals.diet)} {meals.portions}"
 }
 
-fn Trial.order(edit self) {
-  order = @meals(most_labels: 2)
+fn Trial.order(edit self, order: Meals) {
   @expect_reply("shelter/{order.owner}", "ORDER {details(order)}", @model.order(order))
 }
 
-fn Trial.call_in(edit self) {
-  batch = @meals(most_labels: @labels.size)
+fn Trial.call_in(edit self, batch: Meals) {
   @expect_reply("kitchen/{batch.owner}", "READY {details(batch)}", @model.call_in(batch))
 }
 
@@ -185,14 +185,15 @@ fn Trial.expect_same_lists(edit self) {
   expect @queue.send("{role}/{name}", "NEEDS {mealtime}") == @model.list_needs(mealtime)
   expect @queue.send("{role}/{name}", "PICKUPS {mealtime}") == @model.list_pickups(mealtime)
   expect @queue.send("{role}/{name}", "SHELTERS {mealtime}") == @model.list_shelters(mealtime)
+  expect @queue.send("{role}/{name}", "MEALTIMES") == @model.list_mealtimes()
 }
 
 fn Trial.run(edit self) {
   for _ in 0..150 {
     if @has_corrections and @rng.below(5) == 0 { @correct() }
     match @rng.below(11) {
-      0 | 1 => @order()
-      2 => @call_in()
+      0 | 1 => @order(@meals(most_labels: 2))
+      2 => @call_in(@meals(most_labels: @labels.size))
       3 => @cancel()
       4 => @discard()
       5 | 6 => @load()
@@ -246,14 +247,26 @@ test "it agrees when routes come between the loads" {
   expect trial.model.trips.any(trip => trip.stops is not none)
 }
 
+test "it agrees on the list of mealtimes, whatever dates are typed" (
+  typed: [(time.Date, Meal, Bool); 8],
+) {
+  var trial = Trial { rng: random.new(0), labels: ["halal"], largest: 100_000 }
+  for i, (date, meal, is_order) in typed {
+    meals = Meals { ..trial.meals(1), reference: "r{i}", mealtime: "{date}/{meal.name}" }
+    if is_order { trial.order(meals) } else { trial.call_in(meals) }
+  }
+
+  trial.expect_same_lists()
+}
+
 // Small loads leave promises, and discards cut into them. The routes then have room to go through
 // many batches. Only the replies are compared, which leaves time for many more of them.
 fn Trial.run_with_promises(edit self) {
   for _ in 0..150 {
     if @has_corrections and @rng.below(5) == 0 { @correct() }
     match @rng.below(14) {
-      0 | 1 | 2 => @order()
-      3 | 4 => @call_in()
+      0 | 1 | 2 => @order(@meals(most_labels: 2))
+      3 | 4 => @call_in(@meals(most_labels: @labels.size))
       5 => @cancel()
       6 => @discard()
       7 => @receive()

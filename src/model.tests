@@ -374,6 +374,22 @@ pub fn Model.list_pickups(self, mealtime: Str) -> Text {
   listing(totals.map((kitchen, total) => "kitchen={kitchen} ready={total}").sorted())
 }
 
+pub fn Model.list_mealtimes(self) -> Text {
+  dates = Set.of((@orders + @batches).map(meals => "{meals.mealtime.cut('/').0}"))
+  var lines = List<Text>()
+  for date in dates.keys().sorted() {
+    for meal in ["breakfast", "lunch", "dinner"] {
+      mealtime = "{date}/{meal}"
+      orders = ids(@orders.size).filter(id => @orders[id].mealtime == mealtime)
+      batches = ids(@batches.size).filter(id => @batches[id].mealtime == mealtime)
+      (waiting, ready) = (orders.sum(id => @waiting(id)), batches.sum(id => @ready(id)))
+      if waiting + ready > 0 { lines.push("mealtime={mealtime} waiting={waiting} ready={ready}") }
+    }
+  }
+
+  listing(lines)
+}
+
 pub fn Model.list_shelters(self, mealtime: Str) -> Text {
   var rows = List<(F64, Text, Text)>()
   for shelter in Set.of(@orders.map(order => order.owner)) {
