@@ -383,7 +383,9 @@ pub fn Model.list_mealtimes(self) -> Text {
       orders = ids(@orders.size).filter(id => @orders[id].mealtime == mealtime)
       batches = ids(@batches.size).filter(id => @batches[id].mealtime == mealtime)
       (waiting, ready) = (orders.sum(id => @waiting(id)), batches.sum(id => @ready(id)))
-      if waiting + ready > 0 { lines.push("mealtime={mealtime} waiting={waiting} ready={ready}") }
+      if waiting + ready > 0 {
+        lines.push("mealtime={mealtime} waiting={waiting} ready={ready}")
+      }
     }
   }
 

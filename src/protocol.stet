@@ -25,6 +25,7 @@ pub type Query =
   | needs(Mealtime)
   | pickups(Mealtime)
   | shelters(Mealtime)
+  | mealtimes
   | drops(after: DropId?)
 
 // Returns the token in a connection's first line.
@@ -67,6 +68,7 @@ pub fn parse(line: [u8]) -> Request {
     ["NEEDS", mealtime] => :query(:needs(parse_mealtime(mealtime)))
     ["PICKUPS", mealtime] => :query(:pickups(parse_mealtime(mealtime)))
     ["SHELTERS", mealtime] => :query(:shelters(parse_mealtime(mealtime)))
+    ["MEALTIMES"] => :query(:mealtimes)
     ["DROPS"] => :query(:drops(none))
     ["DROPS", after] => :query(:drops(DropId(parse_number(after))))
     [word, ..] if is_command(word) => fail Rejection.args
@@ -76,7 +78,7 @@ pub fn parse(line: [u8]) -> Request {
 
 fn is_command(word: Str) -> Bool {
   word is "ORDER" | "CANCEL" | "DIET" | "RECEIVE" | "READY" | "DISCARD" | "LOAD" | "ROUTE"
-    | "ORDERS" | "BATCHES" | "NEEDS" | "PICKUPS" | "SHELTERS" | "DROPS"
+    | "ORDERS" | "BATCHES" | "NEEDS" | "PICKUPS" | "SHELTERS" | "MEALTIMES" | "DROPS"
 }
 
 fn parse_route(

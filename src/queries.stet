@@ -16,6 +16,7 @@ pub fn run(state: State, party: Party, query: Query) -> Text {
     (_, :needs(mealtime)) => needs(state, mealtime)
     (_, :pickups(mealtime)) => pickups(state, mealtime)
     (_, :shelters(mealtime)) => waiting_shelters(state, mealtime)
+    (_, :mealtimes) => open_mealtimes(state)
     (_, :drops(after)) => traveling_drops(state, party, after)
     else => fail Rejection.forbidden
   })
@@ -85,6 +86,29 @@ fn Progress.is_before(self, other: Progress) -> Bool {
   part = @sent * (other.sent + other.waiting)
   other_part = other.sent * (@sent + @waiting)
   part < other_part or (part == other_part and @shelter < other.shelter)
+}
+
+// A mealtime's portions, added up over all shelters and kitchens.
+data Totals { waiting: Int = 0, ready: Int = 0 }
+
+// The mealtimes that have portions waiting or ready, with the earliest first.
+fn open_mealtimes(state: State) -> List<Text> {
+  var totals = Map<Mealtime, Totals>()
+  for row in state.orders.all_by(it => it.waiting_for) {
+    order = row.value()
+    totals.get_or_insert(order.need.mealtime, Totals {}).waiting += order.waiting
+  }
+
+  for row in state.batches.all_by(it => it.ready_for) {
+    batch = row.value()
+    totals.get_or_insert(batch.offer.mealtime, Totals {}).ready += batch.ready
+  }
+
+  var rows = totals.map((mealtime, total) => (mealtime, total))
+  rows.sort_by(((mealtime, _)) => (mealtime.date, Int(mealtime.meal)))
+  rows.map(((mealtime, total)) => {
+    "mealtime={mealtime.word()} waiting={total.waiting} ready={total.ready}"
+  })
 }
 
 fn traveling_drops(state: State, party: Party, after: DropId?) -> List<Text> {

@@ -32,6 +32,7 @@ fn is_word(text: Str) -> Bool {
   1 <= text.size <= 40 and text.bytes.all(c => c is 'a'..='z' | '0'..='9' | '-')
 }
 
+// In the order of the day.
 pub type Meal = breakfast | lunch | dinner
 pub data Mealtime { date: time.Date, meal: Meal }
 

@@ -4,6 +4,7 @@ import exec
 import net
 import settings
 import tasks
+import time
 import server/listener
 
 const shelter_count = 200
@@ -156,6 +157,22 @@ fn correct_orders(port: net.Port) {
   if send(port, shelter(0), ["ORDERS {lunch}"]) != expected { panic("a correction went wrong") }
 }
 
+// Each shelter orders for 100 days of its own, and so adds 100 lines to a list that isn't paged.
+fn list_many_mealtimes(port: net.Port) {
+  _ = tasks.map_index(shelter_count, i => {
+    orders = List.filled_by(100, day => {
+      "ORDER d{day} {time.Date.from_day_number(100 * i + day)}/dinner regular 1"
+    })
+
+    send(port, shelter(i), orders)
+  })
+
+  started = Clock.monotonic()
+  lines = send(port, "driver/ann", ["MEALTIMES"])
+  Log.line("a list of {lines.size} mealtimes took {Clock.monotonic() - started}")
+  if lines.size != shelter_count * 100 + 1 or not lines.is_sorted() { panic("the list is wrong") }
+}
+
 fn main() {
   program = Env.get("PROGRAM") else panic("PROGRAM isn't set")
   port = settings.port("PORT") else panic("PORT isn't set")
@@ -201,5 +218,6 @@ fn main() {
   load_beside_promises(port)
   route_through_every_batch(port)
   correct_orders(port)
+  list_many_mealtimes(port)
   if exec.stop(server, :term, 10s) is not :exited(0) { panic("the server didn't stop cleanly") }
 }
