@@ -53,9 +53,12 @@ the last of rule 5, and rule 8, and rule 14 replaces rule 9.
 - Where another batch has less ready than it has promised, each of its promises counts in
   proportion, rounded down. That goes by all that it has promised, to dietary and regular orders
   alike, whether or not they still wait.
+- A promise counts even if nobody can reach its kitchen. It also holds against a later order of the
+  same round, so a shelter that orders late may get none of a batch that's still at the kitchen.
 - Each share is rounded down or up. Those that are rounded up belong to the orders that rounding has
   cost most so far, at any kitchen, and then to the oldest. So a share of under one portion may be
-  nothing, but it counts toward the next batch.
+  nothing, but it counts toward the next batch. That's fair between orders, and not between
+  shelters, so many tiny orders of one shelter may all be rounded up before another's.
 - A vehicle first takes the share of the order that has been sent the smallest part of its need, and
   on a tie the oldest. That part is traveling plus delivered, over requested less canceled. It's
   compared exactly, as it stands when the batch is shared.
@@ -99,6 +102,7 @@ the last of rule 5, and rule 8, and rule 14 replaces rule 9.
   miscounted orders more, or cancels.
 - A corrected order keeps its age, and what rounding has cost it. It gives up its promises from
   every batch, even one that suits the new diet, and that food is free for the next vehicle.
+- Any change of labels uses up an order's correction, even adding `vegetarian` to `vegan`.
 - A drop that's confirmed with 0 arrived fills no need, so it doesn't stand in a correction's way.
 - An order can be corrected even if none of it is waiting. A correction recalls no drop, so special
   meals that were loaded for a dietary order stay with it if it becomes regular.
@@ -116,6 +120,8 @@ the last of rule 5, and rule 8, and rule 14 replaces rule 9.
 - A shelter or a kitchen may have 100 orders or batches for each mealtime. Each party may have
   100,000 orders, batches or loads in all, and nothing is ever removed. Finished and canceled orders
   count toward those quotas, and so do empty batches.
+- If the data is cut short after a crash, as by a bad copy, the server starts with what's left.
+  After a clean stop, it refuses such data with exit code 4.
 - A party may have 100 connections open at once. One more gets `ERR busy` for its `HELLO`, and is
   closed.
 - The server closes a connection after a failed sign-in, a line that's too long or isn't a command

@@ -1,5 +1,8 @@
 # Reviews
 
+The owner has answered questions 1 to 11 below. The ticket "Stop routes from stranding food, and
+mend four more faults" deals with 1, 3, 8, 10 and 11, and settles the rest as the program stands.
+
 ## 2027-01-07, of bbfa15c
 **No bug was found.** All of this was tried on the built server:
 - About 63,000 random requests, with loads, routes, corrections, repeats and kills. The replies
