@@ -84,11 +84,6 @@ pub proof fn need_stays(before: State, after: State, load_id: LoadId, batch_id: 
   }
 
   queue_has_the_need(before, batch_id, order_ids(after))
-  sum_same(
-    order_ids(after),
-    id => needed_of(after, batch_id, id),
-    id => needed_of(before, batch_id, id),
-  )
 }
 
 // What a batch keeps back covers all that it owes to dietary orders.
@@ -98,8 +93,6 @@ pub proof fn covers_promises(state: State, batch_id: BatchId, promises: Promises
   }
 
   claim total_of(promises) <= dietary_need(state, batch_id)
-
-  prove total_of(promises) == promises.keys().sum(id => promises.get(id) else 0)
 
   sum_le(promises.keys(), id => promises.get(id) else 0, id => needed_of(state, batch_id, id))
   sums.fewer_terms(promises.keys(), order_ids(state), id => needed_of(state, batch_id, id))

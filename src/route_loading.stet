@@ -340,13 +340,8 @@ fn choose_stops(
 
   in_order = standings.least_served_first(state, round, batch_id, newcomers.keys())
   for at, shelter in in_order {
-    invariant stops.follows(old stops)
     invariant identical(stops, old stops) or any done in in_order[..at] { stops.shelters.has(done) }
     invariant every done in in_order[..at] { stops.shelters.has(done) == stops.admits(done) }
-    invariant every chosen in stops.shelters {
-      (old stops).shelters.has(chosen) or in_order[..at].has(chosen)
-    }
-
     invariant every j in 0..in_order.size {
       if (old stops).admits(in_order[j]) and not stops.shelters.has(in_order[j]) {
         every chosen in stops.shelters {

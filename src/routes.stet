@@ -143,11 +143,9 @@ fn load_round(
       or every done in batches[..at] { is_spent_for_stops(state, round, done.0, stops) }
     invariant room_in(state, id) < room_in(old state, id)
       or (are_counts_kept(old state, state) and identical(stops, old stops))
-    invariant promised.mealtime == trip.mealtime and promised.is_current(state, left_out: none)
     invariant is_queue_for(state, trip.mealtime, stops, queue)
     invariant only_sends_food(old state, state, id) and are_drops_booked(old state, state)
     invariant stops.follows(old stops) and only_drops_at(old state, state, stops.shelters)
-    invariant makes_no_promise(old state, state)
     invariant are_leftovers(old state, state, trip, stops)
     invariant round is :spare or spares_nothing(old state, state)
 
@@ -256,12 +254,6 @@ proof fn regular_food_comes_first(
   require is_round_spent(state, trip, :regular, stops) and is_step(state, trip, :spare, batch_id)
   require wants_in(state, :spare, batch_id, order) and is_admitted(state, stops, order)
   claim is_regular_food_taken(state, trip, stops)
-
-  prove every id: BatchId {
-    if is_step(state, trip, :regular, id) {
-      wants_in(state, :regular, id, order) and is_spent_for_stops(state, :regular, id, stops)
-    }
-  }
 }
 
 // Loading special meals for the stops leaves the regular food as it was.

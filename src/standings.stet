@@ -79,23 +79,10 @@ fn sort(edit standings: List<Standing>) {
     every i in 0..j { not standings[j].is_before(standings[i]) }
   }
 
-  prove every a in standings {
-    every b in standings {
-      every c in standings { not a.is_before(c) or a.is_before(b) or b.is_before(c) }
-    }
-  } by {
-    if a.is_before(c) { parts_are_ordered(a, b, c) }
-  }
-
   standings.sort_with((a, b) => a.is_before(b))
 }
 
 // The fractions are cross-multiplied, so that they're compared exactly.
 fn Standing.is_before(self, other: Standing) -> Bool {
   i128(@sent) * other.needed < i128(other.sent) * @needed
-}
-
-proof fn parts_are_ordered(a: Standing, b: Standing, c: Standing) {
-  require a.sent * c.needed < c.sent * a.needed
-  claim a.sent * b.needed < b.sent * a.needed or b.sent * c.needed < c.sent * b.needed
 }

@@ -20,7 +20,7 @@ pub proof fn fewer_terms(few: [OrderId], all: [OrderId], term: fn(OrderId) -> In
   last = few.last() else return
   rest = few[..few.size - 1]
   if all.find(last) is some(at) {
-    sum_without(all, at, term)
+    sum_without(all, at, term)  // So the same term comes off both sums.
     fewer_terms(rest, all.without(at), term)
   } else {
     fewer_terms(rest, all, term)
