@@ -1,4 +1,4 @@
-import ./helpers { Queue, dinner, field, lunch }
+import ./helpers { Queue, dinner, field, lunch, queue_with }
 
 fn busy_queue() -> Queue {
   var queue = Queue()
@@ -97,6 +97,15 @@ test "anyone can see which mealtimes have portions waiting or ready, even with a
     "mealtime=2027-01-07/lunch waiting=5 ready=20",
     "mealtime=2027-01-07/dinner waiting=30 ready=0",
   ]
+}
+
+test "a mealtime whose portions are all traveling isn't listed, until some return" {
+  var queue = queue_with(["north regular 10"], ["regular 25"])
+  expect queue.load(100) == "north regular 10"
+  queue.accept("kitchen/depot", "DISCARD 1 15")
+  expect queue.send("driver/ann", "MEALTIMES") == "OK 0"
+  queue.accept("shelter/north", "RECEIVE 1 6")
+  expect queue.send("driver/ann", "MEALTIMES") == "OK 1\nmealtime={lunch} waiting=4 ready=0"
 }
 
 test "a drop is shown to its three parties until it has a receipt" {

@@ -1,4 +1,4 @@
-import ./helpers { Queue, field, lunch, queue_with }
+import ./helpers { Queue, dinner, field, lunch, queue_with, summary }
 
 const depot = "kitchen/depot"
 const ann = "driver/ann"
@@ -213,4 +213,48 @@ test "shelters' parts are compared exactly" {
 
   queue.accept("shelter/north", "CANCEL 100 1")
   expect queue.route(1, stops: 1) == "south regular 1"
+}
+
+test "a route and a LOAD break a tie by age, though SHELTERS breaks it by name" {
+  var queue = queue_with(["west regular 100", "east regular 100"], ["regular 200"])
+  expect queue.listed_shelters() == ["east", "west"]
+  expect queue.route(10, stops: 1) == "west regular 10"
+  expect queue.load(10) == "east regular 10"
+  expect queue.listed_shelters() == ["east", "west"]
+  expect queue.load(10) == "west regular 10"
+}
+
+fn Queue.listed_shelters(edit self) -> List<Text> {
+  @send(ann, "SHELTERS {lunch}").lines()[1..].map(line => field(line, "shelter"))
+}
+
+test "the third round shrinks promises even if no stop is waiting for regular food" {
+  var queue = queue_with_spare_promises()
+  queue.accept("shelter/south", "ORDER a {lunch} halal 40")
+  queue.accept("shelter/west", "ORDER a {lunch} vegan 5")
+  queue.accept(depot, "READY b {lunch} vegan 5")
+  queue.accept(depot, "READY c {lunch} regular 10")
+  expect queue.route(100, stops: 1, to: "west") == "west vegan 5"
+  queue.accept("shelter/south", "CANCEL 3 40")
+  expect queue.route(100, stops: 1, to: "north") == "north regular 10, north halal 55"
+}
+
+test "another mealtime's orders count neither toward a shelter's part nor toward what's kept back" {
+  var queue = queue_with(["north regular 100", "south regular 100"], [])
+  queue.accept("shelter/north", "ORDER a {dinner} regular 100")
+  queue.accept("shelter/south", "ORDER a {dinner} halal 50")
+  queue.accept(depot, "READY a {dinner} regular 100")
+  expect summary(queue.send(ann, "LOAD a depot {dinner} 100")) == "north regular 100"
+  queue.accept(depot, "READY b {lunch} halal 60")
+  expect queue.route(100, stops: 1) == "north halal 60"
+}
+
+test "what's kept back follows a correction, a lost drop and a cancellation" {
+  var queue = queue_with(["north regular 200", "south regular 30"], ["halal 100"])
+  queue.accept("shelter/south", "DIET 2 halal")
+  expect queue.route(200, stops: 1, to: "north") == "north halal 70"
+  expect queue.route(5, stops: 1, to: "south") == "south halal 5"
+  queue.accept("shelter/south", "RECEIVE 2 0")
+  queue.accept("shelter/south", "CANCEL 2 8")
+  expect queue.route(200, stops: 1, to: "north") == "north halal 3"
 }

@@ -112,6 +112,16 @@ test "once an order is corrected, lists and loads go by its new diet" {
   expect queue.load(100) == "north halal 30"
 }
 
+test "adding vegetarian to vegan uses up the correction, and the same food still suits" {
+  var queue = queue_with(["north vegan 10"], [])
+  queue.accept(north, "DIET 1 vegan+vegetarian")
+  expect queue.send(north, "NEEDS {lunch}") == "OK 1\ndiet=vegetarian+vegan waiting=10"
+  expect queue.send(north, "DIET 1 vegan+nut-free") == "ERR conflict"
+  queue.accept("kitchen/depot", "READY a {lunch} vegetarian 10")
+  queue.accept("kitchen/depot", "READY b {lunch} vegan 4")
+  expect queue.load(100) == "north vegan 4"
+}
+
 test "a corrected order keeps its age" {
   var queue = queue_with(["north regular 100", "south halal 100"], [])
   queue.accept(north, "DIET 1 halal")

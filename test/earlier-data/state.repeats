@@ -1,0 +1,1 @@
+X^Øö.šÔÌz¡å×²¬¼!^†Y¿eôÛ27v".…íõe
