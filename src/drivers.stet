@@ -1,5 +1,4 @@
 // What a driver can do, which is to have a vehicle loaded.
-import ./batches { Batch }
 import ./books { are_drops_booked, do_totals_add_up }
 import ./diets { Diet }
 import ./facts {
@@ -9,6 +8,7 @@ import ./facts {
 }
 import ./loading
 import ./loads { Load, Trip }
+import ./plan { is_wanted }
 import ./promised { Promised }
 import ./quotas
 import ./rejection { Rejection }
@@ -109,7 +109,7 @@ pub fn issue_load(edit state: State, driver: Name, reference: Reference, trip: T
     return routes.issue_route(edit state, driver, reference, trip, limits)
   }
 
-  steps = loading_steps(state, trip)
+  steps = plan.all_rounds(state, trip)
   diets = diets_waiting(state, trip.mealtime)
   prove every step in steps {
     is_wanted(state, step.0, step.1, diets) == not is_spent_in(state, step.0, step.1)
@@ -118,9 +118,7 @@ pub fn issue_load(edit state: State, driver: Name, reference: Reference, trip: T
   }
 
   proof steps_cover_everything(state, trip, steps)
-  if not steps.any(((round, batch_id)) => is_wanted(state, round, batch_id, diets)) {
-    fail Rejection.nothing
-  }
+  plan.refuse_if_unwanted(state, steps, diets)
 
   id = LoadId(state.loads.size() + 1)
   state.loads.insert(id, Load(driver, reference, trip))
@@ -183,12 +181,6 @@ pub fn issue_load(edit state: State, driver: Name, reference: Reference, trip: T
   id
 }
 
-// Whether a batch has food that suits one of these diets, in this round.
-pub fn is_wanted(state: State, round: Round, batch_id: BatchId, diets: Set<Diet>) -> Bool {
-  batch = state.batch(batch_id)
-  batch.ready > 0 and diets.any(needed => round.serves(needed) and batch.offer.diet.suits(needed))
-}
-
 // The diets that are waiting tell whether a batch is spent, with no further pass over the queue.
 proof fn waiting_diets_decide(
   state: State,
@@ -239,29 +231,6 @@ spec fn awaited_diet(state: State, id: OrderId, mealtime: Mealtime) -> Diet? {
   if order.waiting > 0 and order.need.mealtime == mealtime { order.need.diet } else { none }
 }
 
-// Returns each round's batches, in the order that a vehicle takes them.
-pub fn loading_steps(state: State, trip: Trip) -> List<(Round, BatchId)> {
-  claim every step in result { is_step(state, trip, step.0, step.1) }
-  claim every round: Round {
-    every id: BatchId {
-      if is_step(state, trip, round, id) { result.has((round, id)) }
-    }
-  }
-
-  claim every j in 0..result.size {
-    every i in 0..j { result[i].0 is not :spare or result[j].0 is :spare }
-  }
-
-  batches = batches_in_loading_order(state, trip)
-  special = batches.filter(((_, batch)) => not batch.offer.diet.is_regular()).map(((id, _)) => id)
-  regular = batches.filter(((_, batch)) => batch.offer.diet.is_regular()).map(((id, _)) => id)
-  prove every id: BatchId { special.has(id) == is_step(state, trip, :dietary, id) }
-  prove every id: BatchId { regular.has(id) == is_step(state, trip, :regular, id) }
-  special.map(id => (Round.dietary, id))
-    + regular.map(id => (Round.regular, id))
-    + special.map(id => (Round.spare, id))
-}
-
 // Every order that a batch suits is in one of that batch's rounds.
 proof fn steps_cover_everything(state: State, trip: Trip, steps: [(Round, BatchId)]) {
   require every round: Round {
@@ -273,29 +242,4 @@ proof fn steps_cover_everything(state: State, trip: Trip, steps: [(Round, BatchI
   claim if every step in steps { is_spent_in(state, step.0, step.1) } {
     has_nothing_for(state, trip)
   }
-}
-
-// The plainest batches go first, which saves the others for those who can eat nothing else, and
-// then the oldest.
-fn batches_in_loading_order(state: State, trip: Trip) -> List<(BatchId, Batch)> {
-  claim every (id, batch) in result {
-    state.batches.row(id) == some(batch) and is_for_trip(state, id, trip) and batch.ready > 0
-  }
-
-  claim every id: BatchId {
-    if is_for_trip(state, id, trip) and ready_in(state, id) > 0 { result.any(row => row.0 == id) }
-  }
-
-  key = (trip.kitchen, trip.mealtime.word())
-  var batches = state.batches.all_with_key(it => it.kitchen_and_mealtime, key).to_list()
-
-  prove every id: BatchId {
-    if is_for_trip(state, id, trip) { batches.any(row => row.0 == id) }
-  }
-
-  // The index goes by a mealtime's word, and a proof doesn't know that no two have the same one.
-  batches.retain(((_, batch)) => batch.ready > 0 and batch.offer.mealtime == trip.mealtime)
-
-  batches.sort_by(((_, batch)) => batch.offer.diet.labels_met())
-  batches
 }

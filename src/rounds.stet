@@ -6,4 +6,6 @@ pub type Round =
   | regular  // Regular food goes to regular orders.
   | spare    // The special meals that are left go to regular orders.
 
+pub fn Round.takes(self, cooked: Diet) -> Bool { cooked.is_regular() == (self is :regular) }
+
 pub fn Round.serves(self, needed: Diet) -> Bool { needed.is_regular() == (self is not :dietary) }

@@ -1,6 +1,5 @@
 // Loading a route, which is a vehicle that only stops at a few shelters.
 import ./books { are_drops_booked }
-import ./drivers { is_wanted }
 import ./facts {
   are_counts_kept, are_leftovers, dietary_need, has_nothing_for_stops, has_nothing_in_reach,
   is_admitted, is_all_owed_to_others, is_regular_food_taken, is_round_spent, is_route_step,
@@ -9,6 +8,7 @@ import ./facts {
   room_in, sent_since, spared_batch, total_of, usable_in, wants_in,
 }
 import ./loads { Load, StopLimits, Trip }
+import ./plan { is_wanted }
 import ./promised { Promised }
 import ./reach { Queued, is_queue_for }
 import ./rejection { Rejection }
@@ -50,26 +50,20 @@ pub fn issue_route(
 
   var stops = Stops(limits)
   queue = reach.orders_in_reach(state, trip.mealtime, stops)
-
-  // A driver may ask again and again for food that nobody in reach can eat, so that's refused
-  // quickly.
   diets = Set.of(queue.map(order => order.need.diet))
-  steps = drivers.loading_steps(state, trip)
-  if not steps.any(((round, batch_id)) => is_wanted(state, round, batch_id, diets)) {
-    prove every round: Round {
-      every batch_id: BatchId {
-        every order_id: OrderId {
-          if is_step(state, trip, round, batch_id)
-              and wants_in(state, round, batch_id, order_id)
-              and is_admitted(state, stops, order_id) {
-            queue.any(order => order.id == order_id) and is_wanted(state, round, batch_id, diets)
-          }
+  prove every round: Round {
+    every batch_id: BatchId {
+      every order_id: OrderId {
+        if is_step(state, trip, round, batch_id)
+            and wants_in(state, round, batch_id, order_id)
+            and is_admitted(state, stops, order_id) {
+          queue.any(order => order.id == order_id) and is_wanted(state, round, batch_id, diets)
         }
       }
     }
-
-    fail Rejection.nothing
   }
+
+  plan.refuse_if_unwanted(state, plan.all_rounds(state, trip), diets)
 
   id = LoadId(state.loads.size() + 1)
   state.loads.insert(id, Load(driver, reference, trip))
@@ -132,7 +126,7 @@ fn load_round(
   claim are_leftovers(old state, state, trip, stops)
   claim round is :spare or spares_nothing(old state, state)
 
-  batches = batches_of_round(state, trip, round)
+  batches = batches_with_reserves(state, trip, round)
   for at, (batch_id, kept_back) in batches {
     invariant every other: BatchId {
       kept_back_in(state, round, other) == kept_back_in(old state, round, other)
@@ -319,7 +313,7 @@ proof fn stays_spent(
 
 // Returns a round's batches in the order that a vehicle takes them, each with what it keeps back.
 // Unlike a LOAD, a route may get to the third round while dietary orders are waiting.
-fn batches_of_round(state: State, trip: Trip, round: Round) -> List<(BatchId, Int)> {
+fn batches_with_reserves(state: State, trip: Trip, round: Round) -> List<(BatchId, Int)> {
   claim every (id, kept_back) in result {
     is_step(state, trip, round, id) and 0 <= kept_back == kept_back_in(state, round, id)
   }
@@ -328,9 +322,7 @@ fn batches_of_round(state: State, trip: Trip, round: Round) -> List<(BatchId, In
     if is_step(state, trip, round, id) { result.any(batch => batch.0 == id) }
   }
 
-  steps = drivers.loading_steps(state, trip)
-  batch_ids = steps.filter(step => step.0 == round).map(step => step.1)
-  prove every id: BatchId { batch_ids.has(id) == is_step(state, trip, round, id) }
+  batch_ids = plan.batches_of_round(state, trip, round)
   if round is not :spare or batch_ids.is_empty() { return batch_ids.map(id => (id, 0)) }
   kept_back = reserves.kept_back(state, trip.mealtime, batch_ids)
   List.filled_by(batch_ids.size, i => (batch_ids[i], kept_back[i]))
