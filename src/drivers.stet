@@ -4,7 +4,7 @@ import ./diets { Diet }
 import ./facts {
   are_counts_kept, has_nothing_for, has_nothing_in_reach, is_for_trip, is_last_resort, is_special,
   is_spent_in, is_step, keeps_to, leaves_nothing_for_stops, makes_no_promise, only_sends_food,
-  only_spares_leftovers, ready_in, room_in, saves_special_meals, wants_in,
+  only_spares_leftovers, room_in, saves_special_meals, wants_in,
 }
 import ./loading
 import ./loads { Load, Trip }
@@ -13,7 +13,7 @@ import ./promised { Promised }
 import ./quotas
 import ./rejection { Rejection }
 import ./rounds { Round }
-import ./routes
+import ./route/route_rounds
 import ./state { Credits, Promises, State }
 import ./terms { BatchId, LoadId, Mealtime, Name, OrderId, Reference }
 
@@ -106,7 +106,7 @@ pub fn issue_load(edit state: State, driver: Name, reference: Reference, trip: T
 
   quotas.check_total(state.loads.count_by(it => it.driver, driver))
   if trip.stop_limits is some(limits) {
-    return routes.issue_route(edit state, driver, reference, trip, limits)
+    return route_rounds.issue_route(edit state, driver, reference, trip, limits)
   }
 
   steps = plan.all_rounds(state, trip)

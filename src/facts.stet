@@ -2,8 +2,8 @@
 import ./diets { Diet }
 import ./loads { StopLimits, Trip }
 import ./rounds { Round }
+import ./route/stops { Stops }
 import ./state { Promises, State }
-import ./stops { Stops }
 import ./terms { BatchId, Count, DropId, LoadId, Mealtime, Name, OrderId }
 
 pub spec fn waiting_in(state: State, id: OrderId) -> Count { state.orders.row(id)?.waiting else 0 }

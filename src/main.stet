@@ -11,7 +11,7 @@ import server/saved_state
 import ./loading
 import ./orders
 import ./parties { Party }
-import ./route_loading
+import ./route/route_batch
 import ./state { database }
 import ./talk
 
@@ -20,10 +20,7 @@ claim never uses saved_state.Database.change except [talk.respond]
 claim never uses talk.respond except [talk.handle_connection]
 
 // Food is only sent as its share of a batch, so the claims on sharing cover all of it.
-claim never uses orders.Order.dispatch except [
-  loading.load_from_batch,
-  route_loading.load_from_batch,
-]
+claim never uses orders.Order.dispatch except [loading.load_from_batch, route_batch.load_for_stops]
 
 data Options is cli.Cli {
   listen: net.Address,  // where clients connect

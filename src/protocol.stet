@@ -4,6 +4,7 @@ import ./diets { Diet }
 import ./loads { StopLimits, Trip }
 import ./orders { Need }
 import ./rejection { Rejection }
+import ./shelters { cancel, receive }
 import ./terms {
   BatchId, Capacity, Count, DropId, Mealtime, Name, OrderId, Portions, Reference, StopCount,
 }

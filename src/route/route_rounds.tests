@@ -1,4 +1,4 @@
-import ./helpers { Queue, dinner, field, lunch, queue_with, summary }
+import ../helpers { Queue, dinner, field, lunch, queue_with, summary }
 
 const depot = "kitchen/depot"
 const ann = "driver/ann"

@@ -1,10 +1,10 @@
 // The orders that a route might serve. It reads these once, since a route with few stops may go
 // through 100 batches, and reading the whole queue again for each would hold everyone up.
-import ./facts { is_admitted, waiting_in }
-import ./orders { Need }
-import ./state { State }
+import ../facts { is_admitted, waiting_in }
+import ../orders { Need }
+import ../state { State }
+import ../terms { Mealtime, Name, OrderId }
 import ./stops { Stops }
-import ./terms { Mealtime, Name, OrderId }
 
 // The parts of an order that a load doesn't change.
 pub data Queued { id: OrderId, shelter: Name, need: Need }

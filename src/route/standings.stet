@@ -1,9 +1,9 @@
 // The order in which shelters become a route's stops, at one batch.
-import ./facts { are_distinct, asked_by, counts_for, is_less_served, order_ids, sent_to }
-import ./rounds { Round }
-import ./state { State }
-import ./sums
-import ./terms { BatchId, Name, OrderId }
+import ../facts { are_distinct, asked_by, counts_for, is_less_served, order_ids, sent_to }
+import ../rounds { Round }
+import ../state { State }
+import ../sums
+import ../terms { BatchId, Name, OrderId }
 
 type Needed = Int where it > 0
 

@@ -1,28 +1,28 @@
 // Choosing a route's stops at one batch, and loading their shares of it.
-import ./batches { Batch }
-import ./books { are_drops_booked }
-import ./facts {
+import ../batches { Batch }
+import ../books { are_drops_booked }
+import ../facts {
   adds_drops_of, are_counts_kept, are_distinct, can_keep_promises, is_admitted,
   is_all_owed_to_others, is_at_stop, is_cooked_for, is_less_served, is_served_in,
   is_spent_for_stops, kept_back_in, may_carry, only_drops_at, only_sends_food, owed_in, promised_in,
   ready_in, room_in, sent_since, total_of, waiting_in, wants_in,
 }
-import ./loading
-import ./orders { Need }
-import ./promised { Promised }
+import ../loading
+import ../orders { Need }
+import ../promised { Promised }
+import ../rounds { Round }
+import ../sharing { Demand }
+import ../state { Credits, Promises, State }
+import ../terms { BatchId, Count, LoadId, Name, OrderId }
+import ../turns
 import ./reach { Queued, is_queue_for }
 import ./reserves
-import ./rounds { Round }
-import ./sharing { Demand }
 import ./standings
-import ./state { Credits, Promises, State }
 import ./stops { Stops }
-import ./terms { BatchId, Count, LoadId, Name, OrderId }
-import ./turns
 
 // `elsewhere` is what other batches have promised, and `queue` has every order that the route might
 // serve.
-pub fn load_from_batch(
+pub fn load_for_stops(
   edit state: State,
   load_id: LoadId,
   round: Round,

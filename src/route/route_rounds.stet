@@ -1,23 +1,23 @@
 // Loading a route, which is a vehicle that only stops at a few shelters.
-import ./books { are_drops_booked }
-import ./facts {
+import ../books { are_drops_booked }
+import ../facts {
   are_counts_kept, are_leftovers, dietary_need, has_nothing_for_stops, has_nothing_in_reach,
   is_admitted, is_all_owed_to_others, is_regular_food_taken, is_round_spent, is_route_step,
   is_special, is_spent_for_stops, is_step, keeps_to, kept_back_in, leaves_nothing_for_stops,
   makes_no_promise, only_drops_at, only_sends_food, only_spares_leftovers, promised_in, ready_in,
   room_in, sent_since, spared_batch, total_of, usable_in, wants_in,
 }
-import ./loads { Load, StopLimits, Trip }
-import ./plan { is_wanted }
-import ./promised { Promised }
+import ../loads { Load, StopLimits, Trip }
+import ../plan { is_wanted }
+import ../promised { Promised }
+import ../rejection { Rejection }
+import ../rounds { Round }
+import ../state { Credits, Promises, State }
+import ../terms { BatchId, DropId, LoadId, Name, OrderId, Reference }
 import ./reach { Queued, is_queue_for }
-import ./rejection { Rejection }
 import ./reserves
-import ./rounds { Round }
-import ./route_loading
-import ./state { Credits, Promises, State }
+import ./route_batch
 import ./stops { Stops }
-import ./terms { BatchId, DropId, LoadId, Name, OrderId, Reference }
 
 // Fills a vehicle for a new ref. If it would be empty, the caller has to discard the draft.
 pub fn issue_route(
@@ -164,7 +164,7 @@ fn load_round(
 
     spec earlier = state
     spec earlier_stops = stops
-    route_loading.load_from_batch(
+    route_batch.load_for_stops(
       edit state,
       id,
       round,

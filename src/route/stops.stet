@@ -1,6 +1,6 @@
 // The shelters that a route stops at. Other modules can't add one that the driver ruled out.
-import ./loads { StopLimits }
-import ./terms { Name }
+import ../loads { StopLimits }
+import ../terms { Name }
 
 pub type Stops { pub readonly limits: StopLimits, pub readonly shelters: Set<Name> = Set() }
   claim @shelters.size <= @limits.most
