@@ -4,7 +4,7 @@ import ./loads { StopLimits, Trip }
 import ./rounds { Round }
 import ./route/stops { Stops }
 import ./state { Promises, State }
-import ./terms { BatchId, Count, DropId, LoadId, Mealtime, Name, OrderId }
+import ./terms { BatchId, Count, DropId, LoadId, Mealtime, Name, OrderId, Reference }
 
 pub spec fn waiting_in(state: State, id: OrderId) -> Count { state.orders.row(id)?.waiting else 0 }
 pub spec fn ready_in(state: State, id: BatchId) -> Count { state.batches.row(id)?.ready else 0 }
@@ -128,6 +128,21 @@ pub spec fn is_step(state: State, trip: Trip, round: Round, id: BatchId) -> Bool
 
 pub spec fn may_carry(state: State, load_id: LoadId, batch_id: BatchId) -> Bool {
   state.loads.row(load_id) is some(load) and is_for_trip(state, batch_id, load.trip)
+}
+
+// Whether a load has just been recorded with these details, and isn't empty.
+pub spec fn is_new_load(
+  before: State,
+  after: State,
+  id: LoadId,
+  driver: Name,
+  reference: Reference,
+  trip: Trip,
+) -> Bool {
+  before.loads.row(id) is none
+    and after.loads.row(id) is some(load)
+    and (load.driver, load.reference, load.trip) == (driver, reference, trip)
+    and load.portions > 0
 }
 
 pub spec fn are_counts_kept(before: State, after: State) -> Bool {

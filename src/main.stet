@@ -8,7 +8,7 @@ import tasks
 import server/config
 import server/listener
 import server/saved_state
-import ./loading
+import ./load/load_batch
 import ./orders
 import ./parties { Party }
 import ./route/route_batch
@@ -20,7 +20,10 @@ claim never uses saved_state.Database.change except [talk.respond]
 claim never uses talk.respond except [talk.handle_connection]
 
 // Food is only sent as its share of a batch, so the claims on sharing cover all of it.
-claim never uses orders.Order.dispatch except [loading.load_from_batch, route_batch.load_for_stops]
+claim never uses orders.Order.dispatch except [
+  load_batch.load_from_batch,
+  route_batch.load_for_stops,
+]
 
 data Options is cli.Cli {
   listen: net.Address,  // where clients connect

@@ -1,11 +1,11 @@
-// Loading a route, which is a vehicle that only stops at a few shelters.
+// Filling a vehicle for a ROUTE, which only stops at a few shelters.
 import ../books { are_drops_booked }
 import ../facts {
   are_counts_kept, are_leftovers, dietary_need, has_nothing_for_stops, has_nothing_in_reach,
-  is_admitted, is_all_owed_to_others, is_regular_food_taken, is_round_spent, is_route_step,
-  is_special, is_spent_for_stops, is_step, keeps_to, kept_back_in, leaves_nothing_for_stops,
-  makes_no_promise, only_drops_at, only_sends_food, only_spares_leftovers, promised_in, ready_in,
-  room_in, sent_since, spared_batch, total_of, usable_in, wants_in,
+  is_admitted, is_all_owed_to_others, is_new_load, is_regular_food_taken, is_round_spent,
+  is_route_step, is_special, is_spent_for_stops, is_step, keeps_to, kept_back_in,
+  leaves_nothing_for_stops, makes_no_promise, only_drops_at, only_sends_food, only_spares_leftovers,
+  promised_in, ready_in, room_in, sent_since, spared_batch, total_of, usable_in, wants_in,
 }
 import ../loads { Load, StopLimits, Trip }
 import ../plan { is_wanted }
@@ -20,7 +20,8 @@ import ./route_batch
 import ./stops { Stops }
 
 // Fills a vehicle for a new ref. If it would be empty, the caller has to discard the draft.
-pub fn issue_route(
+// `drivers.issue_load` says what these claims mean to a driver.
+pub fn fill_route(
   edit state: State,
   driver: Name,
   reference: Reference,
@@ -28,15 +29,10 @@ pub fn issue_route(
   limits: StopLimits,
 ) -> LoadId {
   claim if succeeds {
-    state.loads.row(result) is some(load)
-      and (load.driver, load.reference, load.trip) == (driver, reference, trip)
-      and load.portions > 0
+    is_new_load(old state, state, result, driver, reference, trip)
   }
 
-  claim if succeeds {
-    (old state).loads.row(result) is none and only_sends_food(old state, state, result)
-  }
-
+  claim if succeeds { only_sends_food(old state, state, result) }
   claim if succeeds { are_drops_booked(old state, state) }
   claim succeeds or fails Rejection.nothing
   claim if succeeds { keeps_to(old state, state, limits) }
