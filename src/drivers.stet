@@ -72,7 +72,7 @@ pub fn issue_load(edit state: State, driver: Name, reference: Reference, trip: T
 
   // Sharing out a batch takes a pass over the queue, while everyone else waits. So a LOAD only does
   // that for food that somebody could use when the driver came, and never if it's refused.
-  claim before load_batch.load_from_batch(_, _, round, shared, _, _) {
+  claim before load_batch.load_from_batch(_, _, round, shared) {
     not is_spent_in(old state, round, shared)
   }
 

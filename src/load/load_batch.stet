@@ -1,35 +1,26 @@
 // What a LOAD does at one batch.
 import ../books { are_drops_booked }
 import ../facts {
-  adds_drops_of, are_counts_kept, is_cooked_for, is_further_behind, is_served_in, is_spent_in,
-  may_carry, only_sends_food, promised_in, ready_in, room_in, sent_since, waiting_in, wants_in,
+  adds_drops_of, are_counts_kept, is_further_behind, is_served_in, is_spent_in, only_sends_food,
+  promised_in, ready_in, room_in, sent_since, waiting_in, wants_in,
 }
 import ../loading { promised_outside }
-import ../promised { Promised }
 import ../rounds { Round }
 import ../sharing { Demand }
-import ../state { Credits, State }
-import ../terms { BatchId, Count, LoadId, OrderId }
+import ../state { State }
+import ../terms { BatchId, Count, OrderId }
 import ../turns
+import ../vehicles { Vehicle }
 
 // Shares out a batch among the orders of a round, and loads the shares until the vehicle is full.
-// The rest are kept as promises for the next vehicle. `elsewhere` is what other batches have
-// promised.
-pub fn load_from_batch(
-  edit state: State,
-  load_id: LoadId,
-  round: Round,
-  batch_id: BatchId,
-  elsewhere: Promised,
-  edit credits: Credits,
-) {
-  proved require may_carry(state, load_id, batch_id)
-  proved require is_cooked_for(state, batch_id, elsewhere.mealtime)
-  proved require elsewhere.is_current(state, left_out: batch_id)
+// The rest are kept as promises for the next vehicle.
+pub fn load_from_batch(edit state: State, edit vehicle: Vehicle, round: Round, batch_id: BatchId) {
+  proved require vehicle.is_at(state, batch_id)
+  spec load_id = old vehicle.load_id
 
   // All of each share is sent or promised. An order that has no share is sent nothing, and is only
   // left with a promise if that's for another round.
-  claim every (id, share) in shares_of(old state, round, batch_id, elsewhere, old credits).0 {
+  claim every (id, share) in shares_of(old state, old vehicle, round, batch_id).0 {
     sent_since(old state, state, id) + promised_in(state, batch_id, id) == share
   }
 
@@ -64,11 +55,11 @@ pub fn load_from_batch(
   claim room_in(state, load_id) == 0 or is_spent_in(state, round, batch_id)
   claim room_in(state, load_id) < room_in(old state, load_id) or are_counts_kept(old state, state)
 
-  (shares, new_credits) = shares_of(state, round, batch_id, elsewhere, credits)
-  for i, (order_id, _) in shares { credits[order_id] = new_credits[i] }
+  (shares, new_credits) = shares_of(state, vehicle, round, batch_id)
+  for i, (order_id, _) in shares { vehicle.credits[order_id] = new_credits[i] }
 
   in_order = turns.in_loading_order(state, shares)
-  promises = loading.load_shares(edit state, load_id, round, batch_id, in_order)
+  promises = loading.load_shares(edit state, vehicle.load_id, round, batch_id, in_order)
   prove every (id, share) in shares {
     sent_since(old state, state, id) + (promises.get(id) else 0) == share
   }
@@ -96,10 +87,9 @@ pub fn load_from_batch(
 // a list of their new credits.
 fn shares_of(
   state: State,
+  vehicle: Vehicle,
   round: Round,
   batch_id: BatchId,
-  elsewhere: Promised,
-  credits: Credits,
 ) -> (List<(OrderId, Count)>, List<Int>) {
   // Every one of them is listed once, and no other order is.
   claim every share in result.0 { wants_in(state, round, batch_id, share.0) }
@@ -115,31 +105,30 @@ fn shares_of(
   claim result.0.map(share => Int(share.1))
     == sharing.share_batch(
       ready_in(state, batch_id),
-      result.0.map(share => demand_of(state, batch_id, share.0, elsewhere, credits)),
+      result.0.map(share => demand_of(state, vehicle, batch_id, share.0)),
     ).shares
 
   // So they use up the batch, or else fill every order.
   claim result.0.sum(share => share.1) == ready_in(state, batch_id)
     or every (id, share) in result.0 { share == waiting_in(state, id) }
 
-  (ids, demands) = demands_on(state, round, batch_id, elsewhere, credits)
+  (ids, demands) = demands_on(state, vehicle, round, batch_id)
   allotment = sharing.share_batch(state.batch(batch_id).ready, demands)
   (List.filled_by(ids.size, i => (ids[i], Count(allotment.shares[i]))), allotment.credits)
 }
 
 fn demands_on(
   state: State,
+  vehicle: Vehicle,
   round: Round,
   batch_id: BatchId,
-  elsewhere: Promised,
-  credits: Credits,
 ) -> (List<OrderId>, List<Demand>) {
   claim every id: OrderId { result.0.has(id) == wants_in(state, round, batch_id, id) }
   claim every j in 0..result.0.size {
     every i in 0..j { result.0[i] != result.0[j] }
   }
 
-  claim result.1 == result.0.map(id => demand_of(state, batch_id, id, elsewhere, credits))
+  claim result.1 == result.0.map(id => demand_of(state, vehicle, batch_id, id))
 
   batch = state.batch(batch_id)
   promises = state.promises.get(batch_id) else Map()
@@ -160,25 +149,19 @@ fn demands_on(
     demands.push(Demand {
       waiting: order.waiting,
       promised: promises.get(row.key()) else 0,
-      elsewhere: elsewhere.to(row.key()),
-      credit: credits.get(row.key()) else 0,
+      elsewhere: vehicle.promised.to(row.key()),
+      credit: vehicle.credits.get(row.key()) else 0,
     })
   }
 
   (ids, demands)
 }
 
-spec fn demand_of(
-  state: State,
-  batch_id: BatchId,
-  order_id: OrderId,
-  elsewhere: Promised,
-  credits: Credits,
-) -> Demand {
+spec fn demand_of(state: State, vehicle: Vehicle, batch_id: BatchId, order_id: OrderId) -> Demand {
   Demand {
     waiting: waiting_in(state, order_id),
     promised: promised_in(state, batch_id, order_id),
-    elsewhere: elsewhere.to(order_id),
-    credit: credits.get(order_id) else 0,
+    elsewhere: vehicle.promised.to(order_id),
+    credit: vehicle.credits.get(order_id) else 0,
   }
 }

@@ -6,13 +6,13 @@ import ../facts {
   is_spent_in, is_step, only_sends_food, room_in, saves_special_meals, wants_in,
 }
 import ../loading
-import ../loads { Load, Trip }
+import ../loads { Trip }
 import ../plan { is_wanted }
-import ../promised { Promised }
 import ../rejection { Rejection }
 import ../rounds { Round }
-import ../state { Credits, Promises, State }
+import ../state { Promises, State }
 import ../terms { BatchId, LoadId, Mealtime, Name, OrderId, Reference }
+import ../vehicles
 import ./load_batch
 
 // Fills a vehicle for a new ref. `drivers.issue_load` says what these claims mean to a driver.
@@ -26,7 +26,7 @@ pub fn fill_load(edit state: State, driver: Name, reference: Reference, trip: Tr
   claim if succeeds { room_in(state, result) == 0 or has_nothing_for(state, trip) }
   claim if succeeds { saves_special_meals(old state, state, trip) }
   claim succeeds or (fails Rejection.nothing and has_nothing_for(old state, trip))
-  claim before load_batch.load_from_batch(_, _, round, shared, _, _) {
+  claim before load_batch.load_from_batch(_, _, round, shared) {
     not is_spent_in(old state, round, shared)
   }
 
@@ -41,23 +41,21 @@ pub fn fill_load(edit state: State, driver: Name, reference: Reference, trip: Tr
   proof steps_cover_everything(state, trip, steps)
   plan.refuse_if_unwanted(state, steps, diets)
 
-  id = LoadId(state.loads.size() + 1)
-  state.loads.insert(id, Load(driver, reference, trip))
-  var credits = state.credits.get(trip.mealtime.word()) else Credits()
-  var promised = Promised(state, trip.mealtime)
+  var vehicle = vehicles.open(edit state, driver, reference, trip)
+  id = vehicle.load_id
   for at, (round, batch_id) in steps {
     invariant state.loads.row(id) is some(load)
       and (load.driver, load.reference, load.trip) == (driver, reference, trip)
     invariant only_sends_food(old state, state, id) and are_drops_booked(old state, state)
-    invariant promised.mealtime == trip.mealtime and promised.is_current(state, left_out: none)
+    invariant vehicle.load_id == id and vehicle.is_on(state, trip)
     invariant saves_special_meals(old state, state, trip)
     invariant room_in(state, id) == 0
       or every step in steps[..at] { is_spent_in(state, step.0, step.1) }
     invariant room_in(state, id) < trip.capacity or are_counts_kept(old state, state)
 
-    if state.load(id).room() == 0 { break }
+    if vehicle.room(state) == 0 { break }
     prove is_step(old state, trip, round, batch_id)
-    promised.subtract(state, batch_id)  // That leaves what the other batches have promised.
+    vehicle.promised.subtract(state, batch_id)  // That leaves what the other batches have promised.
     spec earlier = state
     if is_wanted(state, round, batch_id, diets) {
       prove is_wanted(old state, round, batch_id, diets)
@@ -80,13 +78,13 @@ pub fn fill_load(edit state: State, driver: Name, reference: Reference, trip: Tr
         }
       }
 
-      load_batch.load_from_batch(edit state, id, round, batch_id, promised, edit credits)
+      load_batch.load_from_batch(edit state, edit vehicle, round, batch_id)
     } else {
       loading.replace_promises(edit state, round, batch_id, Promises())  // None can be met now.
     }
 
-    proof promised.stays_current(earlier, state, batch_id)
-    promised.add(state, batch_id)
+    proof vehicle.promised.stays_current(earlier, state, batch_id)
+    vehicle.promised.add(state, batch_id)
   }
 
   prove every round: Round {
@@ -98,7 +96,7 @@ pub fn fill_load(edit state: State, driver: Name, reference: Reference, trip: Tr
   proof steps_cover_everything(state, trip, steps)
   prove if room_in(state, id) > 0 { has_nothing_for(state, trip) }
   prove not has_nothing_for(old state, trip)
-  state.credits.put(trip.mealtime.word(), credits)
+  vehicle.close(edit state)
   id
 }
 

@@ -3,9 +3,9 @@ import ../batches { Batch }
 import ../books { are_drops_booked }
 import ../facts {
   adds_drops_of, are_counts_kept, are_distinct, can_keep_promises, is_admitted,
-  is_all_owed_to_others, is_at_stop, is_cooked_for, is_less_served, is_served_in,
-  is_spent_for_stops, kept_back_in, may_carry, only_drops_at, only_sends_food, owed_in, promised_in,
-  ready_in, room_in, sent_since, total_of, waiting_in, wants_in,
+  is_all_owed_to_others, is_at_stop, is_less_served, is_served_in, is_spent_for_stops, kept_back_in,
+  only_drops_at, only_sends_food, owed_in, promised_in, ready_in, room_in, sent_since, total_of,
+  waiting_in, wants_in,
 }
 import ../loading
 import ../orders { Need }
@@ -13,38 +13,35 @@ import ../promised { Promised }
 import ../rounds { Round }
 import ../sharing { Demand }
 import ../state { Credits, Promises, State }
-import ../terms { BatchId, Count, LoadId, Name, OrderId }
+import ../terms { BatchId, Count, Name, OrderId }
 import ../turns
+import ../vehicles { Vehicle }
 import ./reach { Queued, is_queue_for }
 import ./reserves
 import ./standings
 import ./stops { Stops }
 
-// `elsewhere` is what other batches have promised, and `queue` has every order that the route might
-// serve.
+// `queue` has every order that the route might serve.
 pub fn load_for_stops(
   edit state: State,
-  load_id: LoadId,
+  edit vehicle: Vehicle,
   round: Round,
   batch_id: BatchId,
   kept_back: Int,
-  elsewhere: Promised,
   queue: [Queued],
   edit stops: Stops,
-  edit credits: Credits,
 ) {
-  proved require may_carry(state, load_id, batch_id) and room_in(state, load_id) > 0
-  proved require is_cooked_for(state, batch_id, elsewhere.mealtime)
+  spec load_id = old vehicle.load_id
+  proved require vehicle.is_at(state, batch_id) and room_in(state, load_id) > 0
   proved require kept_back == kept_back_in(state, round, batch_id)
   proved require 0 <= kept_back <= ready_in(state, batch_id)
-  proved require elsewhere.is_current(state, left_out: batch_id)
-  proved require is_queue_for(state, elsewhere.mealtime, stops, queue)
+  proved require is_queue_for(state, vehicle.promised.mealtime, stops, queue)
 
   // Only orders at stops are sent any. What they're sent comes off their promises, once those are
   // up to date, and nothing else does. The batch still has the food for all that are left, as
   // well as what it keeps back.
   spec usable = ready_in(old state, batch_id) - kept_back
-  spec renewed = renewed_promises(old state, round, batch_id, usable, old credits).0
+  spec renewed = renewed_promises(old state, round, batch_id, usable, old vehicle.credits).0
   claim every id: OrderId {
     sent_since(old state, state, id) == 0
       or (wants_in(old state, round, batch_id, id) and is_at_stop(old state, stops, id))
@@ -98,17 +95,17 @@ pub fn load_for_stops(
   claim state.batches.differs_only_at(old state.batches, batch_id)
 
   ready = state.batch(batch_id).ready - kept_back
-  (promises, new_credits) = renewed_promises(state, round, batch_id, ready, credits)
-  for id, credit in new_credits { credits[id] = credit }
+  (promises, new_credits) = renewed_promises(state, round, batch_id, ready, vehicle.credits)
+  for id, credit in new_credits { vehicle.credits[id] = credit }
 
   free = ready - promises.values().sum(portions => Int(portions))
   candidates = candidates_for(state, round, batch_id, free, promises, queue, stops)
   served = choose_stops(state, round, batch_id, candidates, edit stops)
-  room = state.load(load_id).room()
-  shares = share_out(state, served, free, room, promises, elsewhere, edit credits)
+  room = vehicle.room(state)
+  shares = share_out(state, served, free, room, promises, vehicle.promised, edit vehicle.credits)
 
   in_order = turns.in_loading_order(state, shares)
-  _ = loading.load_shares(edit state, load_id, round, batch_id, in_order)  // They all fit.
+  _ = loading.load_shares(edit state, vehicle.load_id, round, batch_id, in_order)  // They all fit.
   prove every (id, share) in shares { sent_since(old state, state, id) == share }
   prove every id: OrderId { served.has(id) or sent_since(old state, state, id) == 0 }
   prove every id: OrderId {

@@ -7,13 +7,13 @@ import ../facts {
   leaves_nothing_for_stops, makes_no_promise, only_drops_at, only_sends_food, only_spares_leftovers,
   promised_in, ready_in, room_in, sent_since, spared_batch, total_of, usable_in, wants_in,
 }
-import ../loads { Load, StopLimits, Trip }
+import ../loads { StopLimits, Trip }
 import ../plan { is_wanted }
-import ../promised { Promised }
 import ../rejection { Rejection }
 import ../rounds { Round }
-import ../state { Credits, Promises, State }
+import ../state { Promises, State }
 import ../terms { BatchId, DropId, LoadId, Name, OrderId, Reference }
+import ../vehicles { Vehicle }
 import ./reach { Queued, is_queue_for }
 import ./reserves
 import ./route_batch
@@ -61,16 +61,14 @@ pub fn fill_route(
 
   plan.refuse_if_unwanted(state, plan.all_rounds(state, trip), diets)
 
-  id = LoadId(state.loads.size() + 1)
-  state.loads.insert(id, Load(driver, reference, trip))
-  var credits = state.credits.get(trip.mealtime.word()) else Credits()
-  var promised = Promised(state, trip.mealtime)
+  var vehicle = vehicles.open(edit state, driver, reference, trip)
+  id = vehicle.load_id
   for at, round in Round.all {
     invariant state.loads.row(id) is some(load)
       and (load.driver, load.reference, load.trip) == (driver, reference, trip)
     invariant only_sends_food(old state, state, id) and are_drops_booked(old state, state)
     invariant stops.limits == limits and only_drops_at(old state, state, stops.shelters)
-    invariant promised.mealtime == trip.mealtime and promised.is_current(state, left_out: none)
+    invariant vehicle.load_id == id and vehicle.is_on(state, trip)
     invariant is_queue_for(state, trip.mealtime, stops, queue)
     invariant makes_no_promise(old state, state)
     invariant are_leftovers(old state, state, trip, stops)
@@ -82,12 +80,12 @@ pub fn fill_route(
     invariant room_in(state, id) < trip.capacity
       or (are_counts_kept(old state, state) and identical(stops, Stops(limits)))
 
-    if state.load(id).room() == 0 { break }
-    load_round(edit state, id, trip, round, queue, edit stops, edit promised, edit credits)
+    if vehicle.room(state) == 0 { break }
+    load_round(edit state, edit vehicle, trip, round, queue, edit stops)
   }
 
-  if state.load(id).portions == 0 { fail Rejection.nothing }
-  state.credits.put(trip.mealtime.word(), credits)
+  if vehicle.room(state) == trip.capacity { fail Rejection.nothing }
+  vehicle.close(edit state)
   prove if room_in(state, id) > 0 { has_nothing_for_stops(state, trip, stops) }
   prove only_drops_at(old state, state, stops.shelters)
   prove are_leftovers(old state, state, trip, stops)
@@ -97,16 +95,14 @@ pub fn fill_route(
 // Loads from each of a round's batches, until the vehicle is full.
 fn load_round(
   edit state: State,
-  id: LoadId,
+  edit vehicle: Vehicle,
   trip: Trip,
   round: Round,
   queue: [Queued],
   edit stops: Stops,
-  edit promised: Promised,
-  edit credits: Credits,
 ) {
-  proved require state.loads.row(id)?.trip == trip
-  proved require promised.mealtime == trip.mealtime and promised.is_current(state, left_out: none)
+  spec id = old vehicle.load_id
+  proved require vehicle.is_on(state, trip)
   proved require is_queue_for(state, trip.mealtime, stops, queue)
   proved require are_earlier_rounds_spent(state, trip, round, stops)
   claim room_in(state, id) == 0
@@ -114,7 +110,7 @@ fn load_round(
       and are_earlier_rounds_spent(state, trip, round, stops))
   claim room_in(state, id) < room_in(old state, id)
     or (are_counts_kept(old state, state) and identical(stops, old stops))
-  claim promised.mealtime == trip.mealtime and promised.is_current(state, left_out: none)
+  claim vehicle.load_id == id and vehicle.is_on(state, trip)
   claim is_queue_for(state, trip.mealtime, stops, queue)
   claim only_sends_food(old state, state, id) and are_drops_booked(old state, state)
   claim stops.follows(old stops) and only_drops_at(old state, state, stops.shelters)
@@ -139,9 +135,9 @@ fn load_round(
     invariant are_leftovers(old state, state, trip, stops)
     invariant round is :spare or spares_nothing(old state, state)
 
-    if state.load(id).room() == 0 { break }
+    if vehicle.room(state) == 0 { break }
     if state.batch(batch_id).ready <= kept_back { continue }
-    promised.subtract(state, batch_id)  // That leaves what the other batches have promised.
+    vehicle.promised.subtract(state, batch_id)  // That leaves what the other batches have promised.
     prove is_step(old state, trip, round, batch_id)
     prove is_route_step(state, trip, round, batch_id)
     prove if round is :spare { is_unwanted_by_stops(state, batch_id, stops) } by {
@@ -162,14 +158,12 @@ fn load_round(
     spec earlier_stops = stops
     route_batch.load_for_stops(
       edit state,
-      id,
+      edit vehicle,
       round,
       batch_id,
       kept_back,
-      promised,
       queue,
       edit stops,
-      edit credits,
     )
     prove every r: Round {
       every other: BatchId {
@@ -197,8 +191,8 @@ fn load_round(
     }
 
     prove usable_in(state, round, batch_id) >= 0
-    proof promised.stays_current(earlier, state, batch_id)
-    promised.add(state, batch_id)
+    proof vehicle.promised.stays_current(earlier, state, batch_id)
+    vehicle.promised.add(state, batch_id)
   }
 }
 
