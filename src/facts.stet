@@ -1,4 +1,5 @@
 // The words that claims use to describe the stored data. None of this runs.
+import ./books { are_drops_booked }
 import ./diets { Diet }
 import ./loads { StopLimits, Trip }
 import ./rounds { Round }
@@ -178,6 +179,22 @@ pub spec fn adds_drops_of(
   }
 }
 
+// Whether all that has changed is that this load has taken food from this batch, for waiting orders
+// of this round, and that the batch may have other promises.
+pub spec fn loads_from_batch(
+  before: State,
+  after: State,
+  load_id: LoadId,
+  round: Round,
+  batch_id: BatchId,
+) -> Bool {
+  adds_drops_of(before, after, load_id, round, batch_id)
+    and only_sends_food(before, after, load_id)
+    and are_drops_booked(before, after)
+    and after.promises.differs_only_at(before.promises, batch_id)
+    and after.batches.differs_only_at(before.batches, batch_id)
+}
+
 // Whether the rows are as they were, but for this load and the portions that it has taken from the
 // queue and the kitchen. Its new drops have no receipts.
 pub spec fn only_sends_food(before: State, after: State, load_id: LoadId) -> Bool {
@@ -321,10 +338,21 @@ pub spec fn usable_in(state: State, round: Round, batch_id: BatchId) -> Int {
 // back.
 pub spec fn can_keep_promises(state: State, round: Round, batch_id: BatchId) -> Bool {
   any promises: Promises {
-    total_of(promises) <= usable_in(state, round, batch_id) and every id: OrderId {
-      if is_served_in(state, round, id) {
-        promised_in(state, batch_id, id) == (promises.get(id) else 0)
-      }
+    total_of(promises) <= usable_in(state, round, batch_id)
+      and are_promises_of_round(state, round, batch_id, promises)
+  }
+}
+
+// Whether these are the batch's saved promises, for each order of this round.
+pub spec fn are_promises_of_round(
+  state: State,
+  round: Round,
+  batch_id: BatchId,
+  promises: Promises,
+) -> Bool {
+  every id: OrderId {
+    if is_served_in(state, round, id) {
+      promised_in(state, batch_id, id) == (promises.get(id) else 0)
     }
   }
 }

@@ -135,7 +135,7 @@ pub fn load_shares(
 }
 
 // Whether each new drop goes to the shelter of an order that has a share.
-spec fn are_drops_for(before: State, after: State, shares: [(OrderId, Count)]) -> Bool {
+pub spec fn are_drops_for(before: State, after: State, shares: [(OrderId, Count)]) -> Bool {
   every id: DropId {
     if before.drops.row(id) is none and after.drops.row(id) is some(drop) {
       shares.any(share => share.0 == drop.order)

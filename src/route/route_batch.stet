@@ -1,19 +1,19 @@
-// Choosing a route's stops at one batch, and loading their shares of it.
+// What a route does at one batch, in the four steps that NOTES.md gives.
+part proofs/route_batch
+
 import ../batches { Batch }
-import ../books { are_drops_booked }
 import ../facts {
-  adds_drops_of, are_counts_kept, are_distinct, can_keep_promises, is_admitted,
-  is_all_owed_to_others, is_at_stop, is_less_served, is_served_in, is_spent_for_stops, kept_back_in,
-  only_drops_at, only_sends_food, owed_in, promised_in, ready_in, room_in, sent_since, total_of,
-  waiting_in, wants_in,
+  are_counts_kept, are_distinct, are_promises_of_round, can_keep_promises, dietary_need,
+  is_admitted, is_all_owed_to_others, is_at_stop, is_less_served, is_served_in, is_spent_for_stops,
+  kept_back_in, loads_from_batch, may_carry, only_drops_at, only_sends_food, owed_in, promised_in,
+  ready_in, room_in, sent_since, total_of, usable_in, waiting_in, wants_in,
 }
-import ../loading
+import ../loading { are_drops_for, promised_outside }
 import ../orders { Need }
-import ../promised { Promised }
 import ../rounds { Round }
 import ../sharing { Demand }
 import ../state { Credits, Promises, State }
-import ../terms { BatchId, Count, Name, OrderId }
+import ../terms { BatchId, Count, LoadId, Name, OrderId }
 import ../turns
 import ../vehicles { Vehicle }
 import ./reach { Queued, is_queue_for }
@@ -21,62 +21,41 @@ import ./reserves
 import ./standings
 import ./stops { Stops }
 
+// A batch in one of a route's rounds, and how much of it the route has to leave for dietary orders.
+pub data Source { round: Round, batch_id: BatchId, kept_back: Int }
+
 // `queue` has every order that the route might serve.
 pub fn load_for_stops(
   edit state: State,
   edit vehicle: Vehicle,
-  round: Round,
-  batch_id: BatchId,
-  kept_back: Int,
+  source: Source,
   queue: [Queued],
   edit stops: Stops,
 ) {
   spec load_id = old vehicle.load_id
+  spec round = source.round
+  spec batch_id = source.batch_id
   proved require vehicle.is_at(state, batch_id) and room_in(state, load_id) > 0
-  proved require kept_back == kept_back_in(state, round, batch_id)
-  proved require 0 <= kept_back <= ready_in(state, batch_id)
+  proved require source.kept_back == kept_back_in(state, round, batch_id)
+  proved require 0 <= source.kept_back <= ready_in(state, batch_id)
   proved require is_queue_for(state, vehicle.promised.mealtime, stops, queue)
 
   // Only orders at stops are sent any. What they're sent comes off their promises, once those are
-  // up to date, and nothing else does. The batch still has the food for all that are left, as
-  // well as what it keeps back.
-  spec usable = ready_in(old state, batch_id) - kept_back
-  spec renewed = renewed_promises(old state, round, batch_id, usable, old vehicle.credits).0
-  claim every id: OrderId {
-    sent_since(old state, state, id) == 0
-      or (wants_in(old state, round, batch_id, id) and is_at_stop(old state, stops, id))
-  }
-
-  claim every id: OrderId {
-    promised_in(state, batch_id, id)
-      == if is_served_in(old state, round, id) {
-        max((renewed.get(id) else 0) - sent_since(old state, state, id), 0)
-      } else {
-        promised_in(old state, batch_id, id)
-      }
-  }
-
+  // up to date, and nothing else does.
+  spec renewed = renew_promises(old state, source, old vehicle.credits)
+  claim only_sends_to_stops(old state, state, round, batch_id, stops)
+  claim takes_off_promises(old state, state, round, batch_id, renewed.promises)
   claim every id: OrderId {
     promised_in(state, batch_id, id) <= promised_in(old state, batch_id, id)
   }
 
-  claim can_keep_promises(state, round, batch_id)
-  claim every other: BatchId {
-    kept_back_in(state, round, other) == kept_back_in(old state, round, other)
-  }
+  // The batch still has the food for the promises that are left, as well as what it keeps back.
+  claim can_keep_promises(state, round, batch_id) and keeps_back_the_same(old state, state, round)
 
   // No shelter becomes a stop while a less served one that could have been is passed over.
   claim every id: OrderId {
-    if is_candidate(
-      old state,
-      round,
-      batch_id,
-      usable - total_of(renewed),
-      renewed,
-      old stops,
-      id,
-    ) {
-      is_not_passed_over(old state, round, batch_id, old stops, stops, id)
+    if is_candidate(old state, source, renewed, old stops, id) {
+      is_not_passed_over(old state, source, old stops, stops, id)
     }
   }
 
@@ -86,102 +65,93 @@ pub fn load_for_stops(
   claim room_in(state, load_id) < room_in(old state, load_id)
     or (are_counts_kept(old state, state) and identical(stops, old stops))
 
-  // What's sent is from this batch, on this vehicle and for a stop, and other batches keep their
-  // promises.
+  // What's sent is from this batch, on this vehicle and for a stop.
+  claim loads_from_batch(old state, state, load_id, round, batch_id)
   claim stops.follows(old stops) and only_drops_at(old state, state, stops.shelters)
-  claim adds_drops_of(old state, state, load_id, round, batch_id)
-  claim only_sends_food(old state, state, load_id) and are_drops_booked(old state, state)
-  claim state.promises.differs_only_at(old state.promises, batch_id)
-  claim state.batches.differs_only_at(old state.batches, batch_id)
 
-  ready = state.batch(batch_id).ready - kept_back
-  (promises, new_credits) = renewed_promises(state, round, batch_id, ready, vehicle.credits)
-  for id, credit in new_credits { vehicle.credits[id] = credit }
+  // 1. Bring the batch's promises up to date.
+  renewal = renew_promises(state, source, vehicle.credits)
+  for id, credit in renewal.credits { vehicle.credits[id] = credit }
 
-  free = ready - promises.values().sum(portions => Int(portions))
-  candidates = candidates_for(state, round, batch_id, free, promises, queue, stops)
-  served = choose_stops(state, round, batch_id, candidates, edit stops)
-  room = vehicle.room(state)
-  shares = share_out(state, served, free, room, promises, vehicle.promised, edit vehicle.credits)
+  // 2. Choose stops.
+  candidates = candidates_for(state, source, renewal, queue, stops)
+  served = choose_stops(state, source, candidates, edit stops)
 
-  in_order = turns.in_loading_order(state, shares)
-  _ = loading.load_shares(edit state, vehicle.load_id, round, batch_id, in_order)  // They all fit.
-  prove every (id, share) in shares { sent_since(old state, state, id) == share }
-  prove every id: OrderId { served.has(id) or sent_since(old state, state, id) == 0 }
-  prove every id: OrderId {
-    is_served_in(state, round, id) == is_served_in(old state, round, id)
-  }
+  // 3. Share the food among the stops' orders, and load every share.
+  shares = share_out(state, edit vehicle, renewal, served)
+  load_all(edit state, vehicle.load_id, source, shares)
 
-  left = promises_left(promises, shares)
-  prove every id: OrderId {
-    (left.get(id) else 0) == max((promises.get(id) else 0) - sent_since(old state, state, id), 0)
-  }
+  // 4. Take what each order was sent off its promise.
+  left = promises_left(renewal.promises, shares)
+  spec saved = left
+  loading.replace_promises(edit state, source.round, source.batch_id, left)
 
-  prove total_of(left)
-    == ready_in(state, batch_id) - kept_back - (free - unpromised_part(shares, promises))
-  spec kept = left
-  loading.replace_promises(edit state, round, batch_id, left)
-  prove every other: BatchId {
-    if round is :spare {
-      kept_back_in(state, round, other) == kept_back_in(old state, round, other)
-    }
-  } by {
-    reserves.need_stays(old state, state, load_id, other)
-  }
-
-  prove kept_back_in(state, round, batch_id) == kept_back
-  prove every id: OrderId {
-    if is_served_in(state, round, id) { promised_in(state, batch_id, id) == (kept.get(id) else 0) }
-  }
-
-  prove every id: OrderId {
-    if wants_in(state, round, batch_id, id) and is_admitted(state, stops, id) {
-      served.has(id) or (free == 0 and not promises.has(id))
+  // Each of these lemmas proves the claim that it's named for.
+  proof {
+    shows_keeps_back_the_same(old state, state, load_id, source, stops)
+    shows_takes_off_promises(old state, state, load_id, source, renewal.promises, shares, saved)
+    shows_can_keep_promises(state, source, saved)
+    if room_in(state, load_id) > 0 {
+      shows_is_spent_for_stops(old state, state, load_id, source, renewal, shares, saved, stops)
     }
   }
-
-  spec is_drained = room_in(state, load_id) > 0 and unpromised_part(shares, promises) == free
-  prove if is_drained {
-    every id: OrderId {
-      (kept.get(id) else 0) == if served.has(id) { 0 } else { promises.get(id) else 0 }
-    }
-  }
-
-  prove if is_drained {
-    every id: OrderId { (kept.get(id) else 0) == owed_in(state, round, batch_id, id) }
-  }
-
-  prove if is_drained { is_all_owed_to_others(state, round, batch_id, stops, kept) }
-  prove if room_in(state, load_id) > 0 and not is_drained {
-    every id: OrderId {
-      not (wants_in(state, round, batch_id, id) and is_admitted(state, stops, id))
-    }
-  }
-
-  prove if served.size > 0 {
-    served.has(served[0]) and (free > 0 or (promises.get(served[0]) else 0) > 0)
-  }
-
-  prove if served.size > 0 { room_in(state, load_id) < room_in(old state, load_id) }
 }
 
-// Returns a batch's promises for one round, once they're up to date, and then the new credits of
-// their orders. Those that aren't needed go, and the rest shrink if `ready` is too little.
-fn renewed_promises(
-  state: State,
+// Whether each order that's been sent any is at a stop, and was waiting for the batch in this
+// round.
+pub spec fn only_sends_to_stops(
+  before: State,
+  after: State,
   round: Round,
   batch_id: BatchId,
-  ready: Count,
-  credits: Credits,
-) -> (Promises, Credits) {
-  // None is for more than is still owed, and none is for less unless they take all that's ready.
-  claim total_of(result.0) <= ready
-  claim every id, portions in result.0 { 0 < portions <= owed_in(state, round, batch_id, id) }
-  claim total_of(result.0) == ready or every id: OrderId {
-    (result.0.get(id) else 0) == owed_in(state, round, batch_id, id)
+  stops: Stops,
+) -> Bool {
+  every id: OrderId {
+    sent_since(before, after, id) == 0
+      or (wants_in(before, round, batch_id, id) and is_at_stop(before, stops, id))
   }
+}
 
+// Whether the batch's promises for this round are the renewed ones, less what each order was sent,
+// and those for other rounds are as they were.
+spec fn takes_off_promises(
+  before: State,
+  after: State,
+  round: Round,
+  batch_id: BatchId,
+  renewed: Promises,
+) -> Bool {
+  every id: OrderId {
+    promised_in(after, batch_id, id)
+      == if is_served_in(before, round, id) {
+        max((renewed.get(id) else 0) - sent_since(before, after, id), 0)
+      } else {
+        promised_in(before, batch_id, id)
+      }
+  }
+}
+
+pub spec fn keeps_back_the_same(before: State, after: State, round: Round) -> Bool {
+  every id: BatchId {
+    kept_back_in(after, round, id) == kept_back_in(before, round, id)
+  }
+}
+
+// ---- Step 1: bring the batch's promises up to date ----
+
+data Renewal {
+  promises: Promises,  // The round's promises that still stand.
+  free: Int,           // What the route may use beyond them.
+  credits: Credits,    // The new credits of the orders that had promises.
+}
+
+// Promises that aren't needed go, and the rest shrink if the batch has too little for them.
+fn renew_promises(state: State, source: Source, credits: Credits) -> Renewal {
+  claim result.is_right_for(state, source)
+
+  Source { round, batch_id, kept_back } = source
   batch = state.batch(batch_id)
+  usable = batch.ready - kept_back
   earlier = state.promises.get(batch_id) else Promises()
   var ids = List<OrderId>(), demands = List<Demand>()
   holders = earlier.keys().sorted()
@@ -207,7 +177,7 @@ fn renewed_promises(
     })
   }
 
-  kept = sharing.keep_promises(ready, demands)
+  kept = sharing.keep_promises(usable, demands)
   var promises = Promises(), new_credits = Credits()
   for i, id in ids {
     invariant total_of(promises) == kept.shares[..i].sum()
@@ -218,42 +188,57 @@ fn renewed_promises(
     new_credits[id] = kept.credits[i]
   }
 
-  (promises, new_credits)
+  free = usable - promises.values().sum(portions => Int(portions))
+  Renewal { promises, free, credits: new_credits }
+}
+
+// Whether no promise is for more than is still owed, and none is for less unless they take all that
+// the route may use.
+spec fn Renewal.is_right_for(self, state: State, source: Source) -> Bool {
+  Source { round, batch_id, kept_back } = source
+  0 <= @free == ready_in(state, batch_id) - kept_back - total_of(@promises)
+    and (every id, portions in @promises { 0 < portions <= owed_in(state, round, batch_id, id) })
+    and (@free == 0 or every id: OrderId {
+      (@promises.get(id) else 0) == owed_in(state, round, batch_id, id)
+    })
 }
 
 fn is_offered_to(batch: Batch, round: Round, need: Need) -> Bool {
   round.serves(need.diet) and batch.offer.can_fill(need)
 }
 
+// ---- Step 2: choose stops ----
+
 // Returns the round's waiting orders that the batch suits and has free food or a promise for,
 // oldest first, at shelters that are stops or could become them.
 fn candidates_for(
   state: State,
-  round: Round,
-  batch_id: BatchId,
-  free: Int,
-  promises: Promises,
+  source: Source,
+  renewal: Renewal,
   queue: [Queued],
   stops: Stops,
 ) -> List<OrderId> {
-  proved require state.batches.row(batch_id) is some(row)
+  proved require state.batches.row(source.batch_id) is some(row)
     and is_queue_for(state, row.offer.mealtime, stops, queue)
   claim are_distinct(result)
   claim every id: OrderId {
-    result.has(id) == is_candidate(state, round, batch_id, free, promises, stops, id)
+    result.has(id) == is_candidate(state, source, renewal, stops, id)
   }
 
-  batch = state.batch(batch_id)
+  batch = state.batch(source.batch_id)
   var ids = List<OrderId>()
   for at, order in queue {
     invariant every id: OrderId {
       ids.has(id)
-        == (is_candidate(state, round, batch_id, free, promises, stops, id)
+        == (is_candidate(state, source, renewal, stops, id)
           and queue[..at].any(done => done.id == id))
     }
 
-    if free == 0 and not promises.has(order.id) { continue }
-    if not is_offered_to(batch, round, order.need) or not stops.admits(order.shelter) { continue }
+    if renewal.free == 0 and not renewal.promises.has(order.id) { continue }
+    if not is_offered_to(batch, source.round, order.need) or not stops.admits(order.shelter) {
+      continue
+    }
+
     if state.order(order.id).waiting > 0 { ids.push(order.id) }
   }
 
@@ -262,24 +247,21 @@ fn candidates_for(
 
 spec fn is_candidate(
   state: State,
-  round: Round,
-  batch_id: BatchId,
-  free: Int,
-  promises: Promises,
+  source: Source,
+  renewal: Renewal,
   stops: Stops,
   id: OrderId,
 ) -> Bool {
-  wants_in(state, round, batch_id, id)
+  wants_in(state, source.round, source.batch_id, id)
     and is_admitted(state, stops, id)
-    and (free != 0 or promises.has(id))
+    and (renewal.free != 0 or renewal.promises.has(id))
 }
 
 // Whether an order's shelter is a stop, or else is no less served than any that has just become
 // one.
 spec fn is_not_passed_over(
   state: State,
-  round: Round,
-  batch_id: BatchId,
+  source: Source,
   earlier: Stops,
   stops: Stops,
   id: OrderId,
@@ -287,15 +269,14 @@ spec fn is_not_passed_over(
   order = state.orders.row(id) else return true
   stops.shelters.has(order.shelter) or every chosen in stops.shelters {
     earlier.shelters.has(chosen)
-      or not is_less_served(state, round, batch_id, order.shelter, chosen)
+      or not is_less_served(state, source.round, source.batch_id, order.shelter, chosen)
   }
 }
 
 // Makes stops of the candidates' least served shelters, and returns the orders that are at a stop.
 fn choose_stops(
   state: State,
-  round: Round,
-  batch_id: BatchId,
+  source: Source,
   candidates: [OrderId],
   edit stops: Stops,
 ) -> List<OrderId> {
@@ -314,9 +295,7 @@ fn choose_stops(
   }
 
   // It never passes over a less served shelter.
-  claim every id in candidates {
-    is_not_passed_over(state, round, batch_id, old stops, stops, id)
-  }
+  claim every id in candidates { is_not_passed_over(state, source, old stops, stops, id) }
 
   // The candidates are oldest first, so that decides a tie. Each shelter's orders are only added up
   // once in a route, since it then becomes a stop or else never can.
@@ -335,7 +314,7 @@ fn choose_stops(
     if not stops.shelters.has(shelter) { newcomers.add(shelter) }
   }
 
-  in_order = standings.least_served_first(state, round, batch_id, newcomers.keys())
+  in_order = standings.least_served_first(state, source.round, source.batch_id, newcomers.keys())
   for at, shelter in in_order {
     invariant identical(stops, old stops) or any done in in_order[..at] { stops.shelters.has(done) }
     invariant every done in in_order[..at] { stops.shelters.has(done) == stops.admits(done) }
@@ -343,7 +322,7 @@ fn choose_stops(
       if (old stops).admits(in_order[j]) and not stops.shelters.has(in_order[j]) {
         every chosen in stops.shelters {
           (old stops).shelters.has(chosen)
-            or not is_less_served(state, round, batch_id, in_order[j], chosen)
+            or not is_less_served(state, source.round, source.batch_id, in_order[j], chosen)
         }
       }
     }
@@ -363,16 +342,18 @@ fn choose_stops(
   served
 }
 
+// ---- Step 3: share the food among the stops' orders, and load every share ----
+
 // Shares the free food and these orders' promises among them, or as much of that as fits.
 fn share_out(
   state: State,
+  edit vehicle: Vehicle,
+  renewal: Renewal,
   served: [OrderId],
-  free: Int,
-  room: Count,
-  promises: Promises,
-  elsewhere: Promised,
-  edit credits: Credits,
 ) -> List<(OrderId, Count)> {
+  spec room = room_in(state, old vehicle.load_id)
+  spec free = renewal.free
+  spec promises = renewal.promises
   proved require free >= 0
     and every id in served { (promises.get(id) else 0) <= waiting_in(state, id) }
   claim result.size == served.size and every i, id in served { result[i].0 == id }
@@ -396,17 +377,23 @@ fn share_out(
 
   demands = served.map(id => Demand {
     waiting: state.order(id).waiting,
-    promised: promises.get(id) else 0,
-    elsewhere: elsewhere.to(id),
-    credit: credits.get(id) else 0,
+    promised: renewal.promises.get(id) else 0,
+    elsewhere: vehicle.promised.to(id),
+    credit: vehicle.credits.get(id) else 0,
   })
 
-  amount = min(free + demands.sum(demand => Int(demand.promised)), room)
+  promised = demands.sum(demand => Int(demand.promised))
+  amount = min(renewal.free + promised, vehicle.room(state))
   allotment = sharing.share_batch(Count(amount), demands)
-  for i, id in served { credits[id] = allotment.credits[i] }
+  for i, id in served { vehicle.credits[id] = allotment.credits[i] }
 
   shares = List.filled_by(served.size, i => (served[i], Count(allotment.shares[i])))
-  spec promised = demands.sum(demand => Int(demand.promised))
+
+  // For the claims on `unpromised_part`: promises are met before any free food is shared.
+  prove every i, demand in demands {
+    demand.promised == (promises.get(served[i]) else 0) <= demand.waiting
+  }
+
   prove demands.sum(demand => min(demand.promised, demand.waiting)) == promised
   prove shares.sum(share => share.1) == allotment.shares.sum()
   prove shares.sum(share => promises.get(share.0) else 0) == promised
@@ -431,20 +418,40 @@ spec fn unpromised_part(shares: [(OrderId, Count)], promises: Promises) -> Int {
   shares.sum(share => max(share.1 - (promises.get(share.0) else 0), 0))
 }
 
-// What an order is sent comes off its promise.
+fn load_all(edit state: State, load_id: LoadId, source: Source, shares: [(OrderId, Count)]) {
+  spec batch_id = source.batch_id
+  spec total = shares.sum(share => share.1)
+  proved require may_carry(state, load_id, batch_id) and total <= room_in(state, load_id)
+  proved require every (id, _) in shares { wants_in(state, source.round, batch_id, id) }
+  proved require every j in 0..shares.size {
+    every i in 0..j { shares[i].0 != shares[j].0 }
+  }
+
+  claim sends_just(old state, state, shares) and are_drops_for(old state, state, shares)
+  claim loads_from_batch(old state, state, load_id, source.round, batch_id)
+  claim ready_in(state, batch_id) == ready_in(old state, batch_id) - total
+  claim room_in(state, load_id) == room_in(old state, load_id) - total
+  claim total > 0 or are_counts_kept(old state, state)
+
+  in_order = turns.in_loading_order(state, shares)
+  _ = loading.load_shares(edit state, load_id, source.round, source.batch_id, in_order)
+}
+
+// Whether each of these orders has been sent its share, and no other has been sent any.
+spec fn sends_just(before: State, after: State, shares: [(OrderId, Count)]) -> Bool {
+  (every (id, share) in shares { sent_since(before, after, id) == share }) and every id: OrderId {
+    shares.any(share => share.0 == id) or sent_since(before, after, id) == 0
+  }
+}
+
+// ---- Step 4: take what each order was sent off its promise ----
+
 fn promises_left(promises: Promises, shares: [(OrderId, Count)]) -> Promises {
   proved require every j in 0..shares.size {
     every i in 0..j { shares[i].0 != shares[j].0 }
   }
 
-  claim every (id, share) in shares {
-    (result.get(id) else 0) == max((promises.get(id) else 0) - share, 0)
-  }
-
-  claim every id: OrderId {
-    shares.any(share => share.0 == id) or result.get(id) == promises.get(id)
-  }
-
+  claim is_left_of(result, promises, shares)
   claim every id, _ in result { promises.has(id) }
   claim total_of(result)
     == total_of(promises) - shares.sum(share => share.1) + unpromised_part(shares, promises)
@@ -465,4 +472,13 @@ fn promises_left(promises: Promises, shares: [(OrderId, Count)]) -> Promises {
   }
 
   left
+}
+
+spec fn is_left_of(left: Promises, promises: Promises, shares: [(OrderId, Count)]) -> Bool {
+  (every (id, share) in shares {
+    (left.get(id) else 0) == max((promises.get(id) else 0) - share, 0)
+  })
+    and every id: OrderId {
+      shares.any(share => share.0 == id) or left.get(id) == promises.get(id)
+    }
 }

@@ -16,7 +16,7 @@ import ../terms { BatchId, DropId, LoadId, Name, OrderId, Reference }
 import ../vehicles { Vehicle }
 import ./reach { Queued, is_queue_for }
 import ./reserves
-import ./route_batch
+import ./route_batch { Source }
 import ./stops { Stops }
 
 // Fills a vehicle for a new ref. If it would be empty, the caller has to discard the draft.
@@ -156,15 +156,8 @@ fn load_round(
 
     spec earlier = state
     spec earlier_stops = stops
-    route_batch.load_for_stops(
-      edit state,
-      edit vehicle,
-      round,
-      batch_id,
-      kept_back,
-      queue,
-      edit stops,
-    )
+    source = Source { round, batch_id, kept_back }
+    route_batch.load_for_stops(edit state, edit vehicle, source, queue, edit stops)
     prove every r: Round {
       every other: BatchId {
         if is_step(state, trip, r, other) { is_step(earlier, trip, r, other) }
