@@ -24,6 +24,8 @@ import ./stops { Stops }
 // A batch in one of a route's rounds, and how much of it the route has to leave for dietary orders.
 pub data Source { round: Round, batch_id: BatchId, kept_back: Int }
 
+pub fn Source.usable(self, state: State) -> Int { state.batch(@batch_id).ready - @kept_back }
+
 // `queue` has every order that the route might serve.
 pub fn load_for_stops(
   edit state: State,
@@ -149,9 +151,9 @@ data Renewal {
 fn renew_promises(state: State, source: Source, credits: Credits) -> Renewal {
   claim result.is_right_for(state, source)
 
-  Source { round, batch_id, kept_back } = source
+  Source { round, batch_id, .. } = source
   batch = state.batch(batch_id)
-  usable = batch.ready - kept_back
+  usable = batch.ready - source.kept_back
   earlier = state.promises.get(batch_id) else Promises()
   var ids = List<OrderId>(), demands = List<Demand>()
   holders = earlier.keys().sorted()
