@@ -7,6 +7,7 @@ import ./facts {
 }
 import ./loads { Drop, Route }
 import ./rounds { Round }
+import ./sharing { Share }
 import ./state { Promises, State }
 import ./terms { BatchId, Count, DropId, LoadId, OrderId, Portions }
 
@@ -50,27 +51,27 @@ pub fn load_shares(
   load_id: LoadId,
   round: Round,
   batch_id: BatchId,
-  shares: [(OrderId, Count)],
+  shares: [Share],
 ) -> Promises {
   proved require may_carry(state, load_id, batch_id)
-  proved require every share in shares { wants_in(state, round, batch_id, share.0) }
+  proved require every share in shares { wants_in(state, round, batch_id, share.order) }
   proved require every j in 0..shares.size {
-    every i in 0..j { shares[i].0 != shares[j].0 }
+    every i in 0..j { shares[i].order != shares[j].order }
   }
 
-  claim every (id, share) in shares {
-    sent_since(old state, state, id) + (result.get(id) else 0) == share
+  claim every share in shares {
+    sent_since(old state, state, share.order) + (result.get(share.order) else 0) == share.portions
   }
 
   claim every id: OrderId {
-    shares.any(share => share.0 == id)
+    shares.any(share => share.order == id)
       or (sent_since(old state, state, id) == 0 and not result.has(id))
   }
 
   // Once some of a share is left, none of the later ones is sent.
   claim every j in 0..shares.size {
     every i in 0..j {
-      not result.has(shares[i].0) or sent_since(old state, state, shares[j].0) == 0
+      not result.has(shares[i].order) or sent_since(old state, state, shares[j].order) == 0
     }
   }
 
@@ -81,34 +82,39 @@ pub fn load_shares(
   claim room_in(state, load_id) < room_in(old state, load_id) or are_counts_kept(old state, state)
   claim if room_in(state, load_id) > 0 {
     result.is_empty()
-      and ready_in(state, batch_id) == ready_in(old state, batch_id) - shares.sum(share => share.1)
-      and every (id, share) in shares { waiting_in(state, id) == waiting_in(old state, id) - share }
+      and ready_in(state, batch_id)
+        == ready_in(old state, batch_id) - shares.sum(share => share.portions)
+      and every share in shares {
+        waiting_in(state, share.order) == waiting_in(old state, share.order) - share.portions
+      }
   }
 
   // If they all fit, they all go.
   claim room_in(state, load_id)
-    == max(room_in(old state, load_id) - shares.sum(share => share.1), 0)
-  claim if shares.sum(share => share.1) <= room_in(old state, load_id) {
+    == max(room_in(old state, load_id) - shares.sum(share => share.portions), 0)
+  claim if shares.sum(share => share.portions) <= room_in(old state, load_id) {
     result.is_empty()
-      and ready_in(state, batch_id) == ready_in(old state, batch_id) - shares.sum(share => share.1)
+      and ready_in(state, batch_id)
+        == ready_in(old state, batch_id) - shares.sum(share => share.portions)
   }
 
   var room = state.load(load_id).room(), promises = Promises()
-  for at, (order_id, share) in shares {
-    invariant every other in shares { suits(state, batch_id, other.0) }
+  for at, share in shares {
+    invariant every other in shares { suits(state, batch_id, other.order) }
     invariant may_carry(state, load_id, batch_id) and room == room_in(state, load_id)
     invariant every i in 0..at {
-      sent_since(old state, state, shares[i].0) + (promises.get(shares[i].0) else 0) == shares[i].1
+      sent_since(old state, state, shares[i].order) + (promises.get(shares[i].order) else 0)
+        == shares[i].portions
     }
 
     invariant every id: OrderId {
-      shares[..at].any(done => done.0 == id)
+      shares[..at].any(done => done.order == id)
         or (sent_since(old state, state, id) == 0 and not promises.has(id))
     }
 
     invariant every j in 0..at {
       every i in 0..j {
-        not promises.has(shares[i].0) or sent_since(old state, state, shares[j].0) == 0
+        not promises.has(shares[i].order) or sent_since(old state, state, shares[j].order) == 0
       }
     }
 
@@ -117,17 +123,19 @@ pub fn load_shares(
     invariant only_sends_food(old state, state, load_id) and are_drops_booked(old state, state)
     invariant state.batches.differs_only_at(old state.batches, batch_id)
     invariant room < room_in(old state, load_id) or are_counts_kept(old state, state)
-    invariant room == max(room_in(old state, load_id) - shares[..at].sum(done => done.1), 0)
-    invariant if shares[..at].sum(done => done.1) <= room_in(old state, load_id) {
+    invariant room == max(room_in(old state, load_id) - shares[..at].sum(done => done.portions), 0)
+    invariant if shares[..at].sum(done => done.portions) <= room_in(old state, load_id) {
       promises.is_empty()
         and ready_in(state, batch_id)
-          == ready_in(old state, batch_id) - shares[..at].sum(done => done.1)
+          == ready_in(old state, batch_id) - shares[..at].sum(done => done.portions)
     }
 
-    portions = min(share, room)
-    if portions > 0 { dispatch(edit state, load_id, batch_id, order_id, portions) }
+    portions = min(share.portions, room)
+    if portions > 0 {
+      dispatch(edit state, load_id, batch_id, share.order, portions)
+    }
 
-    if portions < share { promises[order_id] = share - portions }
+    if portions < share.portions { promises[share.order] = share.portions - portions }
     room -= portions
   }
 
@@ -135,10 +143,10 @@ pub fn load_shares(
 }
 
 // Whether each new drop goes to the shelter of an order that has a share.
-pub spec fn are_drops_for(before: State, after: State, shares: [(OrderId, Count)]) -> Bool {
+pub spec fn are_drops_for(before: State, after: State, shares: [Share]) -> Bool {
   every id: DropId {
     if before.drops.row(id) is none and after.drops.row(id) is some(drop) {
-      shares.any(share => share.0 == drop.order)
+      shares.any(share => share.order == drop.order)
         and before.orders.row(drop.order)?.shelter == drop.route.shelter
     }
   }

@@ -32,31 +32,40 @@ pub fn batches_of_round(state: State, trip: Trip, round: Round) -> List<BatchId>
   ranked.map(((_, id)) => id)
 }
 
-// Returns the batches of all three rounds, each with its round.
-pub fn all_rounds(state: State, trip: Trip) -> List<(Round, BatchId)> {
-  claim every (round, id) in result { is_step(state, trip, round, id) }
-  claim every round: Round {
-    every id: BatchId {
-      if is_step(state, trip, round, id) { result.has((round, id)) }
-    }
-  }
+// A batch in one of its rounds. A special batch has two.
+pub data Visit { round: Round, batch_id: BatchId }
 
-  // The third round comes last.
-  claim every j in 0..result.size {
-    every i in 0..j { result[i].0 is not :spare or result[j].0 is :spare }
-  }
+pub fn all_visits(state: State, trip: Trip) -> List<Visit> {
+  claim every visit in result { is_step(state, trip, visit.round, visit.batch_id) }
+  claim has_every_visit(state, trip, result) and is_third_round_last(result)
 
   special = batches_of_round(state, trip, :dietary)
   regular = batches_of_round(state, trip, :regular)
-  special.map(id => (Round.dietary, id))
-    + regular.map(id => (Round.regular, id))
-    + special.map(id => (Round.spare, id))
+  special.map(batch_id => Visit { round: :dietary, batch_id })
+    + regular.map(batch_id => Visit { round: :regular, batch_id })
+    + special.map(batch_id => Visit { round: :spare, batch_id })
+}
+
+pub spec fn has_every_visit(state: State, trip: Trip, visits: [Visit]) -> Bool {
+  every round: Round {
+    every batch_id: BatchId {
+      if is_step(state, trip, round, batch_id) { visits.has(Visit { round, batch_id }) }
+    }
+  }
+}
+
+pub spec fn is_third_round_last(visits: [Visit]) -> Bool {
+  every j in 0..visits.size {
+    every i in 0..j { visits[i].round is not :spare or visits[j].round is :spare }
+  }
 }
 
 // A driver may ask again and again for food that nobody can eat, while everyone else waits. So
 // that's refused by the diets alone, before any batch is shared.
-pub fn refuse_if_unwanted(state: State, batches: [(Round, BatchId)], diets: Set<Diet>) {
-  if not batches.any(((round, id)) => is_wanted(state, round, id, diets)) { fail Rejection.nothing }
+pub fn refuse_if_unwanted(state: State, visits: [Visit], diets: Set<Diet>) {
+  if not visits.any(visit => is_wanted(state, visit.round, visit.batch_id, diets)) {
+    fail Rejection.nothing
+  }
 }
 
 // Whether a batch has food that suits one of these diets, in this round.

@@ -1,6 +1,6 @@
 // The arithmetic of sharing a batch among orders. Each list has an item for each order, oldest
 // first.
-import ./terms { Count }
+import ./terms { Count, OrderId }
 
 // An order's credit is what rounding has cost it so far, in millionths of a portion. It's negative
 // if the order has gained. Without it, the same orders would lose by every batch.
@@ -9,6 +9,9 @@ const credit_per_portion = 1_000_000
 // One order that a batch suits. `promised` is what's left of its share from the batch's last load,
 // and `elsewhere` is what other batches have promised it.
 pub data Demand { waiting: Count, promised: Count, elsewhere: Size = 0, credit: Int = 0 }
+
+// One order's share of a batch.
+pub data Share { order: OrderId, portions: Count }
 
 // Each order's share of a batch, and its credit afterward.
 pub data Allotment { shares: List<Int>, credits: List<Int> }

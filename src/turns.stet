@@ -1,50 +1,52 @@
 // The order in which a vehicle takes a batch's shares.
 import ./facts { is_further_behind, waiting_in }
+import ./sharing { Share }
 import ./state { State }
-import ./terms { Count, OrderId, Portions }
+import ./terms { Count, Portions }
 
 // An order's share, and how much of its need it has been sent so far.
-data Turn { order: OrderId, share: Count, sent: Count, needed: Portions }
+data Turn { share: Share, sent: Count, needed: Portions }
 
 // Puts first the order that has been sent the smallest part of its need, and on a tie the oldest.
 // Empty shares are left out, since a small batch may have one for most of a long queue.
-pub fn in_loading_order(state: State, shares: [(OrderId, Count)]) -> List<(OrderId, Count)> {
-  proved require every share in shares { waiting_in(state, share.0) > 0 }
+pub fn in_loading_order(state: State, shares: [Share]) -> List<Share> {
+  proved require every share in shares { waiting_in(state, share.order) > 0 }
   proved require every j in 0..shares.size {
-    every i in 0..j { shares[i].0 != shares[j].0 }
+    every i in 0..j { shares[i].order != shares[j].order }
   }
 
   claim every j in 0..result.size {
     every i in 0..j {
-      result[i].0 != result[j].0 and not is_further_behind(state, result[j].0, result[i].0)
+      result[i].order != result[j].order
+        and not is_further_behind(state, result[j].order, result[i].order)
     }
   }
 
   // No share is lost or changed.
-  claim every share in result { shares.has(share) and share.1 > 0 }
-  claim every share in shares { share.1 == 0 or result.has(share) }
-  claim result.sum(share => share.1) == shares.sum(share => share.1)
+  claim every share in result { shares.has(share) and share.portions > 0 }
+  claim every share in shares { share.portions == 0 or result.has(share) }
+  claim result.sum(share => share.portions) == shares.sum(share => share.portions)
 
   var turns = List<Turn>()
-  for at, (id, share) in shares {
+  for at, share in shares {
     invariant every turn in turns {
-      is_true_of(state, turn) and turn.share > 0 and shares[..at].has((turn.order, turn.share))
+      is_true_of(state, turn) and turn.share.portions > 0 and shares[..at].has(turn.share)
     }
 
     invariant every j in 0..turns.size {
-      every i in 0..j { turns[i].order != turns[j].order }
+      every i in 0..j { turns[i].share.order != turns[j].share.order }
     }
 
     invariant every done in shares[..at] {
-      done.1 == 0 or turns.any(turn => (turn.order, turn.share) == done)
+      done.portions == 0 or turns.any(turn => turn.share == done)
     }
 
-    invariant turns.sum(turn => turn.share) == shares[..at].sum(done => done.1)
+    invariant turns.sum(turn => turn.share.portions) == shares[..at].sum(done => done.portions)
 
-    if share == 0 { continue }
-    order = state.order(id)
+    if share.portions == 0 { continue }
+    order = state.order(share.order)
     sent = order.traveling + order.delivered
-    turns.push(Turn { order: id, share, sent, needed: order.need.portions - order.canceled })
+    turns.push(Turn { share, sent, needed: order.need.portions - order.canceled })
   }
 
   turns.sort_with((a, b) => a.is_before(b))
@@ -54,19 +56,21 @@ pub fn in_loading_order(state: State, shares: [(OrderId, Count)]) -> List<(Order
   }
 
   prove every j in 0..turns.size {
-    every i in 0..j { not is_further_behind(state, turns[j].order, turns[i].order) }
+    every i in 0..j {
+      not is_further_behind(state, turns[j].share.order, turns[i].share.order)
+    }
   }
 
-  turns.map(turn => (turn.order, turn.share))
+  turns.map(turn => turn.share)
 }
 
 spec fn is_true_of(state: State, turn: Turn) -> Bool {
-  state.orders.row(turn.order) is some(order)
+  state.orders.row(turn.share.order) is some(order)
     and turn.sent == order.traveling + order.delivered
     and turn.needed == order.need.portions - order.canceled
 }
 
 // The fractions are cross-multiplied, so that they're compared exactly.
 fn Turn.is_before(self, other: Turn) -> Bool {
-  (@sent * other.needed, @order) < (other.sent * @needed, other.order)
+  (@sent * other.needed, @share.order) < (other.sent * @needed, other.share.order)
 }

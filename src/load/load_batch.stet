@@ -1,14 +1,13 @@
 // What a LOAD does at one batch.
-import ../books { are_drops_booked }
 import ../facts {
-  adds_drops_of, are_counts_kept, is_further_behind, is_served_in, is_spent_in, only_sends_food,
-  promised_in, ready_in, room_in, sent_since, waiting_in, wants_in,
+  are_counts_kept, is_further_behind, is_served_in, is_spent_in, loads_from_batch, promised_in,
+  ready_in, room_in, sent_since, waiting_in, wants_in,
 }
 import ../loading { promised_outside }
 import ../rounds { Round }
-import ../sharing { Demand }
+import ../sharing { Demand, Share }
 import ../state { State }
-import ../terms { BatchId, Count, OrderId }
+import ../terms { BatchId, OrderId }
 import ../turns
 import ../vehicles { Vehicle }
 
@@ -20,8 +19,9 @@ pub fn load_from_batch(edit state: State, edit vehicle: Vehicle, round: Round, b
 
   // All of each share is sent or promised. An order that has no share is sent nothing, and is only
   // left with a promise if that's for another round.
-  claim every (id, share) in shares_of(old state, old vehicle, round, batch_id).0 {
-    sent_since(old state, state, id) + promised_in(state, batch_id, id) == share
+  claim every share in shares_of(old state, old vehicle, round, batch_id).shares {
+    sent_since(old state, state, share.order) + promised_in(state, batch_id, share.order)
+      == share.portions
   }
 
   claim every id: OrderId {
@@ -42,10 +42,7 @@ pub fn load_from_batch(edit state: State, edit vehicle: Vehicle, round: Round, b
   }
 
   // What's sent is from this batch and on this vehicle, and other batches keep their promises.
-  claim adds_drops_of(old state, state, load_id, round, batch_id)
-  claim only_sends_food(old state, state, load_id) and are_drops_booked(old state, state)
-  claim state.promises.differs_only_at(old state.promises, batch_id)
-  claim state.batches.differs_only_at(old state.batches, batch_id)
+  claim loads_from_batch(old state, state, load_id, round, batch_id)
 
   // While there's room, the round leaves no promise, and nothing that its orders could use.
   claim room_in(state, load_id) == 0 or every id: OrderId {
@@ -55,13 +52,13 @@ pub fn load_from_batch(edit state: State, edit vehicle: Vehicle, round: Round, b
   claim room_in(state, load_id) == 0 or is_spent_in(state, round, batch_id)
   claim room_in(state, load_id) < room_in(old state, load_id) or are_counts_kept(old state, state)
 
-  (shares, new_credits) = shares_of(state, vehicle, round, batch_id)
-  for i, (order_id, _) in shares { vehicle.credits[order_id] = new_credits[i] }
+  Division { shares, credits } = shares_of(state, vehicle, round, batch_id)
+  for i, share in shares { vehicle.credits[share.order] = credits[i] }
 
   in_order = turns.in_loading_order(state, shares)
   promises = loading.load_shares(edit state, vehicle.load_id, round, batch_id, in_order)
-  prove every (id, share) in shares {
-    sent_since(old state, state, id) + (promises.get(id) else 0) == share
+  prove every share in shares {
+    sent_since(old state, state, share.order) + (promises.get(share.order) else 0) == share.portions
   }
 
   prove every served: OrderId {
@@ -78,57 +75,54 @@ pub fn load_from_batch(edit state: State, edit vehicle: Vehicle, round: Round, b
   }
 
   loading.replace_promises(edit state, round, batch_id, promises)
-  prove every (id, share) in shares {
-    sent_since(old state, state, id) + promised_in(state, batch_id, id) == share
+  prove every share in shares {
+    sent_since(old state, state, share.order) + promised_in(state, batch_id, share.order)
+      == share.portions
   }
 }
 
-// Returns a round's waiting orders that a batch suits, oldest first, each with its share, and then
-// a list of their new credits.
-fn shares_of(
-  state: State,
-  vehicle: Vehicle,
-  round: Round,
-  batch_id: BatchId,
-) -> (List<(OrderId, Count)>, List<Int>) {
+// A share for each waiting order of the round that the batch suits, oldest first, and their new
+// credits in the same order.
+data Division { shares: List<Share>, credits: List<Int> }
+
+fn shares_of(state: State, vehicle: Vehicle, round: Round, batch_id: BatchId) -> Division {
   // Every one of them is listed once, and no other order is.
-  claim every share in result.0 { wants_in(state, round, batch_id, share.0) }
+  claim every share in result.shares { wants_in(state, round, batch_id, share.order) }
   claim every id: OrderId {
-    if wants_in(state, round, batch_id, id) { result.0.any(share => share.0 == id) }
+    if wants_in(state, round, batch_id, id) { result.shares.any(share => share.order == id) }
   }
 
-  claim every j in 0..result.0.size {
-    every i in 0..j { result.0[i].0 != result.0[j].0 }
+  claim every j in 0..result.shares.size {
+    every i in 0..j { result.shares[i].order != result.shares[j].order }
   }
 
   // The shares are the fair ones for what's stored of the batch and of those orders.
-  claim result.0.map(share => Int(share.1))
+  claim result.shares.map(share => Int(share.portions))
     == sharing.share_batch(
       ready_in(state, batch_id),
-      result.0.map(share => demand_of(state, vehicle, batch_id, share.0)),
+      result.shares.map(share => demand_of(state, vehicle, batch_id, share.order)),
     ).shares
 
   // So they use up the batch, or else fill every order.
-  claim result.0.sum(share => share.1) == ready_in(state, batch_id)
-    or every (id, share) in result.0 { share == waiting_in(state, id) }
+  claim result.shares.sum(share => share.portions) == ready_in(state, batch_id)
+    or every share in result.shares { share.portions == waiting_in(state, share.order) }
 
-  (ids, demands) = demands_on(state, vehicle, round, batch_id)
+  Demands { ids, demands } = demands_on(state, vehicle, round, batch_id)
   allotment = sharing.share_batch(state.batch(batch_id).ready, demands)
-  (List.filled_by(ids.size, i => (ids[i], Count(allotment.shares[i]))), allotment.credits)
+  shares = List.filled_by(ids.size, i => Share { order: ids[i], portions: allotment.shares[i] })
+  Division { shares, credits: allotment.credits }
 }
 
-fn demands_on(
-  state: State,
-  vehicle: Vehicle,
-  round: Round,
-  batch_id: BatchId,
-) -> (List<OrderId>, List<Demand>) {
-  claim every id: OrderId { result.0.has(id) == wants_in(state, round, batch_id, id) }
-  claim every j in 0..result.0.size {
-    every i in 0..j { result.0[i] != result.0[j] }
+// Those orders, and what each one asks of the batch.
+data Demands { ids: List<OrderId>, demands: List<Demand> }
+
+fn demands_on(state: State, vehicle: Vehicle, round: Round, batch_id: BatchId) -> Demands {
+  claim every id: OrderId { result.ids.has(id) == wants_in(state, round, batch_id, id) }
+  claim every j in 0..result.ids.size {
+    every i in 0..j { result.ids[i] != result.ids[j] }
   }
 
-  claim result.1 == result.0.map(id => demand_of(state, vehicle, batch_id, id))
+  claim result.demands == result.ids.map(id => demand_of(state, vehicle, batch_id, id))
 
   batch = state.batch(batch_id)
   promises = state.promises.get(batch_id) else Map()
@@ -154,7 +148,7 @@ fn demands_on(
     })
   }
 
-  (ids, demands)
+  Demands { ids, demands }
 }
 
 spec fn demand_of(state: State, vehicle: Vehicle, batch_id: BatchId, order_id: OrderId) -> Demand {

@@ -11,7 +11,7 @@ import ../facts {
 import ../loading { are_drops_for, promised_outside }
 import ../orders { Need }
 import ../rounds { Round }
-import ../sharing { Demand }
+import ../sharing { Demand, Share }
 import ../state { Credits, Promises, State }
 import ../terms { BatchId, Count, LoadId, Name, OrderId }
 import ../turns
@@ -352,28 +352,28 @@ fn share_out(
   edit vehicle: Vehicle,
   renewal: Renewal,
   served: [OrderId],
-) -> List<(OrderId, Count)> {
+) -> List<Share> {
   spec room = room_in(state, old vehicle.load_id)
   spec free = renewal.free
   spec promises = renewal.promises
   proved require free >= 0
     and every id in served { (promises.get(id) else 0) <= waiting_in(state, id) }
-  claim result.size == served.size and every i, id in served { result[i].0 == id }
+  claim result.size == served.size and every i, id in served { result[i].order == id }
 
   // The shares all fit, and what they take beyond their own promises is free food.
-  claim result.sum(share => share.1) <= room
+  claim result.sum(share => share.portions) <= room
   claim 0 <= unpromised_part(result, promises) <= free
 
   // If there's room to spare, every promise is met, and either the free food or the need is gone.
-  claim if result.sum(share => share.1) < room {
-    (every (id, share) in result { share >= (promises.get(id) else 0) })
+  claim if result.sum(share => share.portions) < room {
+    (every share in result { share.portions >= (promises.get(share.order) else 0) })
       and (unpromised_part(result, promises) == free
-        or every (id, share) in result { share == waiting_in(state, id) })
+        or every share in result { share.portions == waiting_in(state, share.order) })
   }
 
   claim every id in served {
     if room > 0 and waiting_in(state, id) > 0 and free + (promises.get(id) else 0) > 0 {
-      result.sum(share => share.1) > 0
+      result.sum(share => share.portions) > 0
     }
   }
 
@@ -389,7 +389,8 @@ fn share_out(
   allotment = sharing.share_batch(Count(amount), demands)
   for i, id in served { vehicle.credits[id] = allotment.credits[i] }
 
-  shares = List.filled_by(served.size, i => (served[i], Count(allotment.shares[i])))
+  shares =
+    List.filled_by(served.size, i => Share { order: served[i], portions: allotment.shares[i] })
 
   // For the claims on `unpromised_part`: promises are met before any free food is shared.
   prove every i, demand in demands {
@@ -397,15 +398,15 @@ fn share_out(
   }
 
   prove demands.sum(demand => min(demand.promised, demand.waiting)) == promised
-  prove shares.sum(share => share.1) == allotment.shares.sum()
-  prove shares.sum(share => promises.get(share.0) else 0) == promised
+  prove shares.sum(share => share.portions) == allotment.shares.sum()
+  prove shares.sum(share => promises.get(share.order) else 0) == promised
   prove if promised > amount {
-    every (id, share) in shares { share <= (promises.get(id) else 0) }
+    every share in shares { share.portions <= (promises.get(share.order) else 0) }
   }
 
   prove if promised > amount { unpromised_part(shares, promises) == 0 }
   prove if promised <= amount {
-    every (id, share) in shares { share >= (promises.get(id) else 0) }
+    every share in shares { share.portions >= (promises.get(share.order) else 0) }
   }
 
   prove if promised <= amount {
@@ -416,17 +417,17 @@ fn share_out(
 }
 
 // What these shares take beyond their orders' promises.
-spec fn unpromised_part(shares: [(OrderId, Count)], promises: Promises) -> Int {
-  shares.sum(share => max(share.1 - (promises.get(share.0) else 0), 0))
+spec fn unpromised_part(shares: [Share], promises: Promises) -> Int {
+  shares.sum(share => max(share.portions - (promises.get(share.order) else 0), 0))
 }
 
-fn load_all(edit state: State, load_id: LoadId, source: Source, shares: [(OrderId, Count)]) {
+fn load_all(edit state: State, load_id: LoadId, source: Source, shares: [Share]) {
   spec batch_id = source.batch_id
-  spec total = shares.sum(share => share.1)
+  spec total = shares.sum(share => share.portions)
   proved require may_carry(state, load_id, batch_id) and total <= room_in(state, load_id)
-  proved require every (id, _) in shares { wants_in(state, source.round, batch_id, id) }
+  proved require every share in shares { wants_in(state, source.round, batch_id, share.order) }
   proved require every j in 0..shares.size {
-    every i in 0..j { shares[i].0 != shares[j].0 }
+    every i in 0..j { shares[i].order != shares[j].order }
   }
 
   claim sends_just(old state, state, shares) and are_drops_for(old state, state, shares)
@@ -440,47 +441,48 @@ fn load_all(edit state: State, load_id: LoadId, source: Source, shares: [(OrderI
 }
 
 // Whether each of these orders has been sent its share, and no other has been sent any.
-spec fn sends_just(before: State, after: State, shares: [(OrderId, Count)]) -> Bool {
-  (every (id, share) in shares { sent_since(before, after, id) == share }) and every id: OrderId {
-    shares.any(share => share.0 == id) or sent_since(before, after, id) == 0
-  }
+spec fn sends_just(before: State, after: State, shares: [Share]) -> Bool {
+  (every share in shares { sent_since(before, after, share.order) == share.portions })
+    and every id: OrderId {
+      shares.any(share => share.order == id) or sent_since(before, after, id) == 0
+    }
 }
 
 // ---- Step 4: take what each order was sent off its promise ----
 
-fn promises_left(promises: Promises, shares: [(OrderId, Count)]) -> Promises {
+fn promises_left(promises: Promises, shares: [Share]) -> Promises {
   proved require every j in 0..shares.size {
-    every i in 0..j { shares[i].0 != shares[j].0 }
+    every i in 0..j { shares[i].order != shares[j].order }
   }
 
   claim is_left_of(result, promises, shares)
   claim every id, _ in result { promises.has(id) }
   claim total_of(result)
-    == total_of(promises) - shares.sum(share => share.1) + unpromised_part(shares, promises)
+    == total_of(promises) - shares.sum(share => share.portions) + unpromised_part(shares, promises)
 
   var left = copy promises
-  for at, (id, share) in shares {
+  for at, Share { order, portions } in shares {
     invariant every other: OrderId {
-      shares[..at].any(done => done.0 == other) or left.get(other) == promises.get(other)
+      shares[..at].any(done => done.order == other) or left.get(other) == promises.get(other)
     }
 
     invariant total_of(left)
       == total_of(promises)
-        - shares[..at].sum(done => done.1)
+        - shares[..at].sum(done => done.portions)
         + unpromised_part(shares[..at], promises)
 
-    promise = left.get(id) else 0
-    if promise > share { left[id] = promise - share } else { left.swap_remove(id) }
+    promise = left.get(order) else 0
+    if promise > portions { left[order] = promise - portions } else { left.swap_remove(order) }
   }
 
   left
 }
 
-spec fn is_left_of(left: Promises, promises: Promises, shares: [(OrderId, Count)]) -> Bool {
-  (every (id, share) in shares {
-    (left.get(id) else 0) == max((promises.get(id) else 0) - share, 0)
+spec fn is_left_of(left: Promises, promises: Promises, shares: [Share]) -> Bool {
+  (every share in shares {
+    (left.get(share.order) else 0) == max((promises.get(share.order) else 0) - share.portions, 0)
   })
     and every id: OrderId {
-      shares.any(share => share.0 == id) or left.get(id) == promises.get(id)
+      shares.any(share => share.order == id) or left.get(id) == promises.get(id)
     }
 }

@@ -52,7 +52,7 @@ pub fn fill_route(
   queue = reach.orders_in_reach(state, trip.mealtime, stops)
   diets = Set.of(queue.map(order => order.need.diet))
   proof shows_refusal_is_right(state, trip, stops, queue, diets)
-  plan.refuse_if_unwanted(state, plan.all_rounds(state, trip), diets)
+  plan.refuse_if_unwanted(state, plan.all_visits(state, trip), diets)
 
   var vehicle = vehicles.open(edit state, driver, reference, trip)
   id = vehicle.load_id

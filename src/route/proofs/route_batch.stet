@@ -27,7 +27,7 @@ proof fn shows_takes_off_promises(
   load_id: LoadId,
   source: Source,
   renewed: Promises,
-  shares: [(OrderId, Count)],
+  shares: [Share],
   left: Promises,
 ) {
   require only_sends_food(before, after, load_id)
@@ -56,7 +56,7 @@ proof fn shows_is_spent_for_stops(
   load_id: LoadId,
   source: Source,
   renewal: Renewal,
-  shares: [(OrderId, Count)],
+  shares: [Share],
   left: Promises,
   stops: Stops,
 ) {
@@ -70,11 +70,11 @@ proof fn shows_is_spent_for_stops(
   require total_of(left) + unused == usable_in(after, round, batch_id)
     and 0 <= unused <= renewal.free
   require every id: OrderId {
-    if is_candidate(before, source, renewal, stops, id) { shares.any(share => share.0 == id) }
+    if is_candidate(before, source, renewal, stops, id) { shares.any(share => share.order == id) }
   }
 
-  require every (id, share) in shares { share >= (renewal.promises.get(id) else 0) }
-  require unused == 0 or every (id, share) in shares { share == waiting_in(before, id) }
+  require every share in shares { share.portions >= (renewal.promises.get(share.order) else 0) }
+  require unused == 0 or every share in shares { share.portions == waiting_in(before, share.order) }
 
   claim is_spent_for_stops(after, round, batch_id, stops)
 
