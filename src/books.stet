@@ -23,9 +23,9 @@ spec fn are_new_drops_right(before: State, after: State) -> Bool {
     if before.drops.row(id) is none and after.drops.row(id) is some(drop) {
       suits(after, drop.batch, drop.order)
         and may_carry(after, drop.load, drop.batch)
-        and after.orders.row(drop.order)?.shelter == drop.route.shelter
-        and after.batches.row(drop.batch)?.kitchen == drop.route.kitchen
-        and after.loads.row(drop.load)?.driver == drop.route.driver
+        and after.orders.row(drop.order)?.shelter == drop.parties.shelter
+        and after.batches.row(drop.batch)?.kitchen == drop.parties.kitchen
+        and after.loads.row(drop.load)?.driver == drop.parties.driver
     }
   }
 }

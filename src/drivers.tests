@@ -6,11 +6,11 @@ const ann = "driver/ann"
 
 test "a load lists its drops, and moves their portions from waiting to traveling" {
   var queue = queue_with(["north regular 300", "south regular 100"], ["halal 100"])
-  route = "kitchen=depot driver=ann mealtime={lunch}"
+  details = "kitchen=depot driver=ann mealtime={lunch}"
   expect queue.send(ann, "LOAD a depot {lunch} 500").lines() == [
     "OK 2",
-    "drop=1 order=1 batch=1 shelter=north {route} diet=halal portions=75",
-    "drop=2 order=2 batch=1 shelter=south {route} diet=halal portions=25",
+    "drop=1 order=1 batch=1 shelter=north {details} diet=halal portions=75",
+    "drop=2 order=2 batch=1 shelter=south {details} diet=halal portions=25",
   ]
   expect queue.send("shelter/north", "ORDERS {lunch}").contains("waiting=225 traveling=75")
   expect queue.send(depot, "BATCHES {lunch}").contains("ready=0 loaded=100")

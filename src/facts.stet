@@ -121,7 +121,7 @@ pub spec fn saves_special_meals(before: State, after: State, trip: Trip) -> Bool
 }
 
 // Whether a batch has food for a trip, and is one of this round's.
-pub spec fn is_step(state: State, trip: Trip, round: Round, id: BatchId) -> Bool {
+pub spec fn is_in_round(state: State, trip: Trip, round: Round, id: BatchId) -> Bool {
   is_for_trip(state, id, trip)
     and ready_in(state, id) > 0
     and is_special(state, id) == (round is not :regular)
@@ -256,16 +256,16 @@ pub spec fn is_less_served(
   shelter: Name,
   other: Name,
 ) -> Bool {
-  sent_to(state, round, batch_id, shelter) * asked_by(state, round, batch_id, other)
-    < sent_to(state, round, batch_id, other) * asked_by(state, round, batch_id, shelter)
+  shelter_sent(state, round, batch_id, shelter) * shelter_need(state, round, batch_id, other)
+    < shelter_sent(state, round, batch_id, other) * shelter_need(state, round, batch_id, shelter)
 }
 
-pub spec fn sent_to(state: State, round: Round, batch_id: BatchId, shelter: Name) -> Int {
+pub spec fn shelter_sent(state: State, round: Round, batch_id: BatchId, shelter: Name) -> Int {
   opaque
   order_ids(state).sum(id => counts_for(state, round, batch_id, shelter, id).0)
 }
 
-pub spec fn asked_by(state: State, round: Round, batch_id: BatchId, shelter: Name) -> Int {
+pub spec fn shelter_need(state: State, round: Round, batch_id: BatchId, shelter: Name) -> Int {
   opaque
   order_ids(state).sum(id => counts_for(state, round, batch_id, shelter, id).1)
 }
@@ -290,7 +290,7 @@ pub spec fn counts_for(
 pub spec fn only_drops_at(before: State, after: State, shelters: Set<Name>) -> Bool {
   every id: DropId {
     if before.drops.row(id) is none and after.drops.row(id) is some(drop) {
-      shelters.has(drop.route.shelter)
+      shelters.has(drop.parties.shelter)
     }
   }
 }
@@ -389,13 +389,13 @@ pub spec fn is_all_owed_to_others(
 }
 
 // Whether a route may take from a batch in this round.
-pub spec fn is_route_step(state: State, trip: Trip, round: Round, id: BatchId) -> Bool {
-  is_step(state, trip, round, id) and usable_in(state, round, id) > 0
+pub spec fn is_usable_in_round(state: State, trip: Trip, round: Round, id: BatchId) -> Bool {
+  is_in_round(state, trip, round, id) and usable_in(state, round, id) > 0
 }
 
 pub spec fn is_round_spent(state: State, trip: Trip, round: Round, stops: Stops) -> Bool {
   every id: BatchId {
-    if is_route_step(state, trip, round, id) { is_spent_for_stops(state, round, id, stops) }
+    if is_usable_in_round(state, trip, round, id) { is_spent_for_stops(state, round, id, stops) }
   }
 }
 
@@ -428,7 +428,7 @@ pub spec fn spared_batch(before: State, after: State, id: DropId) -> BatchId? {
 // Whether any regular food that the kitchen has is owed to shelters that aren't stops.
 pub spec fn is_regular_food_taken(state: State, trip: Trip, stops: Stops) -> Bool {
   every id: BatchId {
-    if is_step(state, trip, :regular, id) {
+    if is_in_round(state, trip, :regular, id) {
       any promises: Promises { is_all_owed_to_others(state, :regular, id, stops, promises) }
     }
   }

@@ -5,7 +5,7 @@ import ./facts {
   adds_drops_of, are_counts_kept, is_served_in, may_carry, only_sends_food, promised_in, ready_in,
   room_in, sent_since, suits, waiting_in, wants_in,
 }
-import ./loads { Drop, Route }
+import ./loads { Drop, DropParties }
 import ./rounds { Round }
 import ./sharing { Share }
 import ./state { Promises, State }
@@ -147,7 +147,7 @@ pub spec fn are_drops_for(before: State, after: State, shares: [Share]) -> Bool 
   every id: DropId {
     if before.drops.row(id) is none and after.drops.row(id) is some(drop) {
       shares.any(share => share.order == drop.order)
-        and before.orders.row(drop.order)?.shelter == drop.route.shelter
+        and before.orders.row(drop.order)?.shelter == drop.parties.shelter
     }
   }
 }
@@ -168,8 +168,8 @@ fn dispatch(
   batch.hand_over(portions)
   load.add(portions)
 
-  route = Route { kitchen: batch.kitchen, driver: load.driver, shelter: order.shelter }
-  drop = Drop { load: load_id, batch: batch_id, order: order_id, route, portions }
+  parties = DropParties { kitchen: batch.kitchen, driver: load.driver, shelter: order.shelter }
+  drop = Drop { load: load_id, batch: batch_id, order: order_id, parties, portions }
   state.drops.insert(DropId(state.drops.size() + 1), drop)
   state.orders.put(order_id, order)
   state.batches.put(batch_id, batch)

@@ -38,14 +38,16 @@ pub fn Load.add(edit self, portions: Portions) {
   @portions += portions
 }
 
-// The three parties to a drop.
-pub data Route { kitchen: Name, driver: Name, shelter: Name }
+pub data DropParties { kitchen: Name, driver: Name, shelter: Name }
 
 pub data Drop {
   load: LoadId,
   batch: BatchId,
   order: OrderId,
-  route: Route,
+  parties: DropParties,
   portions: Portions,
   arrived: Count? = none,  // The shelter's receipt. Until there is one, the drop is traveling.
 } where (arrived else 0) <= portions
+
+// Saved data has this field under its first name.
+pub Drop is store.Row { parties as "route" }

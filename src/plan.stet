@@ -1,6 +1,6 @@
 // Which batches a vehicle goes through, and in what order. It's the same for a LOAD and a route.
 import ./diets { Diet }
-import ./facts { is_step }
+import ./facts { is_in_round }
 import ./loads { Trip }
 import ./rejection { Rejection }
 import ./rounds { Round }
@@ -10,14 +10,14 @@ import ./terms { BatchId }
 // Returns a round's batches that have food. The plainest go first, which saves the others for those
 // who can eat nothing else, and then the oldest.
 pub fn batches_of_round(state: State, trip: Trip, round: Round) -> List<BatchId> {
-  claim every id: BatchId { result.has(id) == is_step(state, trip, round, id) }
+  claim every id: BatchId { result.has(id) == is_in_round(state, trip, round, id) }
 
   var ranked = List<(Size, BatchId)>()
   key = (trip.kitchen, trip.mealtime.word())
   for row in state.batches.all_with_key(it => it.kitchen_and_mealtime, key) {
     invariant every id: BatchId {
       ranked.any(((_, done)) => done == id)
-        == (is_step(state, trip, round, id) and not _rest.rows_left().has(id))
+        == (is_in_round(state, trip, round, id) and not _rest.rows_left().has(id))
     }
 
     // The index goes by a mealtime's word, and a proof doesn't know that no two have the same one.
@@ -36,7 +36,7 @@ pub fn batches_of_round(state: State, trip: Trip, round: Round) -> List<BatchId>
 pub data Visit { round: Round, batch_id: BatchId }
 
 pub fn all_visits(state: State, trip: Trip) -> List<Visit> {
-  claim every visit in result { is_step(state, trip, visit.round, visit.batch_id) }
+  claim every visit in result { is_in_round(state, trip, visit.round, visit.batch_id) }
   claim has_every_visit(state, trip, result) and is_third_round_last(result)
 
   special = batches_of_round(state, trip, :dietary)
@@ -49,7 +49,7 @@ pub fn all_visits(state: State, trip: Trip) -> List<Visit> {
 pub spec fn has_every_visit(state: State, trip: Trip, visits: [Visit]) -> Bool {
   every round: Round {
     every batch_id: BatchId {
-      if is_step(state, trip, round, batch_id) { visits.has(Visit { round, batch_id }) }
+      if is_in_round(state, trip, round, batch_id) { visits.has(Visit { round, batch_id }) }
     }
   }
 }

@@ -25,8 +25,8 @@ pub fn batch_line(id: BatchId, batch: Batch) -> Text {
 
 pub fn drop_line(state: State, id: DropId, drop: Drop) -> Text {
   offer = state.batch(drop.batch).offer
-  "drop={id} order={drop.order} batch={drop.batch} shelter={drop.route.shelter} "
-    + "kitchen={drop.route.kitchen} driver={drop.route.driver} mealtime={offer.mealtime.word()} "
+  "drop={id} order={drop.order} batch={drop.batch} shelter={drop.parties.shelter} "
+    + "kitchen={drop.parties.kitchen} driver={drop.parties.driver} mealtime={offer.mealtime.word()} "
     + "diet={offer.diet.word()} portions={drop.portions}"
 }
 

@@ -3,7 +3,7 @@ import ./diets { Diet }
 import ./facts { is_cooked_for, is_only_sent_food_for, promised_in, ready_in }
 import ./loads { Drop }
 import ./orders { Need, Order }
-import ./promised
+import ./promise_totals
 import ./quotas
 import ./rejection { Rejection }
 import ./state { State }
@@ -137,7 +137,7 @@ fn give_up_promises(edit state: State, id: OrderId, mealtime: Mealtime) {
   claim gives_up_promises(old state, state, id, mealtime)
   claim identical(state, State { ..old state, promises: state.promises })
 
-  batch_ids = promised.batches_with_food(state, mealtime)
+  batch_ids = promise_totals.batches_with_food(state, mealtime)
   for at, batch_id in batch_ids {
     invariant every other: BatchId {
       every holder: OrderId {

@@ -67,9 +67,9 @@ pub DropIndexes is store.Indexes<DropId, Drop> {
     @load.add(drop.load)
     if drop.arrived != some(0) { @sent_to.add(drop.order) }
     if drop.arrived is none {
-      @traveling.add((Role.kitchen.name, drop.route.kitchen))
-      @traveling.add((Role.driver.name, drop.route.driver))
-      @traveling.add((Role.shelter.name, drop.route.shelter))
+      @traveling.add((Role.kitchen.name, drop.parties.kitchen))
+      @traveling.add((Role.driver.name, drop.parties.driver))
+      @traveling.add((Role.shelter.name, drop.parties.shelter))
     }
   }
 }
@@ -183,13 +183,13 @@ pub State is saved_state.Stored {
       tx.keeps_rule("a new drop suits its order's diet and mealtime", drops_are_suitable)
     proved require kept_drops_are_suitable
 
-    routes_are_right = after.drops.all_changes(before.drops, (_, earlier, later) => {
-      earlier is not none or later is not some(drop) or after.has_right_route(drop)
+    parties_are_right = after.drops.all_changes(before.drops, (_, earlier, later) => {
+      earlier is not none or later is not some(drop) or after.names_right_parties(drop)
     })
 
-    kept_routes_are_right =
-      tx.keeps_rule("a new drop names the owners of its order, batch and load", routes_are_right)
-    proved require kept_routes_are_right
+    kept_parties_are_right =
+      tx.keeps_rule("a new drop names the owners of its order, batch and load", parties_are_right)
+    proved require kept_parties_are_right
 
     trips_are_followed = after.drops.all_changes(before.drops, (_, earlier, later) => {
       earlier is not none or later is not some(drop) or after.is_on_its_trip(drop)
@@ -238,13 +238,13 @@ fn State.is_suitable(self, drop: Drop) -> Bool {
   batch.offer.mealtime == order.need.mealtime and batch.offer.diet.suits(order.need.diet)
 }
 
-fn State.has_right_route(self, drop: Drop) -> Bool {
+fn State.names_right_parties(self, drop: Drop) -> Bool {
   order = @orders.get(drop.order) else return false
   batch = @batches.get(drop.batch) else return false
   load = @loads.get(drop.load) else return false
-  drop.route.shelter == order.shelter
-    and drop.route.kitchen == batch.kitchen
-    and drop.route.driver == load.driver
+  drop.parties.shelter == order.shelter
+    and drop.parties.kitchen == batch.kitchen
+    and drop.parties.driver == load.driver
 }
 
 fn State.is_on_its_trip(self, drop: Drop) -> Bool {

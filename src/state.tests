@@ -1,7 +1,7 @@
 // These tests break each rule in `State.rules` on purpose, which the commands never do.
 import ./diets { Diet }
 import ./helpers { Queue, dinner, lunch }
-import ./loads { Route, Trip }
+import ./loads { DropParties, Trip }
 import ./orders { Need }
 import ./batches { Offer }
 import ./terms { Mealtime }
@@ -36,7 +36,7 @@ fn add_drop(
   from_order: terms.Portions = 5,
   from_batch: terms.Portions = 5,
   from_vehicle: terms.Portions = 5,
-  route: Route = Route { kitchen: "depot", driver: "ann", shelter: "north" },
+  parties: DropParties = DropParties { kitchen: "depot", driver: "ann", shelter: "north" },
   trip: Trip? = none,
 ) {
   var load = Load("ann", "c", trip else state.load(LoadId(1)).trip)
@@ -48,7 +48,7 @@ fn add_drop(
     load: LoadId(3),
     batch: BatchId(batch),
     order: OrderId(1),
-    route,
+    parties,
     portions: 5,
   })
 }
@@ -65,12 +65,12 @@ test "a drop has to be counted by its order, its batch and its vehicle" {
 }
 
 test "a drop can't name the wrong kitchen, driver or shelter" {
-  route = each(
-    Route { kitchen: "other", driver: "ann", shelter: "north" },
-    Route { kitchen: "depot", driver: "other", shelter: "north" },
-    Route { kitchen: "depot", driver: "ann", shelter: "other" },
+  parties = each(
+    DropParties { kitchen: "other", driver: "ann", shelter: "north" },
+    DropParties { kitchen: "depot", driver: "other", shelter: "north" },
+    DropParties { kitchen: "depot", driver: "ann", shelter: "other" },
   )
-  expect not is_allowed(state => add_drop(edit state, route: route))
+  expect not is_allowed(state => add_drop(edit state, parties: parties))
 }
 
 test "a drop can't go on a load for another kitchen or mealtime" {

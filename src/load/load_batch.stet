@@ -143,7 +143,7 @@ fn demands_on(state: State, vehicle: Vehicle, round: Round, batch_id: BatchId) -
     demands.push(Demand {
       waiting: order.waiting,
       promised: promises.get(row.key()) else 0,
-      elsewhere: vehicle.promised.to(row.key()),
+      elsewhere: vehicle.promise_totals.to(row.key()),
       credit: vehicle.credits.get(row.key()) else 0,
     })
   }
@@ -155,7 +155,7 @@ spec fn demand_of(state: State, vehicle: Vehicle, batch_id: BatchId, order_id: O
   Demand {
     waiting: waiting_in(state, order_id),
     promised: promised_in(state, batch_id, order_id),
-    elsewhere: vehicle.promised.to(order_id),
+    elsewhere: vehicle.promise_totals.to(order_id),
     credit: vehicle.credits.get(order_id) else 0,
   }
 }

@@ -4,8 +4,8 @@ part proofs/load_rounds
 import ../books { are_drops_booked }
 import ../diets { Diet }
 import ../facts {
-  are_counts_kept, has_nothing_for, is_for_trip, is_last_resort, is_new_load, is_spent_in, is_step,
-  only_sends_food, room_in, saves_special_meals,
+  are_counts_kept, has_nothing_for, is_for_trip, is_in_round, is_last_resort, is_new_load,
+  is_spent_in, only_sends_food, room_in, saves_special_meals,
 }
 import ../loading
 import ../loads { Trip }
@@ -51,10 +51,10 @@ pub fn fill_load(edit state: State, driver: Name, reference: Reference, trip: Tr
     invariant room_in(state, id) < trip.capacity or are_counts_kept(old state, state)
 
     if vehicle.room(state) == 0 { break }
-    prove is_step(old state, trip, round, batch_id)
+    prove is_in_round(old state, trip, round, batch_id)
 
     spec before = state
-    vehicle.promised.subtract(state, batch_id)
+    vehicle.promise_totals.leave_out(state, batch_id)
     if is_wanted(state, round, batch_id, diets) {
       // So it wasn't spent when the driver came.
       prove is_wanted(old state, round, batch_id, diets)
@@ -64,8 +64,8 @@ pub fn fill_load(edit state: State, driver: Name, reference: Reference, trip: Tr
       loading.replace_promises(edit state, round, batch_id, Promises())  // None can be met now.
     }
 
-    proof vehicle.promised.stays_current(before, state, batch_id)
-    vehicle.promised.add(state, batch_id)
+    proof vehicle.promise_totals.stays_current(before, state, batch_id)
+    vehicle.promise_totals.put_back(state, batch_id)
   }
 
   // A vehicle with room has made every visit, and one that's empty would have been refused.

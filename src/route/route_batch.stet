@@ -40,7 +40,7 @@ pub fn load_for_stops(
   proved require vehicle.is_at(state, batch_id) and room_in(state, load_id) > 0
   proved require source.kept_back == kept_back_in(state, round, batch_id)
   proved require 0 <= source.kept_back <= ready_in(state, batch_id)
-  proved require is_queue_for(state, vehicle.promised.mealtime, stops, queue)
+  proved require is_queue_for(state, vehicle.promise_totals.mealtime, stops, queue)
 
   // Only orders at stops are sent any. What they're sent comes off their promises, once those are
   // up to date, and nothing else does.
@@ -153,7 +153,7 @@ fn renew_promises(state: State, source: Source, credits: Credits) -> Renewal {
 
   Source { round, batch_id, .. } = source
   batch = state.batch(batch_id)
-  usable = batch.ready - source.kept_back
+  usable = source.usable(state)
   earlier = state.promises.get(batch_id) else Promises()
   var ids = List<OrderId>(), demands = List<Demand>()
   holders = earlier.keys().sorted()
@@ -380,7 +380,7 @@ fn share_out(
   demands = served.map(id => Demand {
     waiting: state.order(id).waiting,
     promised: renewal.promises.get(id) else 0,
-    elsewhere: vehicle.promised.to(id),
+    elsewhere: vehicle.promise_totals.to(id),
     credit: vehicle.credits.get(id) else 0,
   })
 

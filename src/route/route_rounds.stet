@@ -5,11 +5,11 @@ import ../books { are_drops_booked }
 import ../diets { Diet }
 import ../facts {
   are_counts_kept, are_leftovers, can_keep_promises, dietary_need, has_nothing_for_stops,
-  has_nothing_in_reach, is_admitted, is_all_owed_to_others, is_new_load, is_regular_food_taken,
-  is_round_spent, is_route_step, is_special, is_spent_for_stops, is_step, keeps_to, kept_back_in,
-  leaves_nothing_for_stops, loads_from_batch, makes_no_promise, only_drops_at, only_sends_food,
-  only_spares_leftovers, promised_in, ready_in, room_in, sent_since, spared_batch, total_of,
-  usable_in, wants_in,
+  has_nothing_in_reach, is_admitted, is_all_owed_to_others, is_in_round, is_new_load,
+  is_regular_food_taken, is_round_spent, is_special, is_spent_for_stops, is_usable_in_round,
+  keeps_to, kept_back_in, leaves_nothing_for_stops, loads_from_batch, makes_no_promise,
+  only_drops_at, only_sends_food, only_spares_leftovers, promised_in, ready_in, room_in, sent_since,
+  spared_batch, total_of, usable_in, wants_in,
 }
 import ../loads { StopLimits, Trip }
 import ../plan { is_wanted }
@@ -125,15 +125,15 @@ fn load_round(
 
     spec before = state
     spec earlier_stops = stops
-    vehicle.promised.subtract(state, source.batch_id)
+    vehicle.promise_totals.leave_out(state, source.batch_id)
     route_batch.load_for_stops(edit state, edit vehicle, source, queue, edit stops)
     proof {
       shows_batches_stay_spent(before, state, id, trip, source, earlier_stops, stops)
       shows_are_leftovers(old state, before, state, id, trip, source, earlier_stops, stops)
-      vehicle.promised.stays_current(before, state, source.batch_id)
+      vehicle.promise_totals.stays_current(before, state, source.batch_id)
     }
 
-    vehicle.promised.add(state, source.batch_id)
+    vehicle.promise_totals.put_back(state, source.batch_id)
   }
 }
 
@@ -142,12 +142,12 @@ fn load_round(
 fn sources_of_round(state: State, trip: Trip, round: Round) -> List<Source> {
   claim every source in result {
     source.round == round
-      and is_step(state, trip, round, source.batch_id)
+      and is_in_round(state, trip, round, source.batch_id)
       and 0 <= source.kept_back == kept_back_in(state, round, source.batch_id)
   }
 
   claim every id: BatchId {
-    if is_step(state, trip, round, id) { result.any(source => source.batch_id == id) }
+    if is_in_round(state, trip, round, id) { result.any(source => source.batch_id == id) }
   }
 
   batch_ids = plan.batches_of_round(state, trip, round)

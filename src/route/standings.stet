@@ -1,5 +1,5 @@
 // The order in which shelters become a route's stops, at one batch.
-import ../facts { are_distinct, asked_by, counts_for, is_less_served, order_ids, sent_to }
+import ../facts { are_distinct, counts_for, is_less_served, order_ids, shelter_need, shelter_sent }
 import ../rounds { Round }
 import ../state { State }
 import ../sums
@@ -28,8 +28,8 @@ pub fn least_served_first(
   var standings = shelters.map(shelter => standing_of(state, round, batch_id, shelter))
   sort(edit standings)
   prove every standing in standings {
-    standing.sent == sent_to(state, round, batch_id, standing.shelter)
-      and standing.needed == asked_by(state, round, batch_id, standing.shelter)
+    standing.sent == shelter_sent(state, round, batch_id, standing.shelter)
+      and standing.needed == shelter_need(state, round, batch_id, standing.shelter)
   }
 
   standings.map(standing => standing.shelter)
@@ -38,8 +38,8 @@ pub fn least_served_first(
 // This counts the orders that have left the queue too.
 fn standing_of(state: State, round: Round, batch_id: BatchId, shelter: Name) -> Standing {
   claim result.shelter == shelter
-  claim result.sent == sent_to(state, round, batch_id, shelter)
-  claim result.needed == asked_by(state, round, batch_id, shelter)
+  claim result.sent == shelter_sent(state, round, batch_id, shelter)
+  claim result.needed == shelter_need(state, round, batch_id, shelter)
 
   offer = state.batch(batch_id).offer
   key = (shelter, offer.mealtime.word())

@@ -41,14 +41,14 @@ proof fn shows_last_resort(
   require only_sends_food(start, state, id)
   require has_every_visit(start, trip, visits) and is_third_round_last(visits)
   require 0 <= at < visits.size and visits[at].round is :spare
-  require is_step(start, trip, :spare, visits[at].batch_id)
+  require is_in_round(start, trip, :spare, visits[at].batch_id)
   require every done in visits[..at] { is_spent_in(state, done.round, done.batch_id) }
   claim is_spent_in(state, :spare, visits[at].batch_id)
     or is_last_resort(state, visits[at].batch_id, trip)
 
-  prove is_step(start, trip, :dietary, visits[at].batch_id)
+  prove is_in_round(start, trip, :dietary, visits[at].batch_id)
   prove is_spent_in(state, :dietary, visits[at].batch_id)
   prove every other: BatchId {
-    if is_step(start, trip, :regular, other) { is_spent_in(state, :regular, other) }
+    if is_in_round(start, trip, :regular, other) { is_spent_in(state, :regular, other) }
   }
 }

@@ -13,7 +13,8 @@ proof fn shows_refusal_is_right(
   require every order in queue { diets.has(order.need.diet) }
   claim every round: Round {
     every batch_id: BatchId {
-      if is_step(state, trip, round, batch_id) and not is_wanted(state, round, batch_id, diets) {
+      if is_in_round(state, trip, round, batch_id)
+          and not is_wanted(state, round, batch_id, diets) {
         is_spent_for_stops(state, round, batch_id, stops)
       }
     }
@@ -22,7 +23,7 @@ proof fn shows_refusal_is_right(
   prove every round: Round {
     every batch_id: BatchId {
       every order_id: OrderId {
-        if is_step(state, trip, round, batch_id)
+        if is_in_round(state, trip, round, batch_id)
             and wants_in(state, round, batch_id, order_id)
             and is_admitted(state, stops, order_id) {
           queue.any(order => order.id == order_id) and is_wanted(state, round, batch_id, diets)
@@ -43,7 +44,7 @@ spec fn is_visit(
   stops: Stops,
 ) -> Bool {
   Source { round, batch_id, .. } = source
-  is_route_step(before, trip, round, batch_id)
+  is_usable_in_round(before, trip, round, batch_id)
     and kept_back_in(before, round, batch_id) >= 0
     and are_earlier_rounds_spent(before, trip, round, earlier_stops)
     and loads_from_batch(before, after, id, round, batch_id)
@@ -78,7 +79,7 @@ proof fn shows_batches_stay_spent(
 
   prove every any_round: Round {
     every other: BatchId {
-      if is_step(after, trip, any_round, other) { is_step(before, trip, any_round, other) }
+      if is_in_round(after, trip, any_round, other) { is_in_round(before, trip, any_round, other) }
     }
   }
 
@@ -167,7 +168,8 @@ proof fn regular_food_comes_first(
   stops: Stops,
   order: OrderId,
 ) {
-  require is_round_spent(state, trip, :regular, stops) and is_step(state, trip, :spare, batch_id)
+  require is_round_spent(state, trip, :regular, stops)
+    and is_in_round(state, trip, :spare, batch_id)
   require wants_in(state, :spare, batch_id, order) and is_admitted(state, stops, order)
   claim is_regular_food_taken(state, trip, stops)
 }

@@ -4,7 +4,7 @@ import ./facts { is_cooked_for, promised_in, ready_in }
 import ./state { State }
 import ./terms { BatchId, Mealtime, OrderId }
 
-pub type Promised {
+pub type PromiseTotals {
   pub readonly mealtime: Mealtime,
   batch_ids: List<BatchId>,
   portions: Map<OrderId, Int> = Map(),
@@ -22,7 +22,7 @@ spec fn counted(state: State, batch_id: BatchId, id: OrderId) -> Int {
 }
 
 // Whether each of the mealtime's batches that has food is counted just once, apart from `left_out`.
-pub spec fn Promised.is_current(self, state: State, left_out: BatchId?) -> Bool {
+pub spec fn PromiseTotals.is_current(self, state: State, left_out: BatchId?) -> Bool {
   opaque
   @has_each_batch(state) and every id: OrderId {
     (@portions.get(id) else 0)
@@ -35,7 +35,7 @@ spec fn sum_over(state: State, batch_ids: [BatchId], id: OrderId) -> Int {
   batch_ids.sum(batch_id => counted(state, batch_id, id))
 }
 
-spec fn Promised.has_each_batch(self, state: State) -> Bool {
+spec fn PromiseTotals.has_each_batch(self, state: State) -> Bool {
   (every id in @batch_ids { is_cooked_for(state, id, @mealtime) })
     and (every id: BatchId {
       if is_cooked_for(state, id, @mealtime) and ready_in(state, id) > 0 { @batch_ids.has(id) }
@@ -45,7 +45,7 @@ spec fn Promised.has_each_batch(self, state: State) -> Bool {
     }
 }
 
-pub fn Promised.new(state: State, mealtime: Mealtime) -> Promised {
+pub fn PromiseTotals.new(state: State, mealtime: Mealtime) -> PromiseTotals {
   claim result.mealtime == mealtime and result.is_current(state, none)
 
   batch_ids = batches_with_food(state, mealtime)
@@ -58,7 +58,7 @@ pub fn Promised.new(state: State, mealtime: Mealtime) -> Promised {
     count(edit portions, state, batch_id, 1)
   }
 
-  Promised { mealtime, batch_ids, portions }
+  PromiseTotals { mealtime, batch_ids, portions }
 }
 
 pub fn batches_with_food(state: State, mealtime: Mealtime) -> List<BatchId> {
@@ -86,22 +86,22 @@ pub fn batches_with_food(state: State, mealtime: Mealtime) -> List<BatchId> {
   ids
 }
 
-pub fn Promised.to(self, id: OrderId) -> Size {
+pub fn PromiseTotals.to(self, id: OrderId) -> Size {
   claim result == (@portions.get(id) else 0)
 
   Size(@portions.get(id) else 0)
 }
 
 // Takes out a batch's promises, before it's shared.
-pub fn Promised.subtract(edit self, state: State, batch_id: BatchId) {
+pub fn PromiseTotals.leave_out(edit self, state: State, batch_id: BatchId) {
   proved require @is_current(state, none)
   claim @mealtime == old @mealtime and @is_current(state, batch_id)
 
   count(edit @portions, state, batch_id, -1)
 }
 
-// Puts them back, as they now stand.
-pub fn Promised.add(edit self, state: State, batch_id: BatchId) {
+// Adds them again, as they now stand.
+pub fn PromiseTotals.put_back(edit self, state: State, batch_id: BatchId) {
   proved require @is_current(state, batch_id)
   claim @mealtime == old @mealtime and @is_current(state, none)
 
@@ -130,7 +130,7 @@ fn count(edit sums: Map<OrderId, Int>, state: State, batch_id: BatchId, sign: In
 }
 
 // Loading from the batch that's left out doesn't change what the others have promised.
-pub proof fn Promised.stays_current(self, before: State, after: State, batch_id: BatchId) {
+pub proof fn PromiseTotals.stays_current(self, before: State, after: State, batch_id: BatchId) {
   require @is_current(before, batch_id)
   require after.promises.differs_only_at(before.promises, batch_id)
   require after.batches.differs_only_at(before.batches, batch_id)
