@@ -30,7 +30,7 @@ pub fn call_in(edit state: State, kitchen: Name, reference: Reference, offer: Of
     succeeds
         == (called_in.rows_with(it => it.kitchen, kitchen).size() < 100_000
           and called_in
-              .rows_with(it => it.kitchen_and_mealtime, (kitchen, offer.mealtime.word()))
+              .rows_with(it => it.kitchen_and_mealtime, (kitchen, offer.mealtime.key()))
               .size()
             < 100)
       and if succeeds { state.batches.row(result)?.ready == offer.portions }
@@ -43,7 +43,7 @@ pub fn call_in(edit state: State, kitchen: Name, reference: Reference, offer: Of
 
   quotas.check_total(state.batches.count_by(it => it.kitchen, kitchen))
   quotas.check_mealtime(
-    state.batches.count_by(it => it.kitchen_and_mealtime, (kitchen, offer.mealtime.word()))
+    state.batches.count_by(it => it.kitchen_and_mealtime, (kitchen, offer.mealtime.key()))
   )
 
   id = BatchId(state.batches.size() + 1)

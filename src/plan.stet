@@ -13,16 +13,14 @@ pub fn batches_of_round(state: State, trip: Trip, round: Round) -> List<BatchId>
   claim every id: BatchId { result.has(id) == is_in_round(state, trip, round, id) }
 
   var ranked = List<(Size, BatchId)>()
-  key = (trip.kitchen, trip.mealtime.word())
+  key = (trip.kitchen, trip.mealtime.key())
   for row in state.batches.all_with_key(it => it.kitchen_and_mealtime, key) {
     invariant every id: BatchId {
       ranked.any(((_, done)) => done == id)
         == (is_in_round(state, trip, round, id) and not _rest.rows_left().has(id))
     }
 
-    // The index goes by a mealtime's word, and a proof doesn't know that no two have the same one.
     batch = row.value()
-    if batch.offer.mealtime != trip.mealtime { continue }
     if batch.ready > 0 and round.takes(batch.offer.diet) {
       ranked.push((batch.offer.diet.labels_met(), row.key()))
     }

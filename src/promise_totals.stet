@@ -71,7 +71,7 @@ pub fn batches_with_food(state: State, mealtime: Mealtime) -> List<BatchId> {
   }
 
   var ids = List<BatchId>()
-  for row in state.batches.all_with_key(it => it.ready_for, mealtime.word()) {
+  for row in state.batches.all_with_key(it => it.ready_for, mealtime.key()) {
     invariant every id: BatchId {
       ids.has(id)
         == (is_cooked_for(state, id, mealtime)
@@ -79,8 +79,7 @@ pub fn batches_with_food(state: State, mealtime: Mealtime) -> List<BatchId> {
           and not _rest.rows_left().has(id))
     }
 
-    // The index goes by a mealtime's word, and a proof doesn't know that no two have the same one.
-    if row.value().offer.mealtime == mealtime { ids.push(row.key()) }
+    ids.push(row.key())
   }
 
   ids

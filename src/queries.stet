@@ -23,19 +23,19 @@ pub fn run(state: State, party: Party, query: Query) -> Text {
 }
 
 fn orders_of(state: State, shelter: Name, mealtime: Mealtime) -> List<Text> {
-  rows = state.orders.all_with_key(it => it.shelter_and_mealtime, (shelter, mealtime.word()))
+  rows = state.orders.all_with_key(it => it.shelter_and_mealtime, (shelter, mealtime.key()))
   rows.map(row => replies.order_line(row.key(), row.value()))
 }
 
 fn batches_of(state: State, kitchen: Name, mealtime: Mealtime) -> List<Text> {
-  rows = state.batches.all_with_key(it => it.kitchen_and_mealtime, (kitchen, mealtime.word()))
+  rows = state.batches.all_with_key(it => it.kitchen_and_mealtime, (kitchen, mealtime.key()))
   rows.map(row => replies.batch_line(row.key(), row.value()))
 }
 
 // What's waiting for each diet, over all shelters.
 fn needs(state: State, mealtime: Mealtime) -> List<Text> {
   var totals = Map<Text, Int>()
-  for row in state.orders.all_with_key(it => it.waiting_for, mealtime.word()) {
+  for row in state.orders.all_with_key(it => it.waiting_for, mealtime.key()) {
     order = row.value()
     totals.get_or_insert(order.need.diet.word(), 0) += order.waiting
   }
@@ -46,7 +46,7 @@ fn needs(state: State, mealtime: Mealtime) -> List<Text> {
 // What's ready at each kitchen.
 fn pickups(state: State, mealtime: Mealtime) -> List<Text> {
   var totals = Map<Name, Int>()
-  for row in state.batches.all_with_key(it => it.ready_for, mealtime.word()) {
+  for row in state.batches.all_with_key(it => it.ready_for, mealtime.key()) {
     batch = row.value()
     totals.get_or_insert(batch.kitchen, 0) += batch.ready
   }
@@ -60,7 +60,7 @@ data Progress { shelter: Name, sent: Int, waiting: Int }
 // The shelters that have portions waiting, with the least served first.
 fn waiting_shelters(state: State, mealtime: Mealtime) -> List<Text> {
   var shelters = Set<Name>()
-  for row in state.orders.all_with_key(it => it.waiting_for, mealtime.word()) {
+  for row in state.orders.all_with_key(it => it.waiting_for, mealtime.key()) {
     shelters.add(row.value().shelter)
   }
 
@@ -72,7 +72,7 @@ fn waiting_shelters(state: State, mealtime: Mealtime) -> List<Text> {
 // This counts the orders that have left the queue too.
 fn progress_of(state: State, shelter: Name, mealtime: Mealtime) -> Progress {
   var sent = 0, waiting = 0
-  for row in state.orders.all_with_key(it => it.shelter_and_mealtime, (shelter, mealtime.word())) {
+  for row in state.orders.all_with_key(it => it.shelter_and_mealtime, (shelter, mealtime.key())) {
     order = row.value()
     sent += order.traveling + order.delivered
     waiting += order.waiting
@@ -105,7 +105,7 @@ fn open_mealtimes(state: State) -> List<Text> {
   }
 
   var rows = totals.map((mealtime, total) => (mealtime, total))
-  rows.sort_by(((mealtime, _)) => (mealtime.date, Int(mealtime.meal)))
+  rows.sort_by(((mealtime, _)) => mealtime.key())
   rows.map(((mealtime, total)) => {
     "mealtime={mealtime.word()} waiting={total.waiting} ready={total.ready}"
   })

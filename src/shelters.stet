@@ -37,9 +37,7 @@ pub fn place_order(edit state: State, shelter: Name, reference: Reference, need:
   claim if placed.rows_with(it => it.reference, (shelter, reference)).is_empty() {
     succeeds
         == (placed.rows_with(it => it.shelter, shelter).size() < 100_000
-          and placed
-              .rows_with(it => it.shelter_and_mealtime, (shelter, need.mealtime.word()))
-              .size()
+          and placed.rows_with(it => it.shelter_and_mealtime, (shelter, need.mealtime.key())).size()
             < 100)
       and if succeeds {
         state.orders.row(result) is some(order)
@@ -56,7 +54,7 @@ pub fn place_order(edit state: State, shelter: Name, reference: Reference, need:
 
   quotas.check_total(state.orders.count_by(it => it.shelter, shelter))
   quotas.check_mealtime(
-    state.orders.count_by(it => it.shelter_and_mealtime, (shelter, need.mealtime.word()))
+    state.orders.count_by(it => it.shelter_and_mealtime, (shelter, need.mealtime.key()))
   )
 
   id = OrderId(state.orders.size() + 1)

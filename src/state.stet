@@ -8,25 +8,25 @@ import ./facts { is_only_sent_food_for }
 import ./loads { Drop, Load }
 import ./orders { Order }
 import ./parties { Role }
-import ./terms { BatchId, Count, DropId, LoadId, Name, OrderId, Reference }
+import ./terms { BatchId, Count, DropId, LoadId, MealtimeKey, Name, OrderId, Reference }
 
-// In an index, a mealtime is its word.
 pub data OrderIndexes {
   reference: store.Index<(Name, Reference)>,
   shelter: store.Index<Name>,
-  shelter_and_mealtime: store.Index<(Name, Text)>,
-  waiting_for: store.Index<Text>,              // The queue for each mealtime.
-  waiting_by_kind: store.Index<(Text, Bool)>,  // The same, split by whether an order is dietary.
+  shelter_and_mealtime: store.Index<(Name, MealtimeKey)>,
+  waiting_for: store.Index<MealtimeKey>,  // The queue for each mealtime.
+  // The same, split by whether an order is dietary.
+  waiting_by_kind: store.Index<(MealtimeKey, Bool)>,
 }
 
 pub OrderIndexes is store.Indexes<OrderId, Order> {
   fn add_keys(edit self, _id: OrderId, order: Order) {
     @reference.add_unique((order.shelter, order.reference))
     @shelter.add(order.shelter)
-    @shelter_and_mealtime.add((order.shelter, order.need.mealtime.word()))
+    @shelter_and_mealtime.add((order.shelter, order.need.mealtime.key()))
     if order.waiting > 0 {
-      @waiting_for.add(order.need.mealtime.word())
-      @waiting_by_kind.add((order.need.mealtime.word(), not order.need.diet.is_regular()))
+      @waiting_for.add(order.need.mealtime.key())
+      @waiting_by_kind.add((order.need.mealtime.key(), not order.need.diet.is_regular()))
     }
   }
 }
@@ -34,16 +34,16 @@ pub OrderIndexes is store.Indexes<OrderId, Order> {
 pub data BatchIndexes {
   reference: store.Index<(Name, Reference)>,
   kitchen: store.Index<Name>,
-  kitchen_and_mealtime: store.Index<(Name, Text)>,
-  ready_for: store.Index<Text>,  // The batches that have food left, for each mealtime.
+  kitchen_and_mealtime: store.Index<(Name, MealtimeKey)>,
+  ready_for: store.Index<MealtimeKey>,  // The batches that have food left, for each mealtime.
 }
 
 pub BatchIndexes is store.Indexes<BatchId, Batch> {
   fn add_keys(edit self, _id: BatchId, batch: Batch) {
     @reference.add_unique((batch.kitchen, batch.reference))
     @kitchen.add(batch.kitchen)
-    @kitchen_and_mealtime.add((batch.kitchen, batch.offer.mealtime.word()))
-    if batch.ready > 0 { @ready_for.add(batch.offer.mealtime.word()) }
+    @kitchen_and_mealtime.add((batch.kitchen, batch.offer.mealtime.key()))
+    if batch.ready > 0 { @ready_for.add(batch.offer.mealtime.key()) }
   }
 }
 

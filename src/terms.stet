@@ -44,6 +44,12 @@ pub fn Mealtime.parse(word: Str) -> Mealtime? {
 
 pub fn Mealtime.word(self) -> Text { "{@date}/{@meal.name}" }
 
+// An index can't hold a Meal, so it goes by this. A word would do too, but a proof doesn't know
+// that no two mealtimes have the same word. Keys sort by time, and aren't saved.
+pub type MealtimeKey = (time.Date, Int)
+
+pub fn Mealtime.key(self) -> MealtimeKey { (@date, Int(@meal)) }
+
 expect Mealtime.parse("2027-01-07/lunch")?.word() == "2027-01-07/lunch"
 expect Mealtime.parse("2027-02-30/lunch") is none
 expect Mealtime.parse("2027-01-07/tea") is none

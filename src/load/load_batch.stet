@@ -127,7 +127,7 @@ fn demands_on(state: State, vehicle: Vehicle, round: Round, batch_id: BatchId) -
   batch = state.batch(batch_id)
   promises = state.promises.get(batch_id) else Map()
   var ids = List<OrderId>(), demands = List<Demand>()
-  queue = (batch.offer.mealtime.word(), round is :dietary)
+  queue = (batch.offer.mealtime.key(), round is :dietary)
   for row in state.orders.all_with_key(it => it.waiting_by_kind, queue) {
     invariant every id: OrderId {
       ids.has(id) == (wants_in(state, round, batch_id, id) and not _rest.rows_left().has(id))

@@ -87,16 +87,14 @@ fn diets_waiting(state: State, mealtime: Mealtime) -> Set<Diet> {
   }
 
   var diets = Set<Diet>()
-  for row in state.orders.all_with_key(it => it.waiting_for, mealtime.word()) {
+  for row in state.orders.all_with_key(it => it.waiting_for, mealtime.key()) {
     invariant every id: OrderId {
       if awaited_diet(state, id, mealtime) is some(diet) {
         diets.has(diet) or _rest.rows_left().has(id)
       }
     }
 
-    // The index goes by a mealtime's word, and a proof doesn't know that no two have the same one.
-    need = row.value().need
-    if need.mealtime == mealtime { diets.add(need.diet) }
+    diets.add(row.value().need.diet)
   }
 
   diets

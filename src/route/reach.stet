@@ -14,7 +14,7 @@ pub fn orders_in_reach(state: State, mealtime: Mealtime, stops: Stops) -> List<Q
   claim is_queue_for(state, mealtime, stops, result)
 
   var queue = List<Queued>()
-  for row in state.orders.all_with_key(it => it.waiting_for, mealtime.word()) {
+  for row in state.orders.all_with_key(it => it.waiting_for, mealtime.key()) {
     invariant every order in queue {
       is_true_of(state, order) and not _rest.rows_left().has(order.id)
     }

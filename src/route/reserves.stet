@@ -15,7 +15,7 @@ pub fn kept_back(state: State, mealtime: Mealtime, batch_ids: [BatchId]) -> List
   claim result.size == batch_ids.size
   claim every i, id in batch_ids { result[i] == dietary_need(state, id) }
 
-  ids = state.orders.all_with_key(it => it.waiting_by_kind, (mealtime.word(), true)).keys()
+  ids = state.orders.all_with_key(it => it.waiting_by_kind, (mealtime.key(), true)).keys()
   totals = waiting_by_diet(state, mealtime, ids).entry_list()
   prove every batch_id in batch_ids {
     ids.sum(id => needed_of(state, batch_id, id)) == dietary_need(state, batch_id)
@@ -30,7 +30,10 @@ pub fn kept_back(state: State, mealtime: Mealtime, batch_ids: [BatchId]) -> List
 }
 
 fn waiting_by_diet(state: State, mealtime: Mealtime, ids: [OrderId]) -> Map<Diet, Int> {
-  proved require every id in ids { is_dietary(state, id) }
+  proved require every id in ids {
+    is_dietary(state, id) and state.orders.row(id)?.need.mealtime == mealtime
+  }
+
   claim every batch_id: BatchId {
     if state.batches.row(batch_id) is some(batch) and batch.offer.mealtime == mealtime {
       total_suited(result.entry_list(), batch.offer.diet)
@@ -47,9 +50,8 @@ fn waiting_by_diet(state: State, mealtime: Mealtime, ids: [OrderId]) -> Map<Diet
       }
     }
 
-    // The index goes by a mealtime's word, and a proof doesn't know that no two have the same one.
     order = state.order(id)
-    if order.need.mealtime == mealtime { totals.get_or_insert(order.need.diet, 0) += order.waiting }
+    totals.get_or_insert(order.need.diet, 0) += order.waiting
   }
 
   totals

@@ -42,7 +42,7 @@ fn standing_of(state: State, round: Round, batch_id: BatchId, shelter: Name) -> 
   claim result.needed == shelter_need(state, round, batch_id, shelter)
 
   offer = state.batch(batch_id).offer
-  key = (shelter, offer.mealtime.word())
+  key = (shelter, offer.mealtime.key())
   ids = state.orders.all_with_key(it => it.shelter_and_mealtime, key).keys()
   prove are_distinct(ids) and every id in ids { state.orders.row(id)?.shelter == shelter }
   prove every id: OrderId {
