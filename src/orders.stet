@@ -35,6 +35,11 @@ pub fn Order.first_need(self) -> Need {
   Need { ..@need, diet: @corrected_from else @need.diet }
 }
 
+pub fn Order.sent(self) -> Count { @traveling + @delivered }
+
+// All that the shelter still wants of the order, which is what's been sent and what's waiting.
+pub fn Order.needed(self) -> Count { @need.portions - @canceled }
+
 // Gives the order another diet, which can only be done once.
 pub fn Order.correct(edit self, diet: Diet) {
   if @corrected_from is not none { fail Rejection.conflict }

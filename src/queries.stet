@@ -1,5 +1,6 @@
 // The requests that only read, and which role may send each.
 import ./parties { Party }
+import ./progress { Progress }
 import ./protocol { Query }
 import ./rejection { Rejection }
 import ./replies
@@ -55,7 +56,7 @@ fn pickups(state: State, mealtime: Mealtime) -> List<Text> {
 }
 
 // A shelter's portions, added up over its orders for one mealtime.
-data Progress { shelter: Name, sent: Int, waiting: Int }
+data ShelterTotals { shelter: Name, progress: Progress }
 
 // The shelters that have portions waiting, with the least served first.
 fn waiting_shelters(state: State, mealtime: Mealtime) -> List<Text> {
@@ -64,44 +65,45 @@ fn waiting_shelters(state: State, mealtime: Mealtime) -> List<Text> {
     shelters.add(row.value().shelter)
   }
 
-  var rows = shelters.keys().map(shelter => progress_of(state, shelter, mealtime))
+  var rows = shelters.keys().map(shelter => totals_of(state, shelter, mealtime))
   rows.sort_with((a, b) => a.is_before(b))
-  rows.map(row => "shelter={row.shelter} sent={row.sent} waiting={row.waiting}")
+  rows.map(row => {
+    Progress { sent, needed } = row.progress
+    "shelter={row.shelter} sent={sent} waiting={needed - sent}"
+  })
 }
 
 // This counts the orders that have left the queue too.
-fn progress_of(state: State, shelter: Name, mealtime: Mealtime) -> Progress {
-  var sent = 0, waiting = 0
+fn totals_of(state: State, shelter: Name, mealtime: Mealtime) -> ShelterTotals {
+  var sent = 0, needed = 0
   for row in state.orders.all_with_key(it => it.shelter_and_mealtime, (shelter, mealtime.key())) {
     order = row.value()
-    sent += order.traveling + order.delivered
-    waiting += order.waiting
+    sent += order.sent()
+    needed += order.needed()
   }
 
-  Progress { shelter, sent, waiting }
+  ShelterTotals { shelter, progress: Progress { sent, needed } }
 }
 
-// The fractions are cross-multiplied, so that they're compared exactly.
-fn Progress.is_before(self, other: Progress) -> Bool {
-  part = @sent * (other.sent + other.waiting)
-  other_part = other.sent * (@sent + @waiting)
-  part < other_part or (part == other_part and @shelter < other.shelter)
+fn ShelterTotals.is_before(self, other: ShelterTotals) -> Bool {
+  @progress.is_behind(other.progress)
+    or (@progress.is_level_with(other.progress) and @shelter < other.shelter)
 }
 
 // A mealtime's portions, added up over all shelters and kitchens.
-data Totals { waiting: Int = 0, ready: Int = 0 }
+data MealtimeTotals { waiting: Int = 0, ready: Int = 0 }
 
 // The mealtimes that have portions waiting or ready, with the earliest first.
 fn open_mealtimes(state: State) -> List<Text> {
-  var totals = Map<Mealtime, Totals>()
+  var totals = Map<Mealtime, MealtimeTotals>()
   for row in state.orders.all_by(it => it.waiting_for) {
     order = row.value()
-    totals.get_or_insert(order.need.mealtime, Totals {}).waiting += order.waiting
+    totals.get_or_insert(order.need.mealtime, MealtimeTotals {}).waiting += order.waiting
   }
 
   for row in state.batches.all_by(it => it.ready_for) {
     batch = row.value()
-    totals.get_or_insert(batch.offer.mealtime, Totals {}).ready += batch.ready
+    totals.get_or_insert(batch.offer.mealtime, MealtimeTotals {}).ready += batch.ready
   }
 
   var rows = totals.map((mealtime, total) => (mealtime, total))

@@ -177,9 +177,9 @@ pub fn share_batch(ready: Count, demands: [Demand]) -> Allotment {
     }
   }
 
-  var credits = demands.map(demand => demand.credit)
-  promises = demands.map(demand => Int(min(demand.promised, demand.waiting)))
-  kept = in_proportion(ready, promises, edit credits)
+  promises_kept = keep_promises(ready, demands)
+  kept = promises_kept.shares
+  var credits = take promises_kept.credits
   unpromised_limits = List.filled_by(demands.size, i => {
     kept[i] + max(demands[i].waiting - demands[i].promised - demands[i].elsewhere, 0)
   })
@@ -189,12 +189,15 @@ pub fn share_batch(ready: Count, demands: [Demand]) -> Allotment {
   shares = top_up(ready, with_unpromised, limits, edit credits)
 
   // What each step comes to, in the terms that the claims use.
-  prove promises.sum() == promised and limits.sum() == waiting
+  prove limits.sum() == waiting
   prove every i in 0..demands.size { is_fair(kept[i], ready, owed(demands[i]), promised) }
   prove if is_new { promised == 0 and unmet == waiting }
   prove if promised > ready { with_unpromised == kept }
   prove if promised > ready { shares == kept }
-  prove if promised <= ready { kept == promises }
+  prove if promised <= ready {
+    every i, demand in demands { kept[i] == owed(demand) }
+  }
+
   prove if promised <= ready { unpromised_limits.sum() == promised + unmet }
   prove if promised <= ready < promised + unmet { shares == with_unpromised }
   prove if promised + unmet <= ready { with_unpromised == unpromised_limits }

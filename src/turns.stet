@@ -1,11 +1,11 @@
 // The order in which a vehicle takes a batch's shares.
 import ./facts { is_further_behind, waiting_in }
+import ./progress { Progress }
 import ./sharing { Share }
 import ./state { State }
-import ./terms { Count, Portions }
 
 // An order's share, and how much of its need it has been sent so far.
-data Turn { share: Share, sent: Count, needed: Portions }
+data Turn { share: Share, progress: Progress }
 
 // Puts first the order that has been sent the smallest part of its need, and on a tie the oldest.
 // Empty shares are left out, since a small batch may have one for most of a long queue.
@@ -45,8 +45,8 @@ pub fn in_loading_order(state: State, shares: [Share]) -> List<Share> {
 
     if share.portions == 0 { continue }
     order = state.order(share.order)
-    sent = order.traveling + order.delivered
-    turns.push(Turn { share, sent, needed: order.need.portions - order.canceled })
+    progress = Progress { sent: order.sent(), needed: order.needed() }
+    turns.push(Turn { share, progress })
   }
 
   turns.sort_with((a, b) => a.is_before(b))
@@ -66,11 +66,11 @@ pub fn in_loading_order(state: State, shares: [Share]) -> List<Share> {
 
 spec fn is_true_of(state: State, turn: Turn) -> Bool {
   state.orders.row(turn.share.order) is some(order)
-    and turn.sent == order.traveling + order.delivered
-    and turn.needed == order.need.portions - order.canceled
+    and turn.progress.sent == order.traveling + order.delivered
+    and turn.progress.needed == order.need.portions - order.canceled
 }
 
-// The fractions are cross-multiplied, so that they're compared exactly.
 fn Turn.is_before(self, other: Turn) -> Bool {
-  (@sent * other.needed, @share.order) < (other.sent * @needed, other.share.order)
+  @progress.is_behind(other.progress)
+    or (@progress.is_level_with(other.progress) and @share.order < other.share.order)
 }

@@ -1,7 +1,6 @@
 // What a route does at one batch, in the four steps that NOTES.md gives.
 part proofs/route_batch
 
-import ../batches { Batch }
 import ../facts {
   are_counts_kept, are_distinct, are_promises_of_round, can_keep_promises, dietary_need,
   is_admitted, is_all_owed_to_others, is_at_stop, is_less_served, is_served_in, is_spent_for_stops,
@@ -9,7 +8,6 @@ import ../facts {
   ready_in, room_in, sent_since, total_of, usable_in, waiting_in, wants_in,
 }
 import ../loading { are_drops_for, promised_outside }
-import ../orders { Need }
 import ../rounds { Round }
 import ../sharing { Demand, Share }
 import ../state { Credits, Promises, State }
@@ -170,7 +168,7 @@ fn renew_promises(state: State, source: Source, credits: Credits) -> Renewal {
     }
 
     order = state.order(id)
-    if order.waiting == 0 or not is_offered_to(batch, round, order.need) { continue }
+    if order.waiting == 0 or not round.offers(batch.offer, order.need) { continue }
     ids.push(id)
     demands.push(Demand {
       waiting: order.waiting,
@@ -205,10 +203,6 @@ spec fn Renewal.is_right_for(self, state: State, source: Source) -> Bool {
     })
 }
 
-fn is_offered_to(batch: Batch, round: Round, need: Need) -> Bool {
-  round.serves(need.diet) and batch.offer.can_fill(need)
-}
-
 // ---- Step 2: choose stops ----
 
 // Returns the round's waiting orders that the batch suits and has free food or a promise for,
@@ -237,7 +231,7 @@ fn candidates_for(
     }
 
     if renewal.free == 0 and not renewal.promises.has(order.id) { continue }
-    if not is_offered_to(batch, source.round, order.need) or not stops.admits(order.shelter) {
+    if not source.round.offers(batch.offer, order.need) or not stops.admits(order.shelter) {
       continue
     }
 

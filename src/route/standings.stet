@@ -1,14 +1,13 @@
 // The order in which shelters become a route's stops, at one batch.
 import ../facts { are_distinct, counts_for, is_less_served, order_ids, shelter_need, shelter_sent }
+import ../progress { Progress }
 import ../rounds { Round }
 import ../state { State }
 import ../sums
 import ../terms { BatchId, Name, OrderId }
 
-type Needed = Int where it > 0
-
 // A shelter's portions, added up over its orders of one round that a batch suits.
-data Standing { shelter: Name, sent: Size, needed: Needed }
+data Standing { shelter: Name, progress: Progress }
 
 // Puts first the shelter that has been sent the smallest part of its need. Those that tie stay in
 // the order given. Each has to be waiting for the batch.
@@ -28,8 +27,8 @@ pub fn least_served_first(
   var standings = shelters.map(shelter => standing_of(state, round, batch_id, shelter))
   sort(edit standings)
   prove every standing in standings {
-    standing.sent == shelter_sent(state, round, batch_id, standing.shelter)
-      and standing.needed == shelter_need(state, round, batch_id, standing.shelter)
+    standing.progress.sent == shelter_sent(state, round, batch_id, standing.shelter)
+      and standing.progress.needed == shelter_need(state, round, batch_id, standing.shelter)
   }
 
   standings.map(standing => standing.shelter)
@@ -38,8 +37,8 @@ pub fn least_served_first(
 // This counts the orders that have left the queue too.
 fn standing_of(state: State, round: Round, batch_id: BatchId, shelter: Name) -> Standing {
   claim result.shelter == shelter
-  claim result.sent == shelter_sent(state, round, batch_id, shelter)
-  claim result.needed == shelter_need(state, round, batch_id, shelter)
+  claim result.progress.sent == shelter_sent(state, round, batch_id, shelter)
+  claim result.progress.needed == shelter_need(state, round, batch_id, shelter)
 
   offer = state.batch(batch_id).offer
   key = (shelter, offer.mealtime.key())
@@ -55,9 +54,9 @@ fn standing_of(state: State, round: Round, batch_id: BatchId, shelter: Name) -> 
     invariant needed == ids[..at].sum(done => counts_for(state, round, batch_id, shelter, done).1)
 
     order = state.order(id)
-    if not round.serves(order.need.diet) or not offer.can_fill(order.need) { continue }
-    sent += order.traveling + order.delivered
-    needed += order.need.portions - order.canceled
+    if not round.offers(offer, order.need) { continue }
+    sent += order.sent()
+    needed += order.needed()
   }
 
   proof sums.same_terms(
@@ -70,19 +69,14 @@ fn standing_of(state: State, round: Round, batch_id: BatchId, shelter: Name) -> 
     order_ids(state),
     id => counts_for(state, round, batch_id, shelter, id).1,
   )
-  Standing { shelter, sent, needed }
+  Standing { shelter, progress: Progress { sent, needed } }
 }
 
 fn sort(edit standings: List<Standing>) {
   claim every standing: Standing { standings.has(standing) == (old standings).has(standing) }
   claim every j in 0..standings.size {
-    every i in 0..j { not standings[j].is_before(standings[i]) }
+    every i in 0..j { not standings[j].progress.is_behind(standings[i].progress) }
   }
 
-  standings.sort_with((a, b) => a.is_before(b))
-}
-
-// The fractions are cross-multiplied, so that they're compared exactly.
-fn Standing.is_before(self, other: Standing) -> Bool {
-  i128(@sent) * other.needed < i128(other.sent) * @needed
+  standings.sort_with((a, b) => a.progress.is_behind(b.progress))
 }
