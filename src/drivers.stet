@@ -1,14 +1,16 @@
 // What a driver can do, which is to have a vehicle loaded.
 import ./books { are_drops_booked, do_totals_add_up }
-import ./facts {
-  has_nothing_for, has_nothing_in_reach, is_spent_in, keeps_to, leaves_nothing_for_stops,
-  makes_no_promise, only_sends_food, only_spares_leftovers, room_in, saves_special_meals,
-}
+import ./facts { only_sends_food, room_in }
 import ./load/load_batch
+import ./load/load_facts { is_kitchen_spent, is_spent_in, saves_special_meals }
 import ./load/load_rounds
 import ./loads { Trip }
 import ./quotas
 import ./rejection { Rejection }
+import ./route/route_facts {
+  keeps_to, makes_no_promise, may_route_be_refused, may_route_leave_with_room,
+  only_spares_leftovers,
+}
 import ./route/route_rounds
 import ./state { State }
 import ./terms { LoadId, Name, Reference }
@@ -62,10 +64,12 @@ pub fn issue_load(edit state: State, driver: Name, reference: Reference, trip: T
   // A LOAD leaves with room, or is turned away, only if the kitchen has nothing more that anyone
   // can use.
   claim if trip.stop_limits is none and succeeds and (old state).loads.row(result) is none {
-    room_in(state, result) == 0 or has_nothing_for(state, trip)
+    room_in(state, result) == 0 or is_kitchen_spent(state, trip)
   }
 
-  claim if trip.stop_limits is none and fails Rejection.nothing { has_nothing_for(old state, trip) }
+  claim if trip.stop_limits is none and fails Rejection.nothing {
+    is_kitchen_spent(old state, trip)
+  }
 
   // A LOAD gives no special meal to a regular order if somebody needs it, or regular food would do.
   claim if succeeds and trip.stop_limits is none { saves_special_meals(old state, state, trip) }
@@ -84,11 +88,11 @@ pub fn issue_load(edit state: State, driver: Name, reference: Reference, trip: T
   // A route leaves with room only if the kitchen has nothing more for its stops, and is turned away
   // only if there's nothing for any shelter that it can reach. It makes no promise.
   claim if succeeds and (old state).loads.row(result) is none and trip.stop_limits is some(limits) {
-    room_in(state, result) == 0 or leaves_nothing_for_stops(old state, state, trip, limits)
+    room_in(state, result) == 0 or may_route_leave_with_room(old state, state, trip, limits)
   }
 
   claim if fails Rejection.nothing and trip.stop_limits is some(limits) {
-    has_nothing_in_reach(old state, state, trip, limits)
+    may_route_be_refused(old state, state, trip, limits)
   }
 
   claim trip.stop_limits is none or makes_no_promise(old state, state)

@@ -1,7 +1,7 @@
 // What a LOAD does at one batch.
 import ../facts {
-  are_counts_kept, is_further_behind, is_served_in, is_spent_in, loads_from_batch, promised_in,
-  ready_in, room_in, sent_since, waiting_in, wants_in,
+  are_counts_kept, is_further_behind, is_served_in, loads_from_batch, promised_in, ready_in,
+  room_in, sent_since, waiting_in, wants_in,
 }
 import ../loading { promised_outside }
 import ../rounds { Round }
@@ -10,6 +10,7 @@ import ../state { State }
 import ../terms { BatchId, OrderId }
 import ../turns
 import ../vehicles { Vehicle }
+import ./load_facts { is_spent_in }
 
 // Shares out a batch among the orders of a round, and loads the shares until the vehicle is full.
 // The rest are kept as promises for the next vehicle.

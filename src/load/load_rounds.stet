@@ -3,10 +3,7 @@ part proofs/load_rounds
 
 import ../books { are_drops_booked }
 import ../diets { Diet }
-import ../facts {
-  are_counts_kept, has_nothing_for, is_for_trip, is_in_round, is_last_resort, is_new_load,
-  is_spent_in, only_sends_food, room_in, saves_special_meals,
-}
+import ../facts { are_counts_kept, is_for_trip, is_in_round, is_new_load, only_sends_food, room_in }
 import ../loading
 import ../loads { Trip }
 import ../plan { Visit, has_every_visit, is_third_round_last, is_wanted }
@@ -16,6 +13,7 @@ import ../state { Promises, State }
 import ../terms { BatchId, LoadId, Mealtime, Name, OrderId, Reference }
 import ../vehicles
 import ./load_batch
+import ./load_facts { is_kitchen_spent, is_last_resort, is_spent_in, saves_special_meals }
 
 // Fills a vehicle for a new ref. `drivers.issue_load` says what these claims mean to a driver.
 pub fn fill_load(edit state: State, driver: Name, reference: Reference, trip: Trip) -> LoadId {
@@ -25,9 +23,9 @@ pub fn fill_load(edit state: State, driver: Name, reference: Reference, trip: Tr
 
   claim if succeeds { only_sends_food(old state, state, result) }
   claim if succeeds { are_drops_booked(old state, state) }
-  claim if succeeds { room_in(state, result) == 0 or has_nothing_for(state, trip) }
+  claim if succeeds { room_in(state, result) == 0 or is_kitchen_spent(state, trip) }
   claim if succeeds { saves_special_meals(old state, state, trip) }
-  claim succeeds or (fails Rejection.nothing and has_nothing_for(old state, trip))
+  claim succeeds or (fails Rejection.nothing and is_kitchen_spent(old state, trip))
   claim before load_batch.load_from_batch(_, _, round, shared) {
     not is_spent_in(old state, round, shared)
   }
@@ -71,8 +69,8 @@ pub fn fill_load(edit state: State, driver: Name, reference: Reference, trip: Tr
   // A vehicle with room has made every visit, and one that's empty would have been refused.
   prove has_every_visit(state, trip, visits)
   proof shows_kitchen_is_spent(state, trip, visits)
-  prove if room_in(state, id) > 0 { has_nothing_for(state, trip) }
-  prove not has_nothing_for(old state, trip)
+  prove if room_in(state, id) > 0 { is_kitchen_spent(state, trip) }
+  prove not is_kitchen_spent(old state, trip)
   vehicle.close(edit state)
   id
 }

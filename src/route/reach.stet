@@ -1,9 +1,10 @@
 // The orders that a route might serve. It reads these once, since a route with few stops may go
 // through 100 batches, and reading the whole queue again for each would hold everyone up.
-import ../facts { is_admitted, waiting_in }
+import ../facts { waiting_in }
 import ../orders { Need }
 import ../state { State }
 import ../terms { Mealtime, Name, OrderId }
+import ./route_facts { is_admitted }
 import ./stops { Stops }
 
 // The parts of an order that a load doesn't change.

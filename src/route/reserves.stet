@@ -1,12 +1,10 @@
 // What a route keeps back from each batch in its third round, for the dietary orders that it suits.
 import ../diets { Diet }
-import ../facts {
-  are_distinct, dietary_need, is_cooked_for, is_dietary, needed_of, only_sends_food, order_ids,
-  owed_in, sent_since, total_of, wants_in,
-}
+import ../facts { are_distinct, is_cooked_for, is_dietary, only_sends_food, sent_since, wants_in }
 import ../state { Promises, State }
 import ../sums
 import ../terms { BatchId, LoadId, Mealtime, OrderId }
+import ./route_facts { dietary_need, needed_of, order_ids, owed_in, total_of }
 
 // Returns how many portions each of these batches keeps back. The queue is added up by diet first,
 // since a pass over it for each of 100 batches would hold everyone up.

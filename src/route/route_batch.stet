@@ -2,10 +2,8 @@
 part proofs/route_batch
 
 import ../facts {
-  are_counts_kept, are_distinct, are_promises_of_round, can_keep_promises, dietary_need,
-  is_admitted, is_all_owed_to_others, is_at_stop, is_less_served, is_served_in, is_spent_for_stops,
-  kept_back_in, loads_from_batch, may_carry, only_drops_at, only_sends_food, owed_in, promised_in,
-  ready_in, room_in, sent_since, total_of, usable_in, waiting_in, wants_in,
+  are_counts_kept, are_distinct, is_served_in, loads_from_batch, may_carry, only_sends_food,
+  promised_in, ready_in, room_in, sent_since, waiting_in, wants_in,
 }
 import ../loading { are_drops_for, promised_outside }
 import ../rounds { Round }
@@ -16,6 +14,11 @@ import ../turns
 import ../vehicles { Vehicle }
 import ./reach { Queued, is_queue_for }
 import ./reserves
+import ./route_facts {
+  are_promises_of_round, can_keep_promises, dietary_need, is_admitted, is_all_owed_to_others,
+  is_at_stop, is_less_served, is_spent_for_stops, keeps_back_the_same, kept_back_in, only_drops_at,
+  only_sends_to_stops, owed_in, total_of, usable_in,
+}
 import ./standings
 import ./stops { Stops }
 
@@ -97,21 +100,6 @@ pub fn load_for_stops(
   }
 }
 
-// Whether each order that's been sent any is at a stop, and was waiting for the batch in this
-// round.
-pub spec fn only_sends_to_stops(
-  before: State,
-  after: State,
-  round: Round,
-  batch_id: BatchId,
-  stops: Stops,
-) -> Bool {
-  every id: OrderId {
-    sent_since(before, after, id) == 0
-      or (wants_in(before, round, batch_id, id) and is_at_stop(before, stops, id))
-  }
-}
-
 // Whether the batch's promises for this round are the renewed ones, less what each order was sent,
 // and those for other rounds are as they were.
 spec fn takes_off_promises(
@@ -128,12 +116,6 @@ spec fn takes_off_promises(
       } else {
         promised_in(before, batch_id, id)
       }
-  }
-}
-
-pub spec fn keeps_back_the_same(before: State, after: State, round: Round) -> Bool {
-  every id: BatchId {
-    kept_back_in(after, round, id) == kept_back_in(before, round, id)
   }
 }
 

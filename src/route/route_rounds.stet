@@ -4,12 +4,8 @@ part proofs/route_rounds
 import ../books { are_drops_booked }
 import ../diets { Diet }
 import ../facts {
-  are_counts_kept, are_leftovers, can_keep_promises, dietary_need, has_nothing_for_stops,
-  has_nothing_in_reach, is_admitted, is_all_owed_to_others, is_in_round, is_new_load,
-  is_regular_food_taken, is_round_spent, is_special, is_spent_for_stops, is_usable_in_round,
-  keeps_to, kept_back_in, leaves_nothing_for_stops, loads_from_batch, makes_no_promise,
-  only_drops_at, only_sends_food, only_spares_leftovers, promised_in, ready_in, room_in, sent_since,
-  spared_batch, total_of, usable_in, wants_in,
+  are_counts_kept, is_in_round, is_new_load, is_special, loads_from_batch, only_sends_food,
+  promised_in, ready_in, room_in, sent_since, spared_batch, wants_in,
 }
 import ../loads { StopLimits, Trip }
 import ../plan { is_wanted }
@@ -20,7 +16,14 @@ import ../terms { BatchId, DropId, LoadId, Name, OrderId, Reference }
 import ../vehicles { Vehicle }
 import ./reach { Queued, is_queue_for }
 import ./reserves
-import ./route_batch { Source, keeps_back_the_same, only_sends_to_stops }
+import ./route_batch { Source }
+import ./route_facts {
+  are_leftovers, can_keep_promises, dietary_need, is_admitted, is_all_owed_to_others,
+  is_kitchen_spent_for_stops, is_regular_food_taken, is_round_spent_for_stops, is_spent_for_stops,
+  is_usable_in_round, keeps_back_the_same, keeps_to, kept_back_in, makes_no_promise,
+  may_route_be_refused, may_route_leave_with_room, only_drops_at, only_sends_to_stops,
+  only_spares_leftovers, total_of, usable_in,
+}
 import ./stops { Stops }
 
 // Fills a vehicle for a new ref. If it would be empty, the caller has to discard the draft.
@@ -43,10 +46,10 @@ pub fn fill_route(
   claim if succeeds { only_spares_leftovers(old state, state, trip) }
   claim makes_no_promise(old state, state)
   claim if succeeds and room_in(state, result) > 0 {
-    leaves_nothing_for_stops(old state, state, trip, limits)
+    may_route_leave_with_room(old state, state, trip, limits)
   }
 
-  claim if fails { has_nothing_in_reach(old state, state, trip, limits) }
+  claim if fails { may_route_be_refused(old state, state, trip, limits) }
 
   var stops = Stops(limits)
   queue = reach.orders_in_reach(state, trip.mealtime, stops)
@@ -64,7 +67,7 @@ pub fn fill_route(
     invariant follows_route_rules(old state, state, id, trip, Stops(limits), stops)
     invariant at == Round.all.size or spares_nothing(old state, state)
     invariant room_in(state, id) == 0 or every done: Round {
-      if Int(done) < at { is_round_spent(state, trip, done, stops) }
+      if Int(done) < at { is_round_spent_for_stops(state, trip, done, stops) }
     }
 
     invariant room_in(state, id) < trip.capacity
@@ -78,7 +81,7 @@ pub fn fill_route(
   vehicle.close(edit state)
 
   // The claims that speak of some set of stops are true of these.
-  prove if room_in(state, id) > 0 { has_nothing_for_stops(state, trip, stops) }
+  prove if room_in(state, id) > 0 { is_kitchen_spent_for_stops(state, trip, stops) }
   prove only_drops_at(old state, state, stops.shelters)
   prove are_leftovers(old state, state, trip, stops)
   id
@@ -103,7 +106,7 @@ fn load_round(
   // While there's room, nothing is left that a stop could have. If nothing is sent, no stop is
   // made.
   claim room_in(state, id) == 0
-    or (is_round_spent(state, trip, round, stops)
+    or (is_round_spent_for_stops(state, trip, round, stops)
       and are_earlier_rounds_spent(state, trip, round, stops))
   claim room_in(state, id) < room_in(old state, id)
     or (are_counts_kept(old state, state) and identical(stops, old stops))
@@ -183,7 +186,7 @@ spec fn follows_route_rules(
 
 spec fn are_earlier_rounds_spent(state: State, trip: Trip, round: Round, stops: Stops) -> Bool {
   every earlier: Round {
-    if Int(earlier) < Int(round) { is_round_spent(state, trip, earlier, stops) }
+    if Int(earlier) < Int(round) { is_round_spent_for_stops(state, trip, earlier, stops) }
   }
 }
 

@@ -1,10 +1,11 @@
 // The order in which shelters become a route's stops, at one batch.
-import ../facts { are_distinct, counts_for, is_less_served, order_ids, shelter_need, shelter_sent }
+import ../facts { are_distinct }
 import ../progress { Progress }
 import ../rounds { Round }
 import ../state { State }
 import ../sums
 import ../terms { BatchId, Name, OrderId }
+import ./route_facts { counts_for, is_less_served, order_ids, shelter_need, shelter_sent }
 
 // A shelter's portions, added up over its orders of one round that a batch suits.
 data Standing { shelter: Name, progress: Progress }

@@ -24,7 +24,7 @@ proof fn shows_wanted_is_not_spent(state: State, trip: Trip, diets: Set<Diet>) {
 proof fn shows_kitchen_is_spent(state: State, trip: Trip, visits: [Visit]) {
   require has_every_visit(state, trip, visits)
   claim if every visit in visits { is_spent_in(state, visit.round, visit.batch_id) } {
-    has_nothing_for(state, trip)
+    is_kitchen_spent(state, trip)
   }
 }
 

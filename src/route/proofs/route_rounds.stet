@@ -168,7 +168,7 @@ proof fn regular_food_comes_first(
   stops: Stops,
   order: OrderId,
 ) {
-  require is_round_spent(state, trip, :regular, stops)
+  require is_round_spent_for_stops(state, trip, :regular, stops)
     and is_in_round(state, trip, :spare, batch_id)
   require wants_in(state, :spare, batch_id, order) and is_admitted(state, stops, order)
   claim is_regular_food_taken(state, trip, stops)
