@@ -4,6 +4,7 @@ import ./books { are_drops_booked }
 import ./diets { Diet }
 import ./loads { Trip }
 import ./rounds { Round }
+import ./sharing { Share }
 import ./state { State }
 import ./terms { BatchId, Count, DropId, LoadId, Mealtime, Name, OrderId, Reference }
 
@@ -218,8 +219,9 @@ pub spec fn spared_batch(before: State, after: State, id: DropId) -> BatchId? {
 
 // ---- Lists ----
 
-pub spec fn are_distinct(ids: [OrderId]) -> Bool {
-  every j in 0..ids.size {
-    every i in 0..j { ids[i] != ids[j] }
-  }
+// Whether no id comes twice.
+pub spec fn are_distinct<Id: Exact>(ids: [Id]) -> Bool { ids.all_distinct(id => id) }
+
+pub spec fn has_each_order_once(shares: [Share]) -> Bool {
+  shares.all_distinct(share => share.order)
 }

@@ -2,8 +2,8 @@
 // route.
 import ./books { are_drops_booked }
 import ./facts {
-  adds_drops_of, are_counts_kept, is_served_in, may_carry, only_sends_food, promised_in, ready_in,
-  room_in, sent_since, suits, waiting_in, wants_in,
+  adds_drops_of, are_counts_kept, has_each_order_once, is_served_in, may_carry, only_sends_food,
+  promised_in, ready_in, room_in, sent_since, suits, waiting_in, wants_in,
 }
 import ./loads { Drop, DropParties }
 import ./rounds { Round }
@@ -55,9 +55,7 @@ pub fn load_shares(
 ) -> Promises {
   proved require may_carry(state, load_id, batch_id)
   proved require every share in shares { wants_in(state, round, batch_id, share.order) }
-  proved require every j in 0..shares.size {
-    every i in 0..j { shares[i].order != shares[j].order }
-  }
+  proved require has_each_order_once(shares)
 
   claim every share in shares {
     sent_since(old state, state, share.order) + (result.get(share.order) else 0) == share.portions

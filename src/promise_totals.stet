@@ -1,6 +1,6 @@
 // What each order has been promised, over all of a mealtime's batches. A load adds this up once and
 // then keeps it current, since doing that again for each of 100 batches could take too long.
-import ./facts { is_cooked_for, promised_in, ready_in }
+import ./facts { are_distinct, is_cooked_for, promised_in, ready_in }
 import ./state { State }
 import ./terms { BatchId, Mealtime, OrderId }
 
@@ -40,9 +40,7 @@ spec fn PromiseTotals.has_each_batch(self, state: State) -> Bool {
     and (every id: BatchId {
       if is_cooked_for(state, id, @mealtime) and ready_in(state, id) > 0 { @batch_ids.has(id) }
     })
-    and every j in 0..@batch_ids.size {
-      every i in 0..j { @batch_ids[i] != @batch_ids[j] }
-    }
+    and are_distinct(@batch_ids)
 }
 
 pub fn PromiseTotals.new(state: State, mealtime: Mealtime) -> PromiseTotals {
@@ -66,9 +64,7 @@ pub fn batches_with_food(state: State, mealtime: Mealtime) -> List<BatchId> {
     result.has(id) == (is_cooked_for(state, id, mealtime) and ready_in(state, id) > 0)
   }
 
-  claim every j in 0..result.size {
-    every i in 0..j { result[i] != result[j] }
-  }
+  claim are_distinct(result)
 
   var ids = List<BatchId>()
   for row in state.batches.all_with_key(it => it.ready_for, mealtime.key()) {
@@ -154,9 +150,7 @@ proof fn one_term_changes(
   changed: BatchId,
   id: OrderId,
 ) {
-  require every j in 0..batch_ids.size {
-    every i in 0..j { batch_ids[i] != batch_ids[j] }
-  }
+  require are_distinct(batch_ids)
 
   require every other in batch_ids {
     other == changed or counted(after, other, id) == counted(before, other, id)

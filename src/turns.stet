@@ -1,5 +1,5 @@
 // The order in which a vehicle takes a batch's shares.
-import ./facts { is_further_behind, waiting_in }
+import ./facts { has_each_order_once, is_further_behind, waiting_in }
 import ./progress { Progress }
 import ./sharing { Share }
 import ./state { State }
@@ -11,14 +11,12 @@ data Turn { share: Share, progress: Progress }
 // Empty shares are left out, since a small batch may have one for most of a long queue.
 pub fn in_loading_order(state: State, shares: [Share]) -> List<Share> {
   proved require every share in shares { waiting_in(state, share.order) > 0 }
-  proved require every j in 0..shares.size {
-    every i in 0..j { shares[i].order != shares[j].order }
-  }
+  proved require has_each_order_once(shares)
 
+  claim has_each_order_once(result)
   claim every j in 0..result.size {
     every i in 0..j {
-      result[i].order != result[j].order
-        and not is_further_behind(state, result[j].order, result[i].order)
+      not is_further_behind(state, result[j].order, result[i].order)
     }
   }
 
@@ -33,9 +31,7 @@ pub fn in_loading_order(state: State, shares: [Share]) -> List<Share> {
       is_true_of(state, turn) and turn.share.portions > 0 and shares[..at].has(turn.share)
     }
 
-    invariant every j in 0..turns.size {
-      every i in 0..j { turns[i].share.order != turns[j].share.order }
-    }
+    invariant turns.all_distinct(turn => turn.share.order)
 
     invariant every done in shares[..at] {
       done.portions == 0 or turns.any(turn => turn.share == done)

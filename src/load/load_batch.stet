@@ -1,7 +1,7 @@
 // What a LOAD does at one batch.
 import ../facts {
-  are_counts_kept, is_further_behind, is_served_in, loads_from_batch, promised_in, ready_in,
-  room_in, sent_since, waiting_in, wants_in,
+  are_counts_kept, are_distinct, has_each_order_once, is_further_behind, is_served_in,
+  loads_from_batch, promised_in, ready_in, room_in, sent_since, waiting_in, wants_in,
 }
 import ../loading { promised_outside }
 import ../rounds { Round }
@@ -93,9 +93,7 @@ fn shares_of(state: State, vehicle: Vehicle, round: Round, batch_id: BatchId) ->
     if wants_in(state, round, batch_id, id) { result.shares.any(share => share.order == id) }
   }
 
-  claim every j in 0..result.shares.size {
-    every i in 0..j { result.shares[i].order != result.shares[j].order }
-  }
+  claim has_each_order_once(result.shares)
 
   // The shares are the fair ones for what's stored of the batch and of those orders.
   claim result.shares.map(share => Int(share.portions))
@@ -119,9 +117,7 @@ data Demands { ids: List<OrderId>, demands: List<Demand> }
 
 fn demands_on(state: State, vehicle: Vehicle, round: Round, batch_id: BatchId) -> Demands {
   claim every id: OrderId { result.ids.has(id) == wants_in(state, round, batch_id, id) }
-  claim every j in 0..result.ids.size {
-    every i in 0..j { result.ids[i] != result.ids[j] }
-  }
+  claim are_distinct(result.ids)
 
   claim result.demands == result.ids.map(id => demand_of(state, vehicle, batch_id, id))
 
@@ -134,9 +130,7 @@ fn demands_on(state: State, vehicle: Vehicle, round: Round, batch_id: BatchId) -
       ids.has(id) == (wants_in(state, round, batch_id, id) and not _rest.rows_left().has(id))
     }
 
-    invariant every j in 0..ids.size {
-      every i in 0..j { ids[i] != ids[j] }
-    }
+    invariant are_distinct(ids)
 
     order = row.value()
     if not batch.offer.can_fill(order.need) { continue }

@@ -20,9 +20,7 @@ pub fn orders_in_reach(state: State, mealtime: Mealtime, stops: Stops) -> List<Q
       is_true_of(state, order) and not _rest.rows_left().has(order.id)
     }
 
-    invariant every j in 0..queue.size {
-      every i in 0..j { queue[i].id != queue[j].id }
-    }
+    invariant queue.all_distinct(order => order.id)
 
     invariant every id: OrderId {
       if is_in_reach(state, mealtime, stops, id) {
@@ -42,9 +40,7 @@ pub fn orders_in_reach(state: State, mealtime: Mealtime, stops: Stops) -> List<Q
 // Whether `queue` has every order that the route might still serve, and none twice.
 pub spec fn is_queue_for(state: State, mealtime: Mealtime, stops: Stops, queue: [Queued]) -> Bool {
   (every order in queue { is_true_of(state, order) })
-    and (every j in 0..queue.size {
-      every i in 0..j { queue[i].id != queue[j].id }
-    })
+    and queue.all_distinct(order => order.id)
     and every id: OrderId {
       if is_in_reach(state, mealtime, stops, id) { queue.any(order => order.id == id) }
     }

@@ -2,8 +2,8 @@
 part proofs/route_batch
 
 import ../facts {
-  are_counts_kept, are_distinct, is_served_in, loads_from_batch, may_carry, only_sends_food,
-  promised_in, ready_in, room_in, sent_since, waiting_in, wants_in,
+  are_counts_kept, are_distinct, has_each_order_once, is_served_in, loads_from_batch, may_carry,
+  only_sends_food, promised_in, ready_in, room_in, sent_since, waiting_in, wants_in,
 }
 import ../loading { are_drops_for, promised_outside }
 import ../rounds { Round }
@@ -402,9 +402,7 @@ fn load_all(edit state: State, load_id: LoadId, source: Source, shares: [Share])
   spec total = shares.sum(share => share.portions)
   proved require may_carry(state, load_id, batch_id) and total <= room_in(state, load_id)
   proved require every share in shares { wants_in(state, source.round, batch_id, share.order) }
-  proved require every j in 0..shares.size {
-    every i in 0..j { shares[i].order != shares[j].order }
-  }
+  proved require has_each_order_once(shares)
 
   claim sends_just(old state, state, shares) and are_drops_for(old state, state, shares)
   claim loads_from_batch(old state, state, load_id, source.round, batch_id)
@@ -427,9 +425,7 @@ spec fn sends_just(before: State, after: State, shares: [Share]) -> Bool {
 // ---- Step 4: take what each order was sent off its promise ----
 
 fn promises_left(promises: Promises, shares: [Share]) -> Promises {
-  proved require every j in 0..shares.size {
-    every i in 0..j { shares[i].order != shares[j].order }
-  }
+  proved require has_each_order_once(shares)
 
   claim is_left_of(result, promises, shares)
   claim every id, _ in result { promises.has(id) }
