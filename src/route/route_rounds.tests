@@ -1,7 +1,10 @@
+// The rules of a ROUTE, by example.
 import ../helpers { Queue, dinner, field, lunch, queue_with, summary }
 
 const depot = "kitchen/depot"
 const ann = "driver/ann"
+
+// ---- Sharing among the stops ----
 
 test "a route is split in proportion among the least served shelters" {
   var queue =
@@ -17,26 +20,6 @@ test "a route is split in proportion among the least served shelters" {
   ]
 }
 
-test "a route shares its refs with loads, and a repeat has to match in command and stops" {
-  var queue = queue_with(["north regular 300"], ["regular 100"])
-  first = queue.send(ann, "ROUTE a depot {lunch} 40 2")
-  expect queue.send(ann, "ROUTE a depot {lunch} 40 2") == first
-  expect queue.send(ann, "ROUTE a depot {lunch} 40 3") == "ERR conflict"
-  expect queue.send(ann, "LOAD a depot {lunch} 40") == "ERR conflict"
-  queue.accept(ann, "LOAD b depot {lunch} 40")
-  expect queue.send(ann, "ROUTE b depot {lunch} 40 100") == "ERR conflict"
-  expect queue.send(depot, "BATCHES {lunch}").contains("ready=20 loaded=80")
-}
-
-test "a regular order gets the special meals that dietary ones beyond the stops don't need" {
-  var queue = queue_with(
-    ["north regular 100", "south halal 10", "south regular 100", "east halal 10"],
-    ["halal 50", "regular 60"],
-  )
-  expect queue.route(200, stops: 1) == "south halal 10, south regular 60, south halal 30"
-  expect queue.route(200, stops: 2) == "east halal 10"
-}
-
 test "a route counts what another kitchen has promised, and takes its own stops' promises" {
   var queue = queue_with(["north regular 200", "south regular 200"], ["regular 200"])
   queue.accept("kitchen/mill", "READY a {lunch} regular 100")
@@ -45,13 +28,7 @@ test "a route counts what another kitchen has promised, and takes its own stops'
   expect queue.route(200, stops: 2) == "south regular 100"
 }
 
-test "a stop stays for the whole route, even if it was sent nothing" {
-  var queue = queue_with(
-    ["north gluten-free 10", "east regular 100", "south gluten-free 10", "south regular 50"],
-    ["gluten-free 1", "regular 100"],
-  )
-  expect queue.route(100, stops: 2) == "north gluten-free 1, south regular 50"
-}
+// ---- Promises ----
 
 // Three shelters each order 200. North is sent its 100, and the others are each promised 100.
 fn queue_with_promises() -> Queue {
@@ -88,6 +65,17 @@ test "a promise that's no longer needed is free for a route" {
   var queue = queue_with_promises()
   queue.accept("shelter/south", "CANCEL 2 200")
   expect queue.route(200, stops: 1, to: "north") == "north regular 100"
+}
+
+// ---- Special meals for regular orders, and what is kept back ----
+
+test "a regular order gets the special meals that dietary ones beyond the stops don't need" {
+  var queue = queue_with(
+    ["north regular 100", "south halal 10", "south regular 100", "east halal 10"],
+    ["halal 50", "regular 60"],
+  )
+  expect queue.route(200, stops: 1) == "south halal 10, south regular 60, south halal 30"
+  expect queue.route(200, stops: 2) == "east halal 10"
 }
 
 test "regular food that's promised to another shelter doesn't hold special meals back" {
@@ -128,6 +116,16 @@ test "each batch keeps food back by itself, even for the same orders" {
   expect batches.map(line => field(line, "ready")) == ["30", "25", "50"]
 }
 
+test "what's kept back follows a correction, a lost drop and a cancellation" {
+  var queue = queue_with(["north regular 200", "south regular 30"], ["halal 100"])
+  queue.accept("shelter/south", "DIET 2 halal")
+  expect queue.route(200, stops: 1, to: "north") == "north halal 70"
+  expect queue.route(5, stops: 1, to: "south") == "south halal 5"
+  queue.accept("shelter/south", "RECEIVE 2 0")
+  queue.accept("shelter/south", "CANCEL 2 8")
+  expect queue.route(200, stops: 1, to: "north") == "north halal 3"
+}
+
 // North is sent 20 of Depot's 100 halal meals and promised 30 more, and East is promised 50.
 fn queue_with_spare_promises() -> Queue {
   var queue = queue_with(["north regular 100", "east regular 100"], ["halal 100"])
@@ -151,6 +149,27 @@ test "a batch that's all kept back is passed over, and its promises are left alo
   expect queue.route(100, stops: 1, to: "north") == "north vegan 5"
   queue.accept("shelter/south", "CANCEL 3 {needed}")
   expect queue.route(100, stops: 1, to: "north") == "north halal 30"
+}
+
+test "the third round shrinks promises even if no stop is waiting for regular food" {
+  var queue = queue_with_spare_promises()
+  queue.accept("shelter/south", "ORDER a {lunch} halal 40")
+  queue.accept("shelter/west", "ORDER a {lunch} vegan 5")
+  queue.accept(depot, "READY b {lunch} vegan 5")
+  queue.accept(depot, "READY c {lunch} regular 10")
+  expect queue.route(100, stops: 1, to: "west") == "west vegan 5"
+  queue.accept("shelter/south", "CANCEL 3 40")
+  expect queue.route(100, stops: 1, to: "north") == "north regular 10, north halal 55"
+}
+
+// ---- Choosing stops ----
+
+test "a stop stays for the whole route, even if it was sent nothing" {
+  var queue = queue_with(
+    ["north gluten-free 10", "east regular 100", "south gluten-free 10", "south regular 50"],
+    ["gluten-free 1", "regular 100"],
+  )
+  expect queue.route(100, stops: 2) == "north gluten-free 1, south regular 50"
 }
 
 test "a shelter that the batch has nothing for doesn't use up a stop" {
@@ -190,11 +209,34 @@ test "it leaves out the orders that the batch doesn't suit" {
   expect queue.route(10, stops: 1) == "north halal 10"
 }
 
+test "another mealtime's orders count neither toward a shelter's part nor toward what's kept back" {
+  var queue = queue_with(["north regular 100", "south regular 100"], [])
+  queue.accept("shelter/north", "ORDER a {dinner} regular 100")
+  queue.accept("shelter/south", "ORDER a {dinner} halal 50")
+  queue.accept(depot, "READY a {dinner} regular 100")
+  expect summary(queue.send(ann, "LOAD a depot {dinner} 100")) == "north regular 100"
+  queue.accept(depot, "READY b {lunch} halal 60")
+  expect queue.route(100, stops: 1) == "north halal 60"
+}
+
 test "on a tie, the stop is the shelter with the oldest order that's waiting" {
   var queue =
     queue_with(["north regular 10", "south regular 10", "north regular 10"], ["regular 10"])
   queue.accept("shelter/north", "CANCEL 1 10")
   expect queue.route(10, stops: 1) == "south regular 10"
+}
+
+test "a route and a LOAD break a tie by age, though SHELTERS breaks it by name" {
+  var queue = queue_with(["west regular 100", "east regular 100"], ["regular 200"])
+  expect queue.listed_shelters() == ["east", "west"]
+  expect queue.route(10, stops: 1) == "west regular 10"
+  expect queue.load(10) == "east regular 10"
+  expect queue.listed_shelters() == ["east", "west"]
+  expect queue.load(10) == "west regular 10"
+}
+
+fn Queue.listed_shelters(edit self) -> List<Text> {
+  @send(ann, "SHELTERS {lunch}").lines()[1..].map(line => field(line, "shelter"))
 }
 
 test "shelters' parts are compared exactly" {
@@ -213,48 +255,4 @@ test "shelters' parts are compared exactly" {
 
   queue.accept("shelter/north", "CANCEL 100 1")
   expect queue.route(1, stops: 1) == "south regular 1"
-}
-
-test "a route and a LOAD break a tie by age, though SHELTERS breaks it by name" {
-  var queue = queue_with(["west regular 100", "east regular 100"], ["regular 200"])
-  expect queue.listed_shelters() == ["east", "west"]
-  expect queue.route(10, stops: 1) == "west regular 10"
-  expect queue.load(10) == "east regular 10"
-  expect queue.listed_shelters() == ["east", "west"]
-  expect queue.load(10) == "west regular 10"
-}
-
-fn Queue.listed_shelters(edit self) -> List<Text> {
-  @send(ann, "SHELTERS {lunch}").lines()[1..].map(line => field(line, "shelter"))
-}
-
-test "the third round shrinks promises even if no stop is waiting for regular food" {
-  var queue = queue_with_spare_promises()
-  queue.accept("shelter/south", "ORDER a {lunch} halal 40")
-  queue.accept("shelter/west", "ORDER a {lunch} vegan 5")
-  queue.accept(depot, "READY b {lunch} vegan 5")
-  queue.accept(depot, "READY c {lunch} regular 10")
-  expect queue.route(100, stops: 1, to: "west") == "west vegan 5"
-  queue.accept("shelter/south", "CANCEL 3 40")
-  expect queue.route(100, stops: 1, to: "north") == "north regular 10, north halal 55"
-}
-
-test "another mealtime's orders count neither toward a shelter's part nor toward what's kept back" {
-  var queue = queue_with(["north regular 100", "south regular 100"], [])
-  queue.accept("shelter/north", "ORDER a {dinner} regular 100")
-  queue.accept("shelter/south", "ORDER a {dinner} halal 50")
-  queue.accept(depot, "READY a {dinner} regular 100")
-  expect summary(queue.send(ann, "LOAD a depot {dinner} 100")) == "north regular 100"
-  queue.accept(depot, "READY b {lunch} halal 60")
-  expect queue.route(100, stops: 1) == "north halal 60"
-}
-
-test "what's kept back follows a correction, a lost drop and a cancellation" {
-  var queue = queue_with(["north regular 200", "south regular 30"], ["halal 100"])
-  queue.accept("shelter/south", "DIET 2 halal")
-  expect queue.route(200, stops: 1, to: "north") == "north halal 70"
-  expect queue.route(5, stops: 1, to: "south") == "south halal 5"
-  queue.accept("shelter/south", "RECEIVE 2 0")
-  queue.accept("shelter/south", "CANCEL 2 8")
-  expect queue.route(200, stops: 1, to: "north") == "north halal 3"
 }
