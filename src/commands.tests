@@ -11,15 +11,55 @@ const mealtimes: List<Text> = [lunch, dinner, "2027-01-08/lunch"]
 
 data Exchange { sender: Text, request: Text, reply: Text }
 
+type Action = order | call_in | cancel | discard | load | route | load_or_route | receive | repeat
+
+// A trial draws each action from one of these lists, so one that's listed twice comes twice as
+// often.
+const with_loads: List<Action> = [
+  :order,
+  :order,
+  :call_in,
+  :cancel,
+  :discard,
+  :load,
+  :load,
+  :receive,
+  :receive,
+  :repeat,
+  :repeat,
+]
+
+const with_routes =
+  with_loads.map(action => if action is :load { Action.load_or_route } else { action })
+
+const mostly_loading: List<Action> = [
+  :order,
+  :order,
+  :order,
+  :call_in,
+  :call_in,
+  :cancel,
+  :discard,
+  :receive,
+  :load,
+  :load,
+  :load,
+  :route,
+  :route,
+  :route,
+]
+
 type Trial {
   queue: Queue = Queue(),
   model: Model = Model {},
   rng: random.Rng,
   labels: List<Text>,  // What its diets are made of.
   largest: Int,        // The size of its largest order or batch.
-  largest_vehicle: Int = 10_000,
-  has_routes: Bool = false,
+  largest_load: Int = 10_000,
+  largest_route: Int = 10_000,
+  actions: List<Action> = with_loads,
   has_corrections: Bool = false,
+  compares_lists: Bool = true,  // Whether it also compares the lists after each action.
   accepted: List<Exchange> = [],
 }
 
@@ -118,19 +158,18 @@ fn Trial.discard(edit self) {
   @expect_reply("kitchen/{kitchen}", "DISCARD {id + 1} {total}", @model.discard(kitchen, id, total))
 }
 
-fn Trial.trip(edit self) -> Trip {
+fn Trial.trip(edit self, largest_vehicle: Int) -> Trip {
   Trip {
     driver: @pick(names),
     reference: @reference(),
     kitchen: @pick(names),
     mealtime: @mostly(lunch, mealtimes),
-    capacity: @amount(min(@largest / 2, @largest_vehicle)),
+    capacity: @amount(min(@largest / 2, largest_vehicle)),
   }
 }
 
 fn Trial.load(edit self) {
-  if @has_routes and @rng.below(3) > 0 { return @route() }
-  trip = @trip()
+  trip = @trip(@largest_load)
   request = "LOAD {trip.reference} {trip.kitchen} {trip.mealtime} {trip.capacity}"
   @expect_reply("driver/{trip.driver}", request, @model.load(trip))
 }
@@ -142,7 +181,7 @@ fn Trial.route(edit self) {
   }
 
   stops = 1 + @rng.below(3)
-  trip = Trip { ..@trip(), stops, shelters: Set.of(shelters) }
+  trip = Trip { ..@trip(@largest_route), stops, shelters: Set.of(shelters) }
   details = "{trip.kitchen} {trip.mealtime} {trip.capacity} {stops} {shelters.join("+")}"
   @expect_reply("driver/{trip.driver}", "ROUTE {trip.reference} {details}", @model.load(trip))
 }
@@ -191,19 +230,25 @@ fn Trial.expect_same_lists(edit self) {
 fn Trial.run(edit self) {
   for _ in 0..150 {
     if @has_corrections and @rng.below(5) == 0 { @correct() }
-    match @rng.below(11) {
-      0 | 1 => @order(@meals(most_labels: 2))
-      2 => @call_in(@meals(most_labels: @labels.size))
-      3 => @cancel()
-      4 => @discard()
-      5 | 6 => @load()
-      7 | 8 => @receive()
-      else => @repeat()
+    match @actions[@rng.below(@actions.size)] {
+      :order => @order(@meals(most_labels: 2))
+      :call_in => @call_in(@meals(most_labels: @labels.size))
+      :cancel => @cancel()
+      :discard => @discard()
+      :load => @load()
+      :route => @route()
+      :load_or_route => if @rng.below(3) == 0 { @load() } else { @route() }
+      :receive => @receive()
+      :repeat => @repeat()
     }
 
-    @expect_same_counts()
-    @expect_same_lists()
+    if @compares_lists {
+      @expect_same_counts()
+      @expect_same_lists()
+    }
   }
+
+  @expect_same_counts()
 }
 
 // With few labels and small amounts, orders often compete, tie and get filled.
@@ -226,7 +271,7 @@ test "it agrees on every label, and on amounts up to the largest" {
 test "it agrees when vehicles are so small that most batches have promises" {
   set_time_limit(120s)
   labels: List<Text> = ["halal", "soft"]
-  var trial = Trial { rng: random.new(each(60..90)), labels, largest: 60, largest_vehicle: 8 }
+  var trial = Trial { rng: random.new(each(60..90)), labels, largest: 60, largest_load: 8 }
   trial.run()
   expect not trial.model.drops.is_empty()
 }
@@ -239,8 +284,9 @@ test "it agrees when routes come between the loads" {
     rng: random.new(each(90..105)),
     labels,
     largest,
-    largest_vehicle,
-    has_routes: true,
+    largest_load: largest_vehicle,
+    largest_route: largest_vehicle,
+    actions: with_routes,
   }
 
   trial.run()
@@ -260,35 +306,24 @@ test "it agrees on the list of mealtimes, whatever dates are typed" (
 }
 
 // Small loads leave promises, and discards cut into them. The routes then have room to go through
-// many batches. Only the replies are compared, which leaves time for many more of them.
-fn Trial.run_with_promises(edit self) {
-  for _ in 0..150 {
-    if @has_corrections and @rng.below(5) == 0 { @correct() }
-    match @rng.below(14) {
-      0 | 1 | 2 => @order(@meals(most_labels: 2))
-      3 | 4 => @call_in(@meals(most_labels: @labels.size))
-      5 => @cancel()
-      6 => @discard()
-      7 => @receive()
-      8 | 9 | 10 => {
-        @largest_vehicle = 3
-        @load()
-      }
-      else => {
-        @largest_vehicle = 30
-        @route()
-      }
-    }
+// many batches. Leaving out the lists leaves time for many more of these trials.
+fn trial_with_promises(seed: Int, has_corrections: Bool) -> Trial {
+  Trial {
+    rng: random.new(seed),
+    labels: ["halal", "soft"],
+    largest: 60,
+    largest_load: 3,
+    largest_route: 30,
+    actions: mostly_loading,
+    has_corrections,
+    compares_lists: false,
   }
-
-  @expect_same_counts()
 }
 
 test "it agrees on routes through batches that have promises" {
   set_time_limit(120s)
-  labels: List<Text> = ["halal", "soft"]
-  var trial = Trial { rng: random.new(each(200..400)), labels, largest: 60 }
-  trial.run_with_promises()
+  var trial = trial_with_promises(each(200..400), has_corrections: false)
+  trial.run()
 }
 
 test "it agrees when diets are corrected" {
@@ -297,7 +332,7 @@ test "it agrees when diets are corrected" {
     rng: random.new(each(400..425)),
     labels: ["vegetarian", "vegan", "nut-free"],
     largest: 30,
-    has_routes: true,
+    actions: with_routes,
     has_corrections: true,
   }
 
@@ -307,8 +342,7 @@ test "it agrees when diets are corrected" {
 
 test "it agrees when the orders that are corrected have promises" {
   set_time_limit(120s)
-  labels: List<Text> = ["halal", "soft"]
-  var trial = Trial { rng: random.new(each(500..600)), labels, largest: 60, has_corrections: true }
-  trial.run_with_promises()
+  var trial = trial_with_promises(each(500..600), has_corrections: true)
+  trial.run()
   expect trial.model.orders != trial.model.placed
 }
