@@ -1,7 +1,8 @@
 // Runs random requests on both the queue and the model, and compares every reply.
 import random
 import time
-import ./helpers { Queue, dinner, lunch }
+import /test/support { dinner, lunch }
+import ./helpers { Queue }
 import ./model { Meals, Model, Trip }
 import ./terms { Meal }
 

@@ -1,7 +1,7 @@
 // Signing in, bad lines, timeouts and the limit on connections, on the real main.
 import server/scenarios { checkpoint, send_sigterm, write_bytes }
-import ./helpers { lunch }
-import ./main { send, token_of, with_server }
+import /test/support { lunch, token_of }
+import ./main { send, with_server }
 
 with scenarios
 

@@ -1,7 +1,8 @@
 // What the real main still has after a crash, a power failure or a disk fault. test/upgrade.sh does
 // the same for data that an earlier server saved.
 import server/scenarios { power_loss, set_disk_fault, start }
-import ./helpers { lunch }
+import /test/support { lunch }
+import ./helpers
 import ./main { has_counts, order_and_cook, send, with_server }
 
 with scenarios

@@ -1,8 +1,6 @@
 // The refs that LOAD and ROUTE share. Their rules of loading are tested in load/ and route/.
-import ./helpers { dinner, lunch, queue_with }
-
-const depot = "kitchen/depot"
-const ann = "driver/ann"
+import /test/support { dinner, lunch }
+import ./helpers { ann, depot, queue_with }
 
 test "a repeated request gets the same load, and its reference can't be used for another" {
   var queue = queue_with(["north regular 300"], ["regular 100"])

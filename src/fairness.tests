@@ -1,7 +1,8 @@
 // Over many batches, each order has to get its proportion. These tests go by the replies alone, and
 // know nothing of how the code rounds or promises.
 import random
-import ./helpers { Queue, field, lunch }
+import /test/support { lunch, number }
+import ./helpers { Queue }
 
 // `due` is the sum of an order's exact shares, and `sent` is the sum of its drops.
 data Tally {
@@ -14,8 +15,6 @@ data Tally {
 }
 
 type Relief { queue: Queue = Queue(), rng: random.Rng, tallies: List<Tally> = [], refs: Int = 0 }
-
-fn number(line: Str, key: Str) -> Int { field(line, key).to_int() else panic("not a number") }
 
 fn Relief.new_ref(edit self) -> Text {
   @refs += 1

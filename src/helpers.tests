@@ -1,13 +1,17 @@
 // Runs requests on a State as talk.stet does, but with no network and no disk.
 import server/saved_state
+import /test/support { field, lunch }
 import ./commands
 import ./parties { Party }
 import ./protocol
 import ./queries
 import ./state { State }
 
-pub const lunch = "2027-01-07/lunch"
-pub const dinner = "2027-01-07/dinner"
+pub const north = "shelter/north"
+pub const south = "shelter/south"
+pub const depot = "kitchen/depot"
+pub const school = "kitchen/school"
+pub const ann = "driver/ann"
 
 pub type Queue { pub state: State = State {} }
 
@@ -37,14 +41,24 @@ pub fn queue_with(orders: [Str], batches: [Str]) -> Queue {
     queue.accept("shelter/{shelter}", "ORDER r{i} {lunch} {meals else ""}")
   }
 
-  for i, batch in batches { queue.accept("kitchen/depot", "READY r{i} {lunch} {batch}") }
+  for i, batch in batches { queue.accept(depot, "READY r{i} {lunch} {batch}") }
+
+  queue
+}
+
+// North and South each order the most that a shelter can for one mealtime, as orders 1 to 200.
+pub fn queue_with_largest_orders() -> Queue {
+  var queue = Queue()
+  for shelter in [north, south] {
+    for i in 0..100 { queue.accept(shelter, "ORDER r{i} {lunch} regular 100000") }
+  }
 
   queue
 }
 
 // These ask for a new load, and return each drop's shelter, diet and portions, or the rejection.
 pub fn Queue.load(edit self, capacity: Int, kitchen: Str = "depot") -> Text {
-  summary(@send("driver/ann", "LOAD r{@state.loads.size()} {kitchen} {lunch} {capacity}"))
+  summary(@send(ann, "LOAD r{@state.loads.size()} {kitchen} {lunch} {capacity}"))
 }
 
 pub fn Queue.route(
@@ -55,7 +69,7 @@ pub fn Queue.route(
   kitchen: Str = "depot",
 ) -> Text {
   details = "{kitchen} {lunch} {capacity} {stops} {to}"
-  summary(@send("driver/ann", "ROUTE r{@state.loads.size()} {details}"))
+  summary(@send(ann, "ROUTE r{@state.loads.size()} {details}"))
 }
 
 pub fn summary(reply: Str) -> Text {
@@ -76,13 +90,4 @@ pub fn are_rules_kept(before: State, after: State) -> Bool {
   var tx = saved_state.fake_tx("", Moment.epoch())
   saved_state.run_rules(before, after, edit tx)
   tx.broken_rule is none
-}
-
-// Returns the value of `key=value` in a line of a reply.
-pub fn field(line: Str, key: Str) -> Text {
-  for word in line.words() {
-    if word.strip_prefix("{key}=") is some(value) { return value }
-  }
-
-  panic("the line has no such field")
 }

@@ -1,7 +1,5 @@
-import ./helpers { Queue, dinner, lunch }
-
-const depot = "kitchen/depot"
-const school = "kitchen/school"
+import /test/support { dinner, lunch }
+import ./helpers { Queue, depot, school }
 
 test "a kitchen sees its own batches for a mealtime" {
   var queue = Queue()

@@ -1,7 +1,8 @@
 // Runs the real main on a simulated network, disk and clock, for connections.tests, races.tests and
 // crashes.tests.
 import server/scenarios
-import ./helpers { lunch }
+import /test/support { lunch, token_of }
+import ./helpers
 
 with scenarios
 
@@ -9,8 +10,6 @@ const owners: List<Text> = [
   "shelter/north", "shelter/south", "shelter/east", "kitchen/depot", "driver/ann", "driver/bo",
   "driver/north",
 ]
-
-pub fn token_of(owner: Str) -> Text { "secret-token-of-{owner.replace("/", "-")}" }
 
 pub fn with_server(scenario: fn()) {
   tokens = owners.map(owner => "{owner}:{token_of(owner)}").join(",")

@@ -1,4 +1,5 @@
-import ./helpers { Queue, lunch }
+import /test/support { lunch }
+import ./helpers { Queue }
 
 test "a malformed request is told why" {
   for (line, reason) in [

@@ -1,4 +1,5 @@
-import ./helpers { Queue, dinner, field, lunch, queue_with }
+import /test/support { dinner, field, lunch }
+import ./helpers { Queue, queue_with, queue_with_largest_orders }
 
 fn busy_queue() -> Queue {
   var queue = Queue()
@@ -55,13 +56,7 @@ test "what a shelter was sent includes finished orders, but nothing that was los
 
 test "the parts that shelters were sent are compared exactly" {
   // Each is sent one portion, of nearly the most that a shelter can order.
-  var queue = Queue()
-  for shelter in ["north", "south"] {
-    for i in 0..100 {
-      queue.accept("shelter/{shelter}", "ORDER r{i} {lunch} regular 100000")
-    }
-  }
-
+  var queue = queue_with_largest_orders()
   queue.accept("kitchen/depot", "READY a {lunch} regular 200")
   queue.accept("driver/ann", "LOAD a depot {lunch} 101")
   for drop in 2..=100 { queue.accept("shelter/north", "RECEIVE {drop} 0") }

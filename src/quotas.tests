@@ -1,9 +1,10 @@
 // The quota of 100,000 in all. Rows are put straight into the tables until there's room for just
 // one more, which is much quicker than sending that many requests.
 import time
+import /test/support { dinner, lunch }
 import ./batches { Batch, Offer }
 import ./diets { Diet }
-import ./helpers { Queue, dinner, lunch }
+import ./helpers { Queue }
 import ./loads { Load, Trip }
 import ./orders { Need, Order }
 import ./terms { BatchId, LoadId, Mealtime, OrderId }

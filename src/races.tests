@@ -1,7 +1,8 @@
 // Requests that reach the real main at the same time.
 import tasks
 import server/scenarios
-import ./helpers { lunch }
+import /test/support { field, lunch }
+import ./helpers { north }
 import ./main { has_counts, order_and_cook, send, with_server }
 
 with scenarios
@@ -18,7 +19,7 @@ test "two drivers who arrive together don't get the same food" {
     order_and_cook()
     request = "LOAD a depot {lunch} 40"
     replies = send_together([("driver/ann", request), ("driver/bo", request)])
-    expect replies.map(reply => helpers.field(reply, "portions")).sorted() == ["20", "40"]
+    expect replies.map(reply => field(reply, "portions")).sorted() == ["20", "40"]
     expect has_counts("waiting=40 traveling=60 delivered=0 canceled=0")
   })
 }
@@ -41,7 +42,6 @@ test "of receipts that race for one drop, only one is counted" {
   with_server(() => {
     order_and_cook()
     expect send("driver/ann", "LOAD a depot {lunch} 60").starts_with("OK 1")
-    north = "shelter/north"
     replies =
       send_together([(north, "RECEIVE 1 20"), (north, "RECEIVE 1 20"), (north, "RECEIVE 1 5")])
     expect replies[0] == replies[1]

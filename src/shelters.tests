@@ -1,7 +1,5 @@
-import ./helpers { Queue, dinner, field, lunch, queue_with }
-
-const north = "shelter/north"
-const south = "shelter/south"
+import /test/support { dinner, lunch, number }
+import ./helpers { Queue, north, queue_with, south }
 
 test "a shelter sees its own orders for a mealtime" {
   var queue = Queue()
@@ -203,13 +201,13 @@ fn Queue.replace_order(edit self) {
 
 fn Queue.cancel_waiting(edit self) {
   order = @send(north, "ORDERS {lunch}").lines()[1]
-  total = ["waiting", "canceled"].sum(key => field(order, key).parse_digits(10) else panic("{key}"))
+  total = number(order, "waiting") + number(order, "canceled")
   @accept(north, "CANCEL 1 {total}")
 }
 
 fn Queue.confirm_old_drop(edit self, drop: Int, arrived: Int) {
   receipt = @send(north, "RECEIVE {drop} {arrived}")
-  if field(receipt, "returned") != "0" { @cancel_waiting() }
+  if number(receipt, "returned") > 0 { @cancel_waiting() }
 }
 
 test "a shelter that replaces its order, and turns away the old diet, is sent no more of it" {

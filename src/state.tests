@@ -1,6 +1,7 @@
 // These tests break each rule in `State.rules` on purpose, which the commands never do.
+import /test/support { dinner, lunch }
 import ./diets { Diet }
-import ./helpers { Queue, dinner, lunch }
+import ./helpers { Queue }
 import ./loads { DropParties, Trip }
 import ./orders { Need }
 import ./batches { Offer }

@@ -6,12 +6,10 @@ import settings
 import tasks
 import time
 import server/listener
+import ./support { lunch, number, token_of }
 
 const shelter_count = 200
 const mill_count = 50
-const lunch = "2027-01-07/lunch"
-
-fn token_of(owner: Str) -> Text { "secret-token-of-{owner.replace("/", "-")}" }
 
 fn shelter(index: Int) -> Text { "shelter/s{index}" }
 
@@ -32,11 +30,6 @@ fn send(port: net.Port, owner: Str, requests: [Text]) -> List<Text> {
   }
 
   lines
-}
-
-fn number(line: Str, key: Str) -> Int {
-  values = line.words().filter_map(word => word.strip_prefix("{key}=")?.to_int())
-  values.first() else panic("the line has no such field")
 }
 
 fn total(lines: [Text], key: Str) -> Int { lines.sum(line => number(line, key)) }

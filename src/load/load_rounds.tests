@@ -1,9 +1,7 @@
 // The rules of a LOAD, by example. src/fairness.tests tries them over many batches.
-import ../helpers { Queue, dinner, lunch, queue_with }
+import /test/support { dinner, lunch }
+import ../helpers { Queue, ann, depot, queue_with }
 import ../terms { BatchId, OrderId }
-
-const depot = "kitchen/depot"
-const ann = "driver/ann"
 
 // ---- Sharing a batch ----
 

@@ -1,8 +1,6 @@
 // The rules of a ROUTE, by example.
-import ../helpers { Queue, dinner, field, lunch, queue_with, summary }
-
-const depot = "kitchen/depot"
-const ann = "driver/ann"
+import /test/support { dinner, field, lunch }
+import ../helpers { Queue, ann, depot, queue_with, queue_with_largest_orders, summary }
 
 // ---- Sharing among the stops ----
 
@@ -241,13 +239,7 @@ fn Queue.listed_shelters(edit self) -> List<Text> {
 
 test "shelters' parts are compared exactly" {
   // Each is sent one portion, of nearly the most that a shelter can order.
-  var queue = Queue()
-  for shelter in ["north", "south"] {
-    for i in 0..100 {
-      queue.accept("shelter/{shelter}", "ORDER r{i} {lunch} regular 100000")
-    }
-  }
-
+  var queue = queue_with_largest_orders()
   queue.accept(depot, "READY a {lunch} regular 3")
   for shelter in ["north", "south"] {
     expect queue.route(1, stops: 1, to: shelter) == "{shelter} regular 1"
