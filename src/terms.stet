@@ -44,12 +44,16 @@ pub fn Mealtime.parse(word: Str) -> Mealtime? {
 
 pub fn Mealtime.word(self) -> Text { "{@date}/{@meal.name}" }
 
-// An index can't hold a Meal, so it goes by this. A word would do too, but a proof doesn't know
-// that no two mealtimes have the same word. Keys sort by time, and aren't saved.
-pub type MealtimeKey = (time.Date, Int)
+// An index can't hold a Meal, so it goes by this number, which sorts by time and isn't saved. A
+// word would do too, but a proof doesn't know that no two mealtimes have the same word. A tuple is
+// slower, since the store reads the key again for each row.
+pub type MealtimeKey = Int
 
-pub fn Mealtime.key(self) -> MealtimeKey { (@date, Int(@meal)) }
+pub fn Mealtime.key(self) -> MealtimeKey {
+  ((Int(@date.year) * 100 + @date.month) * 100 + @date.day) * 10 + Int(@meal)
+}
 
+expect Mealtime.parse("2027-01-07/lunch")?.key() == 2027_01_07_1
 expect Mealtime.parse("2027-01-07/lunch")?.word() == "2027-01-07/lunch"
 expect Mealtime.parse("2027-02-30/lunch") is none
 expect Mealtime.parse("2027-01-07/tea") is none
