@@ -1,5 +1,5 @@
-// Runs the real main on a simulated network, disk and clock, for connections.tests, races.tests and
-// crashes.tests.
+// Runs the real main on a simulated network, disk and clock, for connections.tests, races.tests,
+// crashes.tests and readme.tests.
 import server/scenarios
 import /test/support { lunch, token_of }
 import ./helpers
@@ -12,7 +12,10 @@ const owners: List<Text> = [
 ]
 
 pub fn with_server(scenario: fn()) {
-  tokens = owners.map(owner => "{owner}:{token_of(owner)}").join(",")
+  with_tokens(owners.map(owner => "{owner}:{token_of(owner)}").join(","), scenario)
+}
+
+pub fn with_tokens(tokens: Str, scenario: fn()) {
   scenarios.run(main, settings: ["--listen", "127.0.0.1:8090", "TOKENS={tokens}"], scenario)
 }
 
