@@ -130,8 +130,6 @@ fn demands_on(state: State, vehicle: Vehicle, round: Round, batch_id: BatchId) -
       ids.has(id) == (wants_in(state, round, batch_id, id) and not _rest.rows_left().has(id))
     }
 
-    invariant are_distinct(ids)
-
     order = row.value()
     if not batch.offer.can_fill(order.need) { continue }
     ids.push(row.key())

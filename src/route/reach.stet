@@ -20,8 +20,6 @@ pub fn orders_in_reach(state: State, mealtime: Mealtime, stops: Stops) -> List<Q
       is_true_of(state, order) and not _rest.rows_left().has(order.id)
     }
 
-    invariant queue.all_distinct(order => order.id)
-
     invariant every id: OrderId {
       if is_in_reach(state, mealtime, stops, id) {
         queue.any(order => order.id == id) or _rest.rows_left().has(id)

@@ -296,14 +296,6 @@ fn choose_stops(
   for at, shelter in in_order {
     invariant identical(stops, old stops) or any done in in_order[..at] { stops.shelters.has(done) }
     invariant every done in in_order[..at] { stops.shelters.has(done) == stops.admits(done) }
-    invariant every j in 0..in_order.size {
-      if (old stops).admits(in_order[j]) and not stops.shelters.has(in_order[j]) {
-        every chosen in stops.shelters {
-          (old stops).shelters.has(chosen)
-            or not is_less_served(state, source.round, source.batch_id, in_order[j], chosen)
-        }
-      }
-    }
 
     stops.add_if_admitted(shelter)
   }

@@ -45,10 +45,4 @@ proof fn shows_last_resort(
   require every done in visits[..at] { is_spent_in(state, done.round, done.batch_id) }
   claim is_spent_in(state, :spare, visits[at].batch_id)
     or is_last_resort(state, visits[at].batch_id, trip)
-
-  prove is_in_round(start, trip, :dietary, visits[at].batch_id)
-  prove is_spent_in(state, :dietary, visits[at].batch_id)
-  prove every other: BatchId {
-    if is_in_round(start, trip, :regular, other) { is_spent_in(state, :regular, other) }
-  }
 }

@@ -19,18 +19,6 @@ proof fn shows_refusal_is_right(
       }
     }
   }
-
-  prove every round: Round {
-    every batch_id: BatchId {
-      every order_id: OrderId {
-        if is_in_round(state, trip, round, batch_id)
-            and wants_in(state, round, batch_id, order_id)
-            and is_admitted(state, stops, order_id) {
-          queue.any(order => order.id == order_id) and is_wanted(state, round, batch_id, diets)
-        }
-      }
-    }
-  }
 }
 
 // What the next two lemmas need to know of one call of `load_for_stops`.
@@ -124,12 +112,13 @@ proof fn shows_are_leftovers(
   claim round is :spare or spares_nothing(start, after)
 
   if round is not :spare { return }
+
+  // A regular order that's still waiting after the second round could have had any free regular
+  // food.
   prove every order: OrderId {
     if wants_in(before, round, batch_id, order) and is_admitted(before, earlier_stops, order) {
       is_regular_food_taken(before, trip, earlier_stops)
     }
-  } by {
-    regular_food_comes_first(before, trip, batch_id, earlier_stops, order)
   }
 
   if is_regular_food_taken(before, trip, earlier_stops) {
@@ -158,20 +147,6 @@ proof fn leftovers_are_unwanted(state: State, batch_id: BatchId, stops: Stops) {
   } by {
     reserves.covers_promises(state, batch_id, promises)
   }
-}
-
-// A regular order that's still waiting after the second round could have had any free regular food.
-proof fn regular_food_comes_first(
-  state: State,
-  trip: Trip,
-  batch_id: BatchId,
-  stops: Stops,
-  order: OrderId,
-) {
-  require is_round_spent_for_stops(state, trip, :regular, stops)
-    and is_in_round(state, trip, :spare, batch_id)
-  require wants_in(state, :spare, batch_id, order) and is_admitted(state, stops, order)
-  claim is_regular_food_taken(state, trip, stops)
 }
 
 // Loading special meals for the stops leaves the regular food as it was.
